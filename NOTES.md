@@ -1,0 +1,30 @@
+# Notes
+
+## Open questions
+SPEC.md leaves these open. Each has the answer that the program uses today.
+
+- **Does cash that awaits a hub's count use up the ceiling?** No, since the rider no longer carries
+  it. So a slow hub costs a rider no work, but a false deposit frees room until it's counted.
+- **Who bears a shortfall?** It's written off when it's counted, and costs the rider a level. There
+  is no event for paying it back.
+- **Should a shortfall change the rider's deadline too?** It doesn't. If it did, the day on which a
+  hub got round to counting could decide whether later cash is late. So deadlines follow the level
+  that the rider would have with no shortfalls, and a shortfall lowers only the ceiling.
+- **What is progress?** The naira handed in on time, called credit. Counting hand-ins would reward
+  splitting one into many.
+- **Does a parcel that the customer refused still count as cash to come?** No. Its return to the
+  hub isn't tracked.
+- **What if there's more cash than the books expect?** A deposit of more than the rider holds, or a
+  count of more than was deposited, is rejected for someone to correct. The spec's four totals have
+  no place for a surplus.
+
+## Rules that must always hold
+1. No naira goes missing: cash collected equals cash confirmed, awaiting confirmation, written off
+   and still held.
+2. A rider is never given a parcel whose price, with the cash held and the parcels still to be
+   delivered, would pass their ceiling. A rider who isn't paused is given any parcel that fits.
+3. A hub's delay in confirming a deposit never makes the rider late.
+4. A rider is paused exactly while they hold cash that's past its deadline.
+5. Only cash handed in on time raises a level, and only lateness or a shortfall lowers one.
+6. What a rider is told would restore a lost level does restore it, and no less would.
+7. Nothing is counted twice, and an event that's rejected changes nothing.
