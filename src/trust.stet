@@ -1,0 +1,89 @@
+// How a rider's level rises and falls.
+import ./money { Amount }
+import ./policy { Deadline, Policy }
+
+pub type Trust {
+  // This sets the rider's level, and so their ceiling.
+  pub readonly credit: Amount,
+  // The credit that the rider would have with no shortfalls. It sets their deadlines, which mustn't
+  // depend on when a hub gets round to counting.
+  pub readonly deadline_credit: Amount,
+  pub readonly best_credit: Amount,
+  // Whether the rider held overdue cash at the last review.
+  pub readonly is_paused: Bool,
+}
+
+pub fn Trust.new() -> Trust {
+  Trust { credit: 0, deadline_credit: 0, best_credit: 0, is_paused: false }
+}
+
+pub fn Trust.ceiling(self, policy: Policy) -> Amount { policy.level(@credit).ceiling }
+
+pub fn Trust.deadline(self, policy: Policy) -> Deadline { policy.level(@deadline_credit).deadline }
+
+pub fn Trust.credited(self, on_time: Amount) -> Trust {
+  claim result.credit == @credit + on_time
+
+  Trust {
+    ..self,
+    credit: @credit + on_time,
+    deadline_credit: @deadline_credit + on_time,
+    best_credit: max(@best_credit, @credit + on_time),
+  }
+}
+
+// Pauses or resumes the rider. Each pause costs one level, however long it lasts.
+pub fn Trust.reviewed(self, policy: Policy, has_overdue: Bool) -> Trust {
+  claim result.is_paused == has_overdue
+  claim if has_overdue and not @is_paused {
+    policy.rank(result.credit) == max(policy.rank(@credit) - 1, 0)
+  } else {
+    result.credit == @credit
+  }
+
+  if not has_overdue or @is_paused { return Trust { ..self, is_paused: has_overdue } }
+  Trust {
+    ..self,
+    credit: policy.demoted(@credit),
+    deadline_credit: policy.demoted(@deadline_credit),
+    is_paused: true,
+  }
+}
+
+// A shortfall costs a level, or as much credit as the missing cash if that's more. Otherwise a
+// false deposit that climbed two levels would keep one of them.
+pub fn Trust.after_shortfall(self, policy: Policy, missing: Amount) -> Trust {
+  claim policy.rank(result.credit) <= max(policy.rank(@credit) - 1, 0)
+  claim result.credit <= max(@credit - missing, 0)
+
+  Trust { ..self, credit: min(policy.demoted(@credit), max(@credit - missing, 0)) }
+}
+
+// A level that a rider once held, and the cash to hand in on time that would restore it.
+pub data LostLevel { rank: Size, name: Text, cash_needed: Amount }
+
+// Lists the nearest level first.
+pub fn Trust.lost_levels(self, policy: Policy) -> List<LostLevel> {
+  claim result.size == max(policy.rank(@best_credit) - policy.rank(@credit), 0)
+  claim every index, lost in result { lost.rank == policy.rank(@credit) + 1 + index }
+  claim every lost in result { lost.name == policy.levels[lost.rank].name }
+
+  // The cash that's named restores the level, and no less would.
+  claim every lost in result {
+    every cash: Amount {
+      (policy.rank(@credited(cash).credit) >= lost.rank) == (cash >= lost.cash_needed)
+    }
+  }
+
+  var lost_levels = List<LostLevel>()
+  for rank in policy.rank(@credit) + 1..policy.rank(@best_credit) + 1 {
+    level = policy.levels[rank]
+    lost_levels.push(LostLevel {
+      rank,
+      name: level.name,
+      cash_needed: level.credit_needed - @credit,
+    })
+  }
+
+  lost_levels
+}
