@@ -1,0 +1,41 @@
+// What the company reports, and why a report may be turned down.
+import ./money { Amount }
+
+// A parcel and a deposit slip are each named by an id that's unique across the company.
+pub type Action =
+  | pickup(parcel: Text, price: Amount)
+  | delivery(parcel: Text)  // The customer paid the price.
+  | refusal(parcel: Text)   // The customer turned the parcel away.
+  | deposit(slip: Text, amount: Amount)
+
+// Why a rider can't take a parcel.
+pub type Denial = paused(overdue: Amount) | over_ceiling(carrying: Amount, ceiling: Amount)
+
+pub Denial is Shown {
+  fn text(self) -> Text {
+    match self {
+      :paused(overdue) => "the rider is paused until {money.show(overdue)} is handed in"
+      :over_ceiling(carrying, ceiling) =>
+        "the price doesn't fit: {money.show(carrying)} of a {money.show(ceiling)} ceiling is in use"
+    }
+  }
+}
+
+pub type Rejection =
+  | denied(Denial)
+  | parcel_taken
+  | parcel_not_carried
+  | slip_reused
+  | more_than_held(held: Amount)
+
+pub Rejection is Shown {
+  fn text(self) -> Text {
+    match self {
+      :denied(denial) => "{denial}"
+      :parcel_taken => "the parcel is already with a rider, or delivered"
+      :parcel_not_carried => "the rider isn't carrying that parcel"
+      :slip_reused => "that deposit slip was used before"
+      :more_than_held(held) => "the rider holds only {money.show(held)}"
+    }
+  }
+}

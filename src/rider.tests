@@ -1,0 +1,72 @@
+import ./fixtures { hour, ladder }
+
+fn Rider.on(edit self, at: Int, action: Action) { @apply(ladder(), action, hour(at)) }
+
+fn Rider.collect(edit self, at: Int, parcel: Str, price: Amount) {
+  @on(at, :pickup(parcel, price))
+  @on(at, :delivery(parcel))
+}
+
+fn Rider.credit(self, at: Int) -> Amount { @trust_at(ladder(), hour(at)).credit }
+
+// Has just reached the top level, with two slips that are still uncounted.
+fn trusted_rider() -> Rider {
+  var rider = Rider.new()
+  rider.collect(0, "first", 100)
+  rider.on(0, :deposit("first slip", 100))
+  rider.collect(0, "second", 200)
+  rider.on(0, :deposit("second slip", 200))
+  rider
+}
+
+test "cash and undelivered parcels share the ceiling, to the kobo" {
+  var rider = Rider.new()
+  rider.collect(0, "a", 30)
+  rider.on(0, :pickup("b", 50))
+  expect rider.on(1, :pickup("c", 20.01)) fails :denied(:over_ceiling(80, 100))
+  rider.on(1, :pickup("c", 20))
+  expect rider.to_come == 70
+}
+
+test "a customer's refusal frees room, and collects nothing" {
+  var rider = Rider.new()
+  rider.on(0, :pickup("a", 100))
+  rider.on(1, :refusal("a"))
+  expect rider.denial(ladder(), 100, hour(1)) is none
+  expect rider.books == Books {}
+  expect rider.on(2, :delivery("a")) fails :parcel_not_carried
+}
+
+test "a deposit frees room and stops the clock, even if it's never counted" {
+  var rider = Rider.new()
+  rider.collect(0, "a", 90)
+  expect rider.on(4, :deposit("s", 90.01)) fails :more_than_held(90)
+  rider.on(4, :deposit("s", 90))
+  expect rider.denial(ladder(), 100, hour(100_000)) is none
+  expect rider.credit(100_000) == 90
+  expect rider.books == Books { collected: 90, awaiting: 90 }
+}
+
+test "a late rider loses one level, and is paused until all the overdue cash is in" {
+  var rider = trusted_rider()
+  rider.collect(0, "a", 50)
+  rider.on(0, :pickup("b", 20))
+  expect rider.credit(24) == 300 and rider.credit(25) == 100
+  expect rider.on(25, :pickup("c", 0)) fails :denied(:paused(50))
+  rider.on(26, :delivery("b"))
+  rider.on(27, :deposit("s", 49))
+  expect rider.on(27, :pickup("c", 1)) fails :denied(:paused(1))
+  rider.on(28, :deposit("t", 21))
+  rider.on(28, :pickup("c", 200))
+  expect rider.credit(28) == 120
+}
+
+test "a promotion doesn't move the deadline of cash that's already held" {
+  var rider = Rider.new()
+  rider.collect(0, "a", 90)
+  rider.on(0, :deposit("s", 90))
+  rider.collect(0, "b", 50)
+  rider.on(1, :deposit("t", 10))
+  rider.collect(1, "c", 5)
+  expect rider.pouch.collections.map(cash => cash.due) == [hour(4), hour(9)]
+}
