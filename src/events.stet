@@ -7,6 +7,7 @@ pub type Action =
   | delivery(parcel: Text)  // The customer paid the price.
   | refusal(parcel: Text)   // The customer turned the parcel away.
   | deposit(slip: Text, amount: Amount)
+  | count(slip: Text, counted: Amount)  // The hub found this much. Any less is a shortfall.
 
 // Why a rider can't take a parcel.
 pub type Denial = paused(overdue: Amount) | over_ceiling(carrying: Amount, ceiling: Amount)
@@ -27,6 +28,9 @@ pub type Rejection =
   | parcel_not_carried
   | slip_reused
   | more_than_held(held: Amount)
+  | slip_not_awaiting
+  | more_than_deposited(deposited: Amount)
+  | out_of_order
 
 pub Rejection is Shown {
   fn text(self) -> Text {
@@ -36,6 +40,9 @@ pub Rejection is Shown {
       :parcel_not_carried => "the rider isn't carrying that parcel"
       :slip_reused => "that deposit slip was used before"
       :more_than_held(held) => "the rider holds only {money.show(held)}"
+      :slip_not_awaiting => "the rider has no such deposit awaiting a count"
+      :more_than_deposited(deposited) => "the deposit was only {money.show(deposited)}"
+      :out_of_order => "that time is before the rider's last event"
     }
   }
 }

@@ -1,4 +1,5 @@
 import ./fixtures { hour, ladder }
+import ./books { Books }
 
 fn Rider.on(edit self, at: Int, action: Action) { @apply(ladder(), action, hour(at)) }
 
@@ -11,7 +12,7 @@ fn Rider.credit(self, at: Int) -> Amount { @trust_at(ladder(), hour(at)).credit 
 
 // Has just reached the top level, with two slips that are still uncounted.
 fn trusted_rider() -> Rider {
-  var rider = Rider.new()
+  var rider = Rider.new(hour(0))
   rider.collect(0, "first", 100)
   rider.on(0, :deposit("first slip", 100))
   rider.collect(0, "second", 200)
@@ -20,31 +21,31 @@ fn trusted_rider() -> Rider {
 }
 
 test "cash and undelivered parcels share the ceiling, to the kobo" {
-  var rider = Rider.new()
+  var rider = Rider.new(hour(0))
   rider.collect(0, "a", 30)
   rider.on(0, :pickup("b", 50))
   expect rider.on(1, :pickup("c", 20.01)) fails :denied(:over_ceiling(80, 100))
   rider.on(1, :pickup("c", 20))
-  expect rider.to_come == 70
+  expect rider.account.to_come == 70
 }
 
 test "a customer's refusal frees room, and collects nothing" {
-  var rider = Rider.new()
+  var rider = Rider.new(hour(0))
   rider.on(0, :pickup("a", 100))
   rider.on(1, :refusal("a"))
   expect rider.denial(ladder(), 100, hour(1)) is none
-  expect rider.books == Books {}
+  expect rider.account.books == Books {}
   expect rider.on(2, :delivery("a")) fails :parcel_not_carried
 }
 
 test "a deposit frees room and stops the clock, even if it's never counted" {
-  var rider = Rider.new()
+  var rider = Rider.new(hour(0))
   rider.collect(0, "a", 90)
   expect rider.on(4, :deposit("s", 90.01)) fails :more_than_held(90)
   rider.on(4, :deposit("s", 90))
   expect rider.denial(ladder(), 100, hour(100_000)) is none
   expect rider.credit(100_000) == 90
-  expect rider.books == Books { collected: 90, awaiting: 90 }
+  expect rider.account.books == Books { collected: 90, awaiting: 90 }
 }
 
 test "a late rider loses one level, and is paused until all the overdue cash is in" {
@@ -62,11 +63,43 @@ test "a late rider loses one level, and is paused until all the overdue cash is 
 }
 
 test "a promotion doesn't move the deadline of cash that's already held" {
-  var rider = Rider.new()
+  var rider = Rider.new(hour(0))
   rider.collect(0, "a", 90)
   rider.on(0, :deposit("s", 90))
   rider.collect(0, "b", 50)
   rider.on(1, :deposit("t", 10))
   rider.collect(1, "c", 5)
-  expect rider.pouch.collections.map(cash => cash.due) == [hour(4), hour(9)]
+  expect rider.account.pouch.collections.map(cash => cash.due) == [hour(4), hour(9)]
+}
+
+test "a full count changes only the books, however late it is" {
+  var rider = trusted_rider()
+  rider.on(1000, :count("first slip", 100))
+  expect rider.account.books == Books { collected: 300, confirmed: 100, awaiting: 200 }
+  expect rider.trust == trusted_rider().trust
+}
+
+test "a shortfall is written off once, and costs a level" {
+  var rider = trusted_rider()
+  expect rider.on(1, :count("second slip", 201)) fails :more_than_deposited(200)
+  rider.on(1, :count("second slip", 195))
+  expect rider.on(1, :count("second slip", 195)) fails :slip_not_awaiting
+  expect rider.account.books
+    == Books { collected: 300, confirmed: 195, awaiting: 100, written_off: 5 }
+  expect rider.credit(1) == 100
+}
+
+test "a rider who's left above a lowered ceiling can deliver, but takes nothing more" {
+  var rider = trusted_rider()
+  rider.on(1, :pickup("a", 400))
+  rider.on(2, :count("first slip", 99))
+  expect rider.on(2, :pickup("b", 0)) fails :denied(:over_ceiling(400, 200))
+  rider.on(3, :delivery("a"))
+  expect rider.account.pouch.collections[0].due == hour(27)
+}
+
+test "an event can't be dated before the last one" {
+  var rider = Rider.new(hour(0))
+  rider.on(2, :pickup("a", 1))
+  expect rider.on(1, :delivery("a")) fails :out_of_order
 }
