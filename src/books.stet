@@ -12,3 +12,13 @@ pub data Books {
 pub spec fn Books.is_balanced(self) -> Bool {
   @collected == @confirmed + @awaiting + @written_off + @held
 }
+
+pub fn Books.total(parts: [Books]) -> Books {
+  Books {
+    collected: parts.sum(part => part.collected),
+    confirmed: parts.sum(part => part.confirmed),
+    awaiting: parts.sum(part => part.awaiting),
+    written_off: parts.sum(part => part.written_off),
+    held: parts.sum(part => part.held),
+  }
+}

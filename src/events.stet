@@ -1,6 +1,8 @@
 // What the company reports, and why a report may be turned down.
 import ./money { Amount }
 
+pub data Event { at: Moment, rider: Text, action: Action }
+
 // A parcel and a deposit slip are each named by an id that's unique across the company.
 pub type Action =
   | pickup(parcel: Text, price: Amount)
@@ -31,6 +33,7 @@ pub type Rejection =
   | slip_not_awaiting
   | more_than_deposited(deposited: Amount)
   | out_of_order
+  | too_large
 
 pub Rejection is Shown {
   fn text(self) -> Text {
@@ -43,6 +46,7 @@ pub Rejection is Shown {
       :slip_not_awaiting => "the rider has no such deposit awaiting a count"
       :more_than_deposited(deposited) => "the deposit was only {money.show(deposited)}"
       :out_of_order => "that time is before the rider's last event"
+      :too_large => "the company's total would be too large to record"
     }
   }
 }

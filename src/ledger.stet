@@ -1,0 +1,90 @@
+// The library's front door: the whole company's riders, built up one event at a time.
+import ./books { Books }
+import ./events { Denial, Event, Rejection }
+import ./money { Amount, Naira }
+import ./policy { Policy }
+import ./rider { Rider }
+
+pub type Ledger {
+  pub readonly policy: Policy,
+  pub readonly riders: Map<Text, Rider> = Map(),
+  taken_parcels: Set<Text> = Set(),  // Those that are with a rider, or delivered.
+  used_slips: Set<Text> = Set(),
+  // No other total of cash or credit can exceed this one, so only this is checked for overflow.
+  collected: Amount = 0,
+}
+  claim @collected == @riders.values().sum(rider => rider.account.books.collected)
+
+pub fn Ledger.new(take policy: Policy) -> Ledger { Ledger { policy } }
+
+// Each rider's events have to come in order of time. A rider joins with their first pickup.
+pub fn Ledger.apply(edit self, event: Event) {
+  claim if fails { identical(self, old self) }
+  claim every name: Text {
+    name == event.rider or identical(@riders.get(name), (old @riders).get(name))
+  }
+
+  // Nobody who is late, or has too little room, is given a parcel.
+  claim if succeeds and event.action is :pickup(_, price) {
+    (old self).may_take(event.rider, price, event.at)
+  }
+
+  @check_id(event)
+  collected = @collected.checked_add(@cash_from(event)) else fail Rejection.too_large
+  if edit @riders.get(event.rider) is some(rider) {
+    rider.apply(@policy, event.action, event.at)
+  } else {
+    var newcomer = Rider.new(event.at)
+    newcomer.apply(@policy, event.action, event.at)
+    @riders[event.rider] = newcomer
+  }
+
+  @collected = collected
+  match event.action {
+    :pickup(parcel, _) => @taken_parcels.add(parcel)
+    :refusal(parcel) => @taken_parcels.swap_remove(parcel)  // It may be sent out again.
+    :deposit(slip, _) => @used_slips.add(slip)
+    :delivery(_) | :count(_, _) => {}
+  }
+}
+
+fn Ledger.check_id(self, event: Event) {
+  match event.action {
+    :pickup(parcel, _) => if @taken_parcels.has(parcel) { fail Rejection.parcel_taken }
+    :deposit(slip, _) => if @used_slips.has(slip) { fail Rejection.slip_reused }
+    :delivery(_) | :refusal(_) | :count(_, _) => {}
+  }
+}
+
+// Returns the cash that the event would collect.
+fn Ledger.cash_from(self, event: Event) -> Amount {
+  if event.action is :delivery(parcel)
+      and @riders.get(event.rider) is some(rider)
+      and rider.account.parcels.get(parcel) is some(price) {
+    return price
+  }
+
+  0
+}
+
+pub spec fn Ledger.may_take(self, name: Str, price: Amount, now: Moment) -> Bool {
+  rider = @riders.get(name) else return price <= @policy.levels[0].ceiling
+  rider.may_take(@policy, price, now)
+}
+
+// Returns why the rider can't take a parcel at this price, or none if they can. Someone who has no
+// events yet is at the first level.
+pub fn Ledger.denial(self, name: Str, price: Amount, now: Moment) -> Denial? {
+  claim fails == (@riders.get(name) is some(rider) and now < rider.last_event)
+  claim if succeeds { (result is none) == @may_take(name, price, now) }
+
+  rider = @riders.get(name) else return Rider.new(now).denial(@policy, price, now)
+  if now < rider.last_event { fail Rejection.out_of_order }
+  rider.denial(@policy, price, now)
+}
+
+pub fn Ledger.books(self) -> Books {
+  claim result.is_balanced() and result.collected == @collected
+
+  Books.total(@riders.map((_, rider) => rider.account.books))
+}

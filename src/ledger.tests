@@ -1,0 +1,62 @@
+import ./events { Action }
+import ./fixtures { hour, ladder }
+import ./money { Naira }
+import ./policy { Level }
+
+fn Ledger.on(edit self, at: Int, rider: Str, action: Action) {
+  @apply(Event { at: hour(at), rider, action })
+}
+
+test "a parcel is with one rider at a time, and is paid for once" {
+  var ledger = Ledger.new(ladder())
+  ledger.on(0, "ada", :pickup("a", 60))
+  expect ledger.on(0, "bayo", :pickup("a", 60)) fails :parcel_taken
+  expect ledger.on(0, "bayo", :delivery("a")) fails :parcel_not_carried
+  expect not ledger.riders.has("bayo")
+  ledger.on(1, "ada", :refusal("a"))
+  ledger.on(2, "bayo", :pickup("a", 60))
+  ledger.on(3, "bayo", :delivery("a"))
+  expect ledger.on(3, "bayo", :delivery("a")) fails :parcel_not_carried
+  expect ledger.on(4, "ada", :pickup("a", 60)) fails :parcel_taken
+  expect ledger.books() == Books { collected: 60, held: 60 }
+}
+
+test "a slip can't be used again, even after its count" {
+  var ledger = Ledger.new(ladder())
+  for rider in ["ada", "bayo"] {
+    ledger.on(0, rider, :pickup("for {rider}", 50))
+    ledger.on(0, rider, :delivery("for {rider}"))
+  }
+
+  ledger.on(1, "ada", :deposit("s", 20))
+  expect ledger.on(1, "bayo", :deposit("s", 20)) fails :slip_reused
+  expect ledger.on(1, "bayo", :count("s", 20)) fails :slip_not_awaiting
+  ledger.on(2, "ada", :count("s", 15))
+  expect ledger.on(3, "ada", :deposit("s", 20)) fails :slip_reused
+  expect ledger.books() == Books { collected: 100, confirmed: 15, written_off: 5, held: 80 }
+}
+
+test "someone with no events is at the first level" {
+  expect Ledger.new(ladder()).denial("ada", 100, hour(0)) is none
+  expect Ledger.new(ladder()).denial("ada", 100.01, hour(0)) == :over_ceiling(0, 100)
+}
+
+test "a date far in the future holds up no other rider" {
+  var ledger = Ledger.new(ladder())
+  ledger.on(9_000_000, "ada", :pickup("a", 60))
+  expect ledger.denial("ada", 1, hour(0)) fails :out_of_order
+  ledger.on(0, "bayo", :pickup("b", 60))
+}
+
+test "the largest amounts don't overflow" {
+  most = Naira.units(Int.max_value())
+  level = Level { name: "only", ceiling: most, deadline: 1h, credit_needed: 0 }
+  var ledger = Ledger.new(Policy.new([level]))
+  ledger.on(0, "ada", :pickup("a", most))
+  expect ledger.on(0, "ada", :pickup("b", most)) fails :denied(_)
+  ledger.on(0, "bayo", :pickup("b", 0.01))
+  ledger.on(0, "ada", :delivery("a"))
+  ledger.on(0, "ada", :deposit("s", most))
+  expect ledger.on(0, "bayo", :delivery("b")) fails :too_large
+  expect ledger.books() == Books { collected: most, awaiting: most }
+}
