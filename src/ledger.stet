@@ -4,6 +4,7 @@ import ./events { Denial, Event, Rejection }
 import ./money { Amount, Naira }
 import ./policy { Policy }
 import ./rider { Rider }
+import ./status { Status }
 
 pub type Ledger {
   pub readonly policy: Policy,
@@ -81,6 +82,13 @@ pub fn Ledger.denial(self, name: Str, price: Amount, now: Moment) -> Denial? {
   rider = @riders.get(name) else return Rider.new(now).denial(@policy, price, now)
   if now < rider.last_event { fail Rejection.out_of_order }
   rider.denial(@policy, price, now)
+}
+
+// Returns none for someone who has no events.
+pub fn Ledger.status(self, name: Str, now: Moment) -> Status? {
+  rider = try @riders.get(name)
+  if now < rider.last_event { fail Rejection.out_of_order }
+  Status.of(rider, @policy, now)
 }
 
 pub fn Ledger.books(self) -> Books {

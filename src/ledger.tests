@@ -60,3 +60,24 @@ test "the largest amounts don't overflow" {
   expect ledger.on(0, "bayo", :delivery("b")) fails :too_large
   expect ledger.books() == Books { collected: most, awaiting: most }
 }
+
+test "doing what the status says restores a lost level, and a kobo less doesn't" {
+  var ledger = Ledger.new(ladder())
+  ledger.on(0, "ada", :pickup("a", 100))
+  ledger.on(0, "ada", :delivery("a"))
+  ledger.on(0, "ada", :deposit("s", 100))
+  ledger.on(0, "ada", :pickup("b", 30))
+  ledger.on(0, "ada", :pickup("c", 150))
+  ledger.on(0, "ada", :delivery("b"))
+  ledger.on(7, "ada", :delivery("c"))
+  expect ledger.status("ada", hour(6)) fails :out_of_order
+  expect ledger.status("bayo", hour(9)) is none
+
+  paused = ledger.status("ada", hour(9)) else panic("ada has events")
+  expect paused.is_paused and paused.level == "new"
+  [lost] = paused.lost_levels else panic("one level was lost")
+  ledger.on(9, "ada", :deposit("t", paused.overdue + lost.cash_needed - 0.01))
+  expect ledger.status("ada", hour(9)) is some(nearly) and nearly.level == "new"
+  ledger.on(9, "ada", :deposit("u", 0.01))
+  expect ledger.status("ada", hour(9)) is some(restored) and restored.level == lost.name
+}

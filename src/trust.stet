@@ -59,11 +59,21 @@ pub fn Trust.after_shortfall(self, policy: Policy, missing: Amount) -> Trust {
   Trust { ..self, credit: min(policy.demoted(@credit), max(@credit - missing, 0)) }
 }
 
-// A level that a rider once held, and the cash to hand in on time that would restore it.
-pub data LostLevel { rank: Size, name: Text, cash_needed: Amount }
+// A higher level, and the cash to hand in on time that would reach it.
+pub data Goal { rank: Size, name: Text, cash_needed: Amount }
 
-// Lists the nearest level first.
-pub fn Trust.lost_levels(self, policy: Policy) -> List<LostLevel> {
+fn Trust.goal(self, policy: Policy, rank: Size) -> Goal {
+  level = policy.levels[rank]
+  Goal { rank, name: level.name, cash_needed: level.credit_needed - @credit }
+}
+
+pub fn Trust.next_level(self, policy: Policy) -> Goal? {
+  rank = policy.rank(@credit) + 1
+  if rank < policy.levels.size { @goal(policy, rank) } else { none }
+}
+
+// Lists the levels that the rider has reached and since lost, nearest first.
+pub fn Trust.lost_levels(self, policy: Policy) -> List<Goal> {
   claim result.size == max(policy.rank(@best_credit) - policy.rank(@credit), 0)
   claim every index, lost in result { lost.rank == policy.rank(@credit) + 1 + index }
   claim every lost in result { lost.name == policy.levels[lost.rank].name }
@@ -75,14 +85,9 @@ pub fn Trust.lost_levels(self, policy: Policy) -> List<LostLevel> {
     }
   }
 
-  var lost_levels = List<LostLevel>()
+  var lost_levels = List<Goal>()
   for rank in policy.rank(@credit) + 1..policy.rank(@best_credit) + 1 {
-    level = policy.levels[rank]
-    lost_levels.push(LostLevel {
-      rank,
-      name: level.name,
-      cash_needed: level.credit_needed - @credit,
-    })
+    lost_levels.push(@goal(policy, rank))
   }
 
   lost_levels

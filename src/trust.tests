@@ -26,7 +26,7 @@ test "a false deposit keeps none of the levels that it climbed" {
 test "each lost level says what would restore it" {
   trust = Trust.new().credited(300).after_shortfall(ladder(), 300).credited(30)
   expect trust.lost_levels(ladder()) == [
-    LostLevel { rank: 1, name: "steady", cash_needed: 70 },
-    LostLevel { rank: 2, name: "trusted", cash_needed: 270 },
+    Goal { rank: 1, name: "steady", cash_needed: 70 },
+    Goal { rank: 2, name: "trusted", cash_needed: 270 },
   ]
 }
