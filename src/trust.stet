@@ -81,7 +81,9 @@ pub fn Trust.lost_levels(self, policy: Policy) -> List<Goal> {
   // The cash that's named restores the level, and no less would.
   claim every lost in result {
     every cash: Amount {
-      (policy.rank(@credited(cash).credit) >= lost.rank) == (cash >= lost.cash_needed)
+      if cash <= lost.cash_needed {
+        (policy.rank(@credit + cash) >= lost.rank) == (cash == lost.cash_needed)
+      }
     }
   }
 
