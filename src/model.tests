@@ -1,0 +1,154 @@
+// Compares the ledger with a slow model that shares none of its logic. The model keeps each naira
+// as a coin of its own, and looks for late riders every hour, where the ledger waits to be asked.
+import random
+import ./books { Books }
+import ./events { Action, Event }
+import ./fixtures { hour }
+import ./ledger { Ledger }
+import ./money { Naira }
+import ./policy { Level, Policy }
+import ./status { Status }
+
+const ceilings = [8, 14, 25]
+const deadline_hours = [9, 20, 6]  // They rise and fall, so cash comes due out of order.
+const starts = [0, 10, 25]
+
+type Place = held(due: Int) | on_slip(Text) | confirmed | written_off
+
+type Model {
+  coins: List<Place> = [],
+  parcels: Map<Text, Int> = Map(),
+  slips: List<Text> = [],
+  credit: Int = 0,
+  credit_without_shortfalls: Int = 0,
+  best_level: Int = 0,
+  is_paused: Bool = false,
+}
+
+fn level_of(credit: Int) -> Int { starts.count(start => start <= credit) - 1 }
+
+fn one_level_down(credit: Int) -> Int {
+  if level_of(credit) == 2 { starts[1] } else { 0 }
+}
+
+fn Model.held(self) -> Int { @coins.count(coin => coin is :held(_)) }
+
+fn Model.late(self, now: Int) -> Int { @coins.count(coin => coin is :held(due) and due < now) }
+
+fn Model.on_slip(self, slip: Str) -> Int { @coins.count(coin => coin == :on_slip(slip)) }
+
+fn Model.tick(edit self, now: Int) {
+  if @late(now) > 0 and not @is_paused {
+    @credit = one_level_down(@credit)
+    @credit_without_shortfalls = one_level_down(@credit_without_shortfalls)
+  }
+
+  @is_paused = @late(now) > 0
+}
+
+fn Model.hand_in_coin(edit self, slip: Str, now: Int) {
+  dues = @coins.filter_map(coin => if coin is :held(due) { some(due) } else { none })
+  soonest = dues.min() else panic("a coin is held")
+  position = @coins.find(:held(soonest)) else panic("that coin is held")
+  @coins[position] = :on_slip(slip)
+  if soonest >= now {
+    @credit += 1
+    @credit_without_shortfalls += 1
+    @best_level = max(@best_level, level_of(@credit))
+  }
+}
+
+// Takes a random step, and returns it with whether it was allowed.
+fn Model.step(edit self, edit rng: random.Rng, id: Str, now: Int) -> (Action, Bool) {
+  kind = rng.below(10)
+  if kind < 3 and rng.choice(@parcels.keys()) is some(parcel) {
+    price = @parcels.swap_remove(parcel) else panic("it's carried")
+    if rng.below(5) == 0 { return (:refusal(parcel), true) }
+    @coins.grow_by(price, :held(now + deadline_hours[level_of(@credit_without_shortfalls)]))
+    return (:delivery(parcel), true)
+  }
+
+  if kind is 3 | 4 {
+    amount = if rng.below(2) == 0 { @held() } else { rng.below(@held() + 2) }
+    if amount > @held() { return (:deposit(id, Naira(amount)), false) }
+    for _ in 0..amount { @hand_in_coin(id, now) }
+    @slips.push(id)
+    return (:deposit(id, Naira(amount)), true)
+  }
+
+  if kind is 5 | 6 and not @slips.is_empty() {
+    slip = copy @slips[rng.below(@slips.size)]
+    counted = if rng.below(5) > 0 { @on_slip(slip) } else { rng.below(@on_slip(slip) + 2) }
+    return (:count(slip, Naira(counted)), @count(slip, counted))
+  }
+
+  price = rng.below(9)
+  carrying = @held() + @parcels.values().sum()
+  is_allowed = not @is_paused and carrying + price <= ceilings[level_of(@credit)]
+  if is_allowed { @parcels[id] = price }
+  (:pickup(id, Naira(price)), is_allowed)
+}
+
+fn Model.count(edit self, slip: Str, counted: Int) -> Bool {
+  missing = @on_slip(slip) - counted
+  if missing < 0 { return false }
+  for nth in 0..counted + missing {
+    position = @coins.find(:on_slip(slip)) else panic("the slip has that many coins")
+    @coins[position] = if nth < counted { :confirmed } else { :written_off }
+  }
+
+  if missing > 0 {
+    @credit = max(0, min(one_level_down(@credit), @credit - missing))
+  }
+
+  @slips.retain(other => other != slip)
+  true
+}
+
+fn Model.expect_status(self, status: Status, now: Int) {
+  level = level_of(@credit)
+  expect status.credit == Naira(@credit) and status.ceiling == Naira(ceilings[level])
+  expect status.deadline == deadline_hours[level_of(@credit_without_shortfalls)] * 1h
+  expect status.is_paused == @is_paused and status.overdue == Naira(@late(now))
+  expect status.to_come == Naira(@parcels.values().sum())
+  gaps = starts[level + 1..].map(start => Naira(start - @credit))
+  expect status.next_level.map(goal => Naira(goal.cash_needed)) == gaps.first()
+  expect status.lost_levels.map(goal => Naira(goal.cash_needed)) == gaps[..@best_level - level]
+  expect status.books == Books {
+    collected: Naira(@coins.size),
+    confirmed: Naira(@coins.count(coin => coin is :confirmed)),
+    awaiting: Naira(@coins.count(coin => coin is :on_slip(_))),
+    written_off: Naira(@coins.count(coin => coin is :written_off)),
+    held: Naira(@held()),
+  }
+}
+
+test "two riders' week matches the model, hour by hour" (seed: u64) {
+  levels = List.filled_by(3, rank => Level {
+    name: "level {rank}",
+    ceiling: Naira(ceilings[rank]),
+    deadline: deadline_hours[rank] * 1h,
+    credit_needed: Naira(starts[rank]),
+  })
+
+  var ledger = Ledger.new(Policy.new(levels)), rng = random.new(seed)
+  var models = [Model {}, Model {}]
+  for now in 0..168 {
+    for index, rider in ["ada", "bayo"] {
+      edit model = models[index]
+      model.tick(now)
+      for nth in 0..rng.below(3) {
+        (action, is_allowed) = model.step(edit rng, "{rider} {now} {nth}", now)
+        var is_accepted = true
+        ledger.apply(Event { at: hour(now), rider, action }) catch _ { is_accepted = false }
+        expect is_accepted == is_allowed
+        model.tick(now)
+      }
+
+      match ledger.status(rider, hour(now)) {
+        some(status) => model.expect_status(status, now)
+        none => expect model == Model {}
+      }
+    }
+  }
+}
