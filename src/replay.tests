@@ -1,0 +1,42 @@
+import ./books { Books }
+import ./events { Action }
+import ./fixtures { hour, ladder }
+
+fn ada(at: Int, take action: Action) -> Event { Event { at: hour(at), rider: "ada", action } }
+
+test "a deposit that's uploaded late counts from when it was made" {
+  log = [
+    ada(0, :pickup("a", 80)),
+    ada(0, :delivery("a")),
+    ada(9, :pickup("b", 100)),
+    ada(3, :deposit("s", 80)),
+  ]
+  expect Replay.of(ladder(), log, hour(9)).rejected.is_empty()
+  expect Replay.of(ladder(), log, hour(2)).ledger.books() == Books { collected: 80, held: 80 }
+  expect Replay.of(ladder(), log, hour(3)).ledger.books() == Books { collected: 80, awaiting: 80 }
+}
+
+test "a rejected event is listed, and the replay goes on" {
+  log = [ada(2, :delivery("a")), ada(1, :pickup("a", 80)), ada(0, :pickup("b", 101))]
+  replay = Replay.of(ladder(), log, hour(2))
+  expect replay.rejected == [Rejected { index: 2, reason: :denied(:over_ceiling(0, 100)) }]
+  expect replay.ledger.books().held == 80
+}
+
+test "whenever the hub counts, and whatever it finds, the rider is late at the same moment" {
+  log = [
+    ada(0, :pickup("a", 100)),
+    ada(0, :delivery("a")),
+    ada(1, :deposit("s", 100)),
+    ada(2, :pickup("b", 50)),
+    ada(5, :delivery("b")),
+    ada(each(1..20), :count("s", each(100, 99, 0))),
+  ]
+  now = each(5..20)
+  ledger = Replay.of(ladder(), log, hour(now)).ledger
+  expect ledger.status("ada", hour(now)) is some(status) and status.is_paused == (now > 13)
+}
+
+test "an empty log has empty books" {
+  expect Replay.of(ladder(), [], hour(0)).ledger.books() == Books {}
+}
