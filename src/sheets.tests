@@ -1,0 +1,51 @@
+import ./fixtures { hour, three_levels }
+
+const levels_header = "level,ceiling,deadline,credit_needed\n"
+const events_header = "at,rider,event,id,amount\n"
+
+test "levels are read, with spaces around cells" {
+  rows = "new,100,4h,0\nsteady, 200.00, 480m, 100\r\ntrusted,400,1d,300"
+  expect read_policy(levels_header + rows).levels == three_levels()
+}
+
+test "a level needs a name and a deadline" {
+  row = each(",100,4h,0", "new,100,soon,0", "new,100,4,0", "new,100,0s,0", "new,100,-1h,0")
+  expect read_policy(levels_header + row) fails BadRow { line: 2, .. }
+}
+
+test "each kind of event is read, with its line" {
+  log = read_events(
+    events_header + """
+      1970-01-01T02:00:00+01:00,ada,pickup,a,10.50
+
+      1970-01-01T01:00:00Z,ada,delivery,a,
+      1970-01-01T01:00:00Z,ada,refusal,b,
+      1970-01-01T01:00:00Z,ada,deposit,s,10
+      1970-01-01T01:00:00Z,ada,count,s,0
+      """
+  )
+  expect log.lines == [2, 4, 5, 6, 7]
+  expect log.events.all(event => event.at == hour(1) and event.rider == "ada")
+  expect log.events.map(event => event.action)
+    == [:pickup("a", 10.5), :delivery("a"), :refusal("b"), :deposit("s", 10), :count("s", 0)]
+}
+
+test "an amount is never rounded, negative or too large" {
+  amount = each("-1", "0.001", "ten", "100000000000000000")
+  expect read_events(
+    "{events_header}2027-01-04T08:00:00Z,ada,pickup,a,{amount}"
+  ) fails csv.RecordError { line: 2, column: "amount", .. }
+}
+
+test "a time has to give its offset" {
+  expect read_events("{events_header}2027-01-04T08:00:00,ada,pickup,a,1") fails csv.RecordError {
+    line: 2,
+    column: "at",
+    ..,
+  }
+}
+
+test "an event has the cells that its kind needs, and no others" {
+  cells = each(",pickup,a,1", "ada,pickup,,1", "ada,count,s,", "ada,delivery,a,1")
+  expect read_events("{events_header}2027-01-04T08:00:00Z,{cells}") fails BadRow { line: 2, .. }
+}
