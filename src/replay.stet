@@ -2,11 +2,16 @@
 import ./events { Event, Rejection }
 import ./ledger { Ledger }
 import ./policy { Policy }
+import ./status { Status }
 
 // An event that changed nothing. `index` is its position in the log as it was given.
 pub data Rejected { index: Size, reason: Rejection }
 
-pub data Replay { ledger: Ledger, rejected: List<Rejected> }
+pub type Replay {
+  pub readonly ledger: Ledger,
+  pub readonly until: Moment,
+  pub readonly rejected: List<Rejected>,
+}
 
 // Applies the events up to and including `until`, in order of time. Ties keep the log's order.
 pub fn Replay.of(take policy: Policy, log: [Event], until: Moment) -> Replay {
@@ -18,5 +23,9 @@ pub fn Replay.of(take policy: Policy, log: [Event], until: Moment) -> Replay {
     ledger.apply(log[index]) catch reason { rejected.push(Rejected { index, reason }) }
   }
 
-  Replay { ledger, rejected }
+  Replay { ledger, until, rejected }
+}
+
+pub fn Replay.status(self, name: Str) -> Status? {
+  @ledger.status(name, @until) catch _ { panic("no later event was applied") }
 }

@@ -1,0 +1,59 @@
+// The command's answers, as text for people.
+import printf
+import time
+import unicode { Align }
+import ./books { Books }
+import ./events { Event }
+import ./money { show }
+import ./replay { Replay }
+
+// Lagos is an hour ahead of UTC all year.
+const lagos_offset_minutes = 60
+
+fn lagos_time(moment: Moment) -> Text {
+  // A Timestamp would pull a deadline that's past the year 9999 back into it.
+  if moment.ms() > time.max_millis { return "{moment}" }
+  time.Timestamp.of(moment).format_with_offset(lagos_offset_minutes)
+}
+
+// Names and ids come from the log, so they mustn't be able to control a terminal.
+fn page(lines: [Text]) -> Text {
+  lines.map(line => printf.replace_control_chars(line)).join("\n")
+}
+
+fn books_line(books: Books) -> Text {
+  "Collected {show(books.collected)} = confirmed {show(books.confirmed)}"
+    + " + awaiting {show(books.awaiting)} + written off {show(books.written_off)}"
+    + " + held {show(books.held)}"
+}
+
+pub fn company(replay: Replay, log: [Event]) -> Text {
+  var rows: List<List<Text>> = [
+    ["Rider", "Level", "State", "Ceiling", "Held", "To come", "Overdue"],
+  ]
+  for name in replay.ledger.riders.keys().sorted() {
+    status = replay.status(name) else panic("the name came from the ledger")
+    rows.push([
+      name,
+      status.level,
+      if status.is_paused { "paused" } else { "active" },
+      show(status.ceiling),
+      show(status.books.held),
+      show(status.to_come),
+      show(status.overdue),
+    ])
+  }
+
+  var footer: List<Text> = ["", books_line(replay.ledger.books())]
+  for rejected in replay.rejected {
+    event = log[rejected.index]
+    if rejected.reason is :denied(denial) and event.action is :pickup(parcel, price) {
+      footer.push(
+        "Refused {parcel} ({show(price)}) to {event.rider} at {lagos_time(event.at)}: {denial}"
+      )
+    }
+  }
+
+  alignments: List<Align> = [:left, :left, :left, :right, :right, :right, :right]
+  "As of {lagos_time(replay.until)}\n\n" + unicode.format_table(rows, alignments) + page(footer)
+}
