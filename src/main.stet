@@ -3,6 +3,7 @@ import cli
 import io
 import system
 import time
+import ./money { Amount }
 import ./replay { Replay }
 import ./report
 import ./sheets { EventLog }
@@ -17,9 +18,12 @@ data Options {
 
 type Command =
   | report  // list every rider, the company's cash and the refused pickups
+  | rider(name: Text)  // show a rider's cash, and what would restore a lost level
+  | can_take(name: Text, price: Amount)  // say whether a rider can take another parcel
 
 Options is cli.Cli { at as "--at TIME", command as "COMMAND" }
 
+const exit_no: u8 = 1
 const exit_bad_input: u8 = 2
 const exit_log_has_mistakes: u8 = 3
 
@@ -40,6 +44,23 @@ fn report_mistakes(replay: Replay, log: EventLog) -> Bool {
 fn answer(command: Command, replay: Replay, log: EventLog) -> u8 {
   match command {
     :report => Console.print(report.company(replay, log.events))
+    :rider(name) => {
+      status = replay.status(name) else {
+        complain("{name} hasn't taken a parcel yet")
+        return exit_no
+      }
+
+      Console.print(report.rider(name, status, replay.until))
+    }
+    :can_take(name, price) => {
+      if replay.denial(name, price) is some(denial) {
+        Console.print("no: {denial}")
+        return exit_no
+      }
+
+      // This shows up a misspelled name, which would otherwise get a paused rider a yes.
+      Console.print(if replay.ledger.riders.has(name) { "yes" } else { "yes, as a new rider" })
+    }
   }
 
   0

@@ -79,3 +79,44 @@ test "a damaged log is answered or turned down, and never crashes" (position: u1
     expect outcome.stderr.is_empty() == (outcome.exit_code == 0)
   })
 }
+
+test "a paused rider is told how to resume, and how to restore their level" with scenarios {
+  expected = """
+    bayo, as of 2027-01-05T08:30:00+01:00
+    Level starter, with ₦0.00 of credit
+    May carry ₦30,000.00, and has 6h0m0s to hand in new cash
+    Collected ₦70,500.00 = confirmed ₦52,000.00 + awaiting ₦0.00 + written off ₦0.00 + held ₦18,500.00
+      P5: ₦18,500.00, held for 17h30m0s, overdue since 2027-01-05T03:00:00+01:00
+    To come from undelivered parcels: ₦0.00
+    Paused. To resume, hand in the overdue ₦18,500.00.
+    To restore steady, hand in another ₦50,000.00 on time.
+
+    """
+  with_demo(() => {
+    expect run("rider bayo") == CommandResult { stdout: expected }
+    expect run("rider ada").stdout
+      .ends_with("To reach trusted, hand in another ₦197,000.00 on time.\n")
+    expect run("rider dayo")
+      == CommandResult { exit_code: 1, stderr: "courier-trust: dayo hasn't taken a parcel yet\n" }
+  })
+}
+
+test "can-take says yes, or why not" with scenarios {
+  too_much = "no: the price doesn't fit: ₦45,000.00 of a ₦80,000.00 ceiling is in use\n"
+  paused = "no: the rider is paused until ₦18,500.00 is handed in\n"
+  with_demo(() => {
+    expect run("can-take ada 35000") == CommandResult { stdout: "yes\n" }
+    expect run("can-take ada 35000.01") == CommandResult { exit_code: 1, stdout: too_much }
+    expect run("can-take bayo 1") == CommandResult { exit_code: 1, stdout: paused }
+    expect run("can-take dayo 30000") == CommandResult { stdout: "yes, as a new rider\n" }
+    expect run("can-take ada -1").exit_code == 2
+  })
+}
+
+test "a name in the log can't control the terminal" with scenarios {
+  with_demo(() => {
+    rows = "2027-01-05T08:00:00Z,\u{1b}x,pickup,a,1\n2027-01-05T08:00:00Z,\u{1b}x,pickup,b,99999\n"
+    write_file("events", concat([demo_events, rows]))
+    expect run("report").stdout.count("\u{fffd}x") == 2
+  })
+}

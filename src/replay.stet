@@ -1,6 +1,7 @@
 // Builds a ledger from a log whose events may be in any order, as when a hub uploads its day late.
-import ./events { Event, Rejection }
+import ./events { Denial, Event, Rejection }
 import ./ledger { Ledger }
+import ./money { Amount }
 import ./policy { Policy }
 import ./status { Status }
 
@@ -28,4 +29,8 @@ pub fn Replay.of(take policy: Policy, log: [Event], until: Moment) -> Replay {
 
 pub fn Replay.status(self, name: Str) -> Status? {
   @ledger.status(name, @until) catch _ { panic("no later event was applied") }
+}
+
+pub fn Replay.denial(self, name: Str, price: Amount) -> Denial? {
+  @ledger.denial(name, price, @until) catch _ { panic("no later event was applied") }
 }

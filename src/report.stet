@@ -6,6 +6,7 @@ import ./books { Books }
 import ./events { Event }
 import ./money { show }
 import ./replay { Replay }
+import ./status { Status }
 
 // Lagos is an hour ahead of UTC all year.
 const lagos_offset_minutes = 60
@@ -56,4 +57,40 @@ pub fn company(replay: Replay, log: [Event]) -> Text {
 
   alignments: List<Align> = [:left, :left, :left, :right, :right, :right, :right]
   "As of {lagos_time(replay.until)}\n\n" + unicode.format_table(rows, alignments) + page(footer)
+}
+
+pub fn rider(name: Str, status: Status, now: Moment) -> Text {
+  var lines: List<Text> = [
+    "{name}, as of {lagos_time(now)}",
+    "Level {status.level}, with {show(status.credit)} of credit",
+    "May carry {show(status.ceiling)}, and has {time.format_duration(status.deadline)} to hand in new cash",
+    books_line(status.books),
+  ]
+  for cash in status.collections {
+    age = time.format_duration(cash.age(now))
+    state = if cash.is_overdue(now) { "overdue since" } else { "due" }
+    lines.push(
+      "  {cash.parcel}: {show(cash.amount)}, held for {age}, {state} {lagos_time(cash.due)}"
+    )
+  }
+
+  lines.push("To come from undelivered parcels: {show(status.to_come)}")
+  page(lines + advice(status))
+}
+
+fn advice(status: Status) -> List<Text> {
+  var lines = List<Text>()
+  if status.is_paused {
+    lines.push("Paused. To resume, hand in the overdue {show(status.overdue)}.")
+  }
+
+  for lost in status.lost_levels {
+    lines.push("To restore {lost.name}, hand in another {show(lost.cash_needed)} on time.")
+  }
+
+  if status.lost_levels.is_empty() and status.next_level is some(next) {
+    lines.push("To reach {next.name}, hand in another {show(next.cash_needed)} on time.")
+  }
+
+  lines
 }
