@@ -46,6 +46,14 @@ pub data EventLog { events: List<Event> = [], lines: List<Int> = [] }
 
 pub fn read_events(text: Str) -> EventLog {
   var reader = csv.named_reader(text, ','), log = EventLog {}
+
+  // A failed export mustn't pass for a log with no events, in which nobody owes anything.
+  for column in ["at", "rider", "event", "id", "amount"] {
+    if not reader.names.any(name => name.trim() == column) {
+      fail BadRow { line: reader.line, reason: "the header has no column named '{column}'" }
+    }
+  }
+
   while reader.next() {
     line = reader.line
     row = reader.decode<EventRow>(csv.RecordOptions { trim_cells: true })

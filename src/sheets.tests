@@ -49,3 +49,9 @@ test "an event has the cells that its kind needs, and no others" {
   cells = each(",pickup,a,1", "ada,pickup,,1", "ada,count,s,", "ada,delivery,a,1")
   expect read_events("{events_header}2027-01-04T08:00:00Z,{cells}") fails BadRow { line: 2, .. }
 }
+
+test "a log may have no events, but it needs its header" {
+  expect read_events(events_header).events.is_empty()
+  text = each("", "at,rid", "2027-01-04T08:00:00Z,ada,pickup,a,1\n")
+  expect read_events(text) fails BadRow { line: 1, .. }
+}
