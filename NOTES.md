@@ -28,3 +28,21 @@ SPEC.md leaves these open. Each has the answer that the program uses today.
 5. Only cash handed in on time raises a level, and only lateness or a shortfall lowers one.
 6. What a rider is told would restore a lost level does restore it, and no less would.
 7. Nothing is counted twice, and an event that's rejected changes nothing.
+
+## Other rules
+- A rider joins at the first level, with their first accepted pickup. Names and ids are compared
+  exactly, so "Ada" and "ada" are two riders.
+- A collection's deadline is fixed at delivery, and no change of level moves it. It runs through
+  nights and weekends. Cash handed in at the very deadline is on time, and there's no grace after it.
+- A deposit pays the cash that's due soonest, so overdue cash goes first.
+- Losing a level sets credit to the start of the level below, or to 0 at the first level.
+- A pause costs one level, however long it lasts and however many collections fall overdue in it.
+- Each short count costs a level, however small it is, or as much credit as the missing cash if
+  that's more. A full count changes only the books.
+- A rider who's paused, or left above a lowered ceiling, can still deliver and deposit, but takes no
+  parcel, not even a prepaid one.
+- A refused pickup didn't happen, so a later delivery of that parcel is a mistake in the log.
+- A parcel that a customer refused may be sent out again. A delivered parcel's id and a slip's id
+  can't be used again, by any rider or hub.
+- A `Ledger` rejects an event or a question that's dated before that rider's last accepted event.
+- The command prints times as they are in Lagos. A log with no events is answered as of the present.
