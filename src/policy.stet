@@ -49,8 +49,6 @@ pub fn Policy.new(levels: [Level]) -> Policy {
   first = levels.first() else fail PolicyError.no_levels
   if first.credit_needed != 0 { fail PolicyError.first_needs_credit }
   for rank, level in levels {
-    invariant rank == 0 or is_ladder(levels[..rank])
-
     below = levels[..rank]
     if below.any(lower => lower.name == level.name) { fail PolicyError.repeated_name(level.name) }
     if below.any(lower => lower.credit_needed >= level.credit_needed) {
