@@ -82,7 +82,8 @@ These hold for every input to the library, in calls that return.
 ## What's only tested or checked
 
 - A coin-by-coin model checks which deadline a collection gets, which total each naira is in, how
-  much credit a demotion leaves and which levels count as lost.
+  much credit a demotion leaves and which levels count as lost. It also checks that the ledger
+  passes each event to its rider, and that `status` passes on the credit and the lost levels.
 - Examples check that a parcel or a slip isn't used twice, the order of a replay, the reading of CSV
   and all that the command prints.
 - Overflow is checked at run time. An amount or a company total that's too large is rejected.

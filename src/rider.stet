@@ -18,6 +18,7 @@ pub fn Rider.new(now: Moment) -> Rider { Rider { last_event: now } }
 
 pub fn Rider.trust_at(self, policy: Policy, now: Moment) -> Trust {
   claim result.is_paused == @is_late(now)
+  claim result.credit <= @trust.credit
   claim if @is_late(now) and not @is_late(@last_event) {
     policy.rank(result.credit) == max(policy.rank(@trust.credit) - 1, 0)
   } else {
