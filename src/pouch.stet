@@ -21,6 +21,14 @@ pub spec fn due_before(collections: [Collection], moment: Moment) -> Naira {
   collections.sum(cash => if cash.due < moment { cash.amount } else { 0 })
 }
 
+// Whether `rest` is the later part of `all`, with nothing changed but that some is paid off.
+pub spec fn is_rest_of(rest: [Collection], all: [Collection]) -> Bool {
+  rest.size <= all.size and every index, cash in rest {
+    was = all[all.size - rest.size + index]
+    cash.amount <= was.amount and cash == Collection { ..was, amount: cash.amount }
+  }
+}
+
 pub fn Pouch.new() -> Pouch { Pouch { collections: [], total: 0 } }
 
 pub fn Pouch.has_overdue(self, now: Moment) -> Bool {
@@ -38,6 +46,12 @@ pub fn Pouch.overdue(self, now: Moment) -> Amount {
 
 pub fn Pouch.add(edit self, take cash: Collection) {
   claim @total == old @total + (old cash).amount
+  claim if (old cash).amount == 0 {
+    @collections == old @collections
+  } else {
+    is_permutation(@collections, old @collections + [old cash])
+  }
+
   claim every moment: Moment {
     due_before(@collections, moment)
       == due_before(old @collections, moment) + due_before([old cash], moment)
@@ -58,12 +72,19 @@ pub fn Pouch.hand_in(edit self, amount: Amount, now: Moment) -> Amount {
   claim @total == old @total - amount
   spec overdue = due_before(old @collections, now)
   claim result == max(amount - overdue, 0)
-  claim due_before(@collections, now) == max(overdue - amount, 0)
+  claim is_rest_of(@collections, old @collections)
+  claim every moment: Moment {
+    due_before(@collections, moment) == max(due_before(old @collections, moment) - amount, 0)
+  }
 
   var left = amount, on_time: Amount = 0
   while left > 0 {
     invariant on_time == max(amount - left - overdue, 0)
-    invariant due_before(@collections, now) == max(overdue - (amount - left), 0)
+    invariant is_rest_of(@collections, old @collections)
+    invariant every moment: Moment {
+      due_before(@collections, moment)
+        == max(due_before(old @collections, moment) - (amount - left), 0)
+    }
 
     part = min(left, @collections[0].amount)
     if not @collections[0].is_overdue(now) { on_time += part }

@@ -4,6 +4,7 @@ import ./events { Action, Denial, Rejection }
 import ./money { Amount }
 import ./policy { Policy }
 import ./pouch
+import ./rules
 import ./trust { Trust }
 
 pub type Rider {
@@ -13,6 +14,8 @@ pub type Rider {
   trust: Trust = Trust.new(),
 }
   claim @trust.is_paused == @is_late(@last_event)
+  // Until a count is short, a rider's deadlines are those of their own level.
+  claim if @account.books.written_off == 0 { @trust.deadline_credit == @trust.credit }
 
 pub fn Rider.new(now: Moment) -> Rider { Rider { last_event: now } }
 
@@ -54,6 +57,8 @@ pub fn Rider.apply(edit self, policy: Policy, action: Action, now: Moment) {
   claim if action is :pickup(parcel, price) and not (old @account.parcels).has(parcel) {
     succeeds == (now >= old @last_event and (old self).may_take(policy, price, now))
   }
+
+  claim if succeeds { rules.keeps_deadlines(policy, old self, self, action, now) }
 
   // No action of any kind adds to what's at risk and leaves it above the ceiling.
   claim @account.at_risk() <= max((old @account).at_risk(), @trust_at(policy, now).ceiling(policy))

@@ -72,6 +72,18 @@ test "a promotion doesn't move the deadline of cash that's already held" {
   expect rider.account.pouch.collections.map(cash => cash.due) == [hour(4), hour(9)]
 }
 
+test "nor does a demotion, or a deposit that pays part of the cash" {
+  var rider = trusted_rider()
+  rider.collect(0, "a", 50)
+  rider.collect(10, "b", 50)
+  rider.on(10, :pickup("c", 50))
+  rider.on(25, :delivery("c"))
+  rider.on(26, :deposit("s", 70))
+  expect rider.account.pouch.collections.map(cash => cash.due) == [hour(33), hour(34)]
+  expect rider.account.pouch.collections.map(cash => "{cash.parcel} {cash.amount}")
+    == ["c 30.00", "b 50.00"]
+}
+
 test "a full count changes only the books, however late it is" {
   var rider = trusted_rider()
   rider.on(1000, :count("first slip", 100))
