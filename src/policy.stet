@@ -44,6 +44,7 @@ pub PolicyError is Shown {
 }
 
 pub fn Policy.new(levels: [Level]) -> Policy {
+  claim succeeds == (is_ladder(levels) and levels.all_distinct(level => level.name))
   claim if succeeds { result.levels == levels }
 
   first = levels.first() else fail PolicyError.no_levels
@@ -75,9 +76,14 @@ pub fn Policy.rank(self, credit: Amount) -> Size {
 
 pub fn Policy.level(self, credit: Amount) -> read Level { @levels[@rank(credit)] }
 
+pub spec fn Policy.start_below(self, credit: Amount) -> Amount {
+  rank = @rank(credit)
+  if rank == 0 { 0 } else { @levels[rank - 1].credit_needed }
+}
+
 // Returns the credit that's left after losing a level, which is the start of the level below.
 pub fn Policy.demoted(self, credit: Amount) -> Amount {
-  claim result <= credit
+  claim result == @start_below(credit) and result <= credit
   claim @rank(result) == max(@rank(credit) - 1, 0)
 
   @levels[max(@rank(credit) - 1, 0)].credit_needed

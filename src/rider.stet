@@ -21,11 +21,13 @@ pub fn Rider.new(now: Moment) -> Rider { Rider { last_event: now } }
 
 pub fn Rider.trust_at(self, policy: Policy, now: Moment) -> Trust {
   claim result.is_paused == @is_late(now)
-  claim result.credit <= @trust.credit
+  claim result.credit <= @trust.credit and result.best_credit == @trust.best_credit
   claim if @is_late(now) and not @is_late(@last_event) {
     policy.rank(result.credit) == max(policy.rank(@trust.credit) - 1, 0)
+      and result.credit == policy.start_below(@trust.credit)
+      and result.deadline_credit == policy.start_below(@trust.deadline_credit)
   } else {
-    result.credit == @trust.credit
+    result.credit == @trust.credit and result.deadline_credit == @trust.deadline_credit
   }
 
   @trust.reviewed(policy, @account.pouch.has_overdue(now))
@@ -54,11 +56,8 @@ pub fn Rider.denial(self, policy: Policy, price: Amount, now: Moment) -> Denial?
 
 pub fn Rider.apply(edit self, policy: Policy, action: Action, now: Moment) {
   claim if fails { identical(self, old self) }
-  claim if action is :pickup(parcel, price) and not (old @account.parcels).has(parcel) {
-    succeeds == (now >= old @last_event and (old self).may_take(policy, price, now))
-  }
-
-  claim if succeeds { rules.keeps_deadlines(policy, old self, self, action, now) }
+  claim succeeds == rules.allows(policy, old self, action, now)
+  claim if succeeds { rules.is_step(policy, old self, self, action, now) }
 
   // No action of any kind adds to what's at risk and leaves it above the ceiling.
   claim @account.at_risk() <= max((old @account).at_risk(), @trust_at(policy, now).ceiling(policy))

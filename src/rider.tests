@@ -48,6 +48,17 @@ test "a deposit frees room and stops the clock, even if it's never counted" {
   expect rider.account.books == Books { collected: 90, awaiting: 90 }
 }
 
+test "a deposit is accepted however many slips await a count" {
+  var rider = Rider.new(hour(0))
+  for day in 0..1000 {
+    rider.collect(day * 24, "parcel {day}", 10)
+    rider.on(day * 24, :deposit("slip {day}", 10))
+  }
+
+  expect rider.credit(100_000) == 10_000
+  expect rider.account.books == Books { collected: 10_000, awaiting: 10_000 }
+}
+
 test "a late rider loses one level, and is paused until all the overdue cash is in" {
   var rider = trusted_rider()
   rider.collect(0, "a", 50)

@@ -1,12 +1,81 @@
-// What an action has to do to a rider, as terms for claims. The code never calls these, so a slip
-// in it can't change them too.
+// When an action is accepted, and what it has to do to the rider, as terms for claims. The code
+// never calls these, so a slip in it can't change them too.
 import ./events { Action }
+import ./money { Naira }
 import ./policy { Policy }
 import ./pouch { Collection, due_before, is_rest_of }
 import ./rider { Rider }
 
+// Nothing else is a reason to reject an action. In particular, uncounted slips are none.
+pub spec fn allows(policy: Policy, rider: Rider, action: Action, now: Moment) -> Bool {
+  account = rider.account
+  now >= rider.last_event and match action {
+    :pickup(parcel, price) => not account.parcels.has(parcel) and rider.may_take(policy, price, now)
+    :delivery(parcel) | :refusal(parcel) => account.parcels.has(parcel)
+    :deposit(slip, amount) => not account.deposits.has(slip) and amount <= account.books.held
+    :count(slip, counted) => account.deposits.get(slip) is some(deposited) and counted <= deposited
+  }
+}
+
+// All that an accepted action does.
+pub spec fn is_step(
+  policy: Policy,
+  before: Rider,
+  after: Rider,
+  action: Action,
+  now: Moment,
+) -> Bool {
+  after.last_event == now
+    and tracks_ids(before, after, action)
+    and moves_cash(before, after, action)
+    and keeps_deadlines(policy, before, after, action, now)
+    and moves_credit(policy, before, after, action, now)
+}
+
+// A parcel is carried from its pickup to the door, and a slip awaits from its deposit to its count.
+spec fn tracks_ids(before: Rider, after: Rider, action: Action) -> Bool {
+  every id: Text {
+    after.account.parcels.get(id) == match action {
+      :pickup(parcel, price) if parcel == id => some(price)
+      :delivery(parcel) | :refusal(parcel) if parcel == id => none
+      else => before.account.parcels.get(id)
+    }
+      and after.account.deposits.get(id) == match action {
+        :deposit(slip, amount) if slip == id => some(amount)
+        :count(slip, _) if slip == id => none
+        else => before.account.deposits.get(id)
+      }
+  }
+}
+
+// Returns the cash that the action takes from a customer.
+pub spec fn collected_by(rider: Rider, action: Action) -> Naira {
+  if action is :delivery(parcel) { rider.account.parcels.get(parcel) else 0 } else { 0 }
+}
+
+// Returns the cash that the action finds missing.
+spec fn shortfall_of(rider: Rider, action: Action) -> Naira {
+  :count(slip, counted) = action else return 0
+  (rider.account.deposits.get(slip) else counted) - counted
+}
+
+// Each total in the books moves by just what the action says.
+spec fn moves_cash(before: Rider, after: Rider, action: Action) -> Bool {
+  was = before.account.books
+  books = after.account.books
+  collected = collected_by(before, action)
+  deposited: Naira = if action is :deposit(_, amount) { amount } else { 0 }
+  confirmed: Naira = if action is :count(_, counted) { counted } else { 0 }
+  missing = shortfall_of(before, action)
+  books.collected == was.collected + collected
+    and books.held == was.held + collected - deposited
+    and books.awaiting == was.awaiting + deposited - confirmed - missing
+    and books.confirmed == was.confirmed + confirmed
+    and books.written_off == was.written_off + missing
+}
+
 // A collection gets its deadline at delivery, and keeps it until its last kobo is handed in.
-pub spec fn keeps_deadlines(
+spec fn keeps_deadlines(
   policy: Policy,
   before: Rider,
   after: Rider,
@@ -31,4 +100,29 @@ pub spec fn keeps_deadlines(
     }
     :pickup(_, _) | :refusal(_) | :count(_, _) => held == was_held
   }
+}
+
+// Only cash that's handed in on time earns credit, and only a shortfall takes any away. A count
+// never changes the credit that sets deadlines.
+spec fn moves_credit(
+  policy: Policy,
+  before: Rider,
+  after: Rider,
+  action: Action,
+  now: Moment,
+) -> Bool {
+  was = before.trust_at(policy, now)
+  trust = after.trust_at(policy, now)
+  overdue = due_before(before.account.pouch.collections, now)
+  on_time: Naira = if action is :deposit(_, amount) { max(amount - overdue, 0) } else { 0 }
+  missing = shortfall_of(before, action)
+  credit = if missing > 0 {
+    max(min(policy.start_below(was.credit), was.credit - missing), 0)
+  } else {
+    was.credit + on_time
+  }
+
+  trust.credit == credit
+    and trust.deadline_credit == was.deadline_credit + on_time
+    and trust.best_credit == max(was.best_credit, trust.credit)
 }

@@ -12,12 +12,17 @@ pub type Trust {
   // Whether the rider held overdue cash at the last review.
   pub readonly is_paused: Bool,
 }
+  claim @credit <= @best_credit
 
 pub fn Trust.new() -> Trust {
   Trust { credit: 0, deadline_credit: 0, best_credit: 0, is_paused: false }
 }
 
-pub fn Trust.ceiling(self, policy: Policy) -> Amount { policy.level(@credit).ceiling }
+pub fn Trust.ceiling(self, policy: Policy) -> Amount {
+  claim result == policy.levels[policy.rank(@credit)].ceiling
+
+  policy.level(@credit).ceiling
+}
 
 pub fn Trust.deadline(self, policy: Policy) -> Deadline { policy.level(@deadline_credit).deadline }
 
