@@ -1,6 +1,7 @@
 // The library's front door: the whole company's riders, built up one event at a time.
 import ./books { Books }
 import ./events { Denial, Event, Rejection }
+import ./history { counts, deliveries, deposits, pickups, refusals }
 import ./money { Amount, Naira }
 import ./policy { Policy }
 import ./rider { Rider }
@@ -13,14 +14,37 @@ pub type Ledger {
   used_slips: Set<Text> = Set(),
   // No other total of cash or credit can exceed this one, so only this is checked for overflow.
   collected: Amount = 0,
+  pub readonly history: ProofOnly<List<Event>> = proof_only([]),  // The accepted events.
 }
   claim @collected == @riders.values().sum(rider => rider.account.books.collected)
+  // A parcel that's taken is in just one place: with one rider, or delivered.
+  claim every parcel: Text {
+    taken = if @taken_parcels.has(parcel) { 1 } else { 0 }
+    carriers = @riders.values().count(rider => rider.account.parcels.has(parcel))
+    taken == pickups(@history, parcel) - refusals(@history, parcel)
+      and taken == carriers + deliveries(@history, parcel)
+  }
+  // So is a slip that's used: awaiting a count for one rider, or counted.
+  claim every slip: Text {
+    used = if @used_slips.has(slip) { 1 } else { 0 }
+    waiters = @riders.values().count(rider => rider.account.deposits.has(slip))
+    used == deposits(@history, slip) and used == waiters + counts(@history, slip)
+  }
+
+// However a ledger came about, and whichever riders and hubs took part.
+pub proof fn nothing_is_counted_twice(ledger: Ledger, id: Text) {
+  claim deliveries(ledger.history, id) <= 1
+  claim counts(ledger.history, id) <= deposits(ledger.history, id) <= 1
+  claim ledger.riders.values().count(rider => rider.account.parcels.has(id))
+      + deliveries(ledger.history, id)
+    <= 1
+}
 
 pub fn Ledger.new(take policy: Policy) -> Ledger { Ledger { policy } }
 
 // Each rider's events have to come in order of time. A rider joins with their first pickup.
 pub fn Ledger.apply(edit self, event: Event) {
-  claim if fails { identical(self, old self) }
+  claim if fails { identical(self, old self) } else { @history == old @history + [event] }
   claim every name: Text {
     name == event.rider or identical(@riders.get(name), (old @riders).get(name))
   }
@@ -41,6 +65,7 @@ pub fn Ledger.apply(edit self, event: Event) {
   }
 
   @collected = collected
+  @history = proof_only(@history + [event])
   match event.action {
     :pickup(parcel, _) => @taken_parcels.add(parcel)
     :refusal(parcel) => @taken_parcels.swap_remove(parcel)  // It may be sent out again.

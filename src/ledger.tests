@@ -36,6 +36,16 @@ test "a slip can't be used again, even after its count" {
   expect ledger.books() == Books { collected: 100, confirmed: 15, written_off: 5, held: 80 }
 }
 
+test "nor after a count that found nothing" {
+  var ledger = Ledger.new(ladder())
+  ledger.on(0, "ada", :pickup("a", 50))
+  ledger.on(0, "ada", :delivery("a"))
+  ledger.on(1, "ada", :deposit("s", each(0, 20)))
+  ledger.on(2, "ada", :count("s", 0))
+  expect ledger.on(3, "ada", :count("s", 0)) fails :slip_not_awaiting
+  expect ledger.on(3, "ada", :deposit("s", 20)) fails :slip_reused
+}
+
 test "someone with no events is at the first level" {
   expect Ledger.new(ladder()).denial("ada", 100, hour(0)) is none
   expect Ledger.new(ladder()).denial("ada", 100.01, hour(0)) == :over_ceiling(0, 100)

@@ -1,0 +1,22 @@
+// How often an id appears in a list of accepted events, as terms for claims.
+import ./events { Event }
+
+pub spec fn pickups(history: [Event], parcel: Text) -> Int {
+  history.count(event => event.action is :pickup(id, _) and id == parcel)
+}
+
+pub spec fn deliveries(history: [Event], parcel: Text) -> Int {
+  history.count(event => event.action is :delivery(id) and id == parcel)
+}
+
+pub spec fn refusals(history: [Event], parcel: Text) -> Int {
+  history.count(event => event.action is :refusal(id) and id == parcel)
+}
+
+pub spec fn deposits(history: [Event], slip: Text) -> Int {
+  history.count(event => event.action is :deposit(id, _) and id == slip)
+}
+
+pub spec fn counts(history: [Event], slip: Text) -> Int {
+  history.count(event => event.action is :count(id, _) and id == slip)
+}

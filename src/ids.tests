@@ -1,0 +1,89 @@
+// Has three riders fight over a few ids, and compares the ledger with a model that keeps one fate
+// for each id. Their level is so generous that neither a ceiling nor a deadline gets in the way.
+import random
+import ./books { Books }
+import ./events { Action, Event, Rejection }
+import ./fixtures { hour }
+import ./ledger { Ledger }
+import ./money { Amount, Naira }
+import ./policy { Level, Policy }
+
+type Parcel = carried(rider: Text, price: Amount) | delivered(rider: Text, price: Amount)
+data Slip { rider: Text, amount: Amount, counted: Amount? = none }
+type Fates { parcels: Map<Text, Parcel> = Map(), slips: Map<Text, Slip> = Map() }
+
+fn Fates.books(self, rider: Str) -> Books {
+  var books = Books {}
+  for _, parcel in @parcels {
+    if parcel is :delivered(courier, price) and courier == rider { books.collected += price }
+  }
+
+  books.held = books.collected
+  for _, slip in @slips {
+    if slip.rider != rider { continue }
+    books.held -= slip.amount
+    if slip.counted is some(counted) {
+      books.confirmed += counted
+      books.written_off += slip.amount - counted
+    } else {
+      books.awaiting += slip.amount
+    }
+  }
+
+  books
+}
+
+// Returns why the action is rejected, or none if it's accepted.
+fn Fates.step(edit self, rider: Str, action: Action) -> Rejection? {
+  match action {
+    :pickup(id, price) => {
+      if @parcels.has(id) { return :parcel_taken }
+      @parcels[id] = :carried(rider, price)
+    }
+    :delivery(id) | :refusal(id) => {
+      some(:carried(courier, price)) = @parcels.get(id) else return :parcel_not_carried
+      if courier != rider { return :parcel_not_carried }
+      if action is :delivery(_) {
+        @parcels[id] = :delivered(rider, price)
+      } else {
+        _ = @parcels.swap_remove(id)
+      }
+    }
+    :deposit(id, amount) => {
+      if @slips.has(id) { return :slip_reused }
+      held = @books(rider).held
+      if amount > held { return :more_than_held(held) }
+      @slips[id] = Slip { rider, amount }
+    }
+    :count(id, counted) => {
+      edit slip = @slips.get(id) else return :slip_not_awaiting
+      if slip.rider != rider or slip.counted is not none { return :slip_not_awaiting }
+      if counted > slip.amount { return :more_than_deposited(slip.amount) }
+      slip.counted = counted
+    }
+  }
+
+  none
+}
+
+test "ids that are used again and again match the model" (seed: u64) {
+  level = Level { name: "only", ceiling: 1000, deadline: 1000h, credit_needed: 0 }
+  var ledger = Ledger.new(Policy.new([level])), fates = Fates {}, rng = random.new(seed)
+  for now in 0..400 {
+    rider = "rider {rng.below(3)}"
+    id = "{now / 40 + rng.below(3)}"  // Parcels and slips share these, and new ones keep coming.
+    amount = Naira(rng.below(3))
+    action: Action = match rng.below(5) {
+      0 => :pickup(id, amount)
+      1 => :delivery(id)
+      2 => :refusal(id)
+      3 => :deposit(id, amount)
+      else => :count(id, amount)
+    }
+
+    var rejection: Rejection? = none
+    ledger.apply(Event { at: hour(now), rider, action }) catch reason { rejection = reason }
+    expect rejection == fates.step(rider, action)
+    expect (ledger.status(rider, hour(now))?.books else Books {}) == fates.books(rider)
+  }
+}
