@@ -5,6 +5,7 @@ import ./history { counts, deliveries, deposits, pickups, refusals }
 import ./money { Amount, Naira }
 import ./policy { Policy }
 import ./rider { Rider }
+import ./rules
 import ./status { Status }
 
 pub type Ledger {
@@ -40,11 +41,41 @@ pub proof fn nothing_is_counted_twice(ledger: Ledger, id: Text) {
     <= 1
 }
 
-pub fn Ledger.new(take policy: Policy) -> Ledger { Ledger { policy } }
+pub fn Ledger.new(take policy: Policy) -> Ledger {
+  claim result.policy == old policy and result.riders.is_empty() and result.history.is_empty()
+
+  Ledger { policy }
+}
+
+// Returns the rider's record, or the one that they'd start with if they joined now.
+pub spec fn Ledger.rider(self, name: Str, now: Moment) -> Rider {
+  @riders.get(name) else Rider.new(now)
+}
+
+pub spec fn Ledger.allows(self, event: Event) -> Bool {
+  rider = @rider(event.rider, event.at)
+  is_id_free = match event.action {
+    :pickup(parcel, _) => pickups(@history, parcel) == refusals(@history, parcel)
+    :deposit(slip, _) => deposits(@history, slip) == 0
+    :delivery(_) | :refusal(_) | :count(_, _) => true
+  }
+
+  is_id_free
+    and rules.allows(@policy, rider, event.action, event.at)
+    and @collected + rules.collected_by(rider, event.action) <= Naira.units(Int.max_value())
+}
 
 // Each rider's events have to come in order of time. A rider joins with their first pickup.
 pub fn Ledger.apply(edit self, event: Event) {
+  claim succeeds == (old self).allows(event)
   claim if fails { identical(self, old self) } else { @history == old @history + [event] }
+  claim @policy == old @policy
+  spec before = (old self).rider(event.rider, event.at)
+  claim if succeeds {
+    @riders.get(event.rider) is some(after)
+      and rules.is_step(@policy, before, after, event.action, event.at)
+  }
+
   claim every name: Text {
     name == event.rider or identical(@riders.get(name), (old @riders).get(name))
   }
@@ -52,6 +83,22 @@ pub fn Ledger.apply(edit self, event: Event) {
   // Nobody who is late, or has too little room, is given a parcel.
   claim if succeeds and event.action is :pickup(_, price) {
     (old self).may_take(event.rider, price, event.at)
+  }
+
+  // Anyone else is given any parcel that's waiting to go out.
+  claim if event.action is :pickup(parcel, price)
+      and pickups(old @history, parcel) == refusals(old @history, parcel)
+      and event.at >= before.last_event
+      and (old self).may_take(event.rider, price, event.at) {
+    succeeds
+  }
+
+  // A rider can always hand in cash that they hold, on a new slip.
+  claim if event.action is :deposit(slip, amount)
+      and deposits(old @history, slip) == 0
+      and event.at >= before.last_event
+      and amount <= before.account.books.held {
+    succeeds
   }
 
   @check_id(event)
@@ -118,6 +165,10 @@ pub fn Ledger.status(self, name: Str, now: Moment) -> Status? {
 
 pub fn Ledger.books(self) -> Books {
   claim result.is_balanced() and result.collected == @collected
+  claim result.confirmed == @riders.values().sum(rider => rider.account.books.confirmed)
+  claim result.awaiting == @riders.values().sum(rider => rider.account.books.awaiting)
+  claim result.written_off == @riders.values().sum(rider => rider.account.books.written_off)
+  claim result.held == @riders.values().sum(rider => rider.account.books.held)
 
   Books.total(@riders.map((_, rider) => rider.account.books))
 }

@@ -17,7 +17,13 @@ pub type Rider {
   // Until a count is short, a rider's deadlines are those of their own level.
   claim if @account.books.written_off == 0 { @trust.deadline_credit == @trust.credit }
 
-pub fn Rider.new(now: Moment) -> Rider { Rider { last_event: now } }
+pub fn Rider.new(now: Moment) -> Rider {
+  claim result.last_event == now and result.trust.best_credit == 0
+  claim result.account.books.collected == 0
+  claim result.account.parcels.is_empty() and result.account.deposits.is_empty()
+
+  Rider { last_event: now }
+}
 
 pub fn Rider.trust_at(self, policy: Policy, now: Moment) -> Trust {
   claim result.is_paused == @is_late(now)
