@@ -150,6 +150,7 @@ pub spec fn Ledger.may_take(self, name: Str, price: Amount, now: Moment) -> Bool
 pub fn Ledger.denial(self, name: Str, price: Amount, now: Moment) -> Denial? {
   claim fails == (@riders.get(name) is some(rider) and now < rider.last_event)
   claim if succeeds { (result is none) == @may_take(name, price, now) }
+  claim if succeeds and result is some(denial) { @rider(name, now).explains(denial, @policy, now) }
 
   rider = @riders.get(name) else return Rider.new(now).denial(@policy, price, now)
   if now < rider.last_event { fail Rejection.out_of_order }
@@ -158,6 +159,10 @@ pub fn Ledger.denial(self, name: Str, price: Amount, now: Moment) -> Denial? {
 
 // Returns none for someone who has no events.
 pub fn Ledger.status(self, name: Str, now: Moment) -> Status? {
+  claim fails == (@riders.get(name) is some(rider) and now < rider.last_event)
+  claim if succeeds { (result is none) == not @riders.has(name) }
+  claim if succeeds and result is some(status) { status.describes(@rider(name, now), @policy, now) }
+
   rider = try @riders.get(name)
   if now < rider.last_event { fail Rejection.out_of_order }
   Status.of(rider, @policy, now)

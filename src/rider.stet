@@ -49,9 +49,21 @@ pub spec fn Rider.may_take(self, policy: Policy, price: Amount, now: Moment) -> 
       <= policy.levels[policy.rank(@trust_at(policy, now).credit)].ceiling
 }
 
+// Whether the denial gives the right reason, with the right figures.
+pub spec fn Rider.explains(self, denial: Denial, policy: Policy, now: Moment) -> Bool {
+  match denial {
+    :paused(overdue) =>
+      @is_late(now) and overdue == pouch.due_before(@account.pouch.collections, now)
+    :over_ceiling(carrying, ceiling) => not @is_late(now)
+      and carrying == @account.at_risk()
+      and ceiling == @trust_at(policy, now).ceiling(policy)
+  }
+}
+
 // Returns why the rider can't take a parcel at this price, or none if they can.
 pub fn Rider.denial(self, policy: Policy, price: Amount, now: Moment) -> Denial? {
   claim (result is none) == @may_take(policy, price, now)
+  claim if result is some(denial) { @explains(denial, policy, now) }
 
   trust = @trust_at(policy, now)
   if trust.is_paused { return :paused(@account.pouch.overdue(now)) }

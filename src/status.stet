@@ -2,7 +2,7 @@
 import ./books { Books }
 import ./money { Amount }
 import ./policy { Policy }
-import ./pouch { Collection }
+import ./pouch { Collection, due_before }
 import ./rider { Rider }
 import ./trust { Goal }
 
@@ -20,10 +20,32 @@ pub data Status {
   next_level: Goal?,
 }
 
+// Whether each part of the status is true of the rider.
+pub spec fn Status.describes(self, rider: Rider, policy: Policy, now: Moment) -> Bool {
+  trust = rider.trust_at(policy, now)
+  rank = policy.rank(trust.credit)
+  @credit == trust.credit
+    and @level == policy.levels[rank].name
+    and @ceiling == policy.levels[rank].ceiling
+    and @deadline == policy.levels[policy.rank(trust.deadline_credit)].deadline
+    and @collections == rider.account.pouch.collections
+    and @is_paused == @collections.any(cash => cash.due < now)
+    and @overdue == due_before(@collections, now)
+    and @to_come == rider.account.parcels.values().sum()
+    and @books == rider.account.books
+    and @lost_levels.size == policy.rank(trust.best_credit) - rank
+    and (every index, lost in @lost_levels { lost.is_for(policy, rank + 1 + index, @credit) })
+    and match @next_level {
+      some(next) => next.is_for(policy, rank + 1, @credit)
+      none => rank + 1 == policy.levels.size
+    }
+}
+
 pub fn Status.of(rider: Rider, policy: Policy, now: Moment) -> Status {
   require now >= rider.last_event
   claim result.is_paused == rider.is_late(now) and result.is_paused == (result.overdue > 0)
   claim result.books.is_balanced()
+  claim result.describes(rider, policy, now)
 
   trust = rider.trust_at(policy, now)
   Status {

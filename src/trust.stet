@@ -67,6 +67,13 @@ pub fn Trust.after_shortfall(self, policy: Policy, missing: Amount) -> Trust {
 // A higher level, and the cash to hand in on time that would reach it.
 pub data Goal { rank: Size, name: Text, cash_needed: Amount }
 
+pub spec fn Goal.is_for(self, policy: Policy, rank: Int, credit: Amount) -> Bool {
+  policy.levels.get(rank) is some(level)
+    and @rank == rank
+    and @name == level.name
+    and credit + @cash_needed == level.credit_needed
+}
+
 fn Trust.goal(self, policy: Policy, rank: Size) -> Goal {
   level = policy.levels[rank]
   Goal { rank, name: level.name, cash_needed: level.credit_needed - @credit }
@@ -80,8 +87,9 @@ pub fn Trust.next_level(self, policy: Policy) -> Goal? {
 // Lists the levels that the rider has reached and since lost, nearest first.
 pub fn Trust.lost_levels(self, policy: Policy) -> List<Goal> {
   claim result.size == max(policy.rank(@best_credit) - policy.rank(@credit), 0)
-  claim every index, lost in result { lost.rank == policy.rank(@credit) + 1 + index }
-  claim every lost in result { lost.name == policy.levels[lost.rank].name }
+  claim every index, lost in result {
+    lost.is_for(policy, policy.rank(@credit) + 1 + index, @credit)
+  }
 
   // The cash that's named restores the level, and no less would.
   claim every lost in result {

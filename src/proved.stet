@@ -1,0 +1,69 @@
+// Rules that span several calls, in terms of what a user of the ledger sees. Nothing calls these.
+import ./events { Event }
+import ./ledger { Ledger }
+import ./money { Amount }
+import ./status { Status }
+
+fn status_of(ledger: Ledger, name: Str, now: Moment) -> Status {
+  ledger.status(name, now) else panic("the rider has events")
+}
+
+// Handing in the overdue cash and what the status names restores a lost level, and no less does.
+pub fn advice_restores_a_level(
+  edit ledger: Ledger,
+  name: Str,
+  nth: Size,
+  slip: Str,
+  amount: Amount,
+  now: Moment,
+) -> ProofOnly<Bool> {
+  claim if succeeds { result }
+
+  before = status_of(ledger, name, now)
+  lost = before.lost_levels[nth]
+  ledger.apply(Event { at: now, rider: name, action: :deposit(slip, amount) })
+  after = status_of(ledger, name, now)
+  is_restored = ledger.policy.rank(after.credit) >= lost.rank
+  proof_only(
+    is_restored == (amount >= before.overdue + lost.cash_needed)
+      and after.is_paused == (amount < before.overdue)
+      // What's left to do is the rest of the same advice, so it can be followed in parts.
+      and (is_restored
+        or after.lost_levels.any(
+          goal => goal.rank == lost.rank
+            and after.overdue + goal.cash_needed == before.overdue + lost.cash_needed - amount
+        ))
+  )
+}
+
+// An event raises credit only by handing in cash that's on time, and lowers it only by writing cash
+// off. It never starts a pause.
+pub fn events_move_credit_fairly(edit ledger: Ledger, event: Event) -> ProofOnly<Bool> {
+  claim if succeeds { result }
+
+  before = status_of(ledger, event.rider, event.at)
+  ledger.apply(event)
+  after = status_of(ledger, event.rider, event.at)
+  on_time = max(before.books.held - after.books.held - before.overdue, 0)
+  proof_only(
+    after.credit <= before.credit + on_time
+      and (after.credit == before.credit + on_time
+        or after.books.written_off > before.books.written_off)
+      and (before.is_paused or not after.is_paused)
+  )
+}
+
+// Waiting never earns credit or ends a pause. It costs one level if a pause starts, or else
+// nothing.
+pub proof fn waiting_costs_only_the_late(ledger: Ledger, name: Str, now: Moment, later: Moment) {
+  require now <= later
+
+  claim if ledger.status(name, now) returns some(before)
+      and ledger.status(name, later) returns some(after) {
+    if after.is_paused and not before.is_paused {
+      after.credit == ledger.policy.start_below(before.credit)
+    } else {
+      after.credit == before.credit and after.is_paused == before.is_paused
+    }
+  }
+}
