@@ -12,25 +12,96 @@ pub type Replay {
   pub readonly ledger: Ledger,
   pub readonly until: Moment,
   pub readonly rejected: List<Rejected>,
+  // The log's positions of the events that were tried, in the order that they were tried.
+  pub readonly order: ProofOnly<List<Int>>,
+}
+  claim every _, rider in @ledger.riders { rider.last_event <= @until }
+
+// Whether `order` lists just the events up to `until`, once each, by time and then by position.
+pub spec fn is_time_order(order: [Int], log: [Event], until: Moment) -> Bool {
+  (every index in order { 0 <= index < log.size })
+    and (every index, event in log { order.has(index) == (event.at <= until) })
+    and every later in 0..order.size {
+      every earlier in 0..later {
+        log[order[earlier]].at < log[order[later]].at
+          or (log[order[earlier]].at == log[order[later]].at and order[earlier] < order[later])
+      }
+    }
+}
+
+// Only claims call this. To them it's none if the call doesn't return.
+pub fn tried(ledger: Ledger, event: Event) -> Ledger? {
+  var next = copy ledger
+  next.apply(event) catch _ {}
+  next
+}
+
+// Returns the ledger that comes of trying these events of the log, one after another.
+pub spec fn replayed(policy: Policy, log: [Event], order: [Int]) -> Ledger? {
+  index = order.last() else return Ledger.new(policy)
+  tried(try replayed(policy, log, order[..order.size - 1]), try log.get(index))
+}
+
+// Returns the positions of those that the ledger doesn't allow when their turn comes.
+pub spec fn disallowed(policy: Policy, log: [Event], order: [Int]) -> [Int] {
+  index = order.last() else return []
+  earlier = order[..order.size - 1]
+  is_allowed = replayed(policy, log, earlier) is some(ledger)
+    and log.get(index) is some(event)
+    and ledger.allows(event)
+  disallowed(policy, log, earlier) + if is_allowed { [] } else { [index] }
 }
 
 // Applies the events up to and including `until`, in order of time. Ties keep the log's order.
 pub fn Replay.of(take policy: Policy, log: [Event], until: Moment) -> Replay {
+  claim result.until == until and is_time_order(result.order, log, until)
+  claim identical(replayed(old policy, log, result.order), some(result.ledger))
+  claim result.rejected.map(each => Int(each.index)) == disallowed(old policy, log, result.order)
+  claim result.ledger.policy == old policy
+
+  // Each event is accepted once or listed as rejected, and never because of where it is in the log.
+  claim result.ledger.history.size + result.rejected.size == result.order.size
+  claim every each in result.rejected { each.reason is not :out_of_order }
+
   var ledger = Ledger.new(policy), rejected = List<Rejected>()
   var order = List.filled_by(log.size, index => index)
   order.sort_by_int(index => log[index].at.micros())
-  for index in order {
+  spec var done = 0
+  for nth, index in order {
+    invariant done == nth
+    invariant every earlier in order[..nth] { log[earlier].at <= until }
+    invariant every _, rider in ledger.riders { rider.last_event <= until }
+    invariant identical(replayed(old policy, log, order[..nth]), some(ledger))
+    invariant rejected.map(each => Int(each.index)) == disallowed(old policy, log, order[..nth])
+    invariant ledger.policy == old policy and ledger.history.size + rejected.size == nth
+    invariant every _, rider in ledger.riders {
+      every later in order[nth..] { rider.last_event <= log[later].at }
+    }
+
+    invariant every each in rejected { each.reason is not :out_of_order }
+
     if log[index].at > until { break }
     ledger.apply(log[index]) catch reason { rejected.push(Rejected { index, reason }) }
+    spec done += 1
   }
 
-  Replay { ledger, until, rejected }
+  Replay { ledger, until, rejected, order: proof_only(order[..done]) }
 }
 
 pub fn Replay.status(self, name: Str) -> Status? {
+  claim (result is none) == not @ledger.riders.has(name)
+  claim if result is some(status) {
+    status.describes(@ledger.riders[name], @ledger.policy, @until)
+  }
+
   @ledger.status(name, @until) catch _ { panic("no later event was applied") }
 }
 
 pub fn Replay.denial(self, name: Str, price: Amount) -> Denial? {
+  claim (result is none) == @ledger.may_take(name, price, @until)
+  claim if result is some(denial) {
+    @ledger.rider(name, @until).explains(denial, @ledger.policy, @until)
+  }
+
   @ledger.denial(name, price, @until) catch _ { panic("no later event was applied") }
 }

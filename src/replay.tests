@@ -16,6 +16,23 @@ test "a deposit that's uploaded late counts from when it was made" {
   expect Replay.of(ladder(), log, hour(3)).ledger.books() == Books { collected: 80, awaiting: 80 }
 }
 
+test "events at the same moment keep the log's order, however many there are" {
+  var log = List<Event>()
+  for nth in 0..300 {
+    at = nth * 7 % 5
+    log.append([
+      ada(at, :pickup("{nth}", 1)),
+      ada(at, :delivery("{nth}")),
+      ada(at, :deposit("{nth}", 1)),
+      ada(at, :count("{nth}", 1)),
+    ])
+  }
+
+  replay = Replay.of(ladder(), log, hour(3))
+  expect replay.rejected.is_empty()
+  expect replay.ledger.books() == Books { collected: 240, confirmed: 240 }
+}
+
 test "a rejected event is listed, and the replay goes on" {
   log = [ada(2, :delivery("a")), ada(1, :pickup("a", 80)), ada(0, :pickup("b", 101))]
   replay = Replay.of(ladder(), log, hour(2))
