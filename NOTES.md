@@ -3,6 +3,11 @@
 ## Open questions
 SPEC.md leaves these open. Each has the answer that the program uses today.
 
+- **May the date of a short count decide which parcels a rider is given?** It does, since the
+  ceiling falls when the shortfall is found. That's the one way in which a hub's delay can lead to
+  lateness, against rule 3: a rider who's refused a parcel misses its credit, and so may get a
+  shorter deadline for later cash. src/replay.tests has an example. To close it, a shortfall would
+  have to leave the ceiling alone, or all levels share one deadline.
 - **Does cash that awaits a hub's count use up the ceiling?** No, since the rider no longer carries
   it. So a slow hub costs a rider no work, but a false deposit frees room until it's counted.
 - **Who bears a shortfall?** It's written off when it's counted, and costs the rider a level. There

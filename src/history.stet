@@ -1,4 +1,4 @@
-// How often an id appears in a list of accepted events, as terms for claims.
+// Terms for claims about a list of events, such as how often an id appears in it.
 import ./events { Event }
 
 pub spec fn pickups(history: [Event], parcel: Text) -> Int {
@@ -19,4 +19,8 @@ pub spec fn deposits(history: [Event], slip: Text) -> Int {
 
 pub spec fn counts(history: [Event], slip: Text) -> Int {
   history.count(event => event.action is :count(id, _) and id == slip)
+}
+
+pub spec fn without_counts(events: [Event]) -> [Event] {
+  events.filter(event => event.action is not :count(_, _))
 }

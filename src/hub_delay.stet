@@ -1,55 +1,274 @@
 // The proof that a hub's delay never makes a rider late. Nothing calls this module.
 //
-// Take two histories with the same accepted pickups, deliveries, refusals and deposits. Their
-// counts may come at any time or never, and find any amount. The two riders start on the same
-// clock, and the claims below show that no step takes them off it.
-import ./events { Action }
-import ./money { Amount }
+// Take two logs with the same pickups, deliveries, refusals and deposits. Their counts may come at
+// any time or never, and find any amount. The two ledgers start on the same clock, and no event
+// takes them off it.
+import ./events { Action, Event }
+import ./history { deposits, pickups, refusals, without_counts }
+import ./ledger { Ledger }
 import ./policy { Policy }
+import ./pouch { due_before }
+import ./replay { Replay, events_at, replayed, tried }
 import ./rider { Rider }
+import ./rules
+import ./time_order { counts_reorder_nothing, is_chronological }
 
-// They hold the same cash with the same deadlines, and would be given the same deadline for more.
-spec fn on_same_clock(policy: Policy, one: Rider, other: Rider, now: Moment) -> Bool {
-  one.account.pouch == other.account.pouch
-    and identical(one.account.parcels, other.account.parcels)
-    and every later: Moment {
-      later < now
-        or one.trust_at(policy, later).deadline_credit
-          == other.trust_at(policy, later).deadline_credit
-    }
+pub proof fn hub_delay_makes_nobody_late(
+  policy: Policy,
+  first: [Event],
+  second: [Event],
+  until: Moment,
+  one: Replay,
+  other: Replay,
+  name: Text,
+) {
+  require without_counts(first) == without_counts(second)
+  require identical(one, Replay.of(policy, first, until))
+  require identical(other, Replay.of(policy, second, until))
+
+  // A short count lowers the ceiling, so its date can decide which parcels a rider is given.
+  spec all_counts_are_full = has_no_shortfall(one.ledger) and has_no_shortfall(other.ledger)
+
+  require all_counts_are_full
+    or pickup_answers(policy, events_at(first, one.order))
+      == pickup_answers(policy, events_at(second, other.order))
+
+  // Both accept the same pickups, deliveries, refusals and deposits.
+  claim without_counts(one.ledger.history) == without_counts(other.ledger.history)
+  claim one.ledger.riders.has(name) == other.ledger.riders.has(name)
+  claim if one.status(name) returns some(status) and other.status(name) returns some(other_status) {
+    status.is_paused == other_status.is_paused
+      and status.overdue == other_status.overdue
+      and status.deadline == other_status.deadline
+      and (not all_counts_are_full or status.credit == other_status.credit)
+  }
+
+  counts_reorder_nothing(first, second, one.order, other.order, until)
+  histories_agree(
+    policy,
+    events_at(first, one.order),
+    events_at(second, other.order),
+    one.ledger,
+    other.ledger,
+    until,
+  )
 }
 
-pub proof fn waiting(policy: Policy, one: Rider, other: Rider, now: Moment, later: Moment) {
+// Says of each pickup, in turn, whether the rider was given the parcel.
+spec fn pickup_answers(policy: Policy, events: [Event]) -> [Bool] {
+  event = events.last() else return []
+  earlier = events[..events.size - 1]
+  if event.action is not :pickup(_, _) { return pickup_answers(policy, earlier) }
+  pickup_answers(policy, earlier)
+    + [replayed(policy, earlier) is some(ledger) and ledger.allows(event)]
+}
+
+spec fn has_no_shortfall(ledger: Ledger) -> Bool {
+  every _, rider in ledger.riders { rider.account.books.written_off == 0 }
+}
+
+// They owe the same cash by every moment, and would be given the same deadline for more.
+spec fn on_same_clock(policy: Policy, one: Rider, other: Rider, now: Moment) -> Bool {
+  one.last_event <= now
+    and other.last_event <= now
+    and one.account.books.held == other.account.books.held
+    and one.account.to_come == other.account.to_come
+    and (every parcel: Text {
+      one.account.parcels.get(parcel) == other.account.parcels.get(parcel)
+    })
+    and (every moment: Moment {
+      due_before(one.account.pouch.collections, moment)
+        == due_before(other.account.pouch.collections, moment)
+    })
+    and one.trust_at(policy, now).deadline_credit == other.trust_at(policy, now).deadline_credit
+}
+
+proof fn riders_wait(policy: Policy, one: Rider, other: Rider, now: Moment, later: Moment) {
   require on_same_clock(policy, one, other, now), now <= later
 
   claim on_same_clock(policy, one, other, later)
-  claim one.trust_at(policy, later).is_paused == other.trust_at(policy, later).is_paused
 }
 
-pub fn count_for_one(
+proof fn riders_act(
   policy: Policy,
-  edit one: Rider,
+  one: Rider,
   other: Rider,
-  slip: Str,
-  counted: Amount,
-  now: Moment,
-) {
-  proved require on_same_clock(policy, one, other, now)
-  claim on_same_clock(policy, one, other, now)
-
-  one.apply(policy, :count(slip, counted), now)
-}
-
-pub fn action_for_both(
-  policy: Policy,
-  edit one: Rider,
-  edit other: Rider,
+  one_after: Rider,
+  other_after: Rider,
   action: Action,
   now: Moment,
 ) {
-  proved require on_same_clock(policy, one, other, now)
-  claim if succeeds { on_same_clock(policy, one, other, now) }
+  require on_same_clock(policy, one, other, now)
+  require rules.is_step(policy, one, one_after, action, now)
+  require rules.is_step(policy, other, other_after, action, now)
+  require action is not :count(_, _)
 
-  one.apply(policy, action, now)
-  other.apply(policy, action, now)
+  claim on_same_clock(policy, one_after, other_after, now)
+}
+
+// They've accepted the same events, apart from counts, and each rider is on the same clock in both.
+spec fn agree(one: Ledger, other: Ledger, now: Moment) -> Bool {
+  one.policy == other.policy
+    and one.collected == other.collected
+    and without_counts(one.history) == without_counts(other.history)
+    and every name: Text {
+      one.riders.has(name) == other.riders.has(name)
+        and (not one.riders.has(name)
+          or on_same_clock(one.policy, one.riders[name], other.riders[name], now))
+    }
+}
+
+proof fn ledgers_wait(one: Ledger, other: Ledger, now: Moment, later: Moment) {
+  require agree(one, other, now), now <= later
+
+  claim agree(one, other, later)
+
+  prove every name: Text {
+    if one.riders.has(name) {
+      on_same_clock(one.policy, one.riders[name], other.riders[name], later)
+    }
+  } by {
+    riders_wait(one.policy, one.riders[name], other.riders[name], now, later)
+  }
+}
+
+proof fn count_for_one(one: Ledger, other: Ledger, after: Ledger, event: Event, now: Moment) {
+  require agree(one, other, now), event.action is :count(_, _), event.at <= now
+  require identical(tried(one, event), some(after))
+
+  claim agree(after, other, now)
+}
+
+proof fn counts_use_no_id(events: [Event], id: Text) {
+  claim pickups(without_counts(events), id) == pickups(events, id)
+  claim refusals(without_counts(events), id) == refusals(events, id)
+  claim deposits(without_counts(events), id) == deposits(events, id)
+}
+
+proof fn newcomers_agree(one: Ledger, other: Ledger, name: Text, now: Moment) {
+  require agree(one, other, now)
+
+  claim on_same_clock(one.policy, one.rider(name, now), other.rider(name, now), now)
+}
+
+proof fn same_answer(one: Ledger, other: Ledger, event: Event) {
+  require agree(one, other, event.at), event.action is not :count(_, _)
+  require event.action is not :pickup(_, _) or (has_no_shortfall(one) and has_no_shortfall(other))
+
+  claim one.allows(event) == other.allows(event)
+
+  newcomers_agree(one, other, event.rider, event.at)
+  first = one.rider(event.rider, event.at)
+  second = other.rider(event.rider, event.at)
+  match event.action {
+    :pickup(id, price) => {
+      counts_use_no_id(one.history, id)
+      counts_use_no_id(other.history, id)
+      prove first.account.books.written_off == 0 and second.account.books.written_off == 0
+      prove first.trust_at(one.policy, event.at).credit
+        == second.trust_at(one.policy, event.at).credit
+      prove first.may_take(one.policy, price, event.at)
+        == second.may_take(one.policy, price, event.at)
+    }
+    :deposit(id, _) => {
+      counts_use_no_id(one.history, id)
+      counts_use_no_id(other.history, id)
+      prove if deposits(one.history, id) == 0 { not first.account.deposits.has(id) }
+      prove if deposits(other.history, id) == 0 { not second.account.deposits.has(id) }
+    }
+    else => {}
+  }
+}
+
+proof fn event_for_both(
+  one: Ledger,
+  other: Ledger,
+  one_after: Ledger,
+  other_after: Ledger,
+  event: Event,
+) {
+  require agree(one, other, event.at), event.action is not :count(_, _)
+  require one.allows(event) == other.allows(event)
+  require identical(tried(one, event), some(one_after))
+  require identical(tried(other, event), some(other_after))
+
+  claim agree(one_after, other_after, event.at)
+
+  if one.allows(event) {
+    name = event.rider
+    newcomers_agree(one, other, name, event.at)
+    prove one_after.riders.has(name) and other_after.riders.has(name)
+    riders_act(
+      one.policy,
+      one.rider(name, event.at),
+      other.rider(name, event.at),
+      one_after.riders[name],
+      other_after.riders[name],
+      event.action,
+      event.at,
+    )
+    prove every each: Text {
+      each == name or identical(one_after.riders.get(each), one.riders.get(each))
+    }
+
+    prove every each: Text {
+      each == name or identical(other_after.riders.get(each), other.riders.get(each))
+    }
+  } else {
+    prove identical(one_after, one) and identical(other_after, other)
+  }
+}
+
+proof fn shortfalls_stay(ledger: Ledger, after: Ledger, event: Event) {
+  require identical(tried(ledger, event), some(after)), has_no_shortfall(after)
+
+  claim has_no_shortfall(ledger)
+}
+
+proof fn histories_agree(
+  policy: Policy,
+  first: [Event],
+  second: [Event],
+  one: Ledger,
+  other: Ledger,
+  now: Moment,
+) {
+  require without_counts(first) == without_counts(second)
+  require is_chronological(first, now), is_chronological(second, now)
+  require identical(replayed(policy, first), some(one)),
+    identical(replayed(policy, second), some(other))
+  require pickup_answers(policy, first) == pickup_answers(policy, second)
+    or (has_no_shortfall(one) and has_no_shortfall(other))
+  decreases first.size + second.size
+
+  claim agree(one, other, now)
+
+  if first.last() is some(event) and event.action is :count(_, _) {
+    earlier = first[..first.size - 1]
+    before = replayed(policy, earlier) else return
+    if has_no_shortfall(one) { shortfalls_stay(before, one, event) }
+    histories_agree(policy, earlier, second, before, other, now)
+    count_for_one(before, other, one, event, now)
+  } else if second.last() is some(event) and event.action is :count(_, _) {
+    earlier = second[..second.size - 1]
+    before = replayed(policy, earlier) else return
+    if has_no_shortfall(other) { shortfalls_stay(before, other, event) }
+    histories_agree(policy, earlier, first, before, one, now)
+    count_for_one(before, one, other, event, now)
+  } else if first.last() is some(event) {
+    prove second.last() == event
+    first_earlier = first[..first.size - 1]
+    second_earlier = second[..second.size - 1]
+    one_before = replayed(policy, first_earlier) else return
+    other_before = replayed(policy, second_earlier) else return
+    if has_no_shortfall(one) { shortfalls_stay(one_before, one, event) }
+    if has_no_shortfall(other) { shortfalls_stay(other_before, other, event) }
+    histories_agree(policy, first_earlier, second_earlier, one_before, other_before, event.at)
+    if event.action is not :pickup(_, _) or (has_no_shortfall(one) and has_no_shortfall(other)) {
+      same_answer(one_before, other_before, event)
+    }
+
+    event_for_both(one_before, other_before, one, other, event)
+    ledgers_wait(one, other, event.at, now)
+  }
 }

@@ -14,7 +14,7 @@ pub type Ledger {
   taken_parcels: Set<Text> = Set(),  // Those that are with a rider, or delivered.
   used_slips: Set<Text> = Set(),
   // No other total of cash or credit can exceed this one, so only this is checked for overflow.
-  collected: Amount = 0,
+  pub readonly collected: Amount = 0,
   pub readonly history: ProofOnly<List<Event>> = proof_only([]),  // The accepted events.
 }
   claim @collected == @riders.values().sum(rider => rider.account.books.collected)

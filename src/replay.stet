@@ -36,17 +36,21 @@ pub fn tried(ledger: Ledger, event: Event) -> Ledger? {
   next
 }
 
-// Returns the ledger that comes of trying these events of the log, one after another.
-pub spec fn replayed(policy: Policy, log: [Event], order: [Int]) -> Ledger? {
-  index = order.last() else return Ledger.new(policy)
-  tried(try replayed(policy, log, order[..order.size - 1]), try log.get(index))
+// Returns the ledger that comes of trying these events, one after another.
+pub spec fn replayed(policy: Policy, events: [Event]) -> Ledger? {
+  event = events.last() else return Ledger.new(policy)
+  tried(try replayed(policy, events[..events.size - 1]), event)
 }
 
-// Returns the positions of those that the ledger doesn't allow when their turn comes.
+pub spec fn events_at(log: [Event], order: [Int]) -> [Event] {
+  order.filter_map(index => log.get(index))
+}
+
+// Returns the positions of the events that the ledger doesn't allow when their turn comes.
 pub spec fn disallowed(policy: Policy, log: [Event], order: [Int]) -> [Int] {
   index = order.last() else return []
   earlier = order[..order.size - 1]
-  is_allowed = replayed(policy, log, earlier) is some(ledger)
+  is_allowed = replayed(policy, events_at(log, earlier)) is some(ledger)
     and log.get(index) is some(event)
     and ledger.allows(event)
   disallowed(policy, log, earlier) + if is_allowed { [] } else { [index] }
@@ -55,7 +59,7 @@ pub spec fn disallowed(policy: Policy, log: [Event], order: [Int]) -> [Int] {
 // Applies the events up to and including `until`, in order of time. Ties keep the log's order.
 pub fn Replay.of(take policy: Policy, log: [Event], until: Moment) -> Replay {
   claim result.until == until and is_time_order(result.order, log, until)
-  claim identical(replayed(old policy, log, result.order), some(result.ledger))
+  claim identical(replayed(old policy, events_at(log, result.order)), some(result.ledger))
   claim result.rejected.map(each => Int(each.index)) == disallowed(old policy, log, result.order)
   claim result.ledger.policy == old policy
 
@@ -71,7 +75,7 @@ pub fn Replay.of(take policy: Policy, log: [Event], until: Moment) -> Replay {
     invariant done == nth
     invariant every earlier in order[..nth] { log[earlier].at <= until }
     invariant every _, rider in ledger.riders { rider.last_event <= until }
-    invariant identical(replayed(old policy, log, order[..nth]), some(ledger))
+    invariant identical(replayed(old policy, events_at(log, order[..nth])), some(ledger))
     invariant rejected.map(each => Int(each.index)) == disallowed(old policy, log, order[..nth])
     invariant ledger.policy == old policy and ledger.history.size + rejected.size == nth
     invariant every _, rider in ledger.riders {

@@ -54,6 +54,34 @@ test "whenever the hub counts, and whatever it finds, the rider is late at the s
   expect ledger.status("ada", hour(now)) is some(status) and status.is_paused == (now > 13)
 }
 
+// This is the case that the proof in hub_delay.stet leaves out. It's an open question in NOTES.md.
+test "a short count that comes late can cost a parcel, and so the credit for a longer deadline" {
+  counted_at = each(0, 2)
+  log = [
+    ada(0, :pickup("a", 10)),
+    ada(0, :delivery("a")),
+    ada(0, :deposit("s", 10)),
+    ada(counted_at, :count("s", 9)),
+    ada(1, :pickup("b", 100)),
+    ada(1, :delivery("b")),
+    ada(1, :deposit("t", 100)),
+    ada(3, :pickup("c", 200)),
+    ada(3, :delivery("c")),
+    ada(3, :deposit("u", 200)),
+    ada(4, :pickup("d", 50)),
+    ada(4, :delivery("d")),
+  ]
+  replay = Replay.of(ladder(), log, hour(13))
+  status = replay.status("ada") else panic("ada has events")
+  if counted_at == 0 {
+    expect replay.rejected.is_empty()
+    expect status.collections[0].due == hour(28) and not status.is_paused
+  } else {
+    expect replay.rejected[0] == Rejected { index: 7, reason: :denied(:over_ceiling(0, 100)) }
+    expect status.collections[0].due == hour(12) and status.is_paused
+  }
+}
+
 test "an empty log has empty books" {
   expect Replay.of(ladder(), [], hour(0)).ledger.books() == Books {}
 }

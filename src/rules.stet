@@ -72,6 +72,12 @@ spec fn moves_cash(before: Rider, after: Rider, action: Action) -> Bool {
     and books.awaiting == was.awaiting + deposited - confirmed - missing
     and books.confirmed == was.confirmed + confirmed
     and books.written_off == was.written_off + missing
+    and after.account.to_come
+      == before.account.to_come + match action {
+        :pickup(_, price) => price
+        :delivery(parcel) | :refusal(parcel) => -(before.account.parcels.get(parcel) else 0)
+        :deposit(_, _) | :count(_, _) => 0
+      }
 }
 
 // A collection gets its deadline at delivery, and keeps it until its last kobo is handed in.

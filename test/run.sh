@@ -25,3 +25,9 @@ awk 'BEGIN {
 "$PROGRAM" --levels levels.csv --events events.csv report > out
 test "$(grep -c 'trusted  active' out)" = 500
 grep -qF 'Collected ₦1,680,105,000.00 = confirmed ₦1,680,105,000.00 ' out
+
+# If the hubs never count, every rider stands just where they did.
+grep -v ',count,' events.csv > uncounted.csv
+"$PROGRAM" --levels levels.csv --events uncounted.csv report > uncounted_out
+test "$(grep '^r[0-9]' uncounted_out)" = "$(grep '^r[0-9]' out)"
+grep -qF 'confirmed ₦0.00 + awaiting ₦1,680,105,000.00 ' uncounted_out
