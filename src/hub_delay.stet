@@ -83,12 +83,6 @@ spec fn on_same_clock(policy: Policy, one: Rider, other: Rider, now: Moment) -> 
     and one.trust_at(policy, now).deadline_credit == other.trust_at(policy, now).deadline_credit
 }
 
-proof fn riders_wait(policy: Policy, one: Rider, other: Rider, now: Moment, later: Moment) {
-  require on_same_clock(policy, one, other, now), now <= later
-
-  claim on_same_clock(policy, one, other, later)
-}
-
 proof fn riders_act(
   policy: Policy,
   one: Rider,
@@ -122,14 +116,6 @@ proof fn ledgers_wait(one: Ledger, other: Ledger, now: Moment, later: Moment) {
   require agree(one, other, now), now <= later
 
   claim agree(one, other, later)
-
-  prove every name: Text {
-    if one.riders.has(name) {
-      on_same_clock(one.policy, one.riders[name], other.riders[name], later)
-    }
-  } by {
-    riders_wait(one.policy, one.riders[name], other.riders[name], now, later)
-  }
 }
 
 proof fn count_for_one(one: Ledger, other: Ledger, after: Ledger, event: Event, now: Moment) {
@@ -151,6 +137,7 @@ proof fn newcomers_agree(one: Ledger, other: Ledger, name: Text, now: Moment) {
   claim on_same_clock(one.policy, one.rider(name, now), other.rider(name, now), now)
 }
 
+// This is why no backlog of counts can get a deposit rejected.
 proof fn same_answer(one: Ledger, other: Ledger, event: Event) {
   require agree(one, other, event.at), event.action is not :count(_, _)
   require event.action is not :pickup(_, _) or (has_no_shortfall(one) and has_no_shortfall(other))
@@ -225,6 +212,7 @@ proof fn shortfalls_stay(ledger: Ledger, after: Ledger, event: Event) {
   claim has_no_shortfall(ledger)
 }
 
+// The induction. It takes a count off the end of either list, or else the same event off both.
 proof fn histories_agree(
   policy: Policy,
   first: [Event],

@@ -80,7 +80,6 @@ pub fn Pouch.hand_in(edit self, amount: Amount, now: Moment) -> Amount {
   var left = amount, on_time: Amount = 0
   while left > 0 {
     invariant on_time == max(amount - left - overdue, 0)
-    invariant is_rest_of(@collections, old @collections)
     invariant every moment: Moment {
       due_before(@collections, moment)
         == max(due_before(old @collections, moment) - (amount - left), 0)

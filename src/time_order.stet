@@ -27,10 +27,16 @@ pub proof fn counts_reorder_nothing(
   claim is_chronological(one, until) and is_chronological(other, until)
   claim without_counts(one) == without_counts(other)
 
-  order_is_chronological(first, first_order, until)
-  order_is_chronological(second, second_order, until)
-  stays_chronological(one, until)
-  stays_chronological(other, until)
+  // Both lists are in order of time, with or without their counts.
+  prove is_chronological(without_counts(one), until)
+      and is_chronological(without_counts(other), until) by {
+    order_is_chronological(first, first_order, until)
+    order_is_chronological(second, second_order, until)
+    stays_chronological(one, until)
+    stays_chronological(other, until)
+  }
+
+  // Each has the events of any one moment in its log's order, and the logs agree on that.
   prove every moment: Moment {
     dated(without_counts(one), moment) == dated(without_counts(other), moment)
   } by {
@@ -94,9 +100,7 @@ proof fn order_keeps_ties(log: [Event], order: [Int], until: Moment, moment: Mom
     as_replayed = positions_dated(log, order, moment)
     as_logged = positions_dated(log, all, moment)
     prove every index in as_replayed { all[index] == index and as_logged.has(index) }
-    prove every index in as_logged { order.has(index) and as_replayed.has(index) }
     same_members_sorted(as_replayed, as_logged, (a, b) => a < b)
-    positions_give_events(log, order, moment)
     positions_give_events(log, all, moment)
     events_line_up(log, all)
     prove events_at(log, all) == log
@@ -112,11 +116,10 @@ proof fn ties_settle_the_order(one: [Event], other: [Event], until: Moment) {
 
   claim one == other
 
+  // Each list has an event as late as the other's last, so they end with the same event.
   if one.last() is some(event) { prove dated(other, event.at).size > 0 }
   if other.last() is some(event) { prove dated(one, event.at).size > 0 }
   if one.last() is some(last) and other.last() is some(other_last) {
-    prove last.at == other_last.at
-    prove dated(one, last.at).last() == last and dated(other, last.at).last() == other_last
     prove every moment: Moment {
       dated(one[..one.size - 1], moment) == dated(other[..other.size - 1], moment)
     } by {
