@@ -64,27 +64,56 @@ demo/library.stet is a whole example. Make a `Ledger` (src/ledger.stet) from a `
 
 ## What's proved
 
-These hold for every input to the library, in calls that return.
+These hold for every input to the library, in calls that return. They're proved through the calls
+that a user makes, on `Ledger` and `Replay`. src/rules.stet says exactly what each event does.
 
-- Cash collected equals cash confirmed, awaiting confirmation, written off and held, for each rider
-  and for the company.
-- No pickup is accepted from a rider who's late, or whose cash and parcels would pass their ceiling.
-  `denial` says no in just those cases.
-- When a hub counts, and what it finds, has no effect on whether a rider is late, given the same
-  accepted pickups, deliveries, refusals and deposits. src/hub_delay.stet proves this for each step
-  of a rider's history.
-- A rider is paused exactly while they hold cash that's past its deadline.
-- A deposit earns exactly its on-time part as credit, and nothing else earns any. Only falling
-  behind or a shortfall takes credit away.
-- The credit that's named for a lost level reaches that level, and no less does.
-- A rejected event changes nothing, and an event changes no other rider's record.
+- **The books.** Cash collected equals cash confirmed, awaiting confirmation, written off and held,
+  for each rider and for the company. Each event moves just its own amount, between the right totals.
+- **The ceiling.** No pickup is accepted from a rider who's late, or whose cash and parcels would
+  pass their ceiling. `denial` says no in just those cases, with the right reason and figures.
+- **What's accepted.** Any other pickup is, unless the parcel is already out or delivered. So is a
+  deposit of cash that's held, on a new slip, however many slips await a count. So is a delivery or
+  a refusal of a parcel that's carried, and a count of no more than an awaiting slip's amount. The
+  only exceptions are an event that's dated before its rider's last, and a delivery that would
+  overflow the company's total.
+- **Deadlines.** A collection is due one deadline after its delivery, and nothing later moves that.
+  The deadline is that of the level that the rider would have with no shortfalls. A deposit pays
+  the cash that's due soonest.
+- **Pauses.** A rider is paused exactly while they hold cash that's past its deadline.
+- **A hub's delay.** Take two logs that differ only in their counts, which may come at any time or
+  never. If no count is short, their replays accept the same pickups, deliveries, refusals and
+  deposits, and give each rider the same pause, overdue cash, deadline and credit. If some are
+  short, all of that but the credit still holds, provided that the same pickups are accepted.
+- **Credit.** A deposit earns exactly its on-time part, and nothing else earns any. Only falling
+  behind or a shortfall takes credit away, by the amounts in NOTES.md.
+- **Restoring a level.** `status` lists every level that a rider has reached and lost. A deposit at
+  that moment restores one exactly if it covers the overdue cash and the amount that's named. A
+  smaller one leaves just the difference to hand in. The rest of a status is true of the rider too.
+- **Nothing twice.** Among all riders, a parcel is with at most one and is delivered at most once,
+  and a slip is deposited at most once and counted at most once.
+- **Rejections.** A rejected event changes nothing, and an event changes no other rider's record.
+- **Replays.** `Replay.of` gives the ledger that comes of applying each event up to `until` once, in
+  order of time, with ties in the log's order. It lists exactly those that were rejected.
 
-## What's only tested or checked
+## Where the proofs stop
 
-- A coin-by-coin model checks which deadline a collection gets, which total each naira is in, how
-  much credit a demotion leaves and which levels count as lost. It also checks that the ledger
-  passes each event to its rider, and that `status` passes on the credit and the lost levels.
-- Examples check that a parcel or a slip isn't used twice, the order of a replay, the reading of CSV
-  and all that the command prints.
-- Overflow is checked at run time. An amount or a company total that's too large is rejected.
-- test/run.sh replays a million events, which takes about half a second and 170 MB.
+- The date of a short count can decide whether a pickup is accepted, and through that a later
+  deadline. This is the first open question in NOTES.md.
+- The proof about a hub's delay is for events that are applied in order of time, as `Replay` does.
+  A `Ledger` rejects a deposit that reaches it after one of that rider's later events, even a count.
+  So replay the log if a hub may report its deposits late.
+- Nothing is proved of the command: its reading of CSV, its choice of the time to answer for, its
+  output and its exit codes.
+- It isn't proved that a call returns. Overflow is checked at run time, and an amount or a company
+  total that's too large is rejected.
+
+## What's only tested
+
+- Which reason a rejected event is given. A model in which three riders share a few ids checks the
+  reasons that concern ids and amounts, and examples check the others.
+- The command, by examples and by damaged logs.
+- Size. test/run.sh replays a million events, which takes about half a second and 170 MB, and then
+  the same log with no counts.
+
+A coin-by-coin model also checks deadlines, credit and the books, in case a claim shares a mistake
+with the code.
