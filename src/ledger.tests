@@ -91,3 +91,15 @@ test "doing what the status says restores a lost level, and a kobo less doesn't"
   ledger.on(9, "ada", :deposit("u", 0.01))
   expect ledger.status("ada", hour(9)) is some(restored) and restored.level == lost.name
 }
+
+test "a slow count doesn't shut out a deposit that was made before it" {
+  var ledger = Ledger.new(ladder())
+  ledger.on(0, "ada", :pickup("a", 80))
+  ledger.on(0, "ada", :delivery("a"))
+  ledger.on(1, "ada", :deposit("s", 50))
+  ledger.on(each(1, 6), "ada", :count("s", 50))
+  ledger.on(3, "ada", :deposit("t", 30))
+  expect ledger.status("ada", hour(6)) is some(status)
+    and not status.is_paused
+    and status.credit == 80
+}
