@@ -2,6 +2,7 @@
 import ./events { Event }
 import ./ledger { Ledger }
 import ./money { Amount }
+import ./replay { tried }
 import ./status { Status }
 
 fn status_of(ledger: Ledger, name: Str, now: Moment) -> Status {
@@ -65,5 +66,31 @@ pub proof fn waiting_costs_only_the_late(ledger: Ledger, name: Str, now: Moment,
     } else {
       after.credit == before.credit and after.is_paused == before.is_paused
     }
+  }
+}
+
+// A count that finds all the cash changes only the books. So its date can't decide which of a
+// rider's events a live ledger accepts, or where they stand, even if earlier events arrive after
+// it.
+pub proof fn a_full_count_changes_only_the_books(
+  before: Ledger,
+  after: Ledger,
+  count: Event,
+  next: Event,
+  name: Str,
+  now: Moment,
+) {
+  require count.action is :count(slip, counted)
+    and before.rider(count.rider, count.at).account.deposits.get(slip) == some(counted)
+  require identical(tried(before, count), some(after))
+
+  claim next.action is :count(_, _) or after.allows(next) == before.allows(next)
+  claim after.rider(name, now).last_event == before.rider(name, now).last_event
+  claim if before.status(name, now) returns some(was)
+      and after.status(name, now) returns some(status) {
+    status.is_paused == was.is_paused
+      and status.overdue == was.overdue
+      and status.deadline == was.deadline
+      and status.credit == was.credit
   }
 }
