@@ -49,5 +49,6 @@ SPEC.md leaves these open. Each has the answer that the program uses today.
 - A refused pickup didn't happen, so a later delivery of that parcel is a mistake in the log.
 - A parcel that a customer refused may be sent out again. A delivered parcel's id and a slip's id
   can't be used again, by any rider or hub.
-- A `Ledger` rejects an event or a question that's dated before that rider's last accepted event.
+- A `Ledger` rejects an event or a question that's dated before that rider's last accepted event,
+  not counting full counts.
 - The command prints times as they are in Lagos. A log with no events is answered as of the present.

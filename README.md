@@ -74,8 +74,8 @@ that a user makes, on `Ledger` and `Replay`. src/rules.stet says exactly what ea
 - **What's accepted.** Any other pickup is, unless the parcel is already out or delivered. So is a
   deposit of cash that's held, on a new slip, however many slips await a count. So is a delivery or
   a refusal of a parcel that's carried, and a count of no more than an awaiting slip's amount. The
-  only exceptions are an event that's dated before its rider's last, and a delivery that would
-  overflow the company's total.
+  only exceptions are an event that's dated before its rider's last (full counts aside), and a
+  delivery that would overflow the company's total.
 - **Deadlines.** A collection is due one deadline after its delivery, and nothing later moves that.
   The deadline is that of the level that the rider would have with no shortfalls. A deposit pays
   the cash that's due soonest.
@@ -84,6 +84,9 @@ that a user makes, on `Ledger` and `Replay`. src/rules.stet says exactly what ea
   never. If no count is short, their replays accept the same pickups, deliveries, refusals and
   deposits, and give each rider the same pause, overdue cash, deadline and credit. If some are
   short, all of that but the credit still holds, provided that the same pickups are accepted.
+- **A full count.** In a `Ledger`, whatever order events reach it in, a count that finds all the
+  cash changes nobody's pause, overdue cash, deadline or credit. Nor does it change whether a
+  pickup, delivery, refusal or deposit would be accepted next.
 - **Credit.** A deposit earns exactly its on-time part, and nothing else earns any. Only falling
   behind or a shortfall takes credit away, by the amounts in NOTES.md.
 - **Restoring a level.** `status` lists every level that a rider has reached and lost. A deposit at
@@ -100,8 +103,8 @@ that a user makes, on `Ledger` and `Replay`. src/rules.stet says exactly what ea
 - The date of a short count can decide whether a pickup is accepted, and through that a later
   deadline. This is the first open question in NOTES.md.
 - The proof about a hub's delay is for events that are applied in order of time, as `Replay` does.
-  A `Ledger` rejects a deposit that reaches it after one of that rider's later events, even a count.
-  So replay the log if a hub may report its deposits late.
+  A `Ledger` rejects a deposit that reaches it after one of that rider's later events, unless that's
+  a full count. So replay the log if a hub may report its deposits late.
 - Nothing is proved of the command: its reading of CSV, its choice of the time to answer for, its
   output and its exit codes.
 - It isn't proved that a call returns. Overflow is checked at run time, and an amount or a company

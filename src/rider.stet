@@ -8,7 +8,7 @@ import ./rules
 import ./trust { Trust }
 
 pub type Rider {
-  pub readonly last_event: Moment,
+  pub readonly last_event: Moment,  // A count that finds all the cash doesn't move this.
   pub readonly account: Account = Account.new(),
   // This is as of the last event. A deadline may have passed since, so read it through `trust_at`.
   trust: Trust = Trust.new(),
@@ -105,7 +105,10 @@ pub fn Rider.apply(edit self, policy: Policy, action: Action, now: Moment) {
     :deposit(slip, amount) => trust = trust.credited(@account.deposit(slip, amount, now))
     :count(slip, counted) => {
       missing = @account.count(slip, counted)
-      if missing > 0 { trust = trust.after_shortfall(policy, missing) }
+
+      // The rider's clock stays put, or a slow count would shut out what they did before it.
+      if missing == 0 { return }
+      trust = trust.after_shortfall(policy, missing)
     }
   }
 

@@ -99,7 +99,7 @@ test "a full count changes only the books, however late it is" {
   var rider = trusted_rider()
   rider.on(1000, :count("first slip", 100))
   expect rider.account.books == Books { collected: 300, confirmed: 100, awaiting: 200 }
-  expect rider.trust == trusted_rider().trust
+  expect rider.trust == trusted_rider().trust and rider.last_event == hour(0)
 }
 
 test "a shortfall is written off once, and costs a level" {

@@ -25,11 +25,12 @@ pub spec fn is_step(
   action: Action,
   now: Moment,
 ) -> Bool {
-  after.last_event == now
+  is_full_count = action is :count(_, _) and shortfall_of(before, action) == 0
+  after.last_event == (if is_full_count { before.last_event } else { now })
     and tracks_ids(before, after, action)
     and moves_cash(before, after, action)
     and keeps_deadlines(policy, before, after, action, now)
-    and moves_credit(policy, before, after, action, now)
+    and moves_credit(policy, before, after, action, after.last_event)
 }
 
 // A parcel is carried from its pickup to the door, and a slip awaits from its deposit to its count.
