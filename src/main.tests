@@ -51,6 +51,20 @@ test "a repeated line is named, and left out of the answer" with scenarios {
   })
 }
 
+test "a line that's left out doesn't move the time of the answer" with scenarios {
+  with_demo(() => {
+    log = concat([demo_events, "2027-01-05T09:00:00+01:00,ada,delivery,P8,\n"])
+    write_file("events", log)
+    stdout = run("report").stdout
+    expect stdout.contains("ada    steady   active")
+
+    write_file("events", concat([log, "2072-01-04T18:00:00+01:00,bayo,count,ikeja-1,30000"]))
+    stderr = "courier-trust: events: line 27 was left out: "
+      + "the rider has no such deposit awaiting a count\n"
+    expect run("report") == CommandResult { exit_code: 3, stdout, stderr }
+  })
+}
+
 test "input that can't be read gets no answer" with scenarios {
   with_demo(() => {
     expect run_command("--levels x --events events report") == CommandResult {
