@@ -1,4 +1,5 @@
 // These tests run the real main on a simulated machine.
+import random
 import server/scenarios { CommandResult, run_command, write_file }
 
 const demo_levels: [u8] = embed "../demo/levels.csv"
@@ -62,6 +63,36 @@ test "a line that's left out doesn't move the time of the answer" with scenarios
     stderr = "courier-trust: events: line 27 was left out: "
       + "the rider has no such deposit awaiting a count\n"
     expect run("report") == CommandResult { exit_code: 3, stdout, stderr }
+  })
+}
+
+// Starts with a good pickup. The rest are in no order, and many contradict the others.
+fn random_lines(seed: u64) -> List<Text> {
+  var rng = random.new(seed)
+  var lines: List<Text> = ["at,rider,event,id,amount", "2027-01-04T00:00:00Z,r0,pickup,0,10000"]
+  for _ in 0..rng.below(30) {
+    at = "2027-01-04T{rng.below(24).zero_pad(2)}:00:00Z"
+    kind = ["pickup", "delivery", "refusal", "deposit", "count"][rng.below(5)]
+    amount = if kind is "delivery" | "refusal" { "" } else { "{rng.below(4) * 10_000}" }
+    lines.push("{at},r{rng.below(2)},{kind},{rng.below(4)},{amount}")
+  }
+
+  lines
+}
+
+test "deleting the lines that were left out changes no answer" (seed: u64) with scenarios {
+  lines = random_lines(seed)
+  with_demo(() => {
+    write_file("events", lines.join("\n"))
+    outcome = run("report")
+
+    var kept = List<Text>()
+    for index, line in lines {
+      if not outcome.stderr.contains("line {index + 1} was left out") { kept.push(line) }
+    }
+
+    write_file("events", kept.join("\n"))
+    expect run("report") == CommandResult { stdout: outcome.stdout }
   })
 }
 
