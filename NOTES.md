@@ -51,4 +51,5 @@ SPEC.md leaves these open. Each has the answer that the program uses today.
   can't be used again, by any rider or hub.
 - A `Ledger` rejects an event or a question that's dated before that rider's last accepted event,
   not counting full counts.
-- The command prints times as they are in Lagos. A log with no events is answered as of the present.
+- The command prints times as they are in Lagos. A log with no events, or only mistakes, is answered
+  as of the present.

@@ -30,8 +30,8 @@ The last one prints:
     Paused. To resume, hand in the overdue ₦18,500.00.
     To restore steady, hand in another ₦50,000.00 on time.
 
-Answers are as of the log's latest event. For any other time, including the present, add
-`--at 2027-01-05T03:00:00+01:00`.
+Answers are as of the log's latest event, which may be a refused pickup but not a line that's left
+out. For any other time, including the present, add `--at 2027-01-05T03:00:00+01:00`.
 
 The levels file has the columns `level,ceiling,deadline,credit_needed`, lowest level first. The
 first needs no credit, and each later one needs more and has a ceiling that's at least as high.

@@ -4,7 +4,7 @@ import io
 import system
 import time
 import ./money { Amount }
-import ./replay { Replay }
+import ./replay { Rejected, Replay }
 import ./report
 import ./sheets { EventLog }
 
@@ -29,15 +29,15 @@ const exit_log_has_mistakes: u8 = 3
 
 fn complain(message: Str) { Log.line("courier-trust: {system.unquoted_line(message)}") }
 
-// Reports the events that contradict the rest of the log, and returns whether there were any. A
-// refused pickup is an ordinary answer, and not a mistake.
-fn report_mistakes(replay: Replay, log: EventLog) -> Bool {
-  mistakes = replay.rejected.filter(rejected => rejected.reason is not :denied(_))
-  for mistake in mistakes {
-    complain("events: line {log.lines[mistake.index]} was left out: {mistake.reason}")
+// Returns the time of the latest event that isn't a mistake, or the present if there's none.
+fn latest_time(log: EventLog, mistakes: [Rejected]) -> Moment {
+  left_out = Set.of(mistakes.map(mistake => Int(mistake.index)))
+  var latest: Moment? = none
+  for index, event in log.events {
+    if not left_out.has(index) { latest = max(event.at, latest else event.at) }
   }
 
-  not mistakes.is_empty()
+  latest else Clock.now()
 }
 
 // Returns the exit code.
@@ -78,10 +78,21 @@ fn main() -> u8 {
     return exit_bad_input
   }
 
-  latest = log.events.map(event => event.at).max()
-  until = options.at.map(at => at.moment()) else latest else Clock.now()
-  replay = Replay.of(policy, log.events, until)
-  has_mistakes = report_mistakes(replay, log)
+  until = options.at.map(at => at.moment()) else latest_time(log, [])
+  var replay = Replay.of(policy, log.events, until)
+
+  // A refused pickup is an ordinary answer, and not a mistake.
+  mistakes = replay.rejected.filter(rejected => rejected.reason is not :denied(_))
+  for mistake in mistakes {
+    complain("events: line {log.lines[mistake.index]} was left out: {mistake.reason}")
+  }
+
+  // A line that's left out mustn't set the time, or a wrong year on it would make everyone late.
+  if options.at is none {
+    latest = latest_time(log, mistakes)
+    if latest != until { replay = Replay.of(policy, log.events, latest) }
+  }
+
   exit_code = answer(options.command, replay, log)
-  if has_mistakes { exit_log_has_mistakes } else { exit_code }
+  if mistakes.is_empty() { exit_code } else { exit_log_has_mistakes }
 }
