@@ -158,6 +158,14 @@ test "can-take says yes, or why not" with scenarios {
   })
 }
 
+test "an empty deposit under a misspelled name makes no new rider" with scenarios {
+  with_demo(() => {
+    write_file("events", concat([demo_events, "2027-01-05T08:30:00+01:00,Bayo,deposit,ikeja-4,0"]))
+    outcome = run("can-take Bayo 100")
+    expect outcome.stdout == "yes, as a new rider\n" and outcome.exit_code == 3
+  })
+}
+
 test "a name in the log can't control the terminal" with scenarios {
   with_demo(() => {
     rows = "2027-01-05T08:00:00Z,\u{1b}x,pickup,a,1\n2027-01-05T08:00:00Z,\u{1b}x,pickup,b,99999\n"
