@@ -18,6 +18,11 @@ pub type Ledger {
   pub readonly history: ProofOnly<List<Event>> = proof_only([]),  // The accepted events.
 }
   claim @collected == @riders.values().sum(rider => rider.account.books.collected)
+  // The riders are just those who've been given a parcel.
+  claim every name: Text {
+    @riders.has(name)
+      == @history.any(event => event.rider == name and event.action is :pickup(_, _))
+  }
   // A parcel that's taken is in just one place: with one rider, or delivered.
   claim every parcel: Text {
     taken = if @taken_parcels.has(parcel) { 1 } else { 0 }
