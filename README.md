@@ -76,6 +76,8 @@ that a user makes, on `Ledger` and `Replay`. src/rules.stet says exactly what ea
   a refusal of a parcel that's carried, and a count of no more than an awaiting slip's amount. The
   only exceptions are an event that's dated before its rider's last (full counts aside), and a
   delivery that would overflow the company's total.
+- **Joining.** The riders are just those who've been given a parcel. From anyone else, nothing but a
+  pickup is accepted.
 - **Deadlines.** A collection is due one deadline after its delivery, and nothing later moves that.
   The deadline is that of the level that the rider would have with no shortfalls. A deposit pays
   the cash that's due soonest.

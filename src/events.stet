@@ -32,6 +32,7 @@ pub type Rejection =
   | more_than_held(held: Amount)
   | slip_not_awaiting
   | more_than_deposited(deposited: Amount)
+  | unknown_rider
   | out_of_order
   | too_large
 
@@ -45,6 +46,7 @@ pub Rejection is Shown {
       :more_than_held(held) => "the rider holds only {money.show(held)}"
       :slip_not_awaiting => "the rider has no such deposit awaiting a count"
       :more_than_deposited(deposited) => "the deposit was only {money.show(deposited)}"
+      :unknown_rider => "the rider hasn't taken a parcel yet"
       :out_of_order => "that time is before the rider's last event"
       :too_large => "the company's total would be too large to record"
     }

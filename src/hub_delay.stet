@@ -137,6 +137,12 @@ proof fn newcomers_agree(one: Ledger, other: Ledger, name: Text, now: Moment) {
   claim on_same_clock(one.policy, one.rider(name, now), other.rider(name, now), now)
 }
 
+proof fn new_slips_await_nothing(ledger: Ledger, name: Text, slip: Text, now: Moment) {
+  claim if deposits(ledger.history, slip) == 0 {
+    not ledger.rider(name, now).account.deposits.has(slip)
+  }
+}
+
 // This is why no backlog of counts can get a deposit rejected.
 proof fn same_answer(one: Ledger, other: Ledger, event: Event) {
   require agree(one, other, event.at), event.action is not :count(_, _)
@@ -160,8 +166,8 @@ proof fn same_answer(one: Ledger, other: Ledger, event: Event) {
     :deposit(id, _) => {
       counts_use_no_id(one.history, id)
       counts_use_no_id(other.history, id)
-      prove if deposits(one.history, id) == 0 { not first.account.deposits.has(id) }
-      prove if deposits(other.history, id) == 0 { not second.account.deposits.has(id) }
+      new_slips_await_nothing(one, event.rider, id, event.at)
+      new_slips_await_nothing(other, event.rider, id, event.at)
     }
     else => {}
   }

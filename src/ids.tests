@@ -10,7 +10,12 @@ import ./policy { Level, Policy }
 
 type Parcel = carried(rider: Text, price: Amount) | delivered(rider: Text, price: Amount)
 data Slip { rider: Text, amount: Amount, counted: Amount? = none }
-type Fates { parcels: Map<Text, Parcel> = Map(), slips: Map<Text, Slip> = Map() }
+
+type Fates {
+  riders: Set<Text> = Set(),
+  parcels: Map<Text, Parcel> = Map(),
+  slips: Map<Text, Slip> = Map(),
+}
 
 fn Fates.books(self, rider: Str) -> Books {
   var books = Books {}
@@ -39,6 +44,7 @@ fn Fates.step(edit self, rider: Str, action: Action) -> Rejection? {
     :pickup(id, price) => {
       if @parcels.has(id) { return :parcel_taken }
       @parcels[id] = :carried(rider, price)
+      @riders.add(rider)
     }
     :delivery(id) | :refusal(id) => {
       some(:carried(courier, price)) = @parcels.get(id) else return :parcel_not_carried
@@ -53,6 +59,7 @@ fn Fates.step(edit self, rider: Str, action: Action) -> Rejection? {
       if @slips.has(id) { return :slip_reused }
       held = @books(rider).held
       if amount > held { return :more_than_held(held) }
+      if not @riders.has(rider) { return :unknown_rider }
       @slips[id] = Slip { rider, amount }
     }
     :count(id, counted) => {

@@ -66,6 +66,7 @@ pub spec fn Ledger.allows(self, event: Event) -> Bool {
   }
 
   is_id_free
+    and (@riders.has(event.rider) or event.action is :pickup(_, _))
     and rules.allows(@policy, rider, event.action, event.at)
     and @collected + rules.collected_by(rider, event.action) <= Naira.units(Int.max_value())
 }
@@ -100,6 +101,7 @@ pub fn Ledger.apply(edit self, event: Event) {
 
   // A rider can always hand in cash that they hold, on a new slip.
   claim if event.action is :deposit(slip, amount)
+      and (old @riders).has(event.rider)
       and deposits(old @history, slip) == 0
       and event.at >= before.last_event
       and amount <= before.account.books.held {
@@ -113,6 +115,9 @@ pub fn Ledger.apply(edit self, event: Event) {
   } else {
     var newcomer = Rider.new(event.at)
     newcomer.apply(@policy, event.action, event.at)
+
+    // A newcomer's record would allow a deposit of nothing too.
+    if event.action is not :pickup(_, _) { fail Rejection.unknown_rider }
     @riders[event.rider] = newcomer
   }
 

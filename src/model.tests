@@ -16,6 +16,7 @@ const starts = [0, 10, 25]
 type Place = held(due: Int) | on_slip(Text) | confirmed | written_off
 
 type Model {
+  has_joined: Bool = false,
   coins: List<Place> = [],
   parcels: Map<Text, Int> = Map(),
   slips: List<Text> = [],
@@ -70,7 +71,7 @@ fn Model.step(edit self, edit rng: random.Rng, id: Str, now: Int) -> (Action, Bo
 
   if kind is 3 | 4 {
     amount = if rng.below(2) == 0 { @held() } else { rng.below(@held() + 2) }
-    if amount > @held() { return (:deposit(id, Naira(amount)), false) }
+    if amount > @held() or not @has_joined { return (:deposit(id, Naira(amount)), false) }
     for _ in 0..amount { @hand_in_coin(id, now) }
     @slips.push(id)
     return (:deposit(id, Naira(amount)), true)
@@ -85,7 +86,11 @@ fn Model.step(edit self, edit rng: random.Rng, id: Str, now: Int) -> (Action, Bo
   price = rng.below(9)
   carrying = @held() + @parcels.values().sum()
   is_allowed = not @is_paused and carrying + price <= ceilings[level_of(@credit)]
-  if is_allowed { @parcels[id] = price }
+  if is_allowed {
+    @parcels[id] = price
+    @has_joined = true
+  }
+
   (:pickup(id, Naira(price)), is_allowed)
 }
 
