@@ -158,6 +158,13 @@ test "can-take says yes, or why not" with scenarios {
   })
 }
 
+test "a space after a paused rider's name doesn't get them a parcel" with scenarios {
+  paused = "no: the rider is paused until ₦18,500.00 is handed in\n"
+  with_demo(() => {
+    expect run("can-take 'bayo ' 1") == CommandResult { exit_code: 1, stdout: paused }
+  })
+}
+
 test "an empty deposit under a misspelled name makes no new rider" with scenarios {
   with_demo(() => {
     write_file("events", concat([demo_events, "2027-01-05T08:30:00+01:00,Bayo,deposit,ikeja-4,0"]))
