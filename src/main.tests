@@ -165,6 +165,22 @@ test "a space after a paused rider's name doesn't get them a parcel" with scenar
   })
 }
 
+test "the command reads a name just as the log does" with scenarios {
+  name = each("", " ", "\t", "\u{a0}") + each("", "ada", "Ada O") + each("", "  ", "\t")
+  with_demo(() => {
+    write_file("events", "at,rider,event,id,amount\n")
+    stranger = run("can-take '{name}' 1")
+
+    write_file("events", "at,rider,event,id,amount\n2027-01-04T08:00:00Z,{name},pickup,a,30000")
+    if run("report").exit_code == 2 {
+      expect stranger.exit_code == 2
+    } else {
+      expect stranger.exit_code == 0 and run("can-take '{name}' 1").exit_code == 1
+      expect run("rider '{name}'").stdout.contains("undelivered parcels: ₦30,000.00")
+    }
+  })
+}
+
 test "an empty deposit under a misspelled name makes no new rider" with scenarios {
   with_demo(() => {
     write_file("events", concat([demo_events, "2027-01-05T08:30:00+01:00,Bayo,deposit,ikeja-4,0"]))
