@@ -36,7 +36,8 @@ SPEC.md leaves these open. Each has the answer that the program uses today.
 
 ## Other rules
 - A rider joins at the first level, with their first accepted pickup. Names and ids are compared
-  exactly, so "Ada" and "ada" are two riders.
+  exactly, so "Ada" and "ada" are two riders. But the command drops the spaces and tabs around each
+  cell, and around a name in its arguments, and refuses a blank name.
 - A collection's deadline is fixed at delivery, and no change of level moves it. It runs through
   nights and weekends. Cash handed in at the very deadline is on time, and there's no grace after it.
 - A deposit pays the cash that's due soonest, so overdue cash goes first.

@@ -18,8 +18,24 @@ data Options {
 
 type Command =
   | report  // list every rider, the company's cash and the refused pickups
-  | rider(name: Text)  // show a rider's cash, and what would restore a lost level
-  | can_take(name: Text, price: Amount)  // say whether a rider can take another parcel
+  | rider(name: Name)  // show a rider's cash, and what would restore a lost level
+  | can_take(name: Name, price: Amount)  // say whether a rider can take another parcel
+
+// A rider's name, read as a cell of the log is. Otherwise a stray space would make a new rider.
+type Name { trimmed: Text }
+
+Name is Shown {
+  fn text(self) -> Text { @trimmed }
+}
+
+Name is FromText {
+  misfit = "can't be blank"
+
+  fn read(text: Str) -> Name? {
+    trimmed = text.trim_chars(ascii_set(" \t"))
+    if trimmed.is_empty() { none } else { Name { trimmed } }
+  }
+}
 
 Options is cli.Cli { at as "--at TIME", command as "COMMAND" }
 
@@ -44,7 +60,7 @@ fn latest_time(log: EventLog, mistakes: [Rejected]) -> Moment {
 fn answer(command: Command, replay: Replay, log: EventLog) -> u8 {
   match command {
     :report => Console.print(report.company(replay, log.events))
-    :rider(name) => {
+    :rider(Name { trimmed: name }) => {
       status = replay.status(name) else {
         complain("{name} hasn't taken a parcel yet")
         return exit_no
@@ -52,7 +68,7 @@ fn answer(command: Command, replay: Replay, log: EventLog) -> u8 {
 
       Console.print(report.rider(name, status, replay.until))
     }
-    :can_take(name, price) => {
+    :can_take(Name { trimmed: name }, price) => {
       if replay.denial(name, price) is some(denial) {
         Console.print("no: {denial}")
         return exit_no
