@@ -1,8 +1,63 @@
 #!/bin/sh
-# Adds the library to a new project, as the company's dispatch program would.
+# Adds the library to a new project, as the company's dispatch program would, and makes each call
+# that README.md offers.
 set -eu
 
 library=$(dirname "$0")/..
 stet new dispatch tool empty
 cd dispatch
 stet add "$library" lagos/courier_trust
+
+cat > src/main.stet <<'END'
+import lagos/courier_trust { Event, Ledger, Level, Policy, Rejection, Replay, Status }
+
+fn line_for(status: Status, now: Moment) -> Text {
+  ages = status.collections.map(cash => "{cash.parcel} {cash.age(now)}").join(" ")
+  lost = status.lost_levels.map(goal => "{goal.name} {goal.cash_needed}").join(" ")
+  "{status.level}, {ages}, {lost}"
+}
+
+fn main() {
+  policy = Policy.new([
+    Level { name: "starter", ceiling: 100, deadline: 1s, credit_needed: 0 },
+    Level { name: "steady", ceiling: 200, deadline: 2s, credit_needed: 50 },
+  ])
+  start = Moment.epoch()
+  log = [
+    Event { at: start, rider: "ada", action: :pickup("P1", 50) },
+    Event { at: start, rider: "ada", action: :delivery("P1") },
+    Event { at: start, rider: "ada", action: :deposit("S1", 50) },
+    Event { at: start, rider: "ada", action: :pickup("P2", 70) },
+    Event { at: start, rider: "ada", action: :delivery("P2") },
+    Event { at: start, rider: "ada", action: :delivery("P2") },
+  ]
+
+  var ledger = Ledger.new(policy)
+  for event in log {
+    ledger.apply(event) catch Rejection(reason) { Console.print("{reason}") }
+  }
+
+  now = start + 3s
+  replay = Replay.of(policy, log, now)
+  for rejected in replay.rejected { Console.print("{rejected.index}: {rejected.reason}") }
+  for name in ledger.rider_names() {
+    if ledger.status(name, now) is some(status) { Console.print(line_for(status, now)) }
+    if replay.status(name) is some(status) { Console.print(line_for(status, now)) }
+    if ledger.denial(name, 1, now) is some(denial) { Console.print("{denial}") }
+    if replay.denial(name, 1) is :paused(overdue) { Console.print("{overdue}") }
+  }
+
+  Console.print("{ledger.books().held} {replay.ledger.books().awaiting}")
+}
+END
+
+stet run > out
+diff - out <<END
+the rider isn't carrying that parcel
+5: the rider isn't carrying that parcel
+starter, P2 3s, steady 50.00
+starter, P2 3s, steady 50.00
+the rider is paused until ₦70.00 is handed in
+70.00
+70.00 50.00
+END
