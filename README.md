@@ -53,12 +53,15 @@ they're named on standard error, and the answer is printed without them.
 
 ## The library
 
-demo/library.stet is a whole example. Make a `Ledger` (src/ledger.stet) from a `Policy`, and call:
+Another project adds it with `stet add DIR lagos/courier_trust`, and imports it by that name.
+courier_trust.stet lists its types, and demo/library.stet is a whole example.
+
+Make a `Ledger` (src/ledger.stet) from a `Policy`, and call:
 
 - `apply(event)` to record an event. It fails with a `Rejection` if the event isn't allowed.
 - `denial(rider, price, now)` for why a rider can't take a parcel, or none if they can.
 - `status(rider, now)` for their level, each collection's age and what would restore a lost level.
-- `books()` for where all the company's cash is.
+- `rider_names()` for who the riders are, and `books()` for where all the company's cash is.
 
 `Replay.of(policy, events, until)` builds a ledger from a log that's in any order.
 
@@ -116,7 +119,8 @@ that a user makes, on `Ledger` and `Replay`. src/rules.stet says exactly what ea
 
 - Which reason a rejected event is given. A model in which three riders share a few ids checks the
   reasons that concern ids and amounts, and examples check the others.
-- The command, by examples and by damaged logs.
+- The command, by examples, by damaged logs, and by random logs with and without their mistakes.
+- That another project can add the library and call it, by test/package.sh.
 - Size. test/run.sh replays a million events, which takes about half a second and 170 MB, and then
   the same log with no counts.
 

@@ -1,7 +1,5 @@
 // Uses the library directly, one event at a time.
-import /src/events { Event }
-import /src/ledger { Ledger }
-import /src/policy { Level, Policy }
+import courier_trust { Event, Ledger, Level, Policy }
 
 fn main() {
   starter = Level { name: "starter", ceiling: 30_000, deadline: 6h, credit_needed: 0 }

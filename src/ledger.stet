@@ -1,4 +1,4 @@
-// The library's front door: the whole company's riders, built up one event at a time.
+// The whole company's riders, built up one event at a time.
 import ./books { Books }
 import ./events { Denial, Event, Rejection }
 import ./history { counts, deliveries, deposits, pickups, refusals }
@@ -10,7 +10,7 @@ import ./status { Status }
 
 pub type Ledger {
   pub readonly policy: Policy,
-  pub readonly riders: Map<Text, Rider> = Map(),
+  internal readonly riders: Map<Text, Rider> = Map(),
   taken_parcels: Set<Text> = Set(),  // Those that are with a rider, or delivered.
   used_slips: Set<Text> = Set(),
   // No other total of cash or credit can exceed this one, so only this is checked for overflow.
@@ -53,7 +53,7 @@ pub fn Ledger.new(take policy: Policy) -> Ledger {
 }
 
 // Returns the rider's record, or the one that they'd start with if they joined now.
-pub spec fn Ledger.rider(self, name: Str, now: Moment) -> Rider {
+internal spec fn Ledger.rider(self, name: Str, now: Moment) -> Rider {
   @riders.get(name) else Rider.new(now)
 }
 
@@ -72,7 +72,7 @@ pub spec fn Ledger.allows(self, event: Event) -> Bool {
 }
 
 // Each rider's events have to come in order of time. A rider joins with their first pickup.
-pub fn Ledger.apply(edit self, event: Event) {
+pub fn Ledger.apply(edit self, event: Event) fails Rejection {
   claim succeeds == (old self).allows(event)
   claim if fails { identical(self, old self) } else { @history == old @history + [event] }
   claim @policy == old @policy
@@ -157,7 +157,7 @@ pub spec fn Ledger.may_take(self, name: Str, price: Amount, now: Moment) -> Bool
 
 // Returns why the rider can't take a parcel at this price, or none if they can. Someone who has no
 // events yet is at the first level.
-pub fn Ledger.denial(self, name: Str, price: Amount, now: Moment) -> Denial? {
+pub fn Ledger.denial(self, name: Str, price: Amount, now: Moment) -> Denial? fails Rejection {
   claim fails == (@riders.get(name) is some(rider) and now < rider.last_event)
   claim if succeeds { (result is none) == @may_take(name, price, now) }
   claim if succeeds and result is some(denial) { @rider(name, now).explains(denial, @policy, now) }
@@ -168,7 +168,7 @@ pub fn Ledger.denial(self, name: Str, price: Amount, now: Moment) -> Denial? {
 }
 
 // Returns none for someone who has no events.
-pub fn Ledger.status(self, name: Str, now: Moment) -> Status? {
+pub fn Ledger.status(self, name: Str, now: Moment) -> Status? fails Rejection {
   claim fails == (@riders.get(name) is some(rider) and now < rider.last_event)
   claim if succeeds { (result is none) == not @riders.has(name) }
   claim if succeeds and result is some(status) { status.describes(@rider(name, now), @policy, now) }
@@ -177,6 +177,8 @@ pub fn Ledger.status(self, name: Str, now: Moment) -> Status? {
   if now < rider.last_event { fail Rejection.out_of_order }
   Status.of(rider, @policy, now)
 }
+
+pub fn Ledger.rider_names(self) -> List<Text> { @riders.keys() }
 
 pub fn Ledger.books(self) -> Books {
   claim result.is_balanced() and result.collected == @collected

@@ -43,7 +43,7 @@ pub PolicyError is Shown {
   }
 }
 
-pub fn Policy.new(levels: [Level]) -> Policy {
+pub fn Policy.new(levels: [Level]) -> Policy fails PolicyError {
   claim succeeds == (is_ladder(levels) and levels.all_distinct(level => level.name))
   claim if succeeds { result.levels == levels }
 

@@ -32,7 +32,7 @@ pub fn company(replay: Replay, log: [Event]) -> Text {
   var rows: List<List<Text>> = [
     ["Rider", "Level", "State", "Ceiling", "Held", "To come", "Overdue"],
   ]
-  for name in replay.ledger.riders.keys().sorted() {
+  for name in replay.ledger.rider_names().sorted() {
     status = replay.status(name) else panic("the name came from the ledger")
     rows.push([
       name,

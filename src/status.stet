@@ -21,7 +21,7 @@ pub data Status {
 }
 
 // Whether each part of the status is true of the rider.
-pub spec fn Status.describes(self, rider: Rider, policy: Policy, now: Moment) -> Bool {
+internal spec fn Status.describes(self, rider: Rider, policy: Policy, now: Moment) -> Bool {
   trust = rider.trust_at(policy, now)
   rank = policy.rank(trust.credit)
   @credit == trust.credit
@@ -41,7 +41,7 @@ pub spec fn Status.describes(self, rider: Rider, policy: Policy, now: Moment) ->
     }
 }
 
-pub fn Status.of(rider: Rider, policy: Policy, now: Moment) -> Status {
+internal fn Status.of(rider: Rider, policy: Policy, now: Moment) -> Status {
   require now >= rider.last_event
   claim result.is_paused == rider.is_late(now) and result.is_paused == (result.overdue > 0)
   claim result.books.is_balanced()
