@@ -3,11 +3,29 @@
 ## Open questions
 SPEC.md leaves these open. Each has the answer that the program uses today.
 
-- **May the date of a short count decide which parcels a rider is given?** It does, since the
-  ceiling falls when the shortfall is found. That's the one way in which a hub's delay can lead to
-  lateness, against rule 3: a rider who's refused a parcel misses its credit, and so may get a
-  shorter deadline for later cash. src/replay.tests has an example. To close it, a shortfall would
-  have to leave the ceiling alone, or all levels share one deadline.
+- **Should a shortfall lower the ceiling, though that breaks rule 3?** It does, from the date of the
+  count, so that date can decide which parcels a rider is given. A hub's delay can then make a rider
+  late in these ways. src/replay.tests shows the first two.
+  - A late count takes away credit that was earned since the deposit. The rider may be refused a
+    parcel, miss its credit, and get a shorter deadline for later cash.
+  - A count that's entered late, with an earlier date, makes a replay refuse pickups that were
+    allowed at the time. Their deliveries are then left out, and so is a deposit that includes
+    their cash. So a rider who handed in everything on time can be paused. Dating each short count
+    when it's entered avoids this.
+  - A `Ledger` rejects an on-time deposit that reaches it after a short count with a later date.
+
+  Rule 3 would hold in full if a shortfall were only written off. But a false deposit would then
+  keep the levels that it climbed, which seems the greater harm. Giving all levels one deadline
+  would close only the first case.
+- **Should a large shortfall pause a rider?** It doesn't. So someone at the first level can hand in
+  an empty envelope, lose nothing, and take a full load again, as often as they like. A pause would
+  stop that, but there's no event that would end one.
+- **Should the command answer as of the present?** It answers as of the log's latest event, so that
+  the same files give the same answer. Without `--at`, `can-take` says yes to a rider whose deadline
+  has passed since. And an accepted line with a year that's too late makes everyone with cash late.
+- **Should paying part of a debt risk a second level?** It does. A rider who hands in just the
+  overdue cash, and then misses the next deadline, is paused twice and loses two levels. One who
+  hands in nothing loses one. Charging a level for each missed deadline would even that out.
 - **Does cash that awaits a hub's count use up the ceiling?** No, since the rider no longer carries
   it. So a slow hub costs a rider no work, but a false deposit frees room until it's counted.
 - **Who bears a shortfall?** It's written off when it's counted, and costs the rider a level. There
@@ -21,14 +39,16 @@ SPEC.md leaves these open. Each has the answer that the program uses today.
   hub isn't tracked.
 - **What if there's more cash than the books expect?** A deposit of more than the rider holds, or a
   count of more than was deposited, is rejected for someone to correct. The spec's four totals have
-  no place for a surplus.
+  no place for a surplus. None of such a deposit counts until then, so a rider who rounds up can be
+  paused.
 
 ## Rules that must always hold
 1. No naira goes missing: cash collected equals cash confirmed, awaiting confirmation, written off
    and still held.
 2. A rider is never given a parcel whose price, with the cash held and the parcels still to be
    delivered, would pass their ceiling. A rider who isn't paused is given any parcel that fits.
-3. A hub's delay in confirming a deposit never makes the rider late.
+3. A hub's delay in confirming a deposit never makes the rider late. Short counts are an exception
+   today, which is the first open question.
 4. A rider is paused exactly while they hold cash that's past its deadline.
 5. Only cash handed in on time raises a level, and only lateness or a shortfall lowers one.
 6. What a rider is told would restore a lost level does restore it, and no less would.

@@ -47,6 +47,9 @@ in naira. Rows are replayed in order of time, and ties in the file's order.
 | `deposit` | a deposit slip | what the rider handed in |
 | `count` | the slip | what the hub found. Any less is a shortfall |
 
+Date a short count when it's entered. With an earlier date, it can undo pickups that were allowed
+in the meantime.
+
 The exit code is 0 for an answer or a yes, and 1 for a no or an unknown rider. It's 2 if the input
 can't be read. It's 3 if some events contradict the log, such as a second delivery of one parcel:
 they're named on standard error, and the answer is printed without them.
@@ -106,7 +109,7 @@ that a user makes, on `Ledger` and `Replay`. src/rules.stet says exactly what ea
 ## Where the proofs stop
 
 - The date of a short count can decide whether a pickup is accepted, and through that a later
-  deadline. This is the first open question in NOTES.md.
+  deadline or deposit. So it can make a rider late. This is the first open question in NOTES.md.
 - The proof about a hub's delay is for events that are applied in order of time, as `Replay` does.
   A `Ledger` rejects a deposit that reaches it after one of that rider's later events, unless that's
   a full count. So replay the log if a hub may report its deposits late.
@@ -119,10 +122,12 @@ that a user makes, on `Ledger` and `Replay`. src/rules.stet says exactly what ea
 
 - Which reason a rejected event is given. A model in which three riders share a few ids checks the
   reasons that concern ids and amounts, and examples check the others.
+- `rider_names` and a collection's `age`, by examples.
 - The command, by examples, by damaged logs, and by random logs with and without their mistakes.
 - That another project can add the library and call it, by test/package.sh.
 - Size. test/run.sh replays a million events, which takes about half a second and 170 MB, and then
-  the same log with no counts.
+  the same log with no counts. The time also grows with the square of the collections that one
+  rider holds at once: 25,000 take up to half a second, and 100,000 up to 7 seconds.
 
 A coin-by-coin model also checks deadlines, credit and the books, in case a claim shares a mistake
 with the code.

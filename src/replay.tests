@@ -54,7 +54,8 @@ test "whenever the hub counts, and whatever it finds, the rider is late at the s
   expect ledger.status("ada", hour(now)) is some(status) and status.is_paused == (now > 13)
 }
 
-// This is the case that the proof in hub_delay.stet leaves out. It's an open question in NOTES.md.
+// The next two are cases that the proof in hub_delay.stet leaves out. They're the first open
+// question in NOTES.md.
 test "a short count that comes late can cost a parcel, and so the credit for a longer deadline" {
   counted_at = each(0, 2)
   log = [
@@ -79,6 +80,32 @@ test "a short count that comes late can cost a parcel, and so the credit for a l
   } else {
     expect replay.rejected[0] == Rejected { index: 7, reason: :denied(:over_ceiling(0, 100)) }
     expect status.collections[0].due == hour(12) and status.is_paused
+  }
+}
+
+test "a short count that's entered late undoes later work, unless it's dated when it's entered" {
+  var log: List<Event> = [
+    ada(0, :pickup("a", 100)),
+    ada(0, :delivery("a")),
+    ada(0, :deposit("s", 100)),
+    ada(2, :pickup("b", 50)),
+    ada(2, :pickup("c", 150)),
+    ada(2, :delivery("b")),
+    ada(2, :delivery("c")),
+    ada(3, :deposit("t", 200)),
+  ]
+
+  // The hub counts at hour 1, and enters its count at hour 12.
+  dated = each(1, 12)
+  log.push(ada(dated, :count("s", 99)))
+  replay = Replay.of(ladder(), log, hour(12))
+  status = replay.status("ada") else panic("ada has events")
+  if dated == 12 {
+    expect replay.rejected.is_empty() and not status.is_paused
+  } else {
+    expect replay.rejected.map(each => each.reason)
+      == [:denied(:over_ceiling(50, 100)), :parcel_not_carried, :more_than_held(50)]
+    expect status.is_paused and status.overdue == 50
   }
 }
 
