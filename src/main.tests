@@ -196,3 +196,64 @@ test "a name in the log can't control the terminal" with scenarios {
     expect run("report").stdout.count("\u{fffd}x") == 2
   })
 }
+
+// Each row starts with a time of day in Lagos.
+fn write_day(rows: [Text], date: Str = "2027-01-04") {
+  lines = rows.map(row => "{date}T{row[..5]}:00+01:00{row[5..]}")
+  write_file("events", "at,rider,event,id,amount\n" + lines.join("\n"))
+}
+
+test "a short count that's entered late doesn't pause a rider who paid on time" with scenarios {
+  with_demo(() => {
+    write_day([
+      "08:00,ada,pickup,P1,30000",
+      "08:30,ada,delivery,P1,",
+      "09:00,ada,deposit,S1,30000",
+      "09:10,ada,pickup,P2,20000",
+      "09:30,ada,delivery,P2,",
+      "10:00,ada,deposit,S2,20000",
+      "11:00,ada,pickup,P3,10000",
+      "11:00,ada,pickup,P4,60000",
+      "12:00,ada,delivery,P3,",
+      "12:00,ada,delivery,P4,",
+      "13:00,ada,deposit,S3,70000",
+      "10:30,ada,count,S2,19999",
+    ])
+    stdout = """
+      As of 2027-01-05T08:00:00+01:00
+
+      Rider  Level   State      Ceiling   Held  To come  Overdue
+      ada    steady  active  ₦80,000.00  ₦0.00    ₦0.00    ₦0.00
+
+      Collected ₦120,000.00 = confirmed ₦19,999.00 + awaiting ₦100,000.00 + written off ₦1.00 + held ₦0.00
+      Refused P4 (₦60,000.00) to ada at 2027-01-04T11:00:00+01:00: the price doesn't fit: ₦10,000.00 of a ₦30,000.00 ceiling is in use
+
+      """
+    expect run("--at 2027-01-05T08:00:00+01:00 report") == CommandResult { stdout }
+    expect run("--at 2027-01-05T08:00:00+01:00 rider ada").stdout.contains("₦70,000.00 of credit")
+  })
+}
+
+test "a parcel that goes out despite a refusal is booked, and its cash falls due" with scenarios {
+  with_demo(() => {
+    write_day(["08:00,ada,pickup,P1,40000", "09:00,ada,delivery,P1,"])
+    stdout = """
+      As of 2027-01-04T08:30:00+01:00
+
+      Rider  Level  State  Ceiling  Held  To come  Overdue
+
+      Collected ₦0.00 = confirmed ₦0.00 + awaiting ₦0.00 + written off ₦0.00 + held ₦0.00
+      Refused P1 (₦40,000.00) to ada at 2027-01-04T08:00:00+01:00: the price doesn't fit: ₦0.00 of a ₦30,000.00 ceiling is in use
+
+      """
+    expect run("--at 2027-01-04T08:30:00+01:00 report") == CommandResult { stdout }
+    expect run("report").stdout.contains("ada    starter  active  ₦30,000.00  ₦40,000.00")
+    expect run("rider ada").stdout.contains("due 2027-01-04T15:00:00+01:00")
+    expect run("--at 2027-01-04T09:00:00+01:00 can-take ada 0") == CommandResult {
+      exit_code: 1,
+      stdout: "no: the price doesn't fit: ₦40,000.00 of a ₦30,000.00 ceiling is in use\n",
+    }
+
+    expect run("--at 2027-01-04T15:01:00+01:00 report").stdout.contains("ada    starter  paused")
+  })
+}
