@@ -1,6 +1,8 @@
+import random
 import ./books { Books }
 import ./events { Action }
 import ./fixtures { hour, ladder }
+import ./money { Naira }
 
 fn ada(at: Int, take action: Action) -> Event { Event { at: hour(at), rider: "ada", action } }
 
@@ -111,4 +113,46 @@ test "a short count that's entered late undoes later work, unless it's dated whe
 
 test "an empty log has empty books" {
   expect Replay.of(ladder(), [], hour(0)).ledger.books() == Books {}
+}
+
+// Ada takes a new parcel to the door every other hour, whether or not she's refused it. Returns her
+// events, the hub's counts of her slips, and what her customers paid.
+fn random_work(seed: u64) -> (List<Event>, List<Event>, Naira) {
+  var rng = random.new(seed), work = List<Event>(), counts = List<Event>()
+  var paid = 0, handed_in = 0
+  for now in 0..60 by 2 {
+    id = "{now}"
+    price = rng.below(160)
+    is_delivered = rng.below(5) > 0
+    work.push(ada(now - rng.below(4), :pickup(id, Naira(price))))
+    work.push(ada(now, if is_delivered { :delivery(id) } else { :refusal(id) }))
+    if is_delivered { paid += price }
+    if rng.below(3) == 0 { continue }
+
+    held = paid - handed_in
+    amount = if rng.below(3) > 0 { held } else { rng.below(held + 1) }
+    handed_in += amount
+    work.push(ada(now, :deposit(id, Naira(amount))))
+    counted = if rng.below(3) > 0 { amount } else { rng.below(amount + 2) }
+    counts.push(ada(now + rng.below(30), :count(id, Naira(counted))))
+  }
+
+  (work, counts, Naira(paid))
+}
+
+test "all the cash that customers paid is booked, whatever was refused" (seed: u64) {
+  (work, counts, paid) = random_work(seed)
+  replay = Replay.of(ladder(), work + counts, hour(90))
+  expect replay.ledger.books().collected == paid
+}
+
+test "with one pickup for each parcel, counts change no cash held, deadline or pause" (seed: u64) {
+  (work, counts, _) = random_work(seed)
+  for now in 0..90 by 5 {
+    counted = Replay.of(ladder(), work + counts, hour(now)).status("ada")
+    uncounted = Replay.of(ladder(), work, hour(now)).status("ada")
+    expect counted?.is_paused == uncounted?.is_paused
+    expect counted?.deadline == uncounted?.deadline
+    expect counted?.collections == uncounted?.collections
+  }
 }
