@@ -28,15 +28,19 @@ pub fn Account.load(edit self, parcel: Str, price: Amount) {
   @to_come += price
 }
 
-// Returns the parcel's price.
-pub fn Account.unload(edit self, parcel: Str) -> Amount {
-  price = @parcels.swap_remove(parcel) else fail Rejection.parcel_not_carried
-  @to_come -= price
-  price
+// Returns the parcel's price. One that went out though its pickup was denied was never loaded, so
+// the caller gives its price.
+pub fn Account.unload(edit self, parcel: Str, denied_price: Amount?) -> Amount {
+  if @parcels.swap_remove(parcel) is some(price) {
+    @to_come -= price
+    return price
+  }
+
+  denied_price else fail Rejection.parcel_not_carried
 }
 
-pub fn Account.deliver(edit self, parcel: Str, now: Moment, due: Moment) {
-  amount = @unload(parcel)
+pub fn Account.deliver(edit self, parcel: Str, denied_price: Amount?, now: Moment, due: Moment) {
+  amount = @unload(parcel, denied_price)
   @pouch.add(Collection { parcel, amount, collected_at: now, due })
   @books.collected += amount
   @books.held += amount

@@ -24,3 +24,7 @@ pub spec fn counts(history: [Event], slip: Text) -> Int {
 pub spec fn without_counts(events: [Event]) -> [Event] {
   events.filter(event => event.action is not :count(_, _))
 }
+
+pub spec fn is_about_a_parcel(event: Event) -> Bool {
+  event.action is :pickup(_, _) | :delivery(_) | :refusal(_)
+}

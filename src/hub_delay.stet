@@ -6,6 +6,7 @@
 import ./events { Action, Event }
 import ./history { deposits, pickups, refusals, without_counts }
 import ./ledger { Ledger }
+import ./money { Amount }
 import ./policy { Policy }
 import ./pouch { due_before }
 import ./replay { Replay, events_at, replayed, tried }
@@ -91,10 +92,11 @@ proof fn riders_act(
   other_after: Rider,
   action: Action,
   now: Moment,
+  denied_price: Amount?,
 ) {
   require on_same_clock(policy, one, other, now)
-  require rules.is_step(policy, one, one_after, action, now)
-  require rules.is_step(policy, other, other_after, action, now)
+  require rules.is_step(policy, one, one_after, action, now, denied_price)
+  require rules.is_step(policy, other, other_after, action, now, denied_price)
   require action is not :count(_, _)
 
   claim on_same_clock(policy, one_after, other_after, now)
@@ -199,6 +201,7 @@ proof fn event_for_both(
       other_after.riders[name],
       event.action,
       event.at,
+      one.denied_price(event),
     )
     prove every each: Text {
       each == name or identical(one_after.riders.get(each), one.riders.get(each))

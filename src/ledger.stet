@@ -1,34 +1,41 @@
 // The whole company's riders, built up one event at a time.
 import ./books { Books }
 import ./events { Denial, Event, Rejection }
-import ./history { counts, deliveries, deposits, pickups, refusals }
+import ./history { counts, deliveries, deposits, is_about_a_parcel }
 import ./money { Amount, Naira }
 import ./policy { Policy }
 import ./rider { Rider }
 import ./rules
 import ./status { Status }
 
+// A pickup that was refused for the ceiling or a pause. The parcel may have gone out all the same.
+internal data DeniedPickup { at: Moment, rider: Text, price: Amount }
+
 pub type Ledger {
   pub readonly policy: Policy,
   internal readonly riders: Map<Text, Rider> = Map(),
   taken_parcels: Set<Text> = Set(),  // Those that are with a rider, or delivered.
+  // The parcels whose latest pickup was denied, until that rider reports from the customer's door.
+  internal readonly denied_pickups: Map<Text, DeniedPickup> = Map(),
   used_slips: Set<Text> = Set(),
   // No other total of cash or credit can exceed this one, so only this is checked for overflow.
   pub readonly collected: Amount = 0,
   pub readonly history: ProofOnly<List<Event>> = proof_only([]),  // The accepted events.
 }
   claim @collected == @riders.values().sum(rider => rider.account.books.collected)
-  // The riders are just those who've been given a parcel.
+  // The riders are just those who've been given a parcel, or have taken one to the door.
   claim every name: Text {
-    @riders.has(name)
-      == @history.any(event => event.rider == name and event.action is :pickup(_, _))
+    @riders.has(name) == @history.any(event => event.rider == name and is_about_a_parcel(event))
   }
   // A parcel that's taken is in just one place: with one rider, or delivered.
   claim every parcel: Text {
     taken = if @taken_parcels.has(parcel) { 1 } else { 0 }
     carriers = @riders.values().count(rider => rider.account.parcels.has(parcel))
-    taken == pickups(@history, parcel) - refusals(@history, parcel)
-      and taken == carriers + deliveries(@history, parcel)
+    taken == carriers + deliveries(@history, parcel)
+  }
+  // A denied pickup leaves its parcel free.
+  claim every parcel: Text {
+    not (@denied_pickups.has(parcel) and @taken_parcels.has(parcel))
   }
   // So is a slip that's used: awaiting a count for one rider, or counted.
   claim every slip: Text {
@@ -57,33 +64,72 @@ internal spec fn Ledger.rider(self, name: Str, now: Moment) -> Rider {
   @riders.get(name) else Rider.new(now)
 }
 
+// Whether the parcel is neither with a rider nor delivered.
+pub spec fn Ledger.is_free(self, parcel: Text) -> Bool {
+  @riders.values().count(rider => rider.account.parcels.has(parcel)) == 0
+    and deliveries(@history, parcel) == 0
+}
+
 pub spec fn Ledger.allows(self, event: Event) -> Bool {
+  denied_price = @denied_price(event)
   rider = @rider(event.rider, event.at)
   is_id_free = match event.action {
-    :pickup(parcel, _) => pickups(@history, parcel) == refusals(@history, parcel)
+    :pickup(parcel, _) => @is_free(parcel)
     :deposit(slip, _) => deposits(@history, slip) == 0
     :delivery(_) | :refusal(_) | :count(_, _) => true
   }
 
   is_id_free
-    and (@riders.has(event.rider) or event.action is :pickup(_, _))
-    and rules.allows(@policy, rider, event.action, event.at)
-    and @collected + rules.collected_by(rider, event.action) <= Naira.units(Int.max_value())
+    and (@riders.has(event.rider) or is_about_a_parcel(event))
+    and rules.allows(@policy, rider, event.action, event.at, denied_price)
+    and @collected + rules.collected_by(rider, event.action, denied_price)
+      <= Naira.units(Int.max_value())
 }
 
-// Each rider's events have to come in order of time. A rider joins with their first pickup.
+// Whether the event is a pickup that only the ceiling or a pause stands in the way of.
+pub spec fn Ledger.denies(self, event: Event) -> Bool {
+  event.action is :pickup(parcel, price)
+    and @is_free(parcel)
+    and event.at >= @rider(event.rider, event.at).last_event
+    and not @may_take(event.rider, price, event.at)
+}
+
+// Each rider's events have to come in order of time. A rider joins with their first parcel.
 pub fn Ledger.apply(edit self, event: Event) fails Rejection {
   claim succeeds == (old self).allows(event)
-  claim if fails { identical(self, old self) } else { @history == old @history + [event] }
+  claim if fails {
+    identical(self, Ledger { ..old self, denied_pickups: @denied_pickups })
+  } else {
+    @history == old @history + [event]
+  }
+
+  claim if fails and not (old self).denies(event) { identical(self, old self) }
   claim @policy == old @policy
   spec before = (old self).rider(event.rider, event.at)
   claim if succeeds {
     @riders.get(event.rider) is some(after)
-      and rules.is_step(@policy, before, after, event.action, event.at)
+      and rules.is_step(
+        @policy,
+        before,
+        after,
+        event.action,
+        event.at,
+        (old self).denied_price(event),
+      )
   }
 
   claim every name: Text {
     name == event.rider or identical(@riders.get(name), (old @riders).get(name))
+  }
+
+  // A denied pickup is remembered until the parcel's next event that isn't a mistake.
+  claim every id: Text {
+    @denied_pickups.get(id) == match event.action {
+      :pickup(parcel, price) if parcel == id and (old self).denies(event) =>
+        some(DeniedPickup { at: event.at, rider: event.rider, price })
+      :pickup(parcel, _) | :delivery(parcel) | :refusal(parcel) if parcel == id and succeeds => none
+      else => (old @denied_pickups).get(id)
+    }
   }
 
   // Nobody who is late, or has too little room, is given a parcel.
@@ -93,7 +139,7 @@ pub fn Ledger.apply(edit self, event: Event) fails Rejection {
 
   // Anyone else is given any parcel that's waiting to go out.
   claim if event.action is :pickup(parcel, price)
-      and pickups(old @history, parcel) == refusals(old @history, parcel)
+      and (old self).is_free(parcel)
       and event.at >= before.last_event
       and (old self).may_take(event.rider, price, event.at) {
     succeeds
@@ -109,26 +155,60 @@ pub fn Ledger.apply(edit self, event: Event) fails Rejection {
   }
 
   @check_id(event)
+  denied_price = @denied_price(event)
   collected = @collected.checked_add(@cash_from(event)) else fail Rejection.too_large
-  if edit @riders.get(event.rider) is some(rider) {
-    rider.apply(@policy, event.action, event.at)
-  } else {
-    var newcomer = Rider.new(event.at)
-    newcomer.apply(@policy, event.action, event.at)
+  apply_to_rider(edit @riders, @policy, event, denied_price) catch reason {
+    if reason is :denied(_) and event.action is :pickup(parcel, price) {
+      @denied_pickups[parcel] = DeniedPickup { at: event.at, rider: event.rider, price }
+    }
 
-    // A newcomer's record would allow a deposit of nothing too.
-    if event.action is not :pickup(_, _) { fail Rejection.unknown_rider }
-    @riders[event.rider] = newcomer
+    fail reason
   }
 
   @collected = collected
   @history = proof_only(@history + [event])
   match event.action {
-    :pickup(parcel, _) => @taken_parcels.add(parcel)
-    :refusal(parcel) => @taken_parcels.swap_remove(parcel)  // It may be sent out again.
+    :pickup(parcel, _) | :delivery(parcel) => {
+      @taken_parcels.add(parcel)
+      _ = @denied_pickups.swap_remove(parcel)
+    }
+    :refusal(parcel) => {
+      @taken_parcels.swap_remove(parcel)  // It may be sent out again.
+      _ = @denied_pickups.swap_remove(parcel)
+    }
     :deposit(slip, _) => @used_slips.add(slip)
-    :delivery(_) | :count(_, _) => {}
+    :count(_, _) => {}
   }
+}
+
+fn apply_to_rider(
+  edit riders: Map<Text, Rider>,
+  policy: Policy,
+  event: Event,
+  denied_price: Amount?,
+) {
+  if edit riders.get(event.rider) is some(rider) {
+    rider.apply(policy, event.action, event.at, denied_price)
+  } else {
+    var newcomer = Rider.new(event.at)
+    newcomer.apply(policy, event.action, event.at, denied_price)
+
+    // A newcomer's record would allow a deposit of nothing too.
+    if event.action is :deposit(_, _) { fail Rejection.unknown_rider }
+    riders[event.rider] = newcomer
+  }
+}
+
+// Returns the price of the denied pickup that this delivery or refusal shows to have gone out.
+internal fn Ledger.denied_price(self, event: Event) -> Amount? {
+  if event.action is :delivery(parcel) | :refusal(parcel)
+      and @denied_pickups.get(parcel) is some(pickup)
+      and pickup.rider == event.rider
+      and pickup.at <= event.at {
+    return pickup.price
+  }
+
+  none
 }
 
 fn Ledger.check_id(self, event: Event) {
@@ -141,13 +221,12 @@ fn Ledger.check_id(self, event: Event) {
 
 // Returns the cash that the event would collect.
 fn Ledger.cash_from(self, event: Event) -> Amount {
-  if event.action is :delivery(parcel)
-      and @riders.get(event.rider) is some(rider)
-      and rider.account.parcels.get(parcel) is some(price) {
+  :delivery(parcel) = event.action else return 0
+  if @riders.get(event.rider) is some(rider) and rider.account.parcels.get(parcel) is some(price) {
     return price
   }
 
-  0
+  @denied_price(event) else 0
 }
 
 pub spec fn Ledger.may_take(self, name: Str, price: Amount, now: Moment) -> Bool {

@@ -103,3 +103,41 @@ test "a slow count doesn't shut out a deposit that was made before it" {
     and not status.is_paused
     and status.credit == 80
 }
+
+test "only the latest denied pickup can be delivered, after its time, at its price and once" {
+  var ledger = Ledger.new(ladder())
+  expect ledger.on(0, "ada", :pickup("a", 150)) fails :denied(_)
+  expect ledger.on(1, "bayo", :pickup("a", 160)) fails :denied(_)
+  expect ledger.on(2, "bayo", :pickup("a", 170)) fails :denied(_)
+  expect ledger.on(3, "ada", :delivery("a")) fails :parcel_not_carried
+  expect ledger.on(1, "bayo", :delivery("a")) fails :parcel_not_carried
+  expect ledger.rider_names().is_empty()
+
+  ledger.on(2, "bayo", :delivery("a"))
+  expect ledger.on(3, "bayo", each(:delivery("a"), :refusal("a"))) fails :parcel_not_carried
+  expect ledger.on(3, "ada", :pickup("a", 1)) fails :parcel_taken
+  expect ledger.books() == Books { collected: 170, held: 170 }
+}
+
+test "a customer's refusal ends a denied parcel's trip, and a newcomer joins by it" {
+  var ledger = Ledger.new(ladder())
+  expect ledger.on(0, "ada", :pickup("a", 150)) fails :denied(_)
+  ledger.on(1, "ada", :refusal("a"))
+  expect ledger.status("ada", hour(1)) is some(ada) and ada.level == "new" and ada.to_come == 0
+  expect ledger.on(2, "ada", each(:delivery("a"), :refusal("a"))) fails :parcel_not_carried
+  ledger.on(2, "bayo", :pickup("a", 100))
+  expect ledger.books() == Books {}
+}
+
+test "a denied pickup is forgotten after a later trip, but not after a mistaken pickup" {
+  var ledger = Ledger.new(ladder())
+  for parcel in ["a", "b"] {
+    expect ledger.on(0, "ada", :pickup(parcel, 150)) fails :denied(_)
+  }
+
+  ledger.on(1, "bayo", :pickup("a", 50))
+  ledger.on(2, "bayo", :refusal("a"))
+  expect ledger.on(1, "bayo", :pickup("b", each(50, 500))) fails :out_of_order
+  expect ledger.on(3, "ada", :delivery("a")) fails :parcel_not_carried
+  ledger.on(3, "ada", :delivery("b"))
+}

@@ -19,6 +19,7 @@ type Model {
   has_joined: Bool = false,
   coins: List<Place> = [],
   parcels: Map<Text, Int> = Map(),
+  denied_parcels: Map<Text, Int> = Map(),
   slips: List<Text> = [],
   credit: Int = 0,
   credit_without_shortfalls: Int = 0,
@@ -59,14 +60,25 @@ fn Model.hand_in_coin(edit self, slip: Str, now: Int) {
   }
 }
 
+// Takes a parcel to the door, where most customers pay.
+fn Model.knock(edit self, edit rng: random.Rng, parcel: Str, price: Int, now: Int) -> Action {
+  if rng.below(5) == 0 { return :refusal(parcel) }
+  @coins.grow_by(price, :held(now + deadline_hours[level_of(@credit_without_shortfalls)]))
+  :delivery(parcel)
+}
+
 // Takes a random step, and returns it with whether it was allowed.
 fn Model.step(edit self, edit rng: random.Rng, id: Str, now: Int) -> (Action, Bool) {
   kind = rng.below(10)
   if kind < 3 and rng.choice(@parcels.keys()) is some(parcel) {
     price = @parcels.swap_remove(parcel) else panic("it's carried")
-    if rng.below(5) == 0 { return (:refusal(parcel), true) }
-    @coins.grow_by(price, :held(now + deadline_hours[level_of(@credit_without_shortfalls)]))
-    return (:delivery(parcel), true)
+    return (@knock(edit rng, parcel, price, now), true)
+  }
+
+  if kind == 0 and rng.choice(@denied_parcels.keys()) is some(parcel) {
+    price = @denied_parcels.swap_remove(parcel) else panic("it was denied")
+    @has_joined = true
+    return (@knock(edit rng, parcel, price, now), true)
   }
 
   if kind is 3 | 4 {
@@ -89,6 +101,8 @@ fn Model.step(edit self, edit rng: random.Rng, id: Str, now: Int) -> (Action, Bo
   if is_allowed {
     @parcels[id] = price
     @has_joined = true
+  } else {
+    @denied_parcels[id] = price
   }
 
   (:pickup(id, Naira(price)), is_allowed)

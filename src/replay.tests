@@ -56,11 +56,10 @@ test "whenever the hub counts, and whatever it finds, the rider is late at the s
   expect ledger.status("ada", hour(now)) is some(status) and status.is_paused == (now > 13)
 }
 
-// The next two are cases that the proof in hub_delay.stet leaves out. They're the first open
-// question in NOTES.md.
-test "a short count that comes late can cost a parcel, and so the credit for a longer deadline" {
+test "a short count can cost a parcel, and so a longer deadline, unless the parcel goes out" {
   counted_at = each(0, 2)
-  log = [
+  goes_out_anyway = each(false, true)
+  var log: List<Event> = [
     ada(0, :pickup("a", 10)),
     ada(0, :delivery("a")),
     ada(0, :deposit("s", 10)),
@@ -69,23 +68,30 @@ test "a short count that comes late can cost a parcel, and so the credit for a l
     ada(1, :delivery("b")),
     ada(1, :deposit("t", 100)),
     ada(3, :pickup("c", 200)),
-    ada(3, :delivery("c")),
-    ada(3, :deposit("u", 200)),
     ada(4, :pickup("d", 50)),
     ada(4, :delivery("d")),
   ]
+  goes_out = counted_at == 0 or goes_out_anyway
+  if goes_out {
+    log.append([ada(3, :delivery("c")), ada(3, :deposit("u", 200))])
+  }
+
   replay = Replay.of(ladder(), log, hour(13))
   status = replay.status("ada") else panic("ada has events")
   if counted_at == 0 {
     expect replay.rejected.is_empty()
+  } else {
+    expect replay.rejected == [Rejected { index: 7, reason: :denied(:over_ceiling(0, 100)) }]
+  }
+
+  if goes_out {
     expect status.collections[0].due == hour(28) and not status.is_paused
   } else {
-    expect replay.rejected[0] == Rejected { index: 7, reason: :denied(:over_ceiling(0, 100)) }
     expect status.collections[0].due == hour(12) and status.is_paused
   }
 }
 
-test "a short count that's entered late undoes later work, unless it's dated when it's entered" {
+test "a short count that's entered late undoes no later work, whichever date it's given" {
   var log: List<Event> = [
     ada(0, :pickup("a", 100)),
     ada(0, :delivery("a")),
@@ -103,12 +109,13 @@ test "a short count that's entered late undoes later work, unless it's dated whe
   replay = Replay.of(ladder(), log, hour(12))
   status = replay.status("ada") else panic("ada has events")
   if dated == 12 {
-    expect replay.rejected.is_empty() and not status.is_paused
+    expect replay.rejected.is_empty()
   } else {
-    expect replay.rejected.map(each => each.reason)
-      == [:denied(:over_ceiling(50, 100)), :parcel_not_carried, :more_than_held(50)]
-    expect status.is_paused and status.overdue == 50
+    expect replay.rejected.map(each => each.reason) == [:denied(:over_ceiling(50, 100))]
   }
+
+  expect not status.is_paused
+  expect status.books == Books { collected: 300, confirmed: 99, awaiting: 200, written_off: 1 }
 }
 
 test "an empty log has empty books" {

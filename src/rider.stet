@@ -72,10 +72,13 @@ pub fn Rider.denial(self, policy: Policy, price: Amount, now: Moment) -> Denial?
   if price > ceiling - carrying { :over_ceiling(carrying, ceiling) } else { none }
 }
 
-pub fn Rider.apply(edit self, policy: Policy, action: Action, now: Moment) {
+// `denied_price` is for a delivery or a refusal of a parcel that this rider was denied.
+pub fn Rider.apply(edit self, policy: Policy, action: Action, now: Moment, denied_price: Amount?) {
   claim if fails { identical(self, old self) }
-  claim succeeds == rules.allows(policy, old self, action, now)
-  claim if succeeds { rules.is_step(policy, old self, self, action, now) }
+  claim succeeds == rules.allows(policy, old self, action, now, denied_price)
+  claim if succeeds {
+    rules.is_step(policy, old self, self, action, now, denied_price)
+  }
 
   // No action of any kind adds to what's at risk and leaves it above the ceiling.
   claim @account.at_risk() <= max((old @account).at_risk(), @trust_at(policy, now).ceiling(policy))
@@ -100,8 +103,8 @@ pub fn Rider.apply(edit self, policy: Policy, action: Action, now: Moment) {
       if @denial(policy, price, now) is some(denial) { fail Rejection.denied(denial) }
       @account.load(parcel, price)
     }
-    :delivery(parcel) => @account.deliver(parcel, now, now + trust.deadline(policy))
-    :refusal(parcel) => _ = @account.unload(parcel)
+    :delivery(parcel) => @account.deliver(parcel, denied_price, now, now + trust.deadline(policy))
+    :refusal(parcel) => _ = @account.unload(parcel, denied_price)
     :deposit(slip, amount) => trust = trust.credited(@account.deposit(slip, amount, now))
     :count(slip, counted) => {
       missing = @account.count(slip, counted)

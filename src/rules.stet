@@ -1,17 +1,26 @@
 // When an action is accepted, and what it has to do to the rider, as terms for claims. The code
 // never calls these, so a slip in it can't change them too.
+//
+// `denied_price` is the price at which the rider was denied the action's parcel, if that was the
+// parcel's latest pickup.
 import ./events { Action }
-import ./money { Naira }
+import ./money { Amount, Naira }
 import ./policy { Policy }
 import ./pouch { Collection, due_before, is_rest_of }
 import ./rider { Rider }
 
 // Nothing else is a reason to reject an action. In particular, uncounted slips are none.
-pub spec fn allows(policy: Policy, rider: Rider, action: Action, now: Moment) -> Bool {
+pub spec fn allows(
+  policy: Policy,
+  rider: Rider,
+  action: Action,
+  now: Moment,
+  denied_price: Amount?,
+) -> Bool {
   account = rider.account
   now >= rider.last_event and match action {
     :pickup(parcel, price) => not account.parcels.has(parcel) and rider.may_take(policy, price, now)
-    :delivery(parcel) | :refusal(parcel) => account.parcels.has(parcel)
+    :delivery(parcel) | :refusal(parcel) => account.parcels.has(parcel) or denied_price is not none
     :deposit(slip, amount) => not account.deposits.has(slip) and amount <= account.books.held
     :count(slip, counted) => account.deposits.get(slip) is some(deposited) and counted <= deposited
   }
@@ -24,12 +33,13 @@ pub spec fn is_step(
   after: Rider,
   action: Action,
   now: Moment,
+  denied_price: Amount?,
 ) -> Bool {
   is_full_count = action is :count(_, _) and shortfall_of(before, action) == 0
   after.last_event == (if is_full_count { before.last_event } else { now })
     and tracks_ids(before, after, action)
-    and moves_cash(before, after, action)
-    and keeps_deadlines(policy, before, after, action, now)
+    and moves_cash(before, after, action, denied_price)
+    and keeps_deadlines(policy, before, after, action, now, denied_price)
     and moves_credit(policy, before, after, action, after.last_event)
 }
 
@@ -50,8 +60,9 @@ spec fn tracks_ids(before: Rider, after: Rider, action: Action) -> Bool {
 }
 
 // Returns the cash that the action takes from a customer.
-pub spec fn collected_by(rider: Rider, action: Action) -> Naira {
-  if action is :delivery(parcel) { rider.account.parcels.get(parcel) else 0 } else { 0 }
+pub spec fn collected_by(rider: Rider, action: Action, denied_price: Amount?) -> Naira {
+  :delivery(parcel) = action else return 0
+  rider.account.parcels.get(parcel) else denied_price else 0
 }
 
 // Returns the cash that the action finds missing.
@@ -61,10 +72,10 @@ spec fn shortfall_of(rider: Rider, action: Action) -> Naira {
 }
 
 // Each total in the books moves by just what the action says.
-spec fn moves_cash(before: Rider, after: Rider, action: Action) -> Bool {
+spec fn moves_cash(before: Rider, after: Rider, action: Action, denied_price: Amount?) -> Bool {
   was = before.account.books
   books = after.account.books
-  collected = collected_by(before, action)
+  collected = collected_by(before, action, denied_price)
   deposited: Naira = if action is :deposit(_, amount) { amount } else { 0 }
   confirmed: Naira = if action is :count(_, counted) { counted } else { 0 }
   missing = shortfall_of(before, action)
@@ -88,12 +99,13 @@ spec fn keeps_deadlines(
   after: Rider,
   action: Action,
   now: Moment,
+  denied_price: Amount?,
 ) -> Bool {
   was_held = before.account.pouch.collections
   held = after.account.pouch.collections
   match action {
     :delivery(parcel) => {
-      amount = before.account.parcels.get(parcel) else return false
+      amount = collected_by(before, action, denied_price)
       level = policy.levels[policy.rank(before.trust_at(policy, now).deadline_credit)]
       cash = Collection { parcel, amount, collected_at: now, due: now + level.deadline }
       (if amount == 0 { held == was_held } else { is_permutation(held, was_held + [cash]) })
