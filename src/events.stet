@@ -12,7 +12,10 @@ pub type Action =
   | count(slip: Text, counted: Amount)  // The hub found this much. Any less is a shortfall.
 
 // Why a rider can't take a parcel.
-pub type Denial = paused(overdue: Amount) | over_ceiling(carrying: Amount, ceiling: Amount)
+pub type Denial =
+  | paused(overdue: Amount)
+  | over_ceiling(carrying: Amount, ceiling: Amount)
+  | over_any_ceiling  // The cash and parcels add up to more than an Amount can hold.
 
 pub Denial is Shown {
   fn text(self) -> Text {
@@ -20,6 +23,7 @@ pub Denial is Shown {
       :paused(overdue) => "the rider is paused until {money.show(overdue)} is handed in"
       :over_ceiling(carrying, ceiling) =>
         "the price doesn't fit: {money.show(carrying)} of a {money.show(ceiling)} ceiling is in use"
+      :over_any_ceiling => "the price doesn't fit: what's in use is too large to record"
     }
   }
 }

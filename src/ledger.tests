@@ -141,3 +141,15 @@ test "a denied pickup is forgotten after a later trip, but not after a mistaken 
   expect ledger.on(3, "ada", :delivery("a")) fails :parcel_not_carried
   ledger.on(3, "ada", :delivery("b"))
 }
+
+test "a denied parcel can leave more in use than an amount can record" {
+  most = Naira.units(Int.max_value())
+  var ledger = Ledger.new(ladder())
+  ledger.on(0, "ada", :pickup("a", 0.01))
+  expect ledger.on(0, "ada", :pickup("b", most)) fails :denied(_)
+  ledger.on(0, "ada", :delivery("b"))
+  expect ledger.on(0, "ada", :pickup("c", 1)) fails :denied(:over_any_ceiling)
+  expect ledger.on(0, "ada", :delivery(each("a", "c"))) fails :too_large
+  ledger.on(0, "ada", :refusal("a"))
+  expect ledger.denial("ada", 0, hour(0)) == :over_ceiling(most, 100)
+}

@@ -1,7 +1,7 @@
 // Ties one rider's trust to what they do with the company's cash.
 import ./account { Account }
 import ./events { Action, Denial, Rejection }
-import ./money { Amount }
+import ./money { Amount, Naira }
 import ./policy { Policy }
 import ./pouch
 import ./rules
@@ -57,6 +57,7 @@ pub spec fn Rider.explains(self, denial: Denial, policy: Policy, now: Moment) ->
     :over_ceiling(carrying, ceiling) => not @is_late(now)
       and carrying == @account.at_risk()
       and ceiling == @trust_at(policy, now).ceiling(policy)
+    :over_any_ceiling => not @is_late(now) and @account.at_risk() > Naira.units(Int.max_value())
   }
 }
 
@@ -67,7 +68,7 @@ pub fn Rider.denial(self, policy: Policy, price: Amount, now: Moment) -> Denial?
 
   trust = @trust_at(policy, now)
   if trust.is_paused { return :paused(@account.pouch.overdue(now)) }
-  carrying = @account.pouch.total + @account.to_come
+  carrying = @account.pouch.total.checked_add(@account.to_come) else return :over_any_ceiling
   ceiling = trust.ceiling(policy)
   if price > ceiling - carrying { :over_ceiling(carrying, ceiling) } else { none }
 }
