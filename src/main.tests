@@ -226,7 +226,7 @@ test "a short count that's entered late doesn't pause a rider who paid on time" 
       ada    steady  active  ₦80,000.00  ₦0.00    ₦0.00    ₦0.00
 
       Collected ₦120,000.00 = confirmed ₦19,999.00 + awaiting ₦100,000.00 + written off ₦1.00 + held ₦0.00
-      Refused P4 (₦60,000.00) to ada at 2027-01-04T11:00:00+01:00: the price doesn't fit: ₦10,000.00 of a ₦30,000.00 ceiling is in use
+      Refused P4 (₦60,000.00) to ada at 2027-01-04T11:00:00+01:00: the price doesn't fit: ₦10,000.00 of a ₦30,000.00 ceiling is in use, but it went out
 
       """
     expect run("--at 2027-01-05T08:00:00+01:00 report") == CommandResult { stdout }
@@ -280,5 +280,30 @@ test "a refused parcel that another rider then takes is no longer the first's" w
       """
     stderr = "courier-trust: events: line 5 was left out: the rider isn't carrying that parcel\n"
     expect run("report") == CommandResult { exit_code: 3, stdout, stderr }
+  })
+}
+
+test "the report says just which refused pickups went out" with scenarios {
+  with_demo(() => {
+    write_day([
+      "09:00,ada,refusal,P1,",
+      "08:00,ada,pickup,P1,40000",
+      "08:00,ada,pickup,P1,40000",  // This one went out,
+      "10:00,ada,pickup,P1,40000",
+      "10:05,ada,pickup,P1,20000",
+      "11:00,ada,refusal,P1,",
+      "12:00,bayo,pickup,P1,40000",
+      "12:05,ada,pickup,P1,40000",  // and this one,
+      "13:00,ada,delivery,P1,",
+      "20:00,ada,pickup,P2,100",  // and this one, while she was paused.
+      "20:00,ada,pickup,P3,100",
+      "21:00,ada,delivery,P2,",
+      "21:00,bayo,delivery,P3,",
+    ])
+    stdout = run("report").stdout
+    refused = stdout.lines().filter(line => line.starts_with("Refused"))
+    expect refused.map(line => line.ends_with(", but it went out"))
+      == [false, true, false, false, true, true, false]
+    expect refused[5].ends_with("paused until ₦40,000.00 is handed in, but it went out")
   })
 }

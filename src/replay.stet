@@ -5,13 +5,15 @@ import ./money { Amount }
 import ./policy { Policy }
 import ./status { Status }
 
-// An event that changed nothing. `index` is its position in the log as it was given.
+// An event that wasn't accepted. `index` is its position in the log as it was given.
 pub data Rejected { index: Size, reason: Rejection }
 
 pub type Replay {
   pub readonly ledger: Ledger,
   pub readonly until: Moment,
   pub readonly rejected: List<Rejected>,
+  // The log's positions of the denied pickups whose parcels were taken to the door all the same.
+  pub readonly went_out: Set<Int>,
   // The log's positions of the events that were tried, in the order that they were tried.
   pub readonly order: ProofOnly<List<Int>>,
 }
@@ -68,6 +70,7 @@ pub fn Replay.of(take policy: Policy, log: [Event], until: Moment) -> Replay {
   claim every each in result.rejected { each.reason is not :out_of_order }
 
   var ledger = Ledger.new(policy), rejected = List<Rejected>()
+  var latest_denied = Map<Text, Int>(), went_out = Set<Int>()
   var order = List.filled_by(log.size, index => index)
   order.sort_by_int(index => log[index].at.micros())
   spec var done = 0
@@ -84,12 +87,25 @@ pub fn Replay.of(take policy: Policy, log: [Event], until: Moment) -> Replay {
 
     invariant every each in rejected { each.reason is not :out_of_order }
 
-    if log[index].at > until { break }
-    ledger.apply(log[index]) catch reason { rejected.push(Rejected { index, reason }) }
+    event = log[index]
+    if event.at > until { break }
     spec done += 1
+    follows_denial = ledger.denied_price(event) is not none
+    ledger.apply(event) catch reason {
+      rejected.push(Rejected { index, reason })
+      if reason is :denied(_) and event.action is :pickup(parcel, _) {
+        latest_denied[parcel] = index
+      }
+
+      continue
+    }
+
+    if follows_denial and event.action is :delivery(parcel) | :refusal(parcel) {
+      went_out.add(latest_denied[parcel])
+    }
   }
 
-  Replay { ledger, until, rejected, order: proof_only(order[..done]) }
+  Replay { ledger, until, rejected, went_out, order: proof_only(order[..done]) }
 }
 
 pub fn Replay.status(self, name: Str) -> Status? {

@@ -49,8 +49,10 @@ pub fn company(replay: Replay, log: [Event]) -> Text {
   for rejected in replay.rejected {
     event = log[rejected.index]
     if rejected.reason is :denied(denial) and event.action is :pickup(parcel, price) {
+      outcome = if replay.went_out.has(rejected.index) { ", but it went out" } else { "" }
       footer.push(
-        "Refused {parcel} ({show(price)}) to {event.rider} at {lagos_time(event.at)}: {denial}"
+        "Refused {parcel} ({show(price)}) to {event.rider} at {lagos_time(event.at)}"
+          + ": {denial}{outcome}"
       )
     }
   }
