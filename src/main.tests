@@ -307,3 +307,23 @@ test "the report says just which refused pickups went out" with scenarios {
     expect refused[5].ends_with("paused until ₦40,000.00 is handed in, but it went out")
   })
 }
+
+const holds_9950: List<Text> = ["08:00,ada,pickup,P1,9950", "09:00,ada,delivery,P1,"]
+const rounds_up: List<Text> = holds_9950 + ["10:00,ada,deposit,S1,10000"]
+
+test "a rider who rounds a deposit up isn't paused" with scenarios {
+  stdout = """
+    As of 2027-01-04T16:00:00+01:00
+
+    Rider  Level    State      Ceiling   Held  To come  Overdue
+    ada    starter  active  ₦30,000.00  ₦0.00    ₦0.00    ₦0.00
+
+    Collected ₦9,950.00 = confirmed ₦0.00 + awaiting ₦9,950.00 + written off ₦0.00 + held ₦0.00
+
+    """
+  with_demo(() => {
+    write_day(rounds_up)
+    expect run("--at 2027-01-04T16:00:00+01:00 report") == CommandResult { stdout }
+    expect run("--at 2027-01-04T16:00:00+01:00 rider ada").stdout.contains("₦9,950.00 of credit")
+  })
+}
