@@ -1,5 +1,6 @@
 // Rules that span several calls, in terms of what a user of the ledger sees. Nothing calls these.
 import ./events { Event }
+import ./history { deposits }
 import ./ledger { Ledger }
 import ./money { Amount }
 import ./replay { tried }
@@ -35,6 +36,19 @@ pub fn advice_restores_a_level(
             and after.overdue + goal.cash_needed == before.overdue + lost.cash_needed - amount
         ))
   )
+}
+
+// A rider who hands in at least what they hold, on a new slip, holds nothing and isn't paused.
+pub proof fn paying_in_full_clears_a_rider(before: Ledger, after: Ledger, event: Event) {
+  require identical(tried(before, event), some(after))
+
+  claim if event.action is :deposit(slip, amount)
+      and deposits(before.history, slip) == 0
+      and before.status(event.rider, event.at) returns some(was)
+      and amount >= was.books.held
+      and after.status(event.rider, event.at) returns some(status) {
+    status.books.held == 0 and status.collections.is_empty() and not status.is_paused
+  }
 }
 
 // An event raises credit only by handing in cash that's on time, and lowers it only by writing cash
