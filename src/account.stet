@@ -4,15 +4,18 @@ import ./events { Rejection }
 import ./money { Amount, Naira }
 import ./pouch { Collection, Pouch }
 
+// The amount on a slip, and the part of it that paid cash that was held. Only that part is booked.
+pub data Deposit { amount: Amount, paid: Amount }
+
 pub type Account {
   pub readonly parcels: Map<Text, Amount> = Map(),  // The price of each undelivered parcel.
   pub readonly to_come: Amount = 0,
   pub readonly pouch: Pouch = Pouch.new(),
-  pub readonly deposits: Map<Text, Amount> = Map(),  // The amount on each uncounted slip.
+  pub readonly deposits: Map<Text, Deposit> = Map(),  // The uncounted slips.
   pub readonly books: Books = Books {},
 }
   claim @books.is_balanced()
-  claim @books.held == @pouch.total and @books.awaiting == @deposits.values().sum()
+  claim @books.held == @pouch.total and @books.awaiting == @deposits.values().sum(slip => slip.paid)
   claim @to_come == @parcels.values().sum()
 
 pub fn Account.new() -> Account { Account {} }
@@ -49,21 +52,22 @@ pub fn Account.deliver(edit self, parcel: Str, denied_price: Amount?, now: Momen
 // Returns how much was on time. The cash stops ageing here, and not when the hub counts it.
 pub fn Account.deposit(edit self, slip: Str, amount: Amount, now: Moment) -> Amount {
   if @deposits.has(slip) { fail Rejection.slip_reused }
-  if amount > @pouch.total { fail Rejection.more_than_held(@pouch.total) }
-  @deposits[slip] = amount
-  @books.held -= amount
-  @books.awaiting += amount
-  @pouch.hand_in(amount, now)
+  paid = min(amount, @pouch.total)
+  @deposits[slip] = Deposit { amount, paid }
+  @books.held -= paid
+  @books.awaiting += paid
+  @pouch.hand_in(paid, now)
 }
 
 // Returns the shortfall.
 pub fn Account.count(edit self, slip: Str, counted: Amount) -> Amount {
-  deposited = @deposits.get(slip) else fail Rejection.slip_not_awaiting
-  if counted > deposited { fail Rejection.more_than_deposited(deposited) }
-  missing = deposited - counted
+  deposit = @deposits.get(slip) else fail Rejection.slip_not_awaiting
+  if counted > deposit.amount { fail Rejection.more_than_deposited(deposit.amount) }
+  confirmed = min(counted, deposit.paid)
+  missing = deposit.paid - confirmed
   _ = @deposits.swap_remove(slip)
-  @books.awaiting -= deposited
-  @books.confirmed += counted
+  @books.awaiting -= deposit.paid
+  @books.confirmed += confirmed
   @books.written_off += missing
   missing
 }

@@ -33,7 +33,6 @@ pub type Rejection =
   | parcel_taken
   | parcel_not_carried
   | slip_reused
-  | more_than_held(held: Amount)
   | slip_not_awaiting
   | more_than_deposited(deposited: Amount)
   | unknown_rider
@@ -47,7 +46,6 @@ pub Rejection is Shown {
       :parcel_taken => "the parcel is already with a rider, or delivered"
       :parcel_not_carried => "the rider isn't carrying that parcel"
       :slip_reused => "that deposit slip was used before"
-      :more_than_held(held) => "the rider holds only {money.show(held)}"
       :slip_not_awaiting => "the rider has no such deposit awaiting a count"
       :more_than_deposited(deposited) => "the deposit was only {money.show(deposited)}"
       :unknown_rider => "the rider hasn't taken a parcel yet"

@@ -9,7 +9,7 @@ import ./money { Amount, Naira }
 import ./policy { Level, Policy }
 
 type Parcel = carried(rider: Text, price: Amount) | delivered(rider: Text, price: Amount)
-data Slip { rider: Text, amount: Amount, counted: Amount? = none }
+data Slip { rider: Text, amount: Amount, surplus: Amount, counted: Amount? = none }
 
 type Fates {
   riders: Set<Text> = Set(),
@@ -26,12 +26,15 @@ fn Fates.books(self, rider: Str) -> Books {
   books.held = books.collected
   for _, slip in @slips {
     if slip.rider != rider { continue }
-    books.held -= slip.amount
-    if slip.counted is some(counted) {
-      books.confirmed += counted
-      books.written_off += slip.amount - counted
-    } else {
-      books.awaiting += slip.amount
+    paid = slip.amount - slip.surplus
+    books.held -= paid
+    match slip.counted {
+      some(counted) if counted < paid => {
+        books.confirmed += counted
+        books.written_off += paid - counted
+      }
+      some(_) => books.confirmed += paid
+      none => books.awaiting += paid
     }
   }
 
@@ -57,10 +60,8 @@ fn Fates.step(edit self, rider: Str, action: Action) -> Rejection? {
     }
     :deposit(id, amount) => {
       if @slips.has(id) { return :slip_reused }
-      held = @books(rider).held
-      if amount > held { return :more_than_held(held) }
       if not @riders.has(rider) { return :unknown_rider }
-      @slips[id] = Slip { rider, amount }
+      @slips[id] = Slip { rider, amount, surplus: max(amount - @books(rider).held, 0) }
     }
     :count(id, counted) => {
       edit slip = @slips.get(id) else return :slip_not_awaiting

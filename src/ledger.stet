@@ -145,12 +145,11 @@ pub fn Ledger.apply(edit self, event: Event) fails Rejection {
     succeeds
   }
 
-  // A rider can always hand in cash that they hold, on a new slip.
-  claim if event.action is :deposit(slip, amount)
+  // A rider can always hand in any amount, on a new slip.
+  claim if event.action is :deposit(slip, _)
       and (old @riders).has(event.rider)
       and deposits(old @history, slip) == 0
-      and event.at >= before.last_event
-      and amount <= before.account.books.held {
+      and event.at >= before.last_event {
     succeeds
   }
 
@@ -193,7 +192,7 @@ fn apply_to_rider(
     var newcomer = Rider.new(event.at)
     newcomer.apply(policy, event.action, event.at, denied_price)
 
-    // A newcomer's record would allow a deposit of nothing too.
+    // A newcomer's record would allow a deposit too.
     if event.action is :deposit(_, _) { fail Rejection.unknown_rider }
     riders[event.rider] = newcomer
   }

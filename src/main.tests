@@ -327,3 +327,38 @@ test "a rider who rounds a deposit up isn't paused" with scenarios {
     expect run("--at 2027-01-04T16:00:00+01:00 rider ada").stdout.contains("₦9,950.00 of credit")
   })
 }
+
+test "a count confirms at most what the deposit paid, and is short only below that" with scenarios {
+  (counted, books, credit, exit_code) = each(
+    (10_000, "confirmed ₦9,950.00 + awaiting ₦0.00 + written off ₦0.00", "₦9,950.00", 0),
+    (9_950, "confirmed ₦9,950.00 + awaiting ₦0.00 + written off ₦0.00", "₦9,950.00", 0),
+    (9_900, "confirmed ₦9,900.00 + awaiting ₦0.00 + written off ₦50.00", "₦0.00", 0),
+    (10_001, "confirmed ₦0.00 + awaiting ₦9,950.00 + written off ₦0.00", "₦9,950.00", 3),
+  )
+  with_demo(() => {
+    write_day(rounds_up + ["11:00,ada,count,S1,{counted}"])
+    outcome = run("report")
+    expect outcome.exit_code == exit_code
+    expect outcome.stdout.ends_with("Collected ₦9,950.00 = {books} + held ₦0.00\n")
+    expect run("rider ada").stdout.contains("with {credit} of credit")
+  })
+}
+
+test "surplus earns no credit and pays no later cash, and a stranger has none" with scenarios {
+  with_demo(() => {
+    write_day(
+      rounds_up + [
+        "10:30,ada,deposit,S2,500",
+        "10:40,bayo,deposit,S3,500",
+        "11:00,ada,pickup,P2,5000",
+        "12:00,ada,delivery,P2,",
+      ]
+    )
+    outcome = run("report")
+    expect outcome.exit_code == 3
+    expect outcome.stderr
+      == "courier-trust: events: line 6 was left out: the rider hasn't taken a parcel yet\n"
+    expect outcome.stdout.ends_with("awaiting ₦9,950.00 + written off ₦0.00 + held ₦5,000.00\n")
+    expect run("rider ada").stdout.contains("₦9,950.00 of credit")
+  })
+}

@@ -20,7 +20,7 @@ type Model {
   coins: List<Place> = [],
   parcels: Map<Text, Int> = Map(),
   denied_parcels: Map<Text, Int> = Map(),
-  slips: List<Text> = [],
+  slips: Map<Text, Int> = Map(),  // The amount that's written on each, surplus and all.
   credit: Int = 0,
   credit_without_shortfalls: Int = 0,
   best_level: Int = 0,
@@ -82,16 +82,18 @@ fn Model.step(edit self, edit rng: random.Rng, id: Str, now: Int) -> (Action, Bo
   }
 
   if kind is 3 | 4 {
-    amount = if rng.below(2) == 0 { @held() } else { rng.below(@held() + 2) }
-    if amount > @held() or not @has_joined { return (:deposit(id, Naira(amount)), false) }
-    for _ in 0..amount { @hand_in_coin(id, now) }
-    @slips.push(id)
+    amount = if rng.below(2) == 0 { @held() } else { rng.below(@held() + 4) }
+    if not @has_joined { return (:deposit(id, Naira(amount)), false) }
+    for _ in 0..amount {
+      if @held() > 0 { @hand_in_coin(id, now) }
+    }
+
+    @slips[id] = amount
     return (:deposit(id, Naira(amount)), true)
   }
 
-  if kind is 5 | 6 and not @slips.is_empty() {
-    slip = copy @slips[rng.below(@slips.size)]
-    counted = if rng.below(5) > 0 { @on_slip(slip) } else { rng.below(@on_slip(slip) + 2) }
+  if kind is 5 | 6 and rng.choice(@slips.keys()) is some(slip) {
+    counted = if rng.below(5) > 0 { @slips[slip] } else { rng.below(@slips[slip] + 2) }
     return (:count(slip, Naira(counted)), @count(slip, counted))
   }
 
@@ -109,9 +111,10 @@ fn Model.step(edit self, edit rng: random.Rng, id: Str, now: Int) -> (Action, Bo
 }
 
 fn Model.count(edit self, slip: Str, counted: Int) -> Bool {
-  missing = @on_slip(slip) - counted
-  if missing < 0 { return false }
-  for nth in 0..counted + missing {
+  if counted > @slips[slip] { return false }
+  paid = @on_slip(slip)
+  missing = paid - counted
+  for nth in 0..paid {
     position = @coins.find(:on_slip(slip)) else panic("the slip has that many coins")
     @coins[position] = if nth < counted { :confirmed } else { :written_off }
   }
@@ -120,7 +123,7 @@ fn Model.count(edit self, slip: Str, counted: Int) -> Bool {
     @credit = max(0, min(one_level_down(@credit), @credit - missing))
   }
 
-  @slips.retain(other => other != slip)
+  _ = @slips.swap_remove(slip)
   true
 }
 

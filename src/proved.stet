@@ -11,6 +11,7 @@ fn status_of(ledger: Ledger, name: Str, now: Moment) -> Status {
 }
 
 // Handing in the overdue cash and what the status names restores a lost level, and no less does.
+// Surplus is no help.
 pub fn advice_restores_a_level(
   edit ledger: Ledger,
   name: Str,
@@ -26,14 +27,15 @@ pub fn advice_restores_a_level(
   ledger.apply(Event { at: now, rider: name, action: :deposit(slip, amount) })
   after = status_of(ledger, name, now)
   is_restored = ledger.policy.rank(after.credit) >= lost.rank
+  paid = min(amount, before.books.held)
   proof_only(
-    is_restored == (amount >= before.overdue + lost.cash_needed)
+    is_restored == (paid >= before.overdue + lost.cash_needed)
       and after.is_paused == (amount < before.overdue)
       // What's left to do is the rest of the same advice, so it can be followed in parts.
       and (is_restored
         or after.lost_levels.any(
           goal => goal.rank == lost.rank
-            and after.overdue + goal.cash_needed == before.overdue + lost.cash_needed - amount
+            and after.overdue + goal.cash_needed == before.overdue + lost.cash_needed - paid
         ))
   )
 }
@@ -95,7 +97,8 @@ pub proof fn a_full_count_changes_only_the_books(
   now: Moment,
 ) {
   require count.action is :count(slip, counted)
-    and before.rider(count.rider, count.at).account.deposits.get(slip) == some(counted)
+    and before.rider(count.rider, count.at).account.deposits.get(slip) is some(deposit)
+    and counted >= deposit.paid
   require identical(tried(before, count), some(after))
 
   claim next.action is :count(_, _) or after.allows(next) == before.allows(next)

@@ -137,8 +137,8 @@ fn random_work(seed: u64) -> (List<Event>, List<Event>, Naira) {
     if rng.below(3) == 0 { continue }
 
     held = paid - handed_in
-    amount = if rng.below(3) > 0 { held } else { rng.below(held + 1) }
-    handed_in += amount
+    amount = if rng.below(3) > 0 { held } else { rng.below(held + 50) }
+    handed_in += min(amount, held)
     work.push(ada(now, :deposit(id, Naira(amount))))
     counted = if rng.below(3) > 0 { amount } else { rng.below(amount + 2) }
     counts.push(ada(now + rng.below(30), :count(id, Naira(counted))))

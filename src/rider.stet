@@ -89,9 +89,13 @@ pub fn Rider.apply(edit self, policy: Policy, action: Action, now: Moment, denie
   claim if succeeds {
     after = @trust_at(policy, now).credit
     match action {
-      :deposit(_, amount) =>
-        after == before + max(amount - pouch.due_before(old @account.pouch.collections, now), 0)
-      :count(slip, counted) if counted < (old @account.deposits)[slip] =>
+      :deposit(_, amount) => after
+        == before + max(
+          min(amount, old @account.books.held)
+            - pouch.due_before(old @account.pouch.collections, now),
+          0,
+        )
+      :count(slip, counted) if counted < (old @account.deposits)[slip].paid =>
         after <= before and policy.rank(after) <= max(policy.rank(before) - 1, 0)
       else => after == before
     }

@@ -41,8 +41,7 @@ test "a customer's refusal frees room, and collects nothing" {
 test "a deposit frees room and stops the clock, even if it's never counted" {
   var rider = Rider.new(hour(0))
   rider.collect(0, "a", 90)
-  expect rider.on(4, :deposit("s", 90.01)) fails :more_than_held(90)
-  rider.on(4, :deposit("s", 90))
+  rider.on(4, :deposit("s", each(90, 90.01)))
   expect rider.denial(ladder(), 100, hour(100_000)) is none
   expect rider.credit(100_000) == 90
   expect rider.account.books == Books { collected: 90, awaiting: 90 }

@@ -3,6 +3,7 @@
 //
 // `denied_price` is the price at which the rider was denied the action's parcel, if that was the
 // parcel's latest pickup.
+import ./account { Deposit }
 import ./events { Action }
 import ./money { Amount, Naira }
 import ./policy { Policy }
@@ -21,8 +22,9 @@ pub spec fn allows(
   now >= rider.last_event and match action {
     :pickup(parcel, price) => not account.parcels.has(parcel) and rider.may_take(policy, price, now)
     :delivery(parcel) | :refusal(parcel) => account.parcels.has(parcel) or denied_price is not none
-    :deposit(slip, amount) => not account.deposits.has(slip) and amount <= account.books.held
-    :count(slip, counted) => account.deposits.get(slip) is some(deposited) and counted <= deposited
+    :deposit(slip, _) => not account.deposits.has(slip)
+    :count(slip, counted) =>
+      account.deposits.get(slip) is some(deposit) and counted <= deposit.amount
   }
 }
 
@@ -52,7 +54,8 @@ spec fn tracks_ids(before: Rider, after: Rider, action: Action) -> Bool {
       else => before.account.parcels.get(id)
     }
       and after.account.deposits.get(id) == match action {
-        :deposit(slip, amount) if slip == id => some(amount)
+        :deposit(slip, amount) if slip == id =>
+          some(Deposit { amount, paid: paid_by(before, action) })
         :count(slip, _) if slip == id => none
         else => before.account.deposits.get(id)
       }
@@ -65,10 +68,16 @@ pub spec fn collected_by(rider: Rider, action: Action, denied_price: Amount?) ->
   rider.account.parcels.get(parcel) else denied_price else 0
 }
 
+// Returns the held cash that the action hands in. The rest of a deposit is surplus.
+spec fn paid_by(rider: Rider, action: Action) -> Amount {
+  if action is :deposit(_, amount) { min(amount, rider.account.books.held) } else { 0 }
+}
+
 // Returns the cash that the action finds missing.
 spec fn shortfall_of(rider: Rider, action: Action) -> Naira {
   :count(slip, counted) = action else return 0
-  (rider.account.deposits.get(slip) else counted) - counted
+  deposit = rider.account.deposits.get(slip) else return 0
+  max(deposit.paid - counted, 0)
 }
 
 // Each total in the books moves by just what the action says.
@@ -76,8 +85,14 @@ spec fn moves_cash(before: Rider, after: Rider, action: Action, denied_price: Am
   was = before.account.books
   books = after.account.books
   collected = collected_by(before, action, denied_price)
-  deposited: Naira = if action is :deposit(_, amount) { amount } else { 0 }
-  confirmed: Naira = if action is :count(_, counted) { counted } else { 0 }
+  deposited = paid_by(before, action)
+  confirmed: Naira = if action is :count(slip, counted)
+      and before.account.deposits.get(slip) is some(deposit) {
+    min(counted, deposit.paid)
+  } else {
+    0
+  }
+
   missing = shortfall_of(before, action)
   books.collected == was.collected + collected
     and books.held == was.held + collected - deposited
@@ -133,7 +148,7 @@ spec fn moves_credit(
   was = before.trust_at(policy, now)
   trust = after.trust_at(policy, now)
   overdue = due_before(before.account.pouch.collections, now)
-  on_time: Naira = if action is :deposit(_, amount) { max(amount - overdue, 0) } else { 0 }
+  on_time = max(paid_by(before, action) - overdue, 0)
   missing = shortfall_of(before, action)
   credit = if missing > 0 {
     max(min(policy.start_below(was.credit), was.credit - missing), 0)
