@@ -27,6 +27,7 @@ pub type Denial = events.Denial
 pub type Rejection = events.Rejection
 
 pub type Ledger = ledger.Ledger
+pub type Surplus = ledger.Surplus
 pub type Replay = replay.Replay
 pub type Rejected = replay.Rejected
 

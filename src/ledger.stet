@@ -11,6 +11,9 @@ import ./status { Status }
 // A pickup that was refused for the ceiling or a pause. The parcel may have gone out all the same.
 internal data DeniedPickup { at: Moment, rider: Text, price: Amount }
 
+// What a deposit had beyond the cash that its rider held. It's in none of the books' totals.
+pub data Surplus { at: Moment, rider: Text, slip: Text, amount: Amount }
+
 pub type Ledger {
   pub readonly policy: Policy,
   internal readonly riders: Map<Text, Rider> = Map(),
@@ -18,6 +21,7 @@ pub type Ledger {
   // The parcels whose latest pickup was denied, until that rider reports from the customer's door.
   internal readonly denied_pickups: Map<Text, DeniedPickup> = Map(),
   used_slips: Set<Text> = Set(),
+  pub readonly surpluses: List<Surplus> = [],  // In the order that they were accepted.
   // No other total of cash or credit can exceed this one, so only this is checked for overflow.
   pub readonly collected: Amount = 0,
   pub readonly history: ProofOnly<List<Event>> = proof_only([]),  // The accepted events.
@@ -132,6 +136,17 @@ pub fn Ledger.apply(edit self, event: Event) fails Rejection {
     }
   }
 
+  // Each surplus is listed once, and stays as it is whatever a count finds.
+  claim if succeeds
+      and event.action is :deposit(slip, amount)
+      and amount > before.account.books.held {
+    extra = amount - before.account.books.held
+    @surpluses
+      == old @surpluses + [Surplus { at: event.at, rider: event.rider, slip, amount: extra }]
+  } else {
+    @surpluses == old @surpluses
+  }
+
   // Nobody who is late, or has too little room, is given a parcel.
   claim if succeeds and event.action is :pickup(_, price) {
     (old self).may_take(event.rider, price, event.at)
@@ -155,6 +170,7 @@ pub fn Ledger.apply(edit self, event: Event) fails Rejection {
 
   @check_id(event)
   denied_price = @denied_price(event)
+  surplus = @surplus_from(event)
   collected = @collected.checked_add(@cash_from(event)) else fail Rejection.too_large
   apply_to_rider(edit @riders, @policy, event, denied_price) catch reason {
     if reason is :denied(_) and event.action is :pickup(parcel, price) {
@@ -165,6 +181,7 @@ pub fn Ledger.apply(edit self, event: Event) fails Rejection {
   }
 
   @collected = collected
+  if surplus is some(extra) { @surpluses.push(extra) }
   @history = proof_only(@history + [event])
   match event.action {
     :pickup(parcel, _) | :delivery(parcel) => {
@@ -226,6 +243,18 @@ fn Ledger.cash_from(self, event: Event) -> Amount {
   }
 
   @denied_price(event) else 0
+}
+
+// Returns the surplus that the event would leave.
+fn Ledger.surplus_from(self, event: Event) -> Surplus? {
+  :deposit(slip, amount) = event.action else return none
+  rider = try @riders.get(event.rider)
+  extra = amount - rider.account.books.held
+  if extra > 0 {
+    Surplus { at: event.at, rider: event.rider, slip, amount: extra }
+  } else {
+    none
+  }
 }
 
 pub spec fn Ledger.may_take(self, name: Str, price: Amount, now: Moment) -> Bool {

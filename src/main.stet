@@ -17,7 +17,7 @@ data Options {
 }
 
 type Command =
-  | report  // list every rider, the company's cash and the refused pickups
+  | report  // list every rider, the company's cash, the refused pickups and any surplus
   | rider(name: Name)  // show a rider's cash, and what would restore a lost level
   | can_take(name: Name, price: Amount)  // say whether a rider can take another parcel
 

@@ -192,8 +192,9 @@ test "an empty deposit under a misspelled name makes no new rider" with scenario
 test "a name in the log can't control the terminal" with scenarios {
   with_demo(() => {
     rows = "2027-01-05T08:00:00Z,\u{1b}x,pickup,a,1\n2027-01-05T08:00:00Z,\u{1b}x,pickup,b,99999\n"
+      + "2027-01-05T08:00:00Z,\u{1b}x,deposit,\u{1b}x,1\n"
     write_file("events", concat([demo_events, rows]))
-    expect run("report").stdout.count("\u{fffd}x") == 2
+    expect run("report").stdout.count("\u{fffd}x") == 4
   })
 }
 
@@ -319,6 +320,7 @@ test "a rider who rounds a deposit up isn't paused" with scenarios {
     ada    starter  active  ₦30,000.00  ₦0.00    ₦0.00    ₦0.00
 
     Collected ₦9,950.00 = confirmed ₦0.00 + awaiting ₦9,950.00 + written off ₦0.00 + held ₦0.00
+    Surplus ₦50.00 on S1 from ada at 2027-01-04T10:00:00+01:00
 
     """
   with_demo(() => {
@@ -339,7 +341,10 @@ test "a count confirms at most what the deposit paid, and is short only below th
     write_day(rounds_up + ["11:00,ada,count,S1,{counted}"])
     outcome = run("report")
     expect outcome.exit_code == exit_code
-    expect outcome.stdout.ends_with("Collected ₦9,950.00 = {books} + held ₦0.00\n")
+    expect outcome.stdout.ends_with(
+      "Collected ₦9,950.00 = {books} + held ₦0.00\n"
+        + "Surplus ₦50.00 on S1 from ada at 2027-01-04T10:00:00+01:00\n"
+    )
     expect run("rider ada").stdout.contains("with {credit} of credit")
   })
 }
@@ -358,7 +363,11 @@ test "surplus earns no credit and pays no later cash, and a stranger has none" w
     expect outcome.exit_code == 3
     expect outcome.stderr
       == "courier-trust: events: line 6 was left out: the rider hasn't taken a parcel yet\n"
-    expect outcome.stdout.ends_with("awaiting ₦9,950.00 + written off ₦0.00 + held ₦5,000.00\n")
+    expect outcome.stdout.ends_with(
+      "awaiting ₦9,950.00 + written off ₦0.00 + held ₦5,000.00\n"
+        + "Surplus ₦50.00 on S1 from ada at 2027-01-04T10:00:00+01:00\n"
+        + "Surplus ₦500.00 on S2 from ada at 2027-01-04T10:30:00+01:00\n"
+    )
     expect run("rider ada").stdout.contains("₦9,950.00 of credit")
   })
 }

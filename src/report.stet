@@ -57,6 +57,13 @@ pub fn company(replay: Replay, log: [Event]) -> Text {
     }
   }
 
+  for surplus in replay.ledger.surpluses {
+    footer.push(
+      "Surplus {show(surplus.amount)} on {surplus.slip} from {surplus.rider}"
+        + " at {lagos_time(surplus.at)}"
+    )
+  }
+
   alignments: List<Align> = [:left, :left, :left, :right, :right, :right, :right]
   "As of {lagos_time(replay.until)}\n\n" + unicode.format_table(rows, alignments) + page(footer)
 }

@@ -9,7 +9,9 @@ cd dispatch
 stet add "$library" lagos/courier_trust
 
 cat > src/main.stet <<'END'
-import lagos/courier_trust { Event, Ledger, Level, Policy, Rejection, Replay, Status }
+import lagos/courier_trust { Event, Ledger, Level, Policy, Rejection, Replay, Status, Surplus }
+
+fn surplus_line(surplus: Surplus) -> Text { "{surplus.rider} {surplus.slip} {surplus.amount}" }
 
 fn line_for(status: Status, now: Moment) -> Text {
   ages = status.collections.map(cash => "{cash.parcel} {cash.age(now)}").join(" ")
@@ -26,7 +28,7 @@ fn main() {
   log = [
     Event { at: start, rider: "ada", action: :pickup("P1", 50) },
     Event { at: start, rider: "ada", action: :delivery("P1") },
-    Event { at: start, rider: "ada", action: :deposit("S1", 50) },
+    Event { at: start, rider: "ada", action: :deposit("S1", 55) },
     Event { at: start, rider: "ada", action: :pickup("P2", 70) },
     Event { at: start, rider: "ada", action: :delivery("P2") },
     Event { at: start, rider: "ada", action: :delivery("P2") },
@@ -48,6 +50,13 @@ fn main() {
   }
 
   Console.print("{ledger.books().held} {replay.ledger.books().awaiting}")
+  for surplus in ledger.surpluses + replay.ledger.surpluses { Console.print(surplus_line(surplus)) }
+
+  sent_anyway = [
+    Event { at: start, rider: "bayo", action: :pickup("P3", 101) },
+    Event { at: start, rider: "bayo", action: :delivery("P3") },
+  ]
+  Console.print("{Replay.of(policy, sent_anyway, now).went_out.keys()}")
 }
 END
 
@@ -60,4 +69,7 @@ starter, P2 3s, steady 50.00
 the rider is paused until ₦70.00 is handed in
 70.00
 70.00 50.00
+ada S1 5.00
+ada S1 5.00
+[0]
 END
