@@ -371,3 +371,24 @@ test "surplus earns no credit and pays no later cash, and a stranger has none" w
     expect run("rider ada").stdout.contains("₦9,950.00 of credit")
   })
 }
+
+// The simulated clock starts on 2027-03-01.
+test "can-take says no once a deadline has passed, though the log ends before it" with scenarios {
+  paused = "no: the rider is paused until ₦9,950.00 is handed in\n"
+  with_demo(() => {
+    write_day(holds_9950)
+    expect run("can-take ada 1000") == CommandResult { exit_code: 1, stdout: paused }
+    expect run("--at 2027-01-04T09:00:00+01:00 can-take ada 1000")
+      == CommandResult { stdout: "yes\n" }
+    expect run("rider ada").stdout.starts_with("ada, as of 2027-01-04T09:00:00+01:00\n")
+  })
+}
+
+test "can-take counts the lines that are dated after the present" with scenarios {
+  too_much = "no: the price doesn't fit: ₦9,950.00 of a ₦30,000.00 ceiling is in use\n"
+  with_demo(() => {
+    write_day(holds_9950, "2099-01-04")
+    expect run("can-take ada 20050") == CommandResult { stdout: "yes\n" }
+    expect run("can-take ada 20051") == CommandResult { exit_code: 1, stdout: too_much }
+  })
+}
