@@ -1,6 +1,6 @@
 // These tests run the real main on a simulated machine.
 import random
-import server/scenarios { CommandResult, run_command, write_file }
+import server/scenarios { CommandResult, move_clock, run_command, write_file }
 
 const demo_levels: [u8] = embed "../demo/levels.csv"
 const demo_events: [u8] = embed "../demo/events.csv"
@@ -390,5 +390,29 @@ test "can-take counts the lines that are dated after the present" with scenarios
     write_day(holds_9950, "2099-01-04")
     expect run("can-take ada 20050") == CommandResult { stdout: "yes\n" }
     expect run("can-take ada 20051") == CommandResult { exit_code: 1, stdout: too_much }
+  })
+}
+
+test "can-take is as of now, or of a later line that isn't a mistake" (seed: u64) with scenarios {
+  // The present may be before or after the log's end, and so may this delivery's deadline.
+  var rng = random.new(seed +% 1)
+  present = "2027-01-0{4 + rng.below(2)}T{rng.below(24).zero_pad(2)}:30:00Z"
+  lines = random_lines(seed) + ["2027-01-04T{rng.below(24).zero_pad(2)}:00:00Z,r0,delivery,0,"]
+  with_demo(() => {
+    move_clock((time.parse(present) else panic("that's a time")) - Clock.now())
+    write_file("events", lines.join("\n"))
+    mistakes = run("report").stderr
+
+    var at = copy present
+    for index in 1..lines.size {
+      if not mistakes.contains("line {index + 1} was left out") {
+        at = max(at, lines[index].cut(',').0)
+      }
+    }
+
+    for question in ["can-take r0 10000", "can-take r1 10000"] {
+      outcome = run(question)
+      expect outcome.stdout == run("--at {at} {question}").stdout and outcome.stderr == mistakes
+    }
   })
 }
