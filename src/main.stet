@@ -12,7 +12,7 @@ import ./sheets { EventLog }
 data Options {
   levels: cli.File,     // the trust levels, as CSV
   events: cli.File,     // the pickups, deliveries, refusals, deposits and counts, as CSV
-  at: time.Timestamp?,  // answer as of this time, and not that of the latest event
+  at: time.Timestamp?,  // answer as of this time, and not the latest event's or the present
   command: Command,
 }
 
@@ -45,15 +45,16 @@ const exit_log_has_mistakes: u8 = 3
 
 fn complain(message: Str) { Log.line("courier-trust: {system.unquoted_line(message)}") }
 
-// Returns the time of the latest event that isn't a mistake, or the present if there's none.
-fn latest_time(log: EventLog, mistakes: [Rejected]) -> Moment {
+// Returns the time of the latest event that isn't a mistake, or the present if there's none. A
+// parcel is handed over in the present, so can-take never answers for an earlier time.
+fn default_time(command: Command, log: EventLog, mistakes: [Rejected], now: Moment) -> Moment {
   left_out = Set.of(mistakes.map(mistake => Int(mistake.index)))
-  var latest: Moment? = none
+  var latest: Moment? = if command is :can_take(_, _) { now } else { none }
   for index, event in log.events {
     if not left_out.has(index) { latest = max(event.at, latest else event.at) }
   }
 
-  latest else Clock.now()
+  latest else now
 }
 
 // Returns the exit code.
@@ -94,7 +95,8 @@ fn main() -> u8 {
     return exit_bad_input
   }
 
-  until = options.at.map(at => at.moment()) else latest_time(log, [])
+  now = Clock.now()
+  until = options.at.map(at => at.moment()) else default_time(options.command, log, [], now)
   var replay = Replay.of(policy, log.events, until)
 
   // A refused pickup is an ordinary answer, and not a mistake.
@@ -105,7 +107,7 @@ fn main() -> u8 {
 
   // A line that's left out mustn't set the time, or a wrong year on it would make everyone late.
   if options.at is none {
-    latest = latest_time(log, mistakes)
+    latest = default_time(options.command, log, mistakes, now)
     if latest != until { replay = Replay.of(policy, log.events, latest) }
   }
 
