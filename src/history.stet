@@ -9,10 +9,6 @@ pub spec fn deliveries(history: [Event], parcel: Text) -> Int {
   history.count(event => event.action is :delivery(id) and id == parcel)
 }
 
-pub spec fn refusals(history: [Event], parcel: Text) -> Int {
-  history.count(event => event.action is :refusal(id) and id == parcel)
-}
-
 pub spec fn deposits(history: [Event], slip: Text) -> Int {
   history.count(event => event.action is :deposit(id, _) and id == slip)
 }

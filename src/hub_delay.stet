@@ -4,7 +4,7 @@
 // any time or never, and find any amount. The two ledgers start on the same clock, and no event
 // takes them off it.
 import ./events { Action, Event }
-import ./history { deposits, pickups, refusals, without_counts }
+import ./history { deposits, without_counts }
 import ./ledger { Ledger }
 import ./money { Amount }
 import ./policy { Policy }
@@ -107,6 +107,10 @@ spec fn agree(one: Ledger, other: Ledger, now: Moment) -> Bool {
   one.policy == other.policy
     and one.collected == other.collected
     and without_counts(one.history) == without_counts(other.history)
+    and (every parcel: Text {
+      one.is_free(parcel) == other.is_free(parcel)
+        and one.denied_pickups.get(parcel) == other.denied_pickups.get(parcel)
+    })
     and every name: Text {
       one.riders.has(name) == other.riders.has(name)
         and (not one.riders.has(name)
@@ -128,8 +132,6 @@ proof fn count_for_one(one: Ledger, other: Ledger, after: Ledger, event: Event, 
 }
 
 proof fn counts_use_no_id(events: [Event], id: Text) {
-  claim pickups(without_counts(events), id) == pickups(events, id)
-  claim refusals(without_counts(events), id) == refusals(events, id)
   claim deposits(without_counts(events), id) == deposits(events, id)
 }
 
@@ -156,9 +158,7 @@ proof fn same_answer(one: Ledger, other: Ledger, event: Event) {
   first = one.rider(event.rider, event.at)
   second = other.rider(event.rider, event.at)
   match event.action {
-    :pickup(id, price) => {
-      counts_use_no_id(one.history, id)
-      counts_use_no_id(other.history, id)
+    :pickup(_, price) => {
       prove first.account.books.written_off == 0 and second.account.books.written_off == 0
       prove first.trust_at(one.policy, event.at).credit
         == second.trust_at(one.policy, event.at).credit
@@ -211,7 +211,7 @@ proof fn event_for_both(
       each == name or identical(other_after.riders.get(each), other.riders.get(each))
     }
   } else {
-    prove identical(one_after, one) and identical(other_after, other)
+    prove one.denies(event) == other.denies(event)
   }
 }
 

@@ -37,15 +37,15 @@ pub type Ledger {
     carriers = @riders.values().count(rider => rider.account.parcels.has(parcel))
     taken == carriers + deliveries(@history, parcel)
   }
-  // A denied pickup leaves its parcel free.
-  claim every parcel: Text {
-    not (@denied_pickups.has(parcel) and @taken_parcels.has(parcel))
-  }
   // So is a slip that's used: awaiting a count for one rider, or counted.
   claim every slip: Text {
     used = if @used_slips.has(slip) { 1 } else { 0 }
     waiters = @riders.values().count(rider => rider.account.deposits.has(slip))
     used == deposits(@history, slip) and used == waiters + counts(@history, slip)
+  }
+  // A denied pickup leaves its parcel free.
+  claim every parcel: Text {
+    not (@denied_pickups.has(parcel) and @taken_parcels.has(parcel))
   }
 
 // However a ledger came about, and whichever riders and hubs took part.
@@ -57,8 +57,34 @@ pub proof fn nothing_is_counted_twice(ledger: Ledger, id: Text) {
     <= 1
 }
 
+internal proof fn parcel_is_in_one_place(ledger: Ledger, parcel: Text, name: Text, other: Text) {
+  claim if ledger.carries(name, parcel) {
+    not ledger.is_free(parcel)
+      and not ledger.denied_pickups.has(parcel)
+      and (other == name or not ledger.carries(other, parcel))
+  }
+
+  riders = ledger.riders.values()
+  first = ledger.riders.keys().find(name) else return
+  prove identical(riders[first], ledger.riders[name])
+  carriers_are_counted(riders, parcel, first, first)
+  second = ledger.riders.keys().find(other) else return
+  prove identical(riders[second], ledger.riders[other])
+  carriers_are_counted(riders, parcel, first, second)
+}
+
+proof fn carriers_are_counted(riders: [Rider], parcel: Text, first: Int, second: Int) {
+  require 0 <= first < riders.size, 0 <= second < riders.size
+
+  claim if riders[first].account.parcels.has(parcel)
+      and riders[second].account.parcels.has(parcel) {
+    riders.count(rider => rider.account.parcels.has(parcel)) >= if first == second { 1 } else { 2 }
+  }
+}
+
 pub fn Ledger.new(take policy: Policy) -> Ledger {
   claim result.policy == old policy and result.riders.is_empty() and result.history.is_empty()
+  claim result.denied_pickups.is_empty() and result.surpluses.is_empty()
 
   Ledger { policy }
 }
@@ -68,11 +94,12 @@ internal spec fn Ledger.rider(self, name: Str, now: Moment) -> Rider {
   @riders.get(name) else Rider.new(now)
 }
 
-// Whether the parcel is neither with a rider nor delivered.
-pub spec fn Ledger.is_free(self, parcel: Text) -> Bool {
-  @riders.values().count(rider => rider.account.parcels.has(parcel)) == 0
-    and deliveries(@history, parcel) == 0
+internal spec fn Ledger.carries(self, name: Text, parcel: Text) -> Bool {
+  @riders.get(name) is some(rider) and rider.account.parcels.has(parcel)
 }
+
+// Whether the parcel is neither with a rider nor delivered.
+pub spec fn Ledger.is_free(self, parcel: Text) -> Bool { not @taken_parcels.has(parcel) }
 
 pub spec fn Ledger.allows(self, event: Event) -> Bool {
   denied_price = @denied_price(event)
@@ -107,6 +134,7 @@ pub fn Ledger.apply(edit self, event: Event) fails Rejection {
     @history == old @history + [event]
   }
 
+  claim if (old self).denies(event) { fails :denied(_) }
   claim if fails and not (old self).denies(event) { identical(self, old self) }
   claim @policy == old @policy
   spec before = (old self).rider(event.rider, event.at)
@@ -169,15 +197,24 @@ pub fn Ledger.apply(edit self, event: Event) fails Rejection {
   }
 
   @check_id(event)
+  if event.action is :pickup(parcel, price)
+      and @denial(event.rider, price, event.at) is some(denial) {
+    @denied_pickups[parcel] = DeniedPickup { at: event.at, rider: event.rider, price }
+    fail Rejection.denied(denial)
+  }
+
   denied_price = @denied_price(event)
   surplus = @surplus_from(event)
   collected = @collected.checked_add(@cash_from(event)) else fail Rejection.too_large
-  apply_to_rider(edit @riders, @policy, event, denied_price) catch reason {
-    if reason is :denied(_) and event.action is :pickup(parcel, price) {
-      @denied_pickups[parcel] = DeniedPickup { at: event.at, rider: event.rider, price }
-    }
+  if edit @riders.get(event.rider) is some(rider) {
+    rider.apply(@policy, event.action, event.at, denied_price)
+  } else {
+    var newcomer = Rider.new(event.at)
+    newcomer.apply(@policy, event.action, event.at, denied_price)
 
-    fail reason
+    // A newcomer's record would allow a deposit too.
+    if event.action is :deposit(_, _) { fail Rejection.unknown_rider }
+    @riders[event.rider] = newcomer
   }
 
   @collected = collected
@@ -194,24 +231,6 @@ pub fn Ledger.apply(edit self, event: Event) fails Rejection {
     }
     :deposit(slip, _) => @used_slips.add(slip)
     :count(_, _) => {}
-  }
-}
-
-fn apply_to_rider(
-  edit riders: Map<Text, Rider>,
-  policy: Policy,
-  event: Event,
-  denied_price: Amount?,
-) {
-  if edit riders.get(event.rider) is some(rider) {
-    rider.apply(policy, event.action, event.at, denied_price)
-  } else {
-    var newcomer = Rider.new(event.at)
-    newcomer.apply(policy, event.action, event.at, denied_price)
-
-    // A newcomer's record would allow a deposit too.
-    if event.action is :deposit(_, _) { fail Rejection.unknown_rider }
-    riders[event.rider] = newcomer
   }
 }
 

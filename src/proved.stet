@@ -1,8 +1,8 @@
 // Rules that span several calls, in terms of what a user of the ledger sees. Nothing calls these.
 import ./events { Event }
 import ./history { deposits }
-import ./ledger { Ledger }
-import ./money { Amount }
+import ./ledger { Ledger, parcel_is_in_one_place }
+import ./money { Amount, Naira }
 import ./replay { tried }
 import ./status { Status }
 
@@ -28,6 +28,8 @@ pub fn advice_restores_a_level(
   after = status_of(ledger, name, now)
   is_restored = ledger.policy.rank(after.credit) >= lost.rank
   paid = min(amount, before.books.held)
+  prove after.credit == before.credit + max(paid - before.overdue, 0)
+  prove after.overdue == max(before.overdue - paid, 0)
   proof_only(
     is_restored == (paid >= before.overdue + lost.cash_needed)
       and after.is_paused == (amount < before.overdue)
@@ -38,6 +40,28 @@ pub fn advice_restores_a_level(
             and after.overdue + goal.cash_needed == before.overdue + lost.cash_needed - paid
         ))
   )
+}
+
+// A denied parcel that goes out is booked at its price, whatever the rider's ceiling or pause. No
+// other parcel can be brought to the door unless it's carried.
+pub proof fn a_denied_parcel_can_go_out(before: Ledger, after: Ledger, event: Event, parcel: Text) {
+  require event.action == :delivery(parcel) or event.action == :refusal(parcel)
+  require identical(tried(before, event), some(after))
+
+  spec rider = before.rider(event.rider, event.at)
+
+  claim if before.denied_pickups.get(parcel) is some(pickup)
+      and pickup.rider == event.rider
+      and pickup.at <= event.at {
+    cash: Naira = if event.action is :delivery(_) { pickup.price } else { 0 }
+    if event.at >= rider.last_event and before.collected + cash <= Naira.units(Int.max_value()) {
+      before.allows(event) and after.collected == before.collected + cash
+    }
+  } else {
+    rider.account.parcels.has(parcel) or not before.allows(event)
+  }
+
+  parcel_is_in_one_place(before, parcel, event.rider, event.rider)
 }
 
 // A rider who hands in at least what they hold, on a new slip, holds nothing and isn't paused.

@@ -81,8 +81,9 @@ pub fn Rider.apply(edit self, policy: Policy, action: Action, now: Moment, denie
     rules.is_step(policy, old self, self, action, now, denied_price)
   }
 
-  // No action of any kind adds to what's at risk and leaves it above the ceiling.
-  claim @account.at_risk() <= max((old @account).at_risk(), @trust_at(policy, now).ceiling(policy))
+  // Only a denied parcel's delivery can add to what's at risk and leave it above the ceiling.
+  claim (action is :delivery(_) and denied_price is not none)
+    or @account.at_risk() <= max((old @account).at_risk(), @trust_at(policy, now).ceiling(policy))
 
   // Only cash that's handed in on time earns credit, and only a shortfall takes any away.
   spec before = (old self).trust_at(policy, now).credit
