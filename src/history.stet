@@ -24,3 +24,19 @@ pub spec fn without_counts(events: [Event]) -> [Event] {
 pub spec fn is_about_a_parcel(event: Event) -> Bool {
   event.action is :pickup(_, _) | :delivery(_) | :refusal(_)
 }
+
+// The deliveries, refusals and deposits.
+pub spec fn without_counts_or_pickups(events: [Event]) -> [Event] {
+  events.filter(event => event.action is :delivery(_) | :refusal(_) | :deposit(_, _))
+}
+
+// Whether no parcel has more than one pickup.
+pub spec fn has_single_pickups(events: [Event]) -> Bool {
+  every index, event in events {
+    every other_index, other in events {
+      if event.action is :pickup(parcel, _) and other.action is :pickup(other_parcel, _) {
+        index == other_index or parcel != other_parcel
+      }
+    }
+  }
+}

@@ -4,16 +4,59 @@
 // any time or never, and find any amount. The two ledgers start on the same clock, and no event
 // takes them off it.
 import ./events { Action, Event }
-import ./history { deposits, without_counts }
-import ./ledger { Ledger }
+import ./history {
+  deposits, has_single_pickups, pickups, without_counts, without_counts_or_pickups,
+}
+import ./ledger { Ledger, parcel_is_in_one_place }
 import ./money { Amount }
 import ./policy { Policy }
 import ./pouch { due_before }
 import ./replay { Replay, events_at, replayed, tried }
 import ./rider { Rider }
 import ./rules
-import ./time_order { counts_reorder_nothing, is_chronological }
+import ./time_order { counts_reorder_nothing, is_chronological, pickups_stay_single }
 
+// Where no parcel has more than one pickup, it doesn't matter which pickups are accepted.
+pub proof fn counts_change_no_cash_deadline_or_pause(
+  policy: Policy,
+  first: [Event],
+  second: [Event],
+  until: Moment,
+  one: Replay,
+  other: Replay,
+  name: Text,
+) {
+  require without_counts(first) == without_counts(second)
+  require has_single_pickups(first), has_single_pickups(second)
+  require identical(one, Replay.of(policy, first, until))
+  require identical(other, Replay.of(policy, second, until))
+
+  claim without_counts_or_pickups(one.ledger.history)
+    == without_counts_or_pickups(other.ledger.history)
+  claim one.ledger.riders.has(name) == other.ledger.riders.has(name)
+  claim if one.status(name) returns some(status) and other.status(name) returns some(other_status) {
+    status.books.held == other_status.books.held
+      and status.is_paused == other_status.is_paused
+      and status.deadline == other_status.deadline
+      and every moment: Moment {
+        due_before(status.collections, moment) == due_before(other_status.collections, moment)
+      }
+  }
+
+  counts_reorder_nothing(first, second, one.order, other.order, until)
+  pickups_stay_single(first, one.order, until)
+  pickups_stay_single(second, other.order, until)
+  histories_agree(
+    policy,
+    events_at(first, one.order),
+    events_at(second, other.order),
+    one.ledger,
+    other.ledger,
+    until,
+  )
+}
+
+// This holds however many pickups a parcel has.
 pub proof fn hub_delay_makes_nobody_late(
   policy: Policy,
   first: [Event],
@@ -73,10 +116,6 @@ spec fn on_same_clock(policy: Policy, one: Rider, other: Rider, now: Moment) -> 
   one.last_event <= now
     and other.last_event <= now
     and one.account.books.held == other.account.books.held
-    and one.account.to_come == other.account.to_come
-    and (every parcel: Text {
-      one.account.parcels.get(parcel) == other.account.parcels.get(parcel)
-    })
     and (every moment: Moment {
       due_before(one.account.pouch.collections, moment)
         == due_before(other.account.pouch.collections, moment)
@@ -93,28 +132,67 @@ proof fn riders_act(
   action: Action,
   now: Moment,
   denied_price: Amount?,
+  other_denied_price: Amount?,
 ) {
   require on_same_clock(policy, one, other, now)
   require rules.is_step(policy, one, one_after, action, now, denied_price)
-  require rules.is_step(policy, other, other_after, action, now, denied_price)
+  require rules.is_step(policy, other, other_after, action, now, other_denied_price)
+  require rules.collected_by(one, action, denied_price)
+    == rules.collected_by(other, action, other_denied_price)
   require action is not :count(_, _)
 
   claim on_same_clock(policy, one_after, other_after, now)
 }
 
-// They've accepted the same events, apart from counts, and each rider is on the same clock in both.
+// Returns what the rider would collect for the parcel, whether they were given it or denied it.
+spec fn price_at_door(ledger: Ledger, name: Text, parcel: Text) -> Amount? {
+  if ledger.carries(name, parcel) { return ledger.riders[name].account.parcels.get(parcel) }
+  pickup = try ledger.denied_pickups.get(parcel)
+  if pickup.rider == name { pickup.price } else { none }
+}
+
+spec fn denials_are_past(ledger: Ledger, now: Moment) -> Bool {
+  every parcel: Text {
+    if ledger.denied_pickups.get(parcel) is some(pickup) { pickup.at <= now }
+  }
+}
+
+spec fn same_prices(one: Ledger, other: Ledger) -> Bool {
+  every name: Text {
+    every parcel: Text {
+      price_at_door(one, name, parcel) == price_at_door(other, name, parcel)
+    }
+  }
+}
+
+spec fn same_clocks(one: Ledger, other: Ledger, now: Moment) -> Bool {
+  every name: Text {
+    one.riders.has(name) == other.riders.has(name)
+      and (not one.riders.has(name)
+        or on_same_clock(one.policy, one.riders[name], other.riders[name], now))
+  }
+}
+
+// They agree on all that can make a rider late, though one may have denied a pickup that the other
+// accepted.
 spec fn agree(one: Ledger, other: Ledger, now: Moment) -> Bool {
   one.policy == other.policy
     and one.collected == other.collected
-    and without_counts(one.history) == without_counts(other.history)
-    and (every parcel: Text {
-      one.is_free(parcel) == other.is_free(parcel)
-        and one.denied_pickups.get(parcel) == other.denied_pickups.get(parcel)
-    })
+    and without_counts_or_pickups(one.history) == without_counts_or_pickups(other.history)
+    and denials_are_past(one, now)
+    and denials_are_past(other, now)
+    and same_prices(one, other)
+    and same_clocks(one, other, now)
+}
+
+// They've given each pickup the same answer too.
+spec fn same_pickups(one: Ledger, other: Ledger) -> Bool {
+  without_counts(one.history) == without_counts(other.history)
+    and (every parcel: Text { one.is_free(parcel) == other.is_free(parcel) })
     and every name: Text {
-      one.riders.has(name) == other.riders.has(name)
-        and (not one.riders.has(name)
-          or on_same_clock(one.policy, one.riders[name], other.riders[name], now))
+      if one.riders.get(name) is some(rider) and other.riders.get(name) is some(other_rider) {
+        rider.account.to_come == other_rider.account.to_come
+      }
     }
 }
 
@@ -129,10 +207,17 @@ proof fn count_for_one(one: Ledger, other: Ledger, after: Ledger, event: Event, 
   require identical(tried(one, event), some(after))
 
   claim agree(after, other, now)
+  claim if same_pickups(one, other) { same_pickups(after, other) }
+
+  prove every name: Text {
+    every parcel: Text {
+      price_at_door(after, name, parcel) == price_at_door(one, name, parcel)
+    }
+  }
 }
 
 proof fn counts_use_no_id(events: [Event], id: Text) {
-  claim deposits(without_counts(events), id) == deposits(events, id)
+  claim deposits(without_counts_or_pickups(events), id) == deposits(events, id)
 }
 
 proof fn newcomers_agree(one: Ledger, other: Ledger, name: Text, now: Moment) {
@@ -147,50 +232,113 @@ proof fn new_slips_await_nothing(ledger: Ledger, name: Text, slip: Text, now: Mo
   }
 }
 
-// This is why no backlog of counts can get a deposit rejected.
+// This is why no count, or backlog of counts, can get a delivery or a deposit rejected.
 proof fn same_answer(one: Ledger, other: Ledger, event: Event) {
-  require agree(one, other, event.at), event.action is not :count(_, _)
-  require event.action is not :pickup(_, _) or (has_no_shortfall(one) and has_no_shortfall(other))
+  require agree(one, other, event.at), event.action is :delivery(_) | :refusal(_) | :deposit(_, _)
 
   claim one.allows(event) == other.allows(event)
+  claim rules.collected_by(one.rider(event.rider, event.at), event.action, one.denied_price(event))
+    == rules.collected_by(
+      other.rider(event.rider, event.at),
+      event.action,
+      other.denied_price(event),
+    )
 
   newcomers_agree(one, other, event.rider, event.at)
-  first = one.rider(event.rider, event.at)
-  second = other.rider(event.rider, event.at)
-  match event.action {
-    :pickup(_, price) => {
-      prove first.account.books.written_off == 0 and second.account.books.written_off == 0
-      prove first.trust_at(one.policy, event.at).credit
-        == second.trust_at(one.policy, event.at).credit
-      prove first.may_take(one.policy, price, event.at)
-        == second.may_take(one.policy, price, event.at)
-    }
-    :deposit(id, _) => {
-      counts_use_no_id(one.history, id)
-      counts_use_no_id(other.history, id)
-      new_slips_await_nothing(one, event.rider, id, event.at)
-      new_slips_await_nothing(other, event.rider, id, event.at)
-    }
-    else => {}
+  if event.action is :deposit(id, _) {
+    counts_use_no_id(one.history, id)
+    counts_use_no_id(other.history, id)
+    new_slips_await_nothing(one, event.rider, id, event.at)
+    new_slips_await_nothing(other, event.rider, id, event.at)
+  } else if event.action is :delivery(id) | :refusal(id) {
+    prove price_at_door(one, event.rider, id) == price_at_door(other, event.rider, id)
   }
 }
 
-proof fn event_for_both(
+proof fn same_answer_to_a_pickup(one: Ledger, other: Ledger, event: Event) {
+  require agree(one, other, event.at), same_pickups(one, other), event.action is :pickup(_, _)
+  require has_no_shortfall(one), has_no_shortfall(other)
+
+  claim one.allows(event) == other.allows(event)
+
+  :pickup(parcel, price) = event.action else return
+  newcomers_agree(one, other, event.rider, event.at)
+  parcel_is_in_one_place(one, parcel, event.rider, event.rider)
+  parcel_is_in_one_place(other, parcel, event.rider, event.rider)
+  first = one.rider(event.rider, event.at)
+  second = other.rider(event.rider, event.at)
+  prove first.account.books.written_off == 0 and second.account.books.written_off == 0
+  prove first.trust_at(one.policy, event.at).credit == second.trust_at(one.policy, event.at).credit
+  prove first.may_take(one.policy, price, event.at) == second.may_take(one.policy, price, event.at)
+}
+
+// A pickup of a free parcel sets its price at the door, whether it's accepted or denied.
+proof fn price_after(ledger: Ledger, after: Ledger, event: Event, name: Text, parcel: Text) {
+  require identical(tried(ledger, event), some(after))
+  require ledger.rider(event.rider, event.at).last_event <= event.at
+
+  claim price_at_door(after, name, parcel) == match event.action {
+    :pickup(id, price) if id == parcel and ledger.is_free(parcel) => if name == event.rider {
+      some(price)
+    } else {
+      none
+    }
+    :delivery(id) | :refusal(id) if id == parcel and ledger.allows(event) => none
+    else => price_at_door(ledger, name, parcel)
+  }
+
+  parcel_is_in_one_place(ledger, parcel, name, event.rider)
+  parcel_is_in_one_place(ledger, parcel, event.rider, name)
+}
+
+// The same event, other than a count, takes two ledgers that agree to these two.
+spec fn both_try(
+  one: Ledger,
+  other: Ledger,
+  one_after: Ledger,
+  other_after: Ledger,
+  event: Event,
+) -> Bool {
+  agree(one, other, event.at)
+    and event.action is not :count(_, _)
+    and (if event.action is :pickup(parcel, _) {
+      one.is_free(parcel) == other.is_free(parcel)
+    } else {
+      true
+    })
+    and identical(tried(one, event), some(one_after))
+    and identical(tried(other, event), some(other_after))
+}
+
+proof fn pickup_for_one(one: Ledger, other: Ledger, after: Ledger, event: Event) {
+  require same_clocks(one, other, event.at), event.action is :pickup(_, _)
+  require one.riders.has(event.rider), identical(tried(one, event), some(after))
+
+  claim same_clocks(after, other, event.at)
+}
+
+proof fn clocks_stay_together(
   one: Ledger,
   other: Ledger,
   one_after: Ledger,
   other_after: Ledger,
   event: Event,
 ) {
-  require agree(one, other, event.at), event.action is not :count(_, _)
-  require one.allows(event) == other.allows(event)
-  require identical(tried(one, event), some(one_after))
-  require identical(tried(other, event), some(other_after))
+  require both_try(one, other, one_after, other_after, event)
 
-  claim agree(one_after, other_after, event.at)
+  claim same_clocks(one_after, other_after, event.at)
 
+  name = event.rider
+  if event.action is :pickup(_, _) and one.riders.has(name) {
+    pickup_for_one(one, other, one_after, event)
+    pickup_for_one(other, one_after, other_after, event)
+    return
+  }
+
+  // No count can have lowered a newcomer's ceiling, so even a pickup gets the same answer.
+  if event.action is not :pickup(_, _) { same_answer(one, other, event) }
+  prove one.allows(event) == other.allows(event)
   if one.allows(event) {
-    name = event.rider
     newcomers_agree(one, other, name, event.at)
     prove one_after.riders.has(name) and other_after.riders.has(name)
     riders_act(
@@ -202,6 +350,7 @@ proof fn event_for_both(
       event.action,
       event.at,
       one.denied_price(event),
+      other.denied_price(event),
     )
     prove every each: Text {
       each == name or identical(one_after.riders.get(each), one.riders.get(each))
@@ -211,7 +360,71 @@ proof fn event_for_both(
       each == name or identical(other_after.riders.get(each), other.riders.get(each))
     }
   } else {
-    prove one.denies(event) == other.denies(event)
+    prove identical(one_after.riders, one.riders) and identical(other_after.riders, other.riders)
+  }
+}
+
+proof fn prices_stay_together(
+  one: Ledger,
+  other: Ledger,
+  one_after: Ledger,
+  other_after: Ledger,
+  event: Event,
+  name: Text,
+) {
+  require both_try(one, other, one_after, other_after, event)
+
+  claim every parcel: Text {
+    price_at_door(one_after, name, parcel) == price_at_door(other_after, name, parcel)
+  } by {
+    newcomers_agree(one, other, event.rider, event.at)
+    if event.action is not :pickup(_, _) { same_answer(one, other, event) }
+    price_after(one, one_after, event, name, parcel)
+    price_after(other, other_after, event, name, parcel)
+    prove price_at_door(one, name, parcel) == price_at_door(other, name, parcel)
+  }
+}
+
+proof fn event_for_both(
+  one: Ledger,
+  other: Ledger,
+  one_after: Ledger,
+  other_after: Ledger,
+  event: Event,
+) {
+  require both_try(one, other, one_after, other_after, event)
+
+  claim agree(one_after, other_after, event.at)
+
+  if event.action is not :pickup(_, _) { same_answer(one, other, event) }
+  clocks_stay_together(one, other, one_after, other_after, event)
+  prove every name: Text {
+    every parcel: Text {
+      price_at_door(one_after, name, parcel) == price_at_door(other_after, name, parcel)
+    }
+  } by {
+    prices_stay_together(one, other, one_after, other_after, event, name)
+  }
+}
+
+proof fn pickups_stay_together(
+  one: Ledger,
+  other: Ledger,
+  one_after: Ledger,
+  other_after: Ledger,
+  event: Event,
+) {
+  require both_try(one, other, one_after, other_after, event)
+  require same_pickups(one, other), one.allows(event) == other.allows(event)
+
+  claim same_pickups(one_after, other_after)
+
+  if event.action is :delivery(parcel) | :refusal(parcel) {
+    parcel_is_in_one_place(one, parcel, event.rider, event.rider)
+    parcel_is_in_one_place(other, parcel, event.rider, event.rider)
+    prove price_at_door(one, event.rider, parcel) == price_at_door(other, event.rider, parcel)
+    prove one.rider(event.rider, event.at).account.parcels.get(parcel)
+      == other.rider(event.rider, event.at).account.parcels.get(parcel)
   }
 }
 
@@ -219,6 +432,19 @@ proof fn shortfalls_stay(ledger: Ledger, after: Ledger, event: Event) {
   require identical(tried(ledger, event), some(after)), has_no_shortfall(after)
 
   claim has_no_shortfall(ledger)
+}
+
+proof fn free_until_a_pickup(policy: Policy, events: [Event], ledger: Ledger, parcel: Text) {
+  require identical(replayed(policy, events), some(ledger)), pickups(events, parcel) == 0
+  decreases events.size
+
+  claim ledger.is_free(parcel) and not ledger.denied_pickups.has(parcel)
+
+  event = events.last() else return
+  earlier = events[..events.size - 1]
+  before = replayed(policy, earlier) else return
+  free_until_a_pickup(policy, earlier, before, parcel)
+  parcel_is_in_one_place(before, parcel, event.rider, event.rider)
 }
 
 // The induction. It takes a count off the end of either list, or else the same event off both.
@@ -234,11 +460,15 @@ proof fn histories_agree(
   require is_chronological(first, now), is_chronological(second, now)
   require identical(replayed(policy, first), some(one)),
     identical(replayed(policy, second), some(other))
-  require pickup_answers(policy, first) == pickup_answers(policy, second)
+
+  spec answers_match = pickup_answers(policy, first) == pickup_answers(policy, second)
     or (has_no_shortfall(one) and has_no_shortfall(other))
+
+  require answers_match or (has_single_pickups(first) and has_single_pickups(second))
   decreases first.size + second.size
 
   claim agree(one, other, now)
+  claim if answers_match { same_pickups(one, other) }
 
   if first.last() is some(event) and event.action is :count(_, _) {
     earlier = first[..first.size - 1]
@@ -261,8 +491,18 @@ proof fn histories_agree(
     if has_no_shortfall(one) { shortfalls_stay(one_before, one, event) }
     if has_no_shortfall(other) { shortfalls_stay(other_before, other, event) }
     histories_agree(policy, first_earlier, second_earlier, one_before, other_before, event.at)
-    if event.action is not :pickup(_, _) or (has_no_shortfall(one) and has_no_shortfall(other)) {
-      same_answer(one_before, other_before, event)
+    match event.action {
+      :pickup(parcel, _) => if not answers_match {
+        free_until_a_pickup(policy, first_earlier, one_before, parcel)
+        free_until_a_pickup(policy, second_earlier, other_before, parcel)
+      } else if has_no_shortfall(one) and has_no_shortfall(other) {
+        same_answer_to_a_pickup(one_before, other_before, event)
+      }
+      else => same_answer(one_before, other_before, event)
+    }
+
+    if answers_match {
+      pickups_stay_together(one_before, other_before, one, other, event)
     }
 
     event_for_both(one_before, other_before, one, other, event)

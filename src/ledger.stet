@@ -164,6 +164,15 @@ pub fn Ledger.apply(edit self, event: Event) fails Rejection {
     }
   }
 
+  // Only an accepted event takes a parcel or frees it.
+  claim every id: Text {
+    @is_free(id) == match event.action {
+      :pickup(parcel, _) | :delivery(parcel) if parcel == id and succeeds => false
+      :refusal(parcel) if parcel == id and succeeds => true
+      else => (old self).is_free(id)
+    }
+  }
+
   // Each surplus is listed once, and stays as it is whatever a count finds.
   claim if succeeds
       and event.action is :deposit(slip, amount)
@@ -197,6 +206,8 @@ pub fn Ledger.apply(edit self, event: Event) fails Rejection {
   }
 
   @check_id(event)
+  prove if event.action is :pickup(parcel, _) { not before.account.parcels.has(parcel) }
+  prove if event.action is :deposit(slip, _) { not before.account.deposits.has(slip) }
   if event.action is :pickup(parcel, price)
       and @denial(event.rider, price, event.at) is some(denial) {
     @denied_pickups[parcel] = DeniedPickup { at: event.at, rider: event.rider, price }

@@ -75,6 +75,9 @@ pub proof fn paying_in_full_clears_a_rider(before: Ledger, after: Ledger, event:
       and after.status(event.rider, event.at) returns some(status) {
     status.books.held == 0 and status.collections.is_empty() and not status.is_paused
   }
+
+  spec pouch = after.rider(event.rider, event.at).account.pouch
+  prove if pouch.collections.first() is some(cash) { pouch.total >= cash.amount > 0 }
 }
 
 // An event raises credit only by handing in cash that's on time, and lowers it only by writing cash

@@ -1,7 +1,7 @@
 // Lemmas about the order of a replay. Together they show that adding or moving counts in a log
 // doesn't reorder its other events.
 import ./events { Event }
-import ./history { without_counts }
+import ./history { has_single_pickups, without_counts }
 import ./replay { events_at, is_time_order }
 
 pub spec fn is_chronological(events: [Event], until: Moment) -> Bool {
@@ -49,6 +49,14 @@ pub proof fn counts_reorder_nothing(
   }
 
   ties_settle_the_order(without_counts(one), without_counts(other), until)
+}
+
+pub proof fn pickups_stay_single(log: [Event], order: [Int], until: Moment) {
+  require is_time_order(order, log, until), has_single_pickups(log)
+
+  claim has_single_pickups(events_at(log, order))
+
+  events_line_up(log, order)
 }
 
 spec fn dated(events: [Event], moment: Moment) -> [Event] {
