@@ -31,3 +31,13 @@ grep -v ',count,' events.csv > uncounted.csv
 "$PROGRAM" --levels levels.csv --events uncounted.csv report > uncounted_out
 test "$(grep '^r[0-9]' uncounted_out)" = "$(grep '^r[0-9]' out)"
 grep -qF 'confirmed ₦0.00 + awaiting ₦1,680,105,000.00 ' uncounted_out
+
+# If every parcel is refused and goes out anyway, and every deposit is rounded up, the books are the
+# same and nobody is paused.
+printf 'level,ceiling,deadline,credit_needed\nstarter,1,12h,0\n' > low.csv
+sed 's/,20001.25$/,20100/' events.csv > rounded.csv
+"$PROGRAM" --levels low.csv --events rounded.csv report > rounded_out
+test "$(grep -c 'starter  active' rounded_out)" = 500
+test "$(grep '^Collected' rounded_out)" = "$(grep '^Collected' out)"
+test "$(grep -c ', but it went out$' rounded_out)" = 420000
+test "$(grep -c '^Surplus ₦98.75 ' rounded_out)" = 84000
