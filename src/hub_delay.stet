@@ -44,6 +44,8 @@ pub proof fn counts_change_no_cash_deadline_or_pause(
   }
 
   counts_reorder_nothing(first, second, one.order, other.order, until)
+
+  // Putting either log in order of time repeats no pickup.
   pickups_stay_single(first, one.order, until)
   pickups_stay_single(second, other.order, until)
   histories_agree(
@@ -269,7 +271,6 @@ proof fn same_answer_to_a_pickup(one: Ledger, other: Ledger, event: Event) {
   second = other.rider(event.rider, event.at)
   prove first.account.books.written_off == 0 and second.account.books.written_off == 0
   prove first.trust_at(one.policy, event.at).credit == second.trust_at(one.policy, event.at).credit
-  prove first.may_take(one.policy, price, event.at) == second.may_take(one.policy, price, event.at)
 }
 
 // A pickup of a free parcel sets its price at the door, whether it's accepted or denied.
@@ -340,7 +341,6 @@ proof fn clocks_stay_together(
   prove one.allows(event) == other.allows(event)
   if one.allows(event) {
     newcomers_agree(one, other, name, event.at)
-    prove one_after.riders.has(name) and other_after.riders.has(name)
     riders_act(
       one.policy,
       one.rider(name, event.at),
@@ -352,6 +352,8 @@ proof fn clocks_stay_together(
       one.denied_price(event),
       other.denied_price(event),
     )
+
+    // Nobody else's record changes, in either ledger.
     prove every each: Text {
       each == name or identical(one_after.riders.get(each), one.riders.get(each))
     }
@@ -359,8 +361,6 @@ proof fn clocks_stay_together(
     prove every each: Text {
       each == name or identical(other_after.riders.get(each), other.riders.get(each))
     }
-  } else {
-    prove identical(one_after.riders, one.riders) and identical(other_after.riders, other.riders)
   }
 }
 

@@ -64,6 +64,7 @@ internal proof fn parcel_is_in_one_place(ledger: Ledger, parcel: Text, name: Tex
       and (other == name or not ledger.carries(other, parcel))
   }
 
+  // Each of the two who carries it adds one to the count in Ledger's claim.
   riders = ledger.riders.values()
   first = ledger.riders.keys().find(name) else return
   prove identical(riders[first], ledger.riders[name])

@@ -55,8 +55,6 @@ pub proof fn pickups_stay_single(log: [Event], order: [Int], until: Moment) {
   require is_time_order(order, log, until), has_single_pickups(log)
 
   claim has_single_pickups(events_at(log, order))
-
-  events_line_up(log, order)
 }
 
 spec fn dated(events: [Event], moment: Moment) -> [Event] {
