@@ -233,6 +233,7 @@ pub fn Ledger.apply(edit self, event: Event) fails Rejection {
   if surplus is some(extra) { @surpluses.push(extra) }
   @history = proof_only(@history + [event])
   match event.action {
+    :delivery(_) if denied_price is none => {}  // Its pickup took the parcel.
     :pickup(parcel, _) | :delivery(parcel) => {
       @taken_parcels.add(parcel)
       _ = @denied_pickups.swap_remove(parcel)
