@@ -8,8 +8,12 @@ much each rider may carry.
 - Cash in hand and undelivered parcels both count toward the ceiling.
 - A rider who keeps cash past its deadline loses a level, and is paused until it's handed in.
 - A shortfall in a hub's count is written off, and costs a level too.
+- A parcel can go out though its pickup was refused. If that was its latest pickup, that rider's
+  delivery is booked at that price, even past the ceiling. A customer's refusal is accepted too.
+- A deposit of more than the rider holds pays all of it, and the rest is *surplus*. That's listed,
+  but it's in none of the books' totals, earns no credit and pays no later cash.
 
-NOTES.md has the finer rules, and the questions that the spec leaves open.
+NOTES.md has the finer rules.
 
 ## The command
 
@@ -30,8 +34,12 @@ The last one prints:
     Paused. To resume, hand in the overdue ₦18,500.00.
     To restore steady, hand in another ₦50,000.00 on time.
 
-Answers are as of the log's latest event, which may be a refused pickup but not a line that's left
-out. For any other time, including the present, add `--at 2027-01-05T03:00:00+01:00`.
+`report` and `rider` answer as of the log's latest event, which may be a refused pickup but not a
+line that's left out. `can-take` answers as of the present, or of that event if it's later. For any
+other time, add `--at 2027-01-05T03:00:00+01:00`.
+
+The report ends with a `Refused` line for each refused pickup, and then a `Surplus` line for each
+surplus. A `Refused` line ends with `, but it went out` if the parcel reached the door anyway.
 
 The levels file has the columns `level,ceiling,deadline,credit_needed`, lowest level first. The
 first needs no credit, and each later one needs more and has a ceiling that's at least as high.
@@ -45,10 +53,7 @@ in naira. Rows are replayed in order of time, and ties in the file's order.
 | `delivery` | the parcel | empty, since the full price is collected |
 | `refusal`, by the customer | the parcel | empty |
 | `deposit` | a deposit slip | what the rider handed in |
-| `count` | the slip | what the hub found. Any less is a shortfall |
-
-Date a short count when it's entered. With an earlier date, it can undo pickups that were allowed
-in the meantime.
+| `count` | the slip | what the hub found. Less than the deposit paid is a shortfall |
 
 The exit code is 0 for an answer or a yes, and 1 for a no or an unknown rider. It's 2 if the input
 can't be read. It's 3 if some events contradict the log, such as a second delivery of one parcel:
@@ -62,11 +67,24 @@ courier_trust.stet lists its types, and demo/library.stet is a whole example.
 Make a `Ledger` (src/ledger.stet) from a `Policy`, and call:
 
 - `apply(event)` to record an event. It fails with a `Rejection` if the event isn't allowed.
+  Apply refused pickups too, so that their parcels can be booked if they go out.
 - `denial(rider, price, now)` for why a rider can't take a parcel, or none if they can.
 - `status(rider, now)` for their level, each collection's age and what would restore a lost level.
 - `rider_names()` for who the riders are, and `books()` for where all the company's cash is.
 
-`Replay.of(policy, events, until)` builds a ledger from a log that's in any order.
+Its field `surpluses` lists each surplus, with its rider, slip and time.
+
+`Replay.of(policy, events, until)` builds a ledger from a log that's in any order. Its `rejected`
+lists the events that weren't accepted, and `went_out` has the log's positions of the refused pickups
+whose parcels went out.
+
+## Limits
+
+- An accepted line with a wrong year moves the time of the answer. So does a refused pickup.
+- A live ledger needs each rider's events in order of time, full counts aside: events that are dated
+  before a full count may still come after it. So replay the log if a hub may report late.
+- A short count can still cost a rider a parcel, and so the credit and longer deadline that it would
+  have earned. Where a parcel has several pickups, it can decide which is accepted.
 
 ## What's proved
 
@@ -75,44 +93,49 @@ that a user makes, on `Ledger` and `Replay`. src/rules.stet says exactly what ea
 
 - **The books.** Cash collected equals cash confirmed, awaiting confirmation, written off and held,
   for each rider and for the company. Each event moves just its own amount, between the right totals.
+- **Surplus.** A deposit books only what the rider held, and its count confirms no more than that.
+  The rest is listed once in `surpluses`, and no count changes it. After a deposit of at least what
+  they hold, a rider holds nothing and isn't paused.
 - **The ceiling.** No pickup is accepted from a rider who's late, or whose cash and parcels would
   pass their ceiling. `denial` says no in just those cases, with the right reason and figures.
 - **What's accepted.** Any other pickup is, unless the parcel is already out or delivered. So is a
-  deposit of cash that's held, on a new slip, however many slips await a count. So is a delivery or
-  a refusal of a parcel that's carried, and a count of no more than an awaiting slip's amount. The
-  only exceptions are an event that's dated before its rider's last (full counts aside), and a
-  delivery that would overflow the company's total.
-- **Joining.** The riders are just those who've been given a parcel. From anyone else, nothing but a
-  pickup is accepted.
+  rider's deposit of any amount, on a new slip, however many slips await a count. So is a delivery
+  or a refusal of a parcel that's carried, or whose latest pickup was refused to that rider no later
+  than it, and a count of no more than an awaiting slip's amount. The only exceptions are an event
+  that's dated before its rider's last (not counting full counts), and a delivery that would
+  overflow the company's total.
+- **Joining.** The riders are just those with an accepted pickup, delivery or refusal. From anyone
+  else, no deposit or count is accepted.
 - **Deadlines.** A collection is due one deadline after its delivery, and nothing later moves that.
   The deadline is that of the level that the rider would have with no shortfalls. A deposit pays
   the cash that's due soonest.
 - **Pauses.** A rider is paused exactly while they hold cash that's past its deadline.
 - **A hub's delay.** Take two logs that differ only in their counts, which may come at any time or
-  never. If no count is short, their replays accept the same pickups, deliveries, refusals and
-  deposits, and give each rider the same pause, overdue cash, deadline and credit. If some are
-  short, all of that but the credit still holds, provided that the same pickups are accepted.
+  never, and find any amount. Replay both up to the same moment.
+  - If no parcel has more than one pickup, they accept the same deliveries, refusals and deposits.
+    Each rider holds the same cash, due at the same times, and has the same pause and deadline.
+  - In any log, if no count is short, they accept the same pickups, deliveries, refusals and
+    deposits, and give each rider the same pause, overdue cash, deadline and credit. If some are
+    short, all of that but the credit still holds, provided that the same pickups are accepted.
 - **A full count.** In a `Ledger`, whatever order events reach it in, a count that finds all the
   cash changes nobody's pause, overdue cash, deadline or credit. Nor does it change whether a
   pickup, delivery, refusal or deposit would be accepted next.
-- **Credit.** A deposit earns exactly its on-time part, and nothing else earns any. Only falling
-  behind or a shortfall takes credit away, by the amounts in NOTES.md.
+- **Credit.** A deposit earns exactly the held cash that it pays on time, and nothing else earns
+  any. Only falling behind or a shortfall takes credit away, by the amounts in NOTES.md.
 - **Restoring a level.** `status` lists every level that a rider has reached and lost. A deposit at
-  that moment restores one exactly if it covers the overdue cash and the amount that's named. A
-  smaller one leaves just the difference to hand in. The rest of a status is true of the rider too.
+  that moment restores one exactly if, surplus aside, it covers the overdue cash and the amount
+  that's named. A smaller one leaves just the difference to hand in. The rest of a status is true of
+  the rider too.
 - **Nothing twice.** Among all riders, a parcel is with at most one and is delivered at most once,
   and a slip is deposited at most once and counted at most once.
-- **Rejections.** A rejected event changes nothing, and an event changes no other rider's record.
+- **Rejections.** A rejected event changes nothing, except that a refused pickup is remembered. An
+  event changes no other rider's record.
 - **Replays.** `Replay.of` gives the ledger that comes of applying each event up to `until` once, in
   order of time, with ties in the log's order. It lists exactly those that were rejected.
 
 ## Where the proofs stop
 
-- The date of a short count can decide whether a pickup is accepted, and through that a later
-  deadline or deposit. So it can make a rider late. This is the first open question in NOTES.md.
 - The proof about a hub's delay is for events that are applied in order of time, as `Replay` does.
-  A `Ledger` rejects a deposit that reaches it after one of that rider's later events, unless that's
-  a full count. So replay the log if a hub may report its deposits late.
 - Nothing is proved of the command: its reading of CSV, its choice of the time to answer for, its
   output and its exit codes.
 - It isn't proved that a call returns. Overflow is checked at run time, and an amount or a company
@@ -122,12 +145,14 @@ that a user makes, on `Ledger` and `Replay`. src/rules.stet says exactly what ea
 
 - Which reason a rejected event is given. A model in which three riders share a few ids checks the
   reasons that concern ids and amounts, and examples check the others.
-- `rider_names` and a collection's `age`, by examples.
-- The command, by examples, by damaged logs, and by random logs with and without their mistakes.
+- `rider_names`, `went_out` and a collection's `age`, by examples.
+- The command, by examples, by damaged logs, and by random logs with and without their mistakes. The
+  time of `can-take`'s answer is also tried on random logs and clocks.
 - That another project can add the library and call it, by test/package.sh.
 - Size. test/run.sh replays a million events, which takes about half a second and 170 MB, and then
-  the same log with no counts. The time also grows with the square of the collections that one
-  rider holds at once: 25,000 take up to half a second, and 100,000 up to 7 seconds.
+  the same log with no counts, and with every parcel refused and every deposit rounded up. The time
+  also grows with the square of the collections that one rider holds at once: 25,000 take up to half
+  a second, and 100,000 up to 7 seconds.
 
 A coin-by-coin model also checks deadlines, credit and the books, in case a claim shares a mistake
 with the code.

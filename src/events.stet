@@ -9,7 +9,7 @@ pub type Action =
   | delivery(parcel: Text)  // The customer paid the price.
   | refusal(parcel: Text)   // The customer turned the parcel away.
   | deposit(slip: Text, amount: Amount)
-  | count(slip: Text, counted: Amount)  // The hub found this much. Any less is a shortfall.
+  | count(slip: Text, counted: Amount)  // The hub found this much.
 
 // Why a rider can't take a parcel.
 pub type Denial =
