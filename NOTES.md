@@ -5,20 +5,24 @@ None.
 
 ## Rules that must always hold
 1. No naira goes missing: cash collected equals cash confirmed, awaiting confirmation, written off
-   and still held.
-2. A rider is never given a parcel whose price, with the cash held and the parcels still to be
+   and still held. A rider's written-off cash is exactly what they owe, plus what was waived and
+   never found.
+2. A rider is never given a parcel whose price, with their cash held, debts and parcels still to be
    delivered, would pass their ceiling. A rider who isn't paused is given any parcel that fits.
 3. A hub's delay in confirming a deposit never makes the rider late. Where no parcel has more than
-   one pickup in a log, moving, changing, adding or removing counts, short or full, changes nobody's
-   cash held, deadlines or pauses. In other logs that holds if no count is short, or if the same
-   pickups are accepted.
+   one pickup in a log, moving, changing, adding or removing counts (short or full), recounts,
+   repayments or waivers changes nobody's cash held, deadlines or pauses. In other logs that holds
+   if no count is short, or if the same pickups are accepted.
 4. A rider is paused exactly while they hold cash that's past its deadline.
-5. Only cash handed in on time raises a level, and only lateness or a shortfall lowers one.
+5. Only cash handed in on time raises a level, or a recount that gives back what a shortfall cost.
+   Only lateness or a shortfall lowers one.
 6. What a rider is told would restore a lost level does restore it, and no less would. It has to be
    cash that they collected.
 7. Nothing is counted twice, and no parcel is delivered twice. An event that's rejected changes
    nothing, except that a refused pickup is remembered in case its parcel goes out.
 8. After an accepted deposit of at least what they hold, a rider holds nothing and isn't paused.
+9. After a recount, a rider has just the credit and lost levels that they'd have if the hub had
+   found that total the first time and the same events had been accepted.
 
 ## Other rules
 - A rider joins at the first level, with their first accepted pickup, delivery or refusal.
@@ -34,11 +38,21 @@ None.
 - Losing a level sets credit to the start of the level below, or to 0 at the first level.
 - Each pause costs one level, however long it lasts and however many collections fall overdue in it.
   So a rider who hands in just the overdue cash, and then misses the next deadline, loses two.
-- Each short count costs a level, however small it is, or as much credit as the missing cash if
-  that's more. A full count changes only the books.
-- A shortfall is written off when it's counted, and there's no event for paying it back. It pauses
-  nobody, however large it is. It lowers the ceiling from the date of the count, but deadlines follow
-  the level that the rider would have with no shortfalls.
+- A count that's short by more than the tolerance costs a level, or as much credit as all the
+  missing cash if that's more. The tolerance is for each count, and is that of the rider's level at
+  the count, after any pause that has begun. A full count changes only the books.
+- A shortfall lowers the ceiling from the date of the count, but deadlines follow the level that the
+  rider would have with no shortfalls.
+- A count within the tolerance is still short, and so is one that's since been settled or recounted.
+- A debt has no deadline and pauses nobody, however large it is. Deposits and surplus never pay it.
+- A repayment pays debts in the order of their first counts, and ties in the order accepted. It pays
+  no held cash, and changes no credit. What's left over is surplus, and pays no later debt.
+- A waiver forgives all that's still owed on a slip, and is a mistake if that's nothing. The cash
+  stays written off, and credit doesn't change.
+- A recount is of the rider's own slip, whose latest figure is below what the deposit paid. Its total
+  has to be above that figure, and at most the slip's whole amount. It finds no more than the deposit
+  paid. Found cash that was already repaid is surplus, and pays no other debt.
+- A pickup that was refused before a recount stays refused.
 - A rider who's paused, or left above a lowered ceiling, can still deliver and deposit, but takes no
   parcel, not even a prepaid one.
 - A refused pickup changes no figure, isn't cash to come, and leaves the parcel free for anyone.
@@ -47,8 +61,10 @@ None.
   refused pickup is a mistake.
 - A parcel that a customer refused is no longer cash to come, and may be sent out again. Its return
   to the hub isn't tracked.
-- A delivered parcel's id and a slip's id can't be used again, by any rider or hub.
-- A rider whose cash and parcels add up to more than can be recorded is refused with no figures.
+- A delivered parcel's id, a slip's id and a receipt's id can't be used again, by any rider or hub.
+  A receipt may have the same id as a slip.
+- A rider whose cash, debts and parcels add up to more than can be recorded is refused with no
+  figures.
 - A `Ledger` rejects an event or a question that's dated before that rider's last accepted event,
   not counting full counts.
 - The command prints times as they are in Lagos. A log with no events, or only mistakes, is answered
