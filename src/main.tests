@@ -416,3 +416,67 @@ test "can-take is as of now, or of a later line that isn't a mistake" (seed: u64
     }
   })
 }
+
+// This leaves ada steady, with ₦60,000 of credit.
+const two_deposits: List<Text> = [
+  "08:00,ada,pickup,P1,30000",
+  "08:30,ada,delivery,P1,",
+  "09:00,ada,deposit,S1,30000",
+  "09:10,ada,pickup,P2,30000",
+  "09:30,ada,delivery,P2,",
+  "10:00,ada,deposit,S2,30000",
+]
+
+// Writes the demo's levels, with a column of tolerances.
+fn write_tolerances(steady: Str = "500") {
+  write_file(
+    "levels",
+    """
+      level,ceiling,deadline,credit_needed,tolerance
+      starter,30000,6h,0,100
+      steady,80000,12h,50000,{steady}
+      trusted,200000,24h,250000,1000
+      """,
+  )
+}
+
+fn with_tolerances(rows: [Text], scene: fn()) {
+  with_demo(() => {
+    write_tolerances()
+    write_day(rows)
+    scene()
+  })
+}
+
+fn run_at(time_of_day: Str, arguments: Str) -> CommandResult {
+  run("--at 2027-01-04T{time_of_day}:00+01:00 {arguments}")
+}
+
+fn expect_ada(time_of_day: Str, level: Str, credit: Str) {
+  outcome = run_at(time_of_day, "rider ada")
+  expect outcome.exit_code == 0
+  expect outcome.stdout.lines()[1] == "Level {level}, with ₦{credit} of credit"
+}
+
+test "a count that's short by the tolerance costs no credit, but a kobo more does" with scenarios {
+  with_tolerances(two_deposits + ["11:00,ada,count,S2,29500"], () => {
+    expect_ada("11:00", "steady", "60,000.00")
+    write_day(two_deposits + ["11:00,ada,count,S2,29499.99"])
+    expect_ada("11:00", "starter", "0.00")
+  })
+}
+
+test "levels with no tolerance column tolerate nothing" with scenarios {
+  with_demo(() => {
+    write_day(two_deposits + ["11:00,ada,count,S2,29500"])
+    expect_ada("11:00", "starter", "0.00")
+  })
+}
+
+test "a blank tolerance can't follow a higher one" with scenarios {
+  stderr = "courier-trust: levels: steady has a lower tolerance than a level before it\n"
+  with_demo(() => {
+    write_tolerances(steady: "")
+    expect run("report") == CommandResult { exit_code: 2, stderr }
+  })
+}

@@ -12,6 +12,7 @@ import ./status { Status }
 const ceilings = [8, 14, 25]
 const deadline_hours = [9, 20, 6]  // They rise and fall, so cash comes due out of order.
 const starts = [0, 10, 25]
+const tolerances = [0, 1, 3]
 
 type Place = held(due: Int) | on_slip(Text) | confirmed | written_off
 
@@ -119,7 +120,7 @@ fn Model.count(edit self, slip: Str, counted: Int) -> Bool {
     @coins[position] = if nth < counted { :confirmed } else { :written_off }
   }
 
-  if missing > 0 {
+  if missing > tolerances[level_of(@credit)] {
     @credit = max(0, min(one_level_down(@credit), @credit - missing))
   }
 
@@ -151,6 +152,7 @@ test "two riders' week matches the model, hour by hour" (seed: u64) {
     ceiling: Naira(ceilings[rank]),
     deadline: deadline_hours[rank] * 1h,
     credit_needed: Naira(starts[rank]),
+    tolerance: Naira(tolerances[rank]),
   })
 
   var ledger = Ledger.new(Policy.new(levels)), rng = random.new(seed)

@@ -9,6 +9,7 @@ pub data Level {
   ceiling: Amount,     // The most that a rider may carry, in cash and undelivered parcels.
   deadline: Deadline,  // How long a rider may keep cash after collecting it.
   credit_needed: Amount,
+  tolerance: Amount = 0,  // A count that's short by no more than this costs no credit.
 }
 
 // The levels, lowest first.
@@ -20,6 +21,7 @@ pub spec fn is_ladder(levels: [Level]) -> Bool {
     every low in 0..high {
       levels[low].credit_needed < levels[high].credit_needed
         and levels[low].ceiling <= levels[high].ceiling
+        and levels[low].tolerance <= levels[high].tolerance
     }
   }
 }
@@ -30,6 +32,7 @@ pub type PolicyError =
   | repeated_name(Text)
   | credit_not_rising(Text)
   | ceiling_falls(Text)
+  | tolerance_falls(Text)
 
 pub PolicyError is Shown {
   fn text(self) -> Text {
@@ -39,6 +42,7 @@ pub PolicyError is Shown {
       :repeated_name(name) => "two levels are named {name}"
       :credit_not_rising(name) => "{name} has to need more credit than the levels before it"
       :ceiling_falls(name) => "{name} has a lower ceiling than a level before it"
+      :tolerance_falls(name) => "{name} has a lower tolerance than a level before it"
     }
   }
 }
@@ -59,6 +63,10 @@ pub fn Policy.new(levels: [Level]) -> Policy fails PolicyError {
     // Otherwise losing a level could raise a rider's ceiling.
     if below.any(lower => lower.ceiling > level.ceiling) {
       fail PolicyError.ceiling_falls(level.name)
+    }
+
+    if below.any(lower => lower.tolerance > level.tolerance) {
+      fail PolicyError.tolerance_falls(level.name)
     }
   }
 

@@ -29,3 +29,10 @@ test "a higher level may keep the ceiling, or have a shorter deadline" {
   [first, second, _] = three_levels() else panic("there are three")
   expect Policy.new([first, Level { ..second, ceiling: 100, deadline: 1h }]).levels.size == 2
 }
+
+test "a higher level may keep the tolerance, but not lower it" {
+  [first, second, _] = three_levels() else panic("there are three")
+  lenient = Level { ..first, tolerance: 5 }
+  expect Policy.new([lenient, Level { ..second, tolerance: 5 }]).levels.size == 2
+  expect Policy.new([lenient, Level { ..second, tolerance: 4.99 }]) fails :tolerance_falls("steady")
+}

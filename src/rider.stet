@@ -89,6 +89,7 @@ pub fn Rider.apply(edit self, policy: Policy, action: Action, now: Moment, denie
   spec before = (old self).trust_at(policy, now).credit
   claim if succeeds {
     after = @trust_at(policy, now).credit
+    tolerance = policy.levels[policy.rank(before)].tolerance
     match action {
       :deposit(_, amount) => after
         == before + max(
@@ -96,7 +97,7 @@ pub fn Rider.apply(edit self, policy: Policy, action: Action, now: Moment, denie
             - pouch.due_before(old @account.pouch.collections, now),
           0,
         )
-      :count(slip, counted) if counted < (old @account.deposits)[slip].paid =>
+      :count(slip, counted) if counted + tolerance < (old @account.deposits)[slip].paid =>
         after <= before and policy.rank(after) <= max(policy.rank(before) - 1, 0)
       else => after == before
     }

@@ -136,8 +136,8 @@ spec fn keeps_deadlines(
   }
 }
 
-// Only cash that's handed in on time earns credit, and only a shortfall takes any away. A count
-// never changes the credit that sets deadlines.
+// Only cash that's handed in on time earns credit, and only a shortfall that's past the tolerance
+// takes any away. A count never changes the credit that sets deadlines.
 spec fn moves_credit(
   policy: Policy,
   before: Rider,
@@ -150,7 +150,7 @@ spec fn moves_credit(
   overdue = due_before(before.account.pouch.collections, now)
   on_time = max(paid_by(before, action) - overdue, 0)
   missing = shortfall_of(before, action)
-  credit = if missing > 0 {
+  credit = if missing > policy.levels[policy.rank(was.credit)].tolerance {
     max(min(policy.start_below(was.credit), was.credit - missing), 0)
   } else {
     was.credit + on_time

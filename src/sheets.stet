@@ -5,7 +5,14 @@ import ./events { Action, Event }
 import ./money { Amount }
 import ./policy { Level, Policy }
 
-data LevelRow { level: Text, ceiling: Amount, deadline: Text, credit_needed: Amount }
+data LevelRow {
+  level: Text,
+  ceiling: Amount,
+  deadline: Text,
+  credit_needed: Amount,
+  tolerance: Amount?,
+}
+
 LevelRow is csv.Csv
 
 type Kind = pickup | delivery | refusal | deposit | count
@@ -22,7 +29,11 @@ pub fn read_policy(text: Str) -> Policy {
   var reader = csv.named_reader(text, ','), levels = List<Level>()
   while reader.next() {
     line = reader.line
-    row = reader.decode<LevelRow>(csv.RecordOptions { trim_cells: true })
+    row = reader.decode<LevelRow>(csv.RecordOptions {
+      allow_missing: ["tolerance"],
+      trim_cells: true,
+    })
+
     if row.level.is_empty() { fail BadRow { line, reason: "a level needs a name" } }
     deadline = time.parse_duration(row.deadline)
       else fail BadRow { line, reason: "a deadline is a length of time, such as 90m or 24h" }
@@ -35,6 +46,7 @@ pub fn read_policy(text: Str) -> Policy {
       ceiling: row.ceiling,
       deadline,
       credit_needed: row.credit_needed,
+      tolerance: row.tolerance else 0,
     })
   }
 

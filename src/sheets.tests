@@ -13,6 +13,16 @@ test "a level needs a name and a deadline" {
   expect read_policy(levels_header + row) fails BadRow { line: 2, .. }
 }
 
+test "a tolerance is an amount, and a blank one is 0" {
+  header = "level,ceiling,deadline,credit_needed, tolerance\n"
+  policy = read_policy(header + "new,100,4h,0, \nsteady,200,8h,100, 2.50")
+  expect policy.levels.map(level => level.tolerance) == [0, 2.5]
+  expect read_policy(header + "new,100,4h,0," + each("-1", "0.001", "5%")) fails csv.RecordError {
+    line: 2,
+    ..,
+  }
+}
+
 test "each kind of event is read, with its line" {
   log = read_events(
     events_header + """

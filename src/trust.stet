@@ -55,12 +55,17 @@ pub fn Trust.reviewed(self, policy: Policy, has_overdue: Bool) -> Trust {
   }
 }
 
-// A shortfall costs a level, or as much credit as the missing cash if that's more. Otherwise a
-// false deposit that climbed two levels would keep one of them.
+// A shortfall that's past the tolerance costs a level, or as much credit as the missing cash if
+// that's more. Otherwise a false deposit that climbed two levels would keep one of them.
 pub fn Trust.after_shortfall(self, policy: Policy, missing: Amount) -> Trust {
-  claim policy.rank(result.credit) <= max(policy.rank(@credit) - 1, 0)
-  claim result.credit <= max(@credit - missing, 0)
+  claim if missing <= policy.levels[policy.rank(@credit)].tolerance {
+    result == self
+  } else {
+    policy.rank(result.credit) <= max(policy.rank(@credit) - 1, 0)
+      and result.credit <= max(@credit - missing, 0)
+  }
 
+  if missing <= policy.level(@credit).tolerance { return self }
   Trust { ..self, credit: min(policy.demoted(@credit), max(@credit - missing, 0)) }
 }
 
