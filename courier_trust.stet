@@ -3,6 +3,7 @@
 pub module
 
 import ./src/books
+import ./src/debts
 import ./src/events
 import ./src/ledger
 import ./src/money
@@ -33,4 +34,5 @@ pub type Rejected = replay.Rejected
 
 pub type Status = status.Status
 pub type Collection = pouch.Collection
+pub type Debt = debts.Debt
 pub type Goal = trust.Goal

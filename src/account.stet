@@ -1,5 +1,6 @@
 // Follows one rider's money from a parcel's price to a hub's count. It knows nothing of trust.
 import ./books { Books }
+import ./debts { Debts, Shortfall }
 import ./events { Rejection }
 import ./money { Amount, Naira }
 import ./pouch { Collection, Pouch }
@@ -12,17 +13,19 @@ pub type Account {
   pub readonly to_come: Amount = 0,
   pub readonly pouch: Pouch = Pouch.new(),
   pub readonly deposits: Map<Text, Deposit> = Map(),  // The uncounted slips.
+  pub readonly debts: Debts = Debts.new(),
   pub readonly books: Books = Books {},
 }
   claim @books.is_balanced()
   claim @books.held == @pouch.total and @books.awaiting == @deposits.values().sum(slip => slip.paid)
   claim @to_come == @parcels.values().sum()
+  claim @books.written_off == @debts.total
 
 pub fn Account.new() -> Account { Account {} }
 
 // What the company would lose if the rider vanished.
 pub spec fn Account.at_risk(self) -> Naira {
-  @pouch.collections.sum(cash => cash.amount) + @parcels.values().sum()
+  @pouch.collections.sum(cash => cash.amount) + @debts.total + @parcels.values().sum()
 }
 
 pub fn Account.load(edit self, parcel: Str, price: Amount) {
@@ -59,8 +62,8 @@ pub fn Account.deposit(edit self, slip: Str, amount: Amount, now: Moment) -> Amo
   @pouch.hand_in(paid, now)
 }
 
-// Returns the shortfall.
-pub fn Account.count(edit self, slip: Str, counted: Amount) -> Amount {
+// Returns the shortfall, which is written off and becomes a debt.
+pub fn Account.count(edit self, slip: Str, counted: Amount, now: Moment) -> Amount {
   deposit = @deposits.get(slip) else fail Rejection.slip_not_awaiting
   if counted > deposit.amount { fail Rejection.more_than_deposited(deposit.amount) }
   confirmed = min(counted, deposit.paid)
@@ -69,5 +72,9 @@ pub fn Account.count(edit self, slip: Str, counted: Amount) -> Amount {
   @books.awaiting -= deposit.paid
   @books.confirmed += confirmed
   @books.written_off += missing
+  if missing > 0 {
+    @debts.add(slip, Shortfall { counted_at: now, owed: missing })
+  }
+
   missing
 }

@@ -15,7 +15,7 @@ pub type Action =
 pub type Denial =
   | paused(overdue: Amount)
   | over_ceiling(carrying: Amount, ceiling: Amount)
-  | over_any_ceiling  // The cash and parcels add up to more than an Amount can hold.
+  | over_any_ceiling  // The cash, debts and parcels add up to more than an Amount can hold.
 
 pub Denial is Shown {
   fn text(self) -> Text {

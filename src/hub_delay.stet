@@ -110,7 +110,7 @@ spec fn pickup_answers(policy: Policy, events: [Event]) -> [Bool] {
 }
 
 spec fn has_no_shortfall(ledger: Ledger) -> Bool {
-  every _, rider in ledger.riders { rider.account.books.written_off == 0 }
+  every _, rider in ledger.riders { rider.account.debts.shortfalls.is_empty() }
 }
 
 // They owe the same cash by every moment, and would be given the same deadline for more.
@@ -269,7 +269,7 @@ proof fn same_answer_to_a_pickup(one: Ledger, other: Ledger, event: Event) {
   parcel_is_in_one_place(other, parcel, event.rider, event.rider)
   first = one.rider(event.rider, event.at)
   second = other.rider(event.rider, event.at)
-  prove first.account.books.written_off == 0 and second.account.books.written_off == 0
+  prove first.account.debts.shortfalls.is_empty() and second.account.debts.shortfalls.is_empty()
   prove first.trust_at(one.policy, event.at).credit == second.trust_at(one.policy, event.at).credit
 }
 

@@ -17,8 +17,8 @@ data Options {
 }
 
 type Command =
-  | report  // list every rider, the company's cash, the refused pickups and any surplus
-  | rider(name: Name)  // show a rider's cash, and what would restore a lost level
+  | report  // list every rider, the company's cash, refused pickups, surplus and debts
+  | rider(name: Name)  // show a rider's cash and debts, and what would restore a lost level
   | can_take(name: Name, price: Amount)  // say whether a rider can take another parcel
 
 // A rider's name, read as a cell of the log is. Otherwise a stray space would make a new rider.

@@ -28,6 +28,7 @@ test "the report has every rider, the books and the refused pickups" with scenar
 
     Collected ₦135,500.00 = confirmed ₦63,500.00 + awaiting ₦53,000.00 + written off ₦500.00 + held ₦18,500.00
     Refused P3 (₦25,000.00) to ada at 2027-01-04T08:10:00+01:00: the price doesn't fit: ₦28,000.00 of a ₦30,000.00 ceiling is in use
+    Debt ₦500.00 on ikeja-3 from chidi since 2027-01-04T18:00:00+01:00
 
     """
   with_demo(() => { expect run("report") == CommandResult { stdout: expected } })
@@ -227,7 +228,8 @@ test "a short count that's entered late doesn't pause a rider who paid on time" 
       ada    steady  active  ₦80,000.00  ₦0.00    ₦0.00    ₦0.00
 
       Collected ₦120,000.00 = confirmed ₦19,999.00 + awaiting ₦100,000.00 + written off ₦1.00 + held ₦0.00
-      Refused P4 (₦60,000.00) to ada at 2027-01-04T11:00:00+01:00: the price doesn't fit: ₦10,000.00 of a ₦30,000.00 ceiling is in use, but it went out
+      Refused P4 (₦60,000.00) to ada at 2027-01-04T11:00:00+01:00: the price doesn't fit: ₦10,001.00 of a ₦30,000.00 ceiling is in use, but it went out
+      Debt ₦1.00 on S2 from ada since 2027-01-04T10:30:00+01:00
 
       """
     expect run("--at 2027-01-05T08:00:00+01:00 report") == CommandResult { stdout }
@@ -339,11 +341,13 @@ test "a count confirms at most what the deposit paid, and is short only below th
   )
   with_demo(() => {
     write_day(rounds_up + ["11:00,ada,count,S1,{counted}"])
+    debt = "Debt ₦50.00 on S1 from ada since 2027-01-04T11:00:00+01:00\n"
     outcome = run("report")
     expect outcome.exit_code == exit_code
     expect outcome.stdout.ends_with(
       "Collected ₦9,950.00 = {books} + held ₦0.00\n"
         + "Surplus ₦50.00 on S1 from ada at 2027-01-04T10:00:00+01:00\n"
+        + if counted == 9_900 { debt } else { "" }
     )
     expect run("rider ada").stdout.contains("with {credit} of credit")
   })
@@ -452,24 +456,26 @@ fn run_at(time_of_day: Str, arguments: Str) -> CommandResult {
   run("--at 2027-01-04T{time_of_day}:00+01:00 {arguments}")
 }
 
-fn expect_ada(time_of_day: Str, level: Str, credit: Str) {
+fn expect_ada(time_of_day: Str, level: Str, credit: Str, owes: Str) {
   outcome = run_at(time_of_day, "rider ada")
   expect outcome.exit_code == 0
   expect outcome.stdout.lines()[1] == "Level {level}, with ₦{credit} of credit"
+  expect outcome.stdout.lines().filter(line => line.starts_with("Owes")).join("")
+    == if owes == "nothing" { "" } else { "Owes ₦{owes}, which counts toward the ceiling" }
 }
 
 test "a count that's short by the tolerance costs no credit, but a kobo more does" with scenarios {
   with_tolerances(two_deposits + ["11:00,ada,count,S2,29500"], () => {
-    expect_ada("11:00", "steady", "60,000.00")
+    expect_ada("11:00", "steady", "60,000.00", "500.00")
     write_day(two_deposits + ["11:00,ada,count,S2,29499.99"])
-    expect_ada("11:00", "starter", "0.00")
+    expect_ada("11:00", "starter", "0.00", "500.01")
   })
 }
 
 test "levels with no tolerance column tolerate nothing" with scenarios {
   with_demo(() => {
     write_day(two_deposits + ["11:00,ada,count,S2,29500"])
-    expect_ada("11:00", "starter", "0.00")
+    expect_ada("11:00", "starter", "0.00", "500.00")
   })
 }
 
@@ -478,5 +484,62 @@ test "a blank tolerance can't follow a higher one" with scenarios {
   with_demo(() => {
     write_tolerances(steady: "")
     expect run("report") == CommandResult { exit_code: 2, stderr }
+  })
+}
+
+test "a shortfall is a debt, which is listed and counts toward the ceiling" with scenarios {
+  too_much = "no: the price doesn't fit: ₦500.00 of a ₦80,000.00 ceiling is in use\n"
+  with_tolerances(two_deposits + ["11:00,ada,count,S2,29500"], () => {
+    expect run("can-take ada 79500") == CommandResult { stdout: "yes\n" }
+    expect run("can-take ada 79501") == CommandResult { exit_code: 1, stdout: too_much }
+    expect run("report").stdout.ends_with("""
+      Collected ₦60,000.00 = confirmed ₦29,500.00 + awaiting ₦30,000.00 + written off ₦500.00 + held ₦0.00
+      Debt ₦500.00 on S2 from ada since 2027-01-04T11:00:00+01:00
+
+      """)
+    expect run("rider ada").stdout.ends_with("""
+      To come from undelivered parcels: ₦0.00
+      Owes ₦500.00, which counts toward the ceiling
+        S2: ₦500.00, since 2027-01-04T11:00:00+01:00
+      To reach trusted, hand in another ₦190,000.00 on time.
+
+      """)
+  })
+}
+
+const empty_envelope: List<Text> = [
+  "08:00,ada,pickup,P1,30000",
+  "08:30,ada,delivery,P1,",
+  "09:00,ada,deposit,S1,30000",
+  "10:00,ada,count,S1,0",
+]
+
+test "an empty envelope fills a starter's ceiling, but never pauses them" with scenarios {
+  full = "no: the price doesn't fit: ₦30,000.00 of a ₦30,000.00 ceiling is in use\n"
+  with_tolerances(empty_envelope, () => {
+    expect run("--at 2027-01-11T10:00:00+01:00 report").stdout.contains("ada    starter  active")
+    expect run("--at 2027-01-11T10:00:00+01:00 can-take ada 1")
+      == CommandResult { exit_code: 1, stdout: full }
+  })
+}
+
+test "debts are listed by rider and then oldest first, and a surplus pays none" with scenarios {
+  rows = two_deposits + [
+    "07:00,bayo,pickup,P3,100",
+    "07:00,bayo,delivery,P3,",
+    "07:00,bayo,deposit,S3,100",
+    "07:00,bayo,count,S3,99",
+    "11:10,ada,count,S1,29600",
+    "11:00,ada,count,S2,29700",
+    "12:00,ada,deposit,S4,1000",
+  ]
+  with_tolerances(rows, () => {
+    expect run("report").stdout.ends_with("""
+      Surplus ₦1,000.00 on S4 from ada at 2027-01-04T12:00:00+01:00
+      Debt ₦300.00 on S2 from ada since 2027-01-04T11:00:00+01:00
+      Debt ₦400.00 on S1 from ada since 2027-01-04T11:10:00+01:00
+      Debt ₦1.00 on S3 from bayo since 2027-01-04T07:00:00+01:00
+
+      """)
   })
 }

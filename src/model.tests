@@ -2,6 +2,7 @@
 // as a coin of its own, and looks for late riders every hour, where the ledger waits to be asked.
 import random
 import ./books { Books }
+import ./debts { Debt }
 import ./events { Action, Event }
 import ./fixtures { hour }
 import ./ledger { Ledger }
@@ -14,14 +15,15 @@ const deadline_hours = [9, 20, 6]  // They rise and fall, so cash comes due out 
 const starts = [0, 10, 25]
 const tolerances = [0, 1, 3]
 
-type Place = held(due: Int) | on_slip(Text) | confirmed | written_off
+type Place = held(due: Int) | on_slip(Text) | confirmed | owed(Text)
 
 type Model {
   has_joined: Bool = false,
   coins: List<Place> = [],
   parcels: Map<Text, Int> = Map(),
   denied_parcels: Map<Text, Int> = Map(),
-  slips: Map<Text, Int> = Map(),  // The amount that's written on each, surplus and all.
+  slips: Map<Text, Int> = Map(),        // The amount that's written on each, surplus and all.
+  short_slips: Map<Text, Int> = Map(),  // When each was counted, oldest first.
   credit: Int = 0,
   credit_without_shortfalls: Int = 0,
   best_level: Int = 0,
@@ -39,6 +41,18 @@ fn Model.held(self) -> Int { @coins.count(coin => coin is :held(_)) }
 fn Model.late(self, now: Int) -> Int { @coins.count(coin => coin is :held(due) and due < now) }
 
 fn Model.on_slip(self, slip: Str) -> Int { @coins.count(coin => coin == :on_slip(slip)) }
+
+fn Model.owed(self) -> Int { @coins.count(coin => coin is :owed(_)) }
+
+fn Model.debts(self) -> List<Debt> {
+  debts = @short_slips.map((slip, at) => Debt {
+    slip,
+    amount: Naira(@coins.count(coin => coin == :owed(slip))),
+    since: hour(at),
+  })
+
+  debts.filter(debt => debt.amount > 0)
+}
 
 fn Model.tick(edit self, now: Int) {
   if @late(now) > 0 and not @is_paused {
@@ -95,11 +109,11 @@ fn Model.step(edit self, edit rng: random.Rng, id: Str, now: Int) -> (Action, Bo
 
   if kind is 5 | 6 and rng.choice(@slips.keys()) is some(slip) {
     counted = if rng.below(5) > 0 { @slips[slip] } else { rng.below(@slips[slip] + 2) }
-    return (:count(slip, Naira(counted)), @count(slip, counted))
+    return (:count(slip, Naira(counted)), @count(slip, counted, now))
   }
 
   price = rng.below(9)
-  carrying = @held() + @parcels.values().sum()
+  carrying = @held() + @owed() + @parcels.values().sum()
   is_allowed = not @is_paused and carrying + price <= ceilings[level_of(@credit)]
   if is_allowed {
     @parcels[id] = price
@@ -111,15 +125,16 @@ fn Model.step(edit self, edit rng: random.Rng, id: Str, now: Int) -> (Action, Bo
   (:pickup(id, Naira(price)), is_allowed)
 }
 
-fn Model.count(edit self, slip: Str, counted: Int) -> Bool {
+fn Model.count(edit self, slip: Str, counted: Int, now: Int) -> Bool {
   if counted > @slips[slip] { return false }
   paid = @on_slip(slip)
   missing = paid - counted
   for nth in 0..paid {
     position = @coins.find(:on_slip(slip)) else panic("the slip has that many coins")
-    @coins[position] = if nth < counted { :confirmed } else { :written_off }
+    @coins[position] = if nth < counted { :confirmed } else { :owed(slip) }
   }
 
+  if missing > 0 { @short_slips[slip] = now }
   if missing > tolerances[level_of(@credit)] {
     @credit = max(0, min(one_level_down(@credit), @credit - missing))
   }
@@ -134,6 +149,7 @@ fn Model.expect_status(self, status: Status, now: Int) {
   expect status.deadline == deadline_hours[level_of(@credit_without_shortfalls)] * 1h
   expect status.is_paused == @is_paused and status.overdue == Naira(@late(now))
   expect status.to_come == Naira(@parcels.values().sum())
+  expect status.owed == Naira(@owed()) and status.debts == @debts()
   gaps = starts[level + 1..].map(start => Naira(start - @credit))
   expect status.next_level.map(goal => Naira(goal.cash_needed)) == gaps.first()
   expect status.lost_levels.map(goal => Naira(goal.cash_needed)) == gaps[..@best_level - level]
@@ -141,7 +157,7 @@ fn Model.expect_status(self, status: Status, now: Int) {
     collected: Naira(@coins.size),
     confirmed: Naira(@coins.count(coin => coin is :confirmed)),
     awaiting: Naira(@coins.count(coin => coin is :on_slip(_))),
-    written_off: Naira(@coins.count(coin => coin is :written_off)),
+    written_off: Naira(@owed()),
     held: Naira(@held()),
   }
 }

@@ -6,7 +6,7 @@ pub type Deadline = Duration where it > 0s
 
 pub data Level {
   name: Text,
-  ceiling: Amount,     // The most that a rider may carry, in cash and undelivered parcels.
+  ceiling: Amount,     // The most that a rider may carry, in cash, debts and undelivered parcels.
   deadline: Deadline,  // How long a rider may keep cash after collecting it.
   credit_needed: Amount,
   tolerance: Amount = 0,  // A count that's short by no more than this costs no credit.

@@ -64,16 +64,19 @@ test "a short count can cost a parcel, and so a longer deadline, unless the parc
     ada(0, :delivery("a")),
     ada(0, :deposit("s", 10)),
     ada(counted_at, :count("s", 9)),
-    ada(1, :pickup("b", 100)),
+    ada(1, :pickup("b", 99)),
     ada(1, :delivery("b")),
-    ada(1, :deposit("t", 100)),
-    ada(3, :pickup("c", 200)),
+    ada(1, :deposit("t", 99)),
+    ada(1, :pickup("b2", 1)),
+    ada(1, :delivery("b2")),
+    ada(1, :deposit("t2", 1)),
+    ada(3, :pickup("c", 199)),
     ada(4, :pickup("d", 50)),
     ada(4, :delivery("d")),
   ]
   goes_out = counted_at == 0 or goes_out_anyway
   if goes_out {
-    log.append([ada(3, :delivery("c")), ada(3, :deposit("u", 200))])
+    log.append([ada(3, :delivery("c")), ada(3, :deposit("u", 199))])
   }
 
   replay = Replay.of(ladder(), log, hour(13))
@@ -81,7 +84,7 @@ test "a short count can cost a parcel, and so a longer deadline, unless the parc
   if counted_at == 0 {
     expect replay.rejected.is_empty()
   } else {
-    expect replay.rejected == [Rejected { index: 7, reason: :denied(:over_ceiling(0, 100)) }]
+    expect replay.rejected == [Rejected { index: 10, reason: :denied(:over_ceiling(1, 100)) }]
   }
 
   if goes_out {
@@ -111,7 +114,7 @@ test "a short count that's entered late undoes no later work, whichever date it'
   if dated == 12 {
     expect replay.rejected.is_empty()
   } else {
-    expect replay.rejected.map(each => each.reason) == [:denied(:over_ceiling(50, 100))]
+    expect replay.rejected.map(each => each.reason) == [:denied(:over_ceiling(51, 100))]
   }
 
   expect not status.is_paused

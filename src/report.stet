@@ -32,6 +32,7 @@ pub fn company(replay: Replay, log: [Event]) -> Text {
   var rows: List<List<Text>> = [
     ["Rider", "Level", "State", "Ceiling", "Held", "To come", "Overdue"],
   ]
+  var debt_lines = List<Text>()
   for name in replay.ledger.rider_names().sorted() {
     status = replay.status(name) else panic("the name came from the ledger")
     rows.push([
@@ -43,6 +44,11 @@ pub fn company(replay: Replay, log: [Event]) -> Text {
       show(status.to_come),
       show(status.overdue),
     ])
+    for debt in status.debts {
+      debt_lines.push(
+        "Debt {show(debt.amount)} on {debt.slip} from {name} since {lagos_time(debt.since)}"
+      )
+    }
   }
 
   var footer: List<Text> = ["", books_line(replay.ledger.books())]
@@ -64,6 +70,7 @@ pub fn company(replay: Replay, log: [Event]) -> Text {
     )
   }
 
+  footer.append(debt_lines)
   alignments: List<Align> = [:left, :left, :left, :right, :right, :right, :right]
   "As of {lagos_time(replay.until)}\n\n" + unicode.format_table(rows, alignments) + page(footer)
 }
@@ -84,6 +91,14 @@ pub fn rider(name: Str, status: Status, now: Moment) -> Text {
   }
 
   lines.push("To come from undelivered parcels: {show(status.to_come)}")
+  if status.owed > 0 {
+    lines.push("Owes {show(status.owed)}, which counts toward the ceiling")
+  }
+
+  for debt in status.debts {
+    lines.push("  {debt.slip}: {show(debt.amount)}, since {lagos_time(debt.since)}")
+  }
+
   page(lines + advice(status))
 }
 

@@ -15,12 +15,13 @@ pub type Rider {
 }
   claim @trust.is_paused == @is_late(@last_event)
   // Until a count is short, a rider's deadlines are those of their own level.
-  claim if @account.books.written_off == 0 { @trust.deadline_credit == @trust.credit }
+  claim if @account.debts.shortfalls.is_empty() { @trust.deadline_credit == @trust.credit }
 
 pub fn Rider.new(now: Moment) -> Rider {
   claim result.last_event == now and result.trust.best_credit == 0
   claim result.account.books.collected == 0
   claim result.account.parcels.is_empty() and result.account.deposits.is_empty()
+  claim result.account.debts.shortfalls.is_empty()
 
   Rider { last_event: now }
 }
@@ -68,7 +69,8 @@ pub fn Rider.denial(self, policy: Policy, price: Amount, now: Moment) -> Denial?
 
   trust = @trust_at(policy, now)
   if trust.is_paused { return :paused(@account.pouch.overdue(now)) }
-  carrying = @account.pouch.total.checked_add(@account.to_come) else return :over_any_ceiling
+  cash = @account.pouch.total + @account.debts.total
+  carrying = cash.checked_add(@account.to_come) else return :over_any_ceiling
   ceiling = trust.ceiling(policy)
   if price > ceiling - carrying { :over_ceiling(carrying, ceiling) } else { none }
 }
@@ -81,9 +83,11 @@ pub fn Rider.apply(edit self, policy: Policy, action: Action, now: Moment, denie
     rules.is_step(policy, old self, self, action, now, denied_price)
   }
 
-  // Only a denied parcel's delivery can add to what's at risk and leave it above the ceiling.
+  // Only a denied parcel's delivery or a new debt can add to what's at risk and leave it above the
+  // ceiling.
   claim (action is :delivery(_) and denied_price is not none)
-    or @account.at_risk() <= max((old @account).at_risk(), @trust_at(policy, now).ceiling(policy))
+    or @account.at_risk() - rules.shortfall_of(old self, action)
+      <= max((old @account).at_risk(), @trust_at(policy, now).ceiling(policy))
 
   // Only cash that's handed in on time earns credit, and only a shortfall takes any away.
   spec before = (old self).trust_at(policy, now).credit
@@ -114,7 +118,7 @@ pub fn Rider.apply(edit self, policy: Policy, action: Action, now: Moment, denie
     :refusal(parcel) => _ = @account.unload(parcel, denied_price)
     :deposit(slip, amount) => trust = trust.credited(@account.deposit(slip, amount, now))
     :count(slip, counted) => {
-      missing = @account.count(slip, counted)
+      missing = @account.count(slip, counted, now)
 
       // The rider's clock stays put, or a slow count would shut out what they did before it.
       if missing == 0 { return }

@@ -115,7 +115,7 @@ test "a rider who's left above a lowered ceiling can deliver, but takes nothing 
   var rider = trusted_rider()
   rider.on(1, :pickup("a", 400))
   rider.on(2, :count("first slip", 99))
-  expect rider.on(2, :pickup("b", 0)) fails :denied(:over_ceiling(400, 200))
+  expect rider.on(2, :pickup("b", 0)) fails :denied(:over_ceiling(401, 200))
   rider.on(3, :delivery("a"))
   expect rider.account.pouch.collections[0].due == hour(27)
 }

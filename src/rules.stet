@@ -41,6 +41,7 @@ pub spec fn is_step(
   after.last_event == (if is_full_count { before.last_event } else { now })
     and tracks_ids(before, after, action)
     and moves_cash(before, after, action, denied_price)
+    and moves_debts(before, after, action, now)
     and keeps_deadlines(policy, before, after, action, now, denied_price)
     and moves_credit(policy, before, after, action, after.last_event)
 }
@@ -74,7 +75,7 @@ spec fn paid_by(rider: Rider, action: Action) -> Amount {
 }
 
 // Returns the cash that the action finds missing.
-spec fn shortfall_of(rider: Rider, action: Action) -> Naira {
+pub spec fn shortfall_of(rider: Rider, action: Action) -> Naira {
   :count(slip, counted) = action else return 0
   deposit = rider.account.deposits.get(slip) else return 0
   max(deposit.paid - counted, 0)
@@ -105,6 +106,21 @@ spec fn moves_cash(before: Rider, after: Rider, action: Action, denied_price: Am
         :delivery(parcel) | :refusal(parcel) => -(before.account.parcels.get(parcel) else 0)
         :deposit(_, _) | :count(_, _) => 0
       }
+}
+
+// A short count adds a debt for the missing cash, after the others.
+spec fn moves_debts(before: Rider, after: Rider, action: Action, now: Moment) -> Bool {
+  was = before.account.debts.shortfalls
+  shortfalls = after.account.debts.shortfalls
+  missing = shortfall_of(before, action)
+  match action {
+    :count(slip, _) if missing > 0 => shortfalls.keys() == was.keys() + [slip]
+      and (every id: Text { id == slip or shortfalls.get(id) == was.get(id) })
+      and shortfalls.get(slip) is some(new)
+      and new.counted_at == now
+      and new.owed == missing
+    else => identical(after.account.debts, before.account.debts)
+  }
 }
 
 // A collection gets its deadline at delivery, and keeps it until its last kobo is handed in.

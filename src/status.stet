@@ -1,5 +1,6 @@
 // Where a rider stands at one moment.
 import ./books { Books }
+import ./debts { Debt }
 import ./money { Amount }
 import ./policy { Policy }
 import ./pouch { Collection, due_before }
@@ -16,6 +17,8 @@ pub data Status {
   to_come: Amount,  // The prices of the undelivered parcels.
   books: Books,
   collections: List<Collection>,  // The cash that's held, with the soonest due first.
+  owed: Amount,                   // The total of the debts.
+  debts: List<Debt>,              // Those that are unpaid, oldest first.
   lost_levels: List<Goal>,
   next_level: Goal?,
 }
@@ -33,6 +36,8 @@ internal spec fn Status.describes(self, rider: Rider, policy: Policy, now: Momen
     and @overdue == due_before(@collections, now)
     and @to_come == rider.account.parcels.values().sum()
     and @books == rider.account.books
+    and @owed == rider.account.debts.total
+    and @debts == rider.account.debts.unpaid()
     and @lost_levels.size == policy.rank(trust.best_credit) - rank
     and (every index, lost in @lost_levels { lost.is_for(policy, rank + 1 + index, @credit) })
     and match @next_level {
@@ -58,6 +63,8 @@ internal fn Status.of(rider: Rider, policy: Policy, now: Moment) -> Status {
     to_come: rider.account.to_come,
     books: rider.account.books,
     collections: rider.account.pouch.collections,
+    owed: rider.account.debts.total,
+    debts: rider.account.debts.unpaid(),
     lost_levels: trust.lost_levels(policy),
     next_level: trust.next_level(policy),
   }
