@@ -78,3 +78,10 @@ pub fn Account.count(edit self, slip: Str, counted: Amount, now: Moment) -> Amou
 
   missing
 }
+
+pub fn Account.repay(edit self, amount: Amount) {
+  paid = min(amount, @debts.total)
+  @debts.repay(paid)
+  @books.written_off -= paid
+  @books.confirmed += paid
+}

@@ -1,5 +1,5 @@
 // What a rider owes for the slips that a hub found short.
-import ./money { Amount }
+import ./money { Amount, Naira }
 
 // What's unpaid on one slip. It dates from the slip's first count.
 pub data Debt { slip: Text, amount: Amount, since: Moment }
@@ -10,8 +10,21 @@ pub type Debts {
   // By slip, in the order that they arose.
   pub readonly shortfalls: Map<Text, Shortfall> = Map(),
   pub readonly total: Amount = 0,
+  // Nothing is owed on this many of the oldest, so a repayment doesn't look at them again.
+  settled: Size = 0,
 }
   claim @total == @shortfalls.values().sum(shortfall => shortfall.owed)
+  claim @settled <= @shortfalls.size
+  claim every shortfall in @shortfalls.values()[..@settled] { shortfall.owed == 0 }
+
+// Whether the amount has gone to the oldest debts, and nothing else has changed.
+pub spec fn is_repaid(before: [Shortfall], after: [Shortfall], amount: Naira) -> Bool {
+  after.size == before.size and every index, was in before {
+    left = max(amount - before[..index].sum(older => older.owed), 0)
+    after[index].owed == max(was.owed - left, 0)
+      and after[index] == Shortfall { ..was, owed: after[index].owed }
+  }
+}
 
 pub fn Debts.new() -> Debts { Debts {} }
 
@@ -20,6 +33,22 @@ pub fn Debts.add(edit self, slip: Str, shortfall: Shortfall) {
 
   @shortfalls[slip] = shortfall
   @total += shortfall.owed
+}
+
+pub fn Debts.repay(edit self, amount: Amount) {
+  require amount <= @total
+  claim @total == old @total - amount and @shortfalls.keys() == (old @shortfalls).keys()
+  claim is_repaid((old @shortfalls).values(), @shortfalls.values(), amount)
+
+  var left = amount
+  while left > 0 {
+    edit oldest = @shortfalls.value_at(@settled)
+    part = min(left, oldest.owed)
+    oldest.owed -= part
+    if oldest.owed == 0 { @settled += 1 }
+    @total -= part
+    left -= part
+  }
 }
 
 // Lists the debts, oldest first.

@@ -3,13 +3,14 @@ import ./money { Amount }
 
 pub data Event { at: Moment, rider: Text, action: Action }
 
-// A parcel and a deposit slip are each named by an id that's unique across the company.
+// A parcel, a deposit slip and a receipt are each named by an id that's unique across the company.
 pub type Action =
   | pickup(parcel: Text, price: Amount)
   | delivery(parcel: Text)  // The customer paid the price.
   | refusal(parcel: Text)   // The customer turned the parcel away.
   | deposit(slip: Text, amount: Amount)
-  | count(slip: Text, counted: Amount)  // The hub found this much.
+  | count(slip: Text, counted: Amount)        // The hub found this much.
+  | repayment(receipt: Text, amount: Amount)  // Cash toward the rider's debts, already counted.
 
 // Why a rider can't take a parcel.
 pub type Denial =
@@ -35,6 +36,7 @@ pub type Rejection =
   | slip_reused
   | slip_not_awaiting
   | more_than_deposited(deposited: Amount)
+  | receipt_reused
   | unknown_rider
   | out_of_order
   | too_large
@@ -48,6 +50,7 @@ pub Rejection is Shown {
       :slip_reused => "that deposit slip was used before"
       :slip_not_awaiting => "the rider has no such deposit awaiting a count"
       :more_than_deposited(deposited) => "the deposit was only {money.show(deposited)}"
+      :receipt_reused => "that receipt was used before"
       :unknown_rider => "the rider hasn't taken a parcel yet"
       :out_of_order => "that time is before the rider's last event"
       :too_large => "the company's total would be too large to record"

@@ -17,6 +17,10 @@ pub spec fn counts(history: [Event], slip: Text) -> Int {
   history.count(event => event.action is :count(id, _) and id == slip)
 }
 
+pub spec fn repayments(history: [Event], receipt: Text) -> Int {
+  history.count(event => event.action is :repayment(id, _) and id == receipt)
+}
+
 pub spec fn without_counts(events: [Event]) -> [Event] {
   events.filter(event => event.action is not :count(_, _))
 }

@@ -9,12 +9,22 @@ import ./money { Amount, Naira }
 import ./policy { Level, Policy }
 
 type Parcel = carried(rider: Text, price: Amount) | delivered(rider: Text, price: Amount)
-data Slip { rider: Text, amount: Amount, surplus: Amount, counted: Amount? = none }
+
+data Slip {
+  rider: Text,
+  amount: Amount,
+  surplus: Amount,
+  counted: Amount? = none,
+  owed: Amount = 0,
+  repaid: Amount = 0,
+}
 
 type Fates {
   riders: Set<Text> = Set(),
   parcels: Map<Text, Parcel> = Map(),
   slips: Map<Text, Slip> = Map(),
+  counted_slips: List<Text> = [],  // In the order of their counts.
+  receipts: Set<Text> = Set(),
 }
 
 fn Fates.books(self, rider: Str) -> Books {
@@ -30,8 +40,8 @@ fn Fates.books(self, rider: Str) -> Books {
     books.held -= paid
     match slip.counted {
       some(counted) if counted < paid => {
-        books.confirmed += counted
-        books.written_off += paid - counted
+        books.confirmed += counted + slip.repaid
+        books.written_off += paid - counted - slip.repaid
       }
       some(_) => books.confirmed += paid
       none => books.awaiting += paid
@@ -68,6 +78,21 @@ fn Fates.step(edit self, rider: Str, action: Action) -> Rejection? {
       if slip.rider != rider or slip.counted is not none { return :slip_not_awaiting }
       if counted > slip.amount { return :more_than_deposited(slip.amount) }
       slip.counted = counted
+      slip.owed = max(slip.amount - slip.surplus - counted, 0)
+      @counted_slips.push(id)
+    }
+    :repayment(receipt, amount) => {
+      if @receipts.has(receipt) { return :receipt_reused }
+      if not @riders.has(rider) { return :unknown_rider }
+      @receipts.add(receipt)
+      var left = amount
+      for id in @counted_slips {
+        edit slip = @slips[id]
+        part = if slip.rider == rider { min(left, slip.owed) } else { 0 }
+        slip.owed -= part
+        slip.repaid += part
+        left -= part
+      }
     }
   }
 
@@ -79,13 +104,14 @@ test "ids that are used again and again match the model" (seed: u64) {
   var ledger = Ledger.new(Policy.new([level])), fates = Fates {}, rng = random.new(seed)
   for now in 0..400 {
     rider = "rider {rng.below(3)}"
-    id = "{now / 40 + rng.below(3)}"  // Parcels and slips share these, and new ones keep coming.
+    id = "{now / 40 + rng.below(3)}"  // Every kind shares these, and new ones keep coming.
     amount = Naira(rng.below(3))
-    action: Action = match rng.below(5) {
+    action: Action = match rng.below(6) {
       0 => :pickup(id, amount)
       1 => :delivery(id)
       2 => :refusal(id)
       3 => :deposit(id, amount)
+      4 => :repayment(id, amount)
       else => :count(id, amount)
     }
 

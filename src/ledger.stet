@@ -1,7 +1,7 @@
 // The whole company's riders, built up one event at a time.
 import ./books { Books }
 import ./events { Denial, Event, Rejection }
-import ./history { counts, deliveries, deposits, is_about_a_parcel }
+import ./history { counts, deliveries, deposits, is_about_a_parcel, repayments }
 import ./money { Amount, Naira }
 import ./policy { Policy }
 import ./rider { Rider }
@@ -11,7 +11,8 @@ import ./status { Status }
 // A pickup that was refused for the ceiling or a pause. The parcel may have gone out all the same.
 internal data DeniedPickup { at: Moment, rider: Text, price: Amount }
 
-// What a deposit had beyond the cash that its rider held. It's in none of the books' totals.
+// What a deposit had beyond the cash that its rider held, or a repayment beyond their debts. It's
+// in none of the books' totals. For a repayment, `slip` is the receipt's id.
 pub data Surplus { at: Moment, rider: Text, slip: Text, amount: Amount }
 
 pub type Ledger {
@@ -21,6 +22,7 @@ pub type Ledger {
   // The parcels whose latest pickup was denied, until that rider reports from the customer's door.
   internal readonly denied_pickups: Map<Text, DeniedPickup> = Map(),
   used_slips: Set<Text> = Set(),
+  used_receipts: Set<Text> = Set(),
   pub readonly surpluses: List<Surplus> = [],  // In the order that they were accepted.
   // No other total of cash or credit can exceed this one, so only this is checked for overflow.
   pub readonly collected: Amount = 0,
@@ -43,6 +45,9 @@ pub type Ledger {
     waiters = @riders.values().count(rider => rider.account.deposits.has(slip))
     used == deposits(@history, slip) and used == waiters + counts(@history, slip)
   }
+  claim every receipt: Text {
+    repayments(@history, receipt) == if @used_receipts.has(receipt) { 1 } else { 0 }
+  }
   // A denied pickup leaves its parcel free.
   claim every parcel: Text {
     not (@denied_pickups.has(parcel) and @taken_parcels.has(parcel))
@@ -52,6 +57,7 @@ pub type Ledger {
 pub proof fn nothing_is_counted_twice(ledger: Ledger, id: Text) {
   claim deliveries(ledger.history, id) <= 1
   claim counts(ledger.history, id) <= deposits(ledger.history, id) <= 1
+  claim repayments(ledger.history, id) <= 1
   claim ledger.riders.values().count(rider => rider.account.parcels.has(id))
       + deliveries(ledger.history, id)
     <= 1
@@ -108,6 +114,7 @@ pub spec fn Ledger.allows(self, event: Event) -> Bool {
   is_id_free = match event.action {
     :pickup(parcel, _) => @is_free(parcel)
     :deposit(slip, _) => deposits(@history, slip) == 0
+    :repayment(receipt, _) => repayments(@history, receipt) == 0
     :delivery(_) | :refusal(_) | :count(_, _) => true
   }
 
@@ -175,10 +182,8 @@ pub fn Ledger.apply(edit self, event: Event) fails Rejection {
   }
 
   // Each surplus is listed once, and stays as it is whatever a count finds.
-  claim if succeeds
-      and event.action is :deposit(slip, amount)
-      and amount > before.account.books.held {
-    extra = amount - before.account.books.held
+  spec extra = rules.surplus_of(before, event.action)
+  claim if succeeds and event.action is :deposit(slip, _) | :repayment(slip, _) and extra > 0 {
     @surpluses
       == old @surpluses + [Surplus { at: event.at, rider: event.rider, slip, amount: extra }]
   } else {
@@ -224,13 +229,13 @@ pub fn Ledger.apply(edit self, event: Event) fails Rejection {
     var newcomer = Rider.new(event.at)
     newcomer.apply(@policy, event.action, event.at, denied_price)
 
-    // A newcomer's record would allow a deposit too.
-    if event.action is :deposit(_, _) { fail Rejection.unknown_rider }
+    // A newcomer's record would allow these too.
+    if event.action is :deposit(_, _) | :repayment(_, _) { fail Rejection.unknown_rider }
     @riders[event.rider] = newcomer
   }
 
   @collected = collected
-  if surplus is some(extra) { @surpluses.push(extra) }
+  if surplus is some(listed) { @surpluses.push(listed) }
   @history = proof_only(@history + [event])
   match event.action {
     :delivery(_) if denied_price is none => {}  // Its pickup took the parcel.
@@ -243,6 +248,7 @@ pub fn Ledger.apply(edit self, event: Event) fails Rejection {
       _ = @denied_pickups.swap_remove(parcel)
     }
     :deposit(slip, _) => @used_slips.add(slip)
+    :repayment(receipt, _) => @used_receipts.add(receipt)
     :count(_, _) => {}
   }
 }
@@ -263,6 +269,7 @@ fn Ledger.check_id(self, event: Event) {
   match event.action {
     :pickup(parcel, _) => if @taken_parcels.has(parcel) { fail Rejection.parcel_taken }
     :deposit(slip, _) => if @used_slips.has(slip) { fail Rejection.slip_reused }
+    :repayment(receipt, _) => if @used_receipts.has(receipt) { fail Rejection.receipt_reused }
     :delivery(_) | :refusal(_) | :count(_, _) => {}
   }
 }
@@ -279,9 +286,12 @@ fn Ledger.cash_from(self, event: Event) -> Amount {
 
 // Returns the surplus that the event would leave.
 fn Ledger.surplus_from(self, event: Event) -> Surplus? {
-  :deposit(slip, amount) = event.action else return none
-  rider = try @riders.get(event.rider)
-  extra = amount - rider.account.books.held
+  (slip, extra) = match event.action {
+    :deposit(id, amount) => (id[..], amount - (try @riders.get(event.rider)).account.books.held)
+    :repayment(id, amount) => (id[..], amount - (try @riders.get(event.rider)).account.debts.total)
+    else => return none
+  }
+
   if extra > 0 {
     Surplus { at: event.at, rider: event.rider, slip, amount: extra }
   } else {

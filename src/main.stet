@@ -11,7 +11,7 @@ import ./sheets { EventLog }
 // Replays riders' cash collections and hand-ins, to say how much each may carry.
 data Options {
   levels: cli.File,     // the trust levels, as CSV
-  events: cli.File,     // the pickups, deliveries, refusals, deposits and counts, as CSV
+  events: cli.File,     // what the riders and hubs did, as CSV
   at: time.Timestamp?,  // answer as of this time, and not the latest event's or the present
   command: Command,
 }

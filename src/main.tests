@@ -543,3 +543,22 @@ test "debts are listed by rider and then oldest first, and a surplus pays none" 
       """)
   })
 }
+
+test "a repayment pays the oldest debt first, and the rest is surplus" with scenarios {
+  rows = two_deposits + [
+    "11:00,ada,count,S2,29700",
+    "11:10,ada,count,S1,29600",
+    "12:00,ada,repayment,R1,450",
+    "13:00,ada,repayment,S1,300",
+  ]
+  with_tolerances(rows, () => {
+    expect run_at("12:00", "report").stdout
+      .ends_with("held ₦0.00\nDebt ₦250.00 on S1 from ada since 2027-01-04T11:10:00+01:00\n")
+    expect_ada("13:00", "steady", "60,000.00", "nothing")
+    expect run("report").stdout.ends_with("""
+      Collected ₦60,000.00 = confirmed ₦60,000.00 + awaiting ₦0.00 + written off ₦0.00 + held ₦0.00
+      Surplus ₦50.00 on S1 from ada at 2027-01-04T13:00:00+01:00
+
+      """)
+  })
+}

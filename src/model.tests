@@ -84,7 +84,7 @@ fn Model.knock(edit self, edit rng: random.Rng, parcel: Str, price: Int, now: In
 
 // Takes a random step, and returns it with whether it was allowed.
 fn Model.step(edit self, edit rng: random.Rng, id: Str, now: Int) -> (Action, Bool) {
-  kind = rng.below(10)
+  kind = rng.below(11)
   if kind < 3 and rng.choice(@parcels.keys()) is some(parcel) {
     price = @parcels.swap_remove(parcel) else panic("it's carried")
     return (@knock(edit rng, parcel, price, now), true)
@@ -110,6 +110,12 @@ fn Model.step(edit self, edit rng: random.Rng, id: Str, now: Int) -> (Action, Bo
   if kind is 5 | 6 and rng.choice(@slips.keys()) is some(slip) {
     counted = if rng.below(5) > 0 { @slips[slip] } else { rng.below(@slips[slip] + 2) }
     return (:count(slip, Naira(counted)), @count(slip, counted, now))
+  }
+
+  if kind == 7 {
+    amount = rng.below(5)
+    @repay(amount)
+    return (:repayment(id, Naira(amount)), @has_joined)
   }
 
   price = rng.below(9)
@@ -141,6 +147,17 @@ fn Model.count(edit self, slip: Str, counted: Int, now: Int) -> Bool {
 
   _ = @slips.swap_remove(slip)
   true
+}
+
+fn Model.repay(edit self, amount: Int) {
+  for _ in 0..amount {
+    oldest = @debts().first() else return
+    @move_coin(:owed(oldest.slip), :confirmed)
+  }
+}
+
+fn Model.move_coin(edit self, from: Place, take to: Place) {
+  @coins[@coins.find(from) else panic("there's such a coin")] = to
 }
 
 fn Model.expect_status(self, status: Status, now: Int) {

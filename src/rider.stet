@@ -124,6 +124,7 @@ pub fn Rider.apply(edit self, policy: Policy, action: Action, now: Moment, denie
       if missing == 0 { return }
       trust = trust.after_shortfall(policy, missing)
     }
+    :repayment(_, amount) => @account.repay(amount)
   }
 
   @last_event = now

@@ -125,3 +125,13 @@ test "an event can't be dated before the last one" {
   rider.on(2, :pickup("a", 1))
   expect rider.on(1, :delivery("a")) fails :out_of_order
 }
+
+test "a paused rider may repay, which pays no held cash and changes no credit" {
+  var rider = trusted_rider()
+  rider.collect(0, "a", 50)
+  rider.on(1, :count("second slip", 190))
+  rider.on(30, :repayment("r", 60))
+  expect rider.account.books == Books { collected: 350, confirmed: 200, awaiting: 100, held: 50 }
+  expect rider.denial(ladder(), 0, hour(30)) == :paused(50) and rider.credit(30) == 0
+  expect rider.on(29, :repayment("r2", 1)) fails :out_of_order
+}

@@ -4,6 +4,7 @@
 // `denied_price` is the price at which the rider was denied the action's parcel, if that was the
 // parcel's latest pickup.
 import ./account { Deposit }
+import ./debts { is_repaid }
 import ./events { Action }
 import ./money { Amount, Naira }
 import ./policy { Policy }
@@ -25,6 +26,7 @@ pub spec fn allows(
     :deposit(slip, _) => not account.deposits.has(slip)
     :count(slip, counted) =>
       account.deposits.get(slip) is some(deposit) and counted <= deposit.amount
+    :repayment(_, _) => true
   }
 }
 
@@ -81,6 +83,20 @@ pub spec fn shortfall_of(rider: Rider, action: Action) -> Naira {
   max(deposit.paid - counted, 0)
 }
 
+// Returns the written-off cash that the action brings back.
+spec fn recovered_by(rider: Rider, action: Action) -> Naira {
+  if action is :repayment(_, amount) { min(amount, rider.account.debts.total) } else { 0 }
+}
+
+// Returns the cash that the action brings in beyond what the books take.
+pub spec fn surplus_of(rider: Rider, action: Action) -> Naira {
+  match action {
+    :deposit(_, amount) => amount - paid_by(rider, action)
+    :repayment(_, amount) => amount - recovered_by(rider, action)
+    else => 0
+  }
+}
+
 // Each total in the books moves by just what the action says.
 spec fn moves_cash(before: Rider, after: Rider, action: Action, denied_price: Amount?) -> Bool {
   was = before.account.books
@@ -95,20 +111,21 @@ spec fn moves_cash(before: Rider, after: Rider, action: Action, denied_price: Am
   }
 
   missing = shortfall_of(before, action)
+  recovered = recovered_by(before, action)
   books.collected == was.collected + collected
     and books.held == was.held + collected - deposited
     and books.awaiting == was.awaiting + deposited - confirmed - missing
-    and books.confirmed == was.confirmed + confirmed
-    and books.written_off == was.written_off + missing
+    and books.confirmed == was.confirmed + confirmed + recovered
+    and books.written_off == was.written_off + missing - recovered
     and after.account.to_come
       == before.account.to_come + match action {
         :pickup(_, price) => price
         :delivery(parcel) | :refusal(parcel) => -(before.account.parcels.get(parcel) else 0)
-        :deposit(_, _) | :count(_, _) => 0
+        else => 0
       }
 }
 
-// A short count adds a debt for the missing cash, after the others.
+// A short count adds a debt for the missing cash, after the others. A repayment pays the oldest.
 spec fn moves_debts(before: Rider, after: Rider, action: Action, now: Moment) -> Bool {
   was = before.account.debts.shortfalls
   shortfalls = after.account.debts.shortfalls
@@ -119,6 +136,8 @@ spec fn moves_debts(before: Rider, after: Rider, action: Action, now: Moment) ->
       and shortfalls.get(slip) is some(new)
       and new.counted_at == now
       and new.owed == missing
+    :repayment(_, _) => shortfalls.keys() == was.keys()
+      and is_repaid(was.values(), shortfalls.values(), recovered_by(before, action))
     else => identical(after.account.debts, before.account.debts)
   }
 }
@@ -148,7 +167,7 @@ spec fn keeps_deadlines(
     :deposit(_, amount) => is_rest_of(held, was_held) and every moment: Moment {
       due_before(held, moment) == max(due_before(was_held, moment) - amount, 0)
     }
-    :pickup(_, _) | :refusal(_) | :count(_, _) => held == was_held
+    else => held == was_held
   }
 }
 
