@@ -19,7 +19,8 @@ pub type Account {
   claim @books.is_balanced()
   claim @books.held == @pouch.total and @books.awaiting == @deposits.values().sum(slip => slip.paid)
   claim @to_come == @parcels.values().sum()
-  claim @books.written_off == @debts.total
+  claim @books.written_off
+    == @debts.total + @debts.shortfalls.values().sum(shortfall => shortfall.waived)
 
 pub fn Account.new() -> Account { Account {} }
 
@@ -85,3 +86,5 @@ pub fn Account.repay(edit self, amount: Amount) {
   @books.written_off -= paid
   @books.confirmed += paid
 }
+
+pub fn Account.waive(edit self, slip: Str) { @debts.waive(slip) }

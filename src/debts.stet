@@ -1,10 +1,15 @@
 // What a rider owes for the slips that a hub found short.
+import ./events { Rejection }
 import ./money { Amount, Naira }
 
 // What's unpaid on one slip. It dates from the slip's first count.
 pub data Debt { slip: Text, amount: Amount, since: Moment }
 
-pub data Shortfall { counted_at: Moment, owed: Amount }
+pub data Shortfall {
+  counted_at: Moment,
+  owed: Amount,
+  waived: Amount = 0,  // Forgiven, but still written off.
+}
 
 pub type Debts {
   // By slip, in the order that they arose.
@@ -49,6 +54,15 @@ pub fn Debts.repay(edit self, amount: Amount) {
     @total -= part
     left -= part
   }
+}
+
+pub fn Debts.waive(edit self, slip: Str) {
+  edit shortfall = @shortfalls.get(slip) else fail Rejection.nothing_owed
+  owed = shortfall.owed
+  if owed == 0 { fail Rejection.nothing_owed }
+  shortfall.owed = 0
+  shortfall.waived += owed
+  @total -= owed
 }
 
 // Lists the debts, oldest first.

@@ -11,6 +11,7 @@ pub type Action =
   | deposit(slip: Text, amount: Amount)
   | count(slip: Text, counted: Amount)        // The hub found this much.
   | repayment(receipt: Text, amount: Amount)  // Cash toward the rider's debts, already counted.
+  | waiver(slip: Text)                        // The company forgives what's still owed on it.
 
 // Why a rider can't take a parcel.
 pub type Denial =
@@ -37,6 +38,7 @@ pub type Rejection =
   | slip_not_awaiting
   | more_than_deposited(deposited: Amount)
   | receipt_reused
+  | nothing_owed
   | unknown_rider
   | out_of_order
   | too_large
@@ -51,6 +53,7 @@ pub Rejection is Shown {
       :slip_not_awaiting => "the rider has no such deposit awaiting a count"
       :more_than_deposited(deposited) => "the deposit was only {money.show(deposited)}"
       :receipt_reused => "that receipt was used before"
+      :nothing_owed => "the rider owes nothing on that slip"
       :unknown_rider => "the rider hasn't taken a parcel yet"
       :out_of_order => "that time is before the rider's last event"
       :too_large => "the company's total would be too large to record"

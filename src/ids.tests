@@ -94,6 +94,11 @@ fn Fates.step(edit self, rider: Str, action: Action) -> Rejection? {
         left -= part
       }
     }
+    :waiver(id) => {
+      edit slip = @slips.get(id) else return :nothing_owed
+      if slip.rider != rider or slip.owed == 0 { return :nothing_owed }
+      slip.owed = 0
+    }
   }
 
   none
@@ -106,12 +111,13 @@ test "ids that are used again and again match the model" (seed: u64) {
     rider = "rider {rng.below(3)}"
     id = "{now / 40 + rng.below(3)}"  // Every kind shares these, and new ones keep coming.
     amount = Naira(rng.below(3))
-    action: Action = match rng.below(6) {
+    action: Action = match rng.below(7) {
       0 => :pickup(id, amount)
       1 => :delivery(id)
       2 => :refusal(id)
       3 => :deposit(id, amount)
       4 => :repayment(id, amount)
+      5 => :waiver(id)
       else => :count(id, amount)
     }
 

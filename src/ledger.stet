@@ -115,7 +115,7 @@ pub spec fn Ledger.allows(self, event: Event) -> Bool {
     :pickup(parcel, _) => @is_free(parcel)
     :deposit(slip, _) => deposits(@history, slip) == 0
     :repayment(receipt, _) => repayments(@history, receipt) == 0
-    :delivery(_) | :refusal(_) | :count(_, _) => true
+    :delivery(_) | :refusal(_) | :count(_, _) | :waiver(_) => true
   }
 
   is_id_free
@@ -249,7 +249,7 @@ pub fn Ledger.apply(edit self, event: Event) fails Rejection {
     }
     :deposit(slip, _) => @used_slips.add(slip)
     :repayment(receipt, _) => @used_receipts.add(receipt)
-    :count(_, _) => {}
+    :count(_, _) | :waiver(_) => {}
   }
 }
 
@@ -270,7 +270,7 @@ fn Ledger.check_id(self, event: Event) {
     :pickup(parcel, _) => if @taken_parcels.has(parcel) { fail Rejection.parcel_taken }
     :deposit(slip, _) => if @used_slips.has(slip) { fail Rejection.slip_reused }
     :repayment(receipt, _) => if @used_receipts.has(receipt) { fail Rejection.receipt_reused }
-    :delivery(_) | :refusal(_) | :count(_, _) => {}
+    :delivery(_) | :refusal(_) | :count(_, _) | :waiver(_) => {}
   }
 }
 

@@ -562,3 +562,14 @@ test "a repayment pays the oldest debt first, and the rest is surplus" with scen
       """)
   })
 }
+
+test "a repayment and a waiver each free room, and waived cash stays written off" with scenarios {
+  with_tolerances(empty_envelope + ["11:00,ada,repayment,R1,10000", "12:00,ada,waiver,S1,"], () => {
+    expect run_at("11:00", "can-take ada 10000") == CommandResult { stdout: "yes\n" }
+    expect run_at("11:00", "can-take ada 10001").exit_code == 1
+    expect run_at("12:00", "can-take ada 30000") == CommandResult { stdout: "yes\n" }
+    expect_ada("12:00", "starter", "0.00", "nothing")
+    expect run("report").stdout
+      .ends_with("confirmed ₦10,000.00 + awaiting ₦0.00 + written off ₦20,000.00 + held ₦0.00\n")
+  })
+}

@@ -15,7 +15,7 @@ const deadline_hours = [9, 20, 6]  // They rise and fall, so cash comes due out 
 const starts = [0, 10, 25]
 const tolerances = [0, 1, 3]
 
-type Place = held(due: Int) | on_slip(Text) | confirmed | owed(Text)
+type Place = held(due: Int) | on_slip(Text) | confirmed | owed(Text) | waived(Text)
 
 type Model {
   has_joined: Bool = false,
@@ -84,7 +84,7 @@ fn Model.knock(edit self, edit rng: random.Rng, parcel: Str, price: Int, now: In
 
 // Takes a random step, and returns it with whether it was allowed.
 fn Model.step(edit self, edit rng: random.Rng, id: Str, now: Int) -> (Action, Bool) {
-  kind = rng.below(11)
+  kind = rng.below(12)
   if kind < 3 and rng.choice(@parcels.keys()) is some(parcel) {
     price = @parcels.swap_remove(parcel) else panic("it's carried")
     return (@knock(edit rng, parcel, price, now), true)
@@ -116,6 +116,12 @@ fn Model.step(edit self, edit rng: random.Rng, id: Str, now: Int) -> (Action, Bo
     amount = rng.below(5)
     @repay(amount)
     return (:repayment(id, Naira(amount)), @has_joined)
+  }
+
+  if kind == 8 and rng.choice(@short_slips.keys()) is some(slip) {
+    is_owed = @coins.has(:owed(slip))
+    while @coins.has(:owed(slip)) { @move_coin(:owed(slip), :waived(slip)) }
+    return (:waiver(slip), is_owed)
   }
 
   price = rng.below(9)
@@ -174,7 +180,7 @@ fn Model.expect_status(self, status: Status, now: Int) {
     collected: Naira(@coins.size),
     confirmed: Naira(@coins.count(coin => coin is :confirmed)),
     awaiting: Naira(@coins.count(coin => coin is :on_slip(_))),
-    written_off: Naira(@owed()),
+    written_off: Naira(@coins.count(coin => coin is :owed(_) | :waived(_))),
     held: Naira(@held()),
   }
 }

@@ -125,6 +125,7 @@ pub fn Rider.apply(edit self, policy: Policy, action: Action, now: Moment, denie
       trust = trust.after_shortfall(policy, missing)
     }
     :repayment(_, amount) => @account.repay(amount)
+    :waiver(slip) => @account.waive(slip)
   }
 
   @last_event = now

@@ -4,7 +4,7 @@
 // `denied_price` is the price at which the rider was denied the action's parcel, if that was the
 // parcel's latest pickup.
 import ./account { Deposit }
-import ./debts { is_repaid }
+import ./debts { Shortfall, is_repaid }
 import ./events { Action }
 import ./money { Amount, Naira }
 import ./policy { Policy }
@@ -27,6 +27,7 @@ pub spec fn allows(
     :count(slip, counted) =>
       account.deposits.get(slip) is some(deposit) and counted <= deposit.amount
     :repayment(_, _) => true
+    :waiver(slip) => account.debts.shortfalls.get(slip) is some(shortfall) and shortfall.owed > 0
   }
 }
 
@@ -125,7 +126,8 @@ spec fn moves_cash(before: Rider, after: Rider, action: Action, denied_price: Am
       }
 }
 
-// A short count adds a debt for the missing cash, after the others. A repayment pays the oldest.
+// A short count adds a debt for the missing cash, after the others. A repayment pays the oldest,
+// and a waiver forgives one.
 spec fn moves_debts(before: Rider, after: Rider, action: Action, now: Moment) -> Bool {
   was = before.account.debts.shortfalls
   shortfalls = after.account.debts.shortfalls
@@ -134,10 +136,17 @@ spec fn moves_debts(before: Rider, after: Rider, action: Action, now: Moment) ->
     :count(slip, _) if missing > 0 => shortfalls.keys() == was.keys() + [slip]
       and (every id: Text { id == slip or shortfalls.get(id) == was.get(id) })
       and shortfalls.get(slip) is some(new)
+      and new.waived == 0
       and new.counted_at == now
       and new.owed == missing
     :repayment(_, _) => shortfalls.keys() == was.keys()
       and is_repaid(was.values(), shortfalls.values(), recovered_by(before, action))
+    :waiver(slip) => shortfalls.keys() == was.keys()
+      and (every id: Text { id == slip or shortfalls.get(id) == was.get(id) })
+      and was.get(slip) is some(debt)
+      and shortfalls.get(slip) is some(new)
+      and new.waived == debt.waived + debt.owed
+      and new == Shortfall { ..debt, owed: 0, waived: new.waived }
     else => identical(after.account.debts, before.account.debts)
   }
 }
