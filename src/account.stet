@@ -1,6 +1,6 @@
 // Follows one rider's money from a parcel's price to a hub's count. It knows nothing of trust.
 import ./books { Books }
-import ./debts { Debts, Shortfall }
+import ./debts { Debts }
 import ./events { Rejection }
 import ./money { Amount, Naira }
 import ./pouch { Collection, Pouch }
@@ -73,9 +73,7 @@ pub fn Account.count(edit self, slip: Str, counted: Amount, now: Moment) -> Amou
   @books.awaiting -= deposit.paid
   @books.confirmed += confirmed
   @books.written_off += missing
-  if missing > 0 {
-    @debts.add(slip, Shortfall { counted_at: now, owed: missing })
-  }
+  if missing > 0 { @debts.add(slip, deposit, counted, now) }
 
   missing
 }
@@ -88,3 +86,9 @@ pub fn Account.repay(edit self, amount: Amount) {
 }
 
 pub fn Account.waive(edit self, slip: Str) { @debts.waive(slip) }
+
+pub fn Account.recount(edit self, slip: Str, total: Amount) {
+  recovered = @debts.recount(slip, total)
+  @books.written_off -= recovered
+  @books.confirmed += recovered
+}

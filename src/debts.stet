@@ -1,14 +1,27 @@
 // What a rider owes for the slips that a hub found short.
+import ./account { Deposit }
 import ./events { Rejection }
 import ./money { Amount, Naira }
 
 // What's unpaid on one slip. It dates from the slip's first count.
 pub data Debt { slip: Text, amount: Amount, since: Moment }
 
+// A slip whose first count was short. It's kept once it's settled, since it may yet be recounted.
 pub data Shortfall {
+  deposit: Deposit,
   counted_at: Moment,
+  found: Amount,  // By the latest count or recount.
   owed: Amount,
   waived: Amount = 0,  // Forgiven, but still written off.
+}
+
+pub fn Shortfall.missing(self) -> Amount { max(@deposit.paid - @found, 0) }
+
+pub fn Shortfall.written_off(self) -> Amount { @owed + @waived }
+
+// Returns how much of the missing cash a recount finds.
+pub fn Shortfall.newly_found(self, total: Amount) -> Amount {
+  max(min(total, @deposit.paid) - @found, 0)
 }
 
 pub type Debts {
@@ -19,6 +32,10 @@ pub type Debts {
   settled: Size = 0,
 }
   claim @total == @shortfalls.values().sum(shortfall => shortfall.owed)
+  // Nobody owes more than is missing.
+  claim every shortfall in @shortfalls.values() {
+    shortfall.owed + shortfall.waived <= max(shortfall.deposit.paid - shortfall.found, 0)
+  }
   claim @settled <= @shortfalls.size
   claim every shortfall in @shortfalls.values()[..@settled] { shortfall.owed == 0 }
 
@@ -33,11 +50,12 @@ pub spec fn is_repaid(before: [Shortfall], after: [Shortfall], amount: Naira) ->
 
 pub fn Debts.new() -> Debts { Debts {} }
 
-pub fn Debts.add(edit self, slip: Str, shortfall: Shortfall) {
-  require not @shortfalls.has(slip)
+pub fn Debts.add(edit self, slip: Str, deposit: Deposit, found: Amount, now: Moment) {
+  require not @shortfalls.has(slip), found < deposit.paid
 
-  @shortfalls[slip] = shortfall
-  @total += shortfall.owed
+  owed = deposit.paid - found
+  @shortfalls[slip] = Shortfall { deposit, counted_at: now, found, owed }
+  @total += owed
 }
 
 pub fn Debts.repay(edit self, amount: Amount) {
@@ -63,6 +81,24 @@ pub fn Debts.waive(edit self, slip: Str) {
   shortfall.owed = 0
   shortfall.waived += owed
   @total -= owed
+}
+
+// Returns how much of the newly found cash was still written off. The rest had been repaid.
+pub fn Debts.recount(edit self, slip: Str, total: Amount) -> Amount {
+  edit shortfall = @shortfalls.get(slip) else fail Rejection.slip_not_short
+  if shortfall.missing() == 0 { fail Rejection.slip_not_short }
+  if total <= shortfall.found { fail Rejection.no_more_found(shortfall.found) }
+  if total > shortfall.deposit.amount {
+    fail Rejection.more_than_deposited(shortfall.deposit.amount)
+  }
+
+  recovered = min(shortfall.newly_found(total), shortfall.written_off())
+  cleared = min(recovered, shortfall.owed)
+  shortfall.found = total
+  shortfall.owed -= cleared
+  shortfall.waived -= recovered - cleared
+  @total -= cleared
+  recovered
 }
 
 // Lists the debts, oldest first.

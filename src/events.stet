@@ -12,6 +12,7 @@ pub type Action =
   | count(slip: Text, counted: Amount)        // The hub found this much.
   | repayment(receipt: Text, amount: Amount)  // Cash toward the rider's debts, already counted.
   | waiver(slip: Text)                        // The company forgives what's still owed on it.
+  | recount(slip: Text, total: Amount)        // The hub now finds this much in all.
 
 // Why a rider can't take a parcel.
 pub type Denial =
@@ -39,6 +40,8 @@ pub type Rejection =
   | more_than_deposited(deposited: Amount)
   | receipt_reused
   | nothing_owed
+  | slip_not_short
+  | no_more_found(found: Amount)
   | unknown_rider
   | out_of_order
   | too_large
@@ -54,6 +57,8 @@ pub Rejection is Shown {
       :more_than_deposited(deposited) => "the deposit was only {money.show(deposited)}"
       :receipt_reused => "that receipt was used before"
       :nothing_owed => "the rider owes nothing on that slip"
+      :slip_not_short => "the rider has no such deposit that's short"
+      :no_more_found(found) => "the hub had already found {money.show(found)}"
       :unknown_rider => "the rider hasn't taken a parcel yet"
       :out_of_order => "that time is before the rider's last event"
       :too_large => "the company's total would be too large to record"

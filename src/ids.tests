@@ -39,7 +39,7 @@ fn Fates.books(self, rider: Str) -> Books {
     paid = slip.amount - slip.surplus
     books.held -= paid
     match slip.counted {
-      some(counted) if counted < paid => {
+      some(counted) if counted + slip.repaid < paid => {
         books.confirmed += counted + slip.repaid
         books.written_off += paid - counted - slip.repaid
       }
@@ -99,6 +99,16 @@ fn Fates.step(edit self, rider: Str, action: Action) -> Rejection? {
       if slip.rider != rider or slip.owed == 0 { return :nothing_owed }
       slip.owed = 0
     }
+    :recount(id, total) => {
+      edit slip = @slips.get(id) else return :slip_not_short
+      counted = slip.counted else return :slip_not_short
+      paid = slip.amount - slip.surplus
+      if slip.rider != rider or counted >= paid { return :slip_not_short }
+      if total <= counted { return :no_more_found(counted) }
+      if total > slip.amount { return :more_than_deposited(slip.amount) }
+      slip.counted = total
+      slip.owed = max(slip.owed - (total - counted), 0)
+    }
   }
 
   none
@@ -111,13 +121,14 @@ test "ids that are used again and again match the model" (seed: u64) {
     rider = "rider {rng.below(3)}"
     id = "{now / 40 + rng.below(3)}"  // Every kind shares these, and new ones keep coming.
     amount = Naira(rng.below(3))
-    action: Action = match rng.below(7) {
+    action: Action = match rng.below(8) {
       0 => :pickup(id, amount)
       1 => :delivery(id)
       2 => :refusal(id)
       3 => :deposit(id, amount)
       4 => :repayment(id, amount)
       5 => :waiver(id)
+      6 => :recount(id, amount)
       else => :count(id, amount)
     }
 

@@ -11,8 +11,9 @@ import ./status { Status }
 // A pickup that was refused for the ceiling or a pause. The parcel may have gone out all the same.
 internal data DeniedPickup { at: Moment, rider: Text, price: Amount }
 
-// What a deposit had beyond the cash that its rider held, or a repayment beyond their debts. It's
-// in none of the books' totals. For a repayment, `slip` is the receipt's id.
+// What a deposit had beyond the cash that its rider held, or a repayment beyond their debts, or
+// what a recount found of cash that was already repaid. It's in none of the books' totals. For a
+// repayment, `slip` is the receipt's id.
 pub data Surplus { at: Moment, rider: Text, slip: Text, amount: Amount }
 
 pub type Ledger {
@@ -115,7 +116,7 @@ pub spec fn Ledger.allows(self, event: Event) -> Bool {
     :pickup(parcel, _) => @is_free(parcel)
     :deposit(slip, _) => deposits(@history, slip) == 0
     :repayment(receipt, _) => repayments(@history, receipt) == 0
-    :delivery(_) | :refusal(_) | :count(_, _) | :waiver(_) => true
+    :delivery(_) | :refusal(_) | :count(_, _) | :waiver(_) | :recount(_, _) => true
   }
 
   is_id_free
@@ -183,7 +184,9 @@ pub fn Ledger.apply(edit self, event: Event) fails Rejection {
 
   // Each surplus is listed once, and stays as it is whatever a count finds.
   spec extra = rules.surplus_of(before, event.action)
-  claim if succeeds and event.action is :deposit(slip, _) | :repayment(slip, _) and extra > 0 {
+  claim if succeeds
+      and event.action is :deposit(slip, _) | :repayment(slip, _) | :recount(slip, _)
+      and extra > 0 {
     @surpluses
       == old @surpluses + [Surplus { at: event.at, rider: event.rider, slip, amount: extra }]
   } else {
@@ -249,7 +252,7 @@ pub fn Ledger.apply(edit self, event: Event) fails Rejection {
     }
     :deposit(slip, _) => @used_slips.add(slip)
     :repayment(receipt, _) => @used_receipts.add(receipt)
-    :count(_, _) | :waiver(_) => {}
+    :count(_, _) | :waiver(_) | :recount(_, _) => {}
   }
 }
 
@@ -270,7 +273,7 @@ fn Ledger.check_id(self, event: Event) {
     :pickup(parcel, _) => if @taken_parcels.has(parcel) { fail Rejection.parcel_taken }
     :deposit(slip, _) => if @used_slips.has(slip) { fail Rejection.slip_reused }
     :repayment(receipt, _) => if @used_receipts.has(receipt) { fail Rejection.receipt_reused }
-    :delivery(_) | :refusal(_) | :count(_, _) | :waiver(_) => {}
+    :delivery(_) | :refusal(_) | :count(_, _) | :waiver(_) | :recount(_, _) => {}
   }
 }
 
@@ -289,6 +292,10 @@ fn Ledger.surplus_from(self, event: Event) -> Surplus? {
   (slip, extra) = match event.action {
     :deposit(id, amount) => (id[..], amount - (try @riders.get(event.rider)).account.books.held)
     :repayment(id, amount) => (id[..], amount - (try @riders.get(event.rider)).account.debts.total)
+    :recount(id, total) => {
+      shortfall = try (try @riders.get(event.rider)).account.debts.shortfalls.get(id)
+      (id[..], shortfall.newly_found(total) - shortfall.written_off())
+    }
     else => return none
   }
 

@@ -573,3 +573,53 @@ test "a repayment and a waiver each free room, and waived cash stays written off
       .ends_with("confirmed ₦10,000.00 + awaiting ₦0.00 + written off ₦20,000.00 + held ₦0.00\n")
   })
 }
+
+test "a recount of cash that was repaid leaves a surplus" with scenarios {
+  rows = two_deposits + [
+    "11:00,ada,count,S2,20000",
+    "12:00,ada,repayment,R1,4000",
+    "12:30,ada,waiver,S2,",
+    "13:00,ada,recount,S2,30000",
+  ]
+  with_tolerances(rows, () => {
+    expect run("report").stdout.ends_with("""
+      Collected ₦60,000.00 = confirmed ₦30,000.00 + awaiting ₦30,000.00 + written off ₦0.00 + held ₦0.00
+      Surplus ₦4,000.00 on S2 from ada at 2027-01-04T13:00:00+01:00
+
+      """)
+  })
+}
+
+const owes_400: List<Text> =
+  two_deposits + ["11:00,ada,count,S2,29500", "11:30,ada,repayment,R1,100"]
+
+test "a mistaken repayment, recount or waiver is left out, and changes nothing" with scenarios {
+  (cells, reason) = each(
+    ("ada,repayment,R1,100", "that receipt was used before"),
+    ("ada,recount,S2,29500", "the hub had already found ₦29,500.00"),
+    ("ada,recount,S2,30001", "the deposit was only ₦30,000.00"),
+    ("ada,recount,S1,30000", "the rider has no such deposit that's short"),
+    ("ada,waiver,S1,", "the rider owes nothing on that slip"),
+    ("bayo,repayment,R2,100", "the rider hasn't taken a parcel yet"),
+    ("bayo,waiver,S2,", "the rider owes nothing on that slip"),
+  )
+  with_tolerances(owes_400, () => {
+    expect_ada("12:00", "steady", "60,000.00", "400.00")
+    stdout = run("report").stdout
+    write_day(owes_400 + ["12:00,{cells}"])
+    stderr = "courier-trust: events: line 10 was left out: {reason}\n"
+    expect run("report") == CommandResult { exit_code: 3, stdout, stderr }
+  })
+}
+
+test "a waiver has no amount, and a repayment or a recount needs one" with scenarios {
+  (cells, reason) = each(
+    ("waiver,S2,400", "a waiver can't have an amount"),
+    ("repayment,R2,", "a repayment needs an amount"),
+    ("recount,S2,", "a recount needs an amount"),
+  )
+  with_tolerances(owes_400 + ["12:00,ada,{cells}"], () => {
+    stderr = "courier-trust: events: line 10: {reason}\n"
+    expect run("report") == CommandResult { exit_code: 2, stderr }
+  })
+}

@@ -126,6 +126,7 @@ pub fn Rider.apply(edit self, policy: Policy, action: Action, now: Moment, denie
     }
     :repayment(_, amount) => @account.repay(amount)
     :waiver(slip) => @account.waive(slip)
+    :recount(slip, total) => @account.recount(slip, total)
   }
 
   @last_event = now

@@ -135,3 +135,14 @@ test "a paused rider may repay, which pays no held cash and changes no credit" {
   expect rider.denial(ladder(), 0, hour(30)) == :paused(50) and rider.credit(30) == 0
   expect rider.on(29, :repayment("r2", 1)) fails :out_of_order
 }
+
+test "a recount finds no more than the deposit paid, and then the slip is no longer short" {
+  var rider = Rider.new(hour(0))
+  rider.collect(0, "a", 90)
+  rider.on(0, :deposit("s", 100))
+  rider.on(1, :count("s", 80))
+  expect rider.on(0, :recount("s", 95)) fails :out_of_order
+  rider.on(2, :recount("s", 95))
+  expect rider.account.books == Books { collected: 90, confirmed: 90 }
+  expect rider.on(3, :recount("s", 100)) fails :slip_not_short
+}

@@ -28,6 +28,9 @@ pub spec fn allows(
       account.deposits.get(slip) is some(deposit) and counted <= deposit.amount
     :repayment(_, _) => true
     :waiver(slip) => account.debts.shortfalls.get(slip) is some(shortfall) and shortfall.owed > 0
+    :recount(slip, total) => account.debts.shortfalls.get(slip) is some(shortfall)
+      and shortfall.found < shortfall.deposit.paid
+      and shortfall.found < total <= shortfall.deposit.amount
   }
 }
 
@@ -86,7 +89,20 @@ pub spec fn shortfall_of(rider: Rider, action: Action) -> Naira {
 
 // Returns the written-off cash that the action brings back.
 spec fn recovered_by(rider: Rider, action: Action) -> Naira {
-  if action is :repayment(_, amount) { min(amount, rider.account.debts.total) } else { 0 }
+  debts = rider.account.debts
+  match action {
+    :repayment(_, amount) => min(amount, debts.total)
+    :recount(slip, _) if debts.shortfalls.get(slip) is some(shortfall) =>
+      min(found_by(rider, action), shortfall.owed + shortfall.waived)
+    else => 0
+  }
+}
+
+// Returns the cash that a recount newly finds, ignoring any beyond what the deposit paid.
+spec fn found_by(rider: Rider, action: Action) -> Naira {
+  :recount(slip, total) = action else return 0
+  shortfall = rider.account.debts.shortfalls.get(slip) else return 0
+  min(total, shortfall.deposit.paid) - shortfall.found
 }
 
 // Returns the cash that the action brings in beyond what the books take.
@@ -94,6 +110,7 @@ pub spec fn surplus_of(rider: Rider, action: Action) -> Naira {
   match action {
     :deposit(_, amount) => amount - paid_by(rider, action)
     :repayment(_, amount) => amount - recovered_by(rider, action)
+    :recount(_, _) => found_by(rider, action) - recovered_by(rider, action)
     else => 0
   }
 }
@@ -127,15 +144,17 @@ spec fn moves_cash(before: Rider, after: Rider, action: Action, denied_price: Am
 }
 
 // A short count adds a debt for the missing cash, after the others. A repayment pays the oldest,
-// and a waiver forgives one.
+// a waiver forgives one, and a recount lowers what's owed or was waived on its slip.
 spec fn moves_debts(before: Rider, after: Rider, action: Action, now: Moment) -> Bool {
   was = before.account.debts.shortfalls
   shortfalls = after.account.debts.shortfalls
   missing = shortfall_of(before, action)
   match action {
-    :count(slip, _) if missing > 0 => shortfalls.keys() == was.keys() + [slip]
+    :count(slip, counted) if missing > 0 => shortfalls.keys() == was.keys() + [slip]
       and (every id: Text { id == slip or shortfalls.get(id) == was.get(id) })
       and shortfalls.get(slip) is some(new)
+      and new.deposit == before.account.deposits.get(slip)
+      and new.found == counted
       and new.waived == 0
       and new.counted_at == now
       and new.owed == missing
@@ -147,6 +166,13 @@ spec fn moves_debts(before: Rider, after: Rider, action: Action, now: Moment) ->
       and shortfalls.get(slip) is some(new)
       and new.waived == debt.waived + debt.owed
       and new == Shortfall { ..debt, owed: 0, waived: new.waived }
+    :recount(slip, total) => shortfalls.keys() == was.keys()
+      and (every id: Text { id == slip or shortfalls.get(id) == was.get(id) })
+      and was.get(slip) is some(debt)
+      and shortfalls.get(slip) is some(new)
+      and new.owed == max(debt.owed - found_by(before, action), 0)
+      and new.owed + new.waived == debt.owed + debt.waived - recovered_by(before, action)
+      and new == Shortfall { ..debt, found: total, owed: new.owed, waived: new.waived }
     else => identical(after.account.debts, before.account.debts)
   }
 }

@@ -15,7 +15,7 @@ data LevelRow {
 
 LevelRow is csv.Csv
 
-type Kind = pickup | delivery | refusal | deposit | count | repayment | waiver
+type Kind = pickup | delivery | refusal | deposit | count | repayment | waiver | recount
 data EventRow { at: time.Timestamp, rider: Text, event: Kind, id: Text, amount: Amount? }
 EventRow is csv.Csv
 
@@ -89,6 +89,7 @@ fn EventRow.action(self, line: Int) -> Action {
     (:count, some(counted)) => :count(@id, counted)
     (:repayment, some(amount)) => :repayment(@id, amount)
     (:waiver, none) => :waiver(@id)
+    (:recount, some(total)) => :recount(@id, total)
     (_, none) => fail BadRow { line, reason: "a {@event.name} needs an amount" }
     // Ignoring it could pass off a part payment as the full price.
     (_, some(_)) => fail BadRow { line, reason: "a {@event.name} can't have an amount" }
