@@ -87,8 +87,10 @@ pub fn Account.repay(edit self, amount: Amount) {
 
 pub fn Account.waive(edit self, slip: Str) { @debts.waive(slip) }
 
-pub fn Account.recount(edit self, slip: Str, total: Amount) {
+// Returns what's still missing.
+pub fn Account.recount(edit self, slip: Str, total: Amount) -> Amount {
   recovered = @debts.recount(slip, total)
   @books.written_off -= recovered
   @books.confirmed += recovered
+  @debts.shortfalls[slip].missing()
 }

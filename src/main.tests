@@ -582,6 +582,7 @@ test "a recount of cash that was repaid leaves a surplus" with scenarios {
     "13:00,ada,recount,S2,30000",
   ]
   with_tolerances(rows, () => {
+    expect_ada("13:00", "steady", "60,000.00", "nothing")
     expect run("report").stdout.ends_with("""
       Collected ₦60,000.00 = confirmed ₦30,000.00 + awaiting ₦30,000.00 + written off ₦0.00 + held ₦0.00
       Surplus ₦4,000.00 on S2 from ada at 2027-01-04T13:00:00+01:00
@@ -621,5 +622,43 @@ test "a waiver has no amount, and a repayment or a recount needs one" with scena
   with_tolerances(owes_400 + ["12:00,ada,{cells}"], () => {
     stderr = "courier-trust: events: line 10: {reason}\n"
     expect run("report") == CommandResult { exit_code: 2, stderr }
+  })
+}
+
+test "each recount gives the credit that its total would have left" with scenarios {
+  rows = two_deposits + [
+    "11:00,ada,count,S2,20000",
+    "11:10,ada,pickup,P3,15000",
+    "11:30,ada,delivery,P3,",
+    "12:00,ada,deposit,S3,15000",
+    "13:00,ada,recount,S2,29000",
+    "14:00,ada,recount,S2,29600",
+  ]
+  with_tolerances(rows, () => {
+    expect_ada("13:00", "starter", "15,000.00", "1,000.00")
+    expect_ada("14:00", "steady", "75,000.00", "400.00")
+    expect run("rider ada").stdout.contains("\n  S2: ₦400.00, since 2027-01-04T11:00:00+01:00\n")
+  })
+}
+
+test "after a recount, a later count is judged at the level that she'd have had" with scenarios {
+  (counted, level, credit, owes) =
+    each((29_700, "steady", "60,000.00", "300.00"), (29_000, "starter", "0.00", "1,000.00"))
+  rows = two_deposits
+    + ["11:00,ada,count,S2,20000", "11:30,ada,count,S1,{counted}", "12:00,ada,recount,S2,30000"]
+  with_tolerances(rows, () => {
+    expect run_at("11:30", "rider ada").stdout.contains("with ₦0.00 of credit")
+    expect_ada("12:00", level, credit, owes)
+    expect run("rider ada").stdout.contains("\n  S1: ₦{owes}, since")
+  })
+}
+
+test "a pickup that was refused before a recount stays refused" with scenarios {
+  rows = two_deposits
+    + ["11:00,ada,count,S2,20000", "11:10,ada,pickup,P3,50000", "12:00,ada,recount,S2,30000"]
+  with_tolerances(rows, () => {
+    stdout = run("report").stdout
+    expect stdout.contains("ada    steady  active  ₦80,000.00  ₦0.00    ₦0.00    ₦0.00")
+    expect stdout.ends_with("₦10,000.00 of a ₦30,000.00 ceiling is in use\n")
   })
 }

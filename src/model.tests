@@ -17,6 +17,8 @@ const tolerances = [0, 1, 3]
 
 type Place = held(due: Int) | on_slip(Text) | confirmed | owed(Text) | waived(Text)
 
+type Deed = paid_a_coin_on_time | fell_behind | was_counted(Text)
+
 type Model {
   has_joined: Bool = false,
   coins: List<Place> = [],
@@ -24,6 +26,10 @@ type Model {
   denied_parcels: Map<Text, Int> = Map(),
   slips: Map<Text, Int> = Map(),        // The amount that's written on each, surplus and all.
   short_slips: Map<Text, Int> = Map(),  // When each was counted, oldest first.
+  found: Map<Text, Int> = Map(),        // The hub's latest figure for each slip.
+  paid: Map<Text, Int> = Map(),
+  surplus: Int = 0,
+  deeds: List<Deed> = [],
   credit: Int = 0,
   credit_without_shortfalls: Int = 0,
   best_level: Int = 0,
@@ -54,9 +60,26 @@ fn Model.debts(self) -> List<Debt> {
   debts.filter(debt => debt.amount > 0)
 }
 
+// A count is judged by the hub's latest figure, as if it had found that the first time.
+fn Model.judge(edit self, take deed: Deed) {
+  match deed {
+    :paid_a_coin_on_time => @credit += 1
+    :fell_behind => @credit = one_level_down(@credit)
+    :was_counted(slip) => {
+      missing = @paid[slip] - @found[slip]
+      if missing > tolerances[level_of(@credit)] {
+        @credit = max(0, min(one_level_down(@credit), @credit - missing))
+      }
+    }
+  }
+
+  @best_level = max(@best_level, level_of(@credit))
+  @deeds.push(deed)
+}
+
 fn Model.tick(edit self, now: Int) {
   if @late(now) > 0 and not @is_paused {
-    @credit = one_level_down(@credit)
+    @judge(:fell_behind)
     @credit_without_shortfalls = one_level_down(@credit_without_shortfalls)
   }
 
@@ -69,9 +92,8 @@ fn Model.hand_in_coin(edit self, slip: Str, now: Int) {
   position = @coins.find(:held(soonest)) else panic("that coin is held")
   @coins[position] = :on_slip(slip)
   if soonest >= now {
-    @credit += 1
+    @judge(:paid_a_coin_on_time)
     @credit_without_shortfalls += 1
-    @best_level = max(@best_level, level_of(@credit))
   }
 }
 
@@ -84,7 +106,7 @@ fn Model.knock(edit self, edit rng: random.Rng, parcel: Str, price: Int, now: In
 
 // Takes a random step, and returns it with whether it was allowed.
 fn Model.step(edit self, edit rng: random.Rng, id: Str, now: Int) -> (Action, Bool) {
-  kind = rng.below(12)
+  kind = rng.below(14)
   if kind < 3 and rng.choice(@parcels.keys()) is some(parcel) {
     price = @parcels.swap_remove(parcel) else panic("it's carried")
     return (@knock(edit rng, parcel, price, now), true)
@@ -100,21 +122,22 @@ fn Model.step(edit self, edit rng: random.Rng, id: Str, now: Int) -> (Action, Bo
     amount = if rng.below(2) == 0 { @held() } else { rng.below(@held() + 4) }
     if not @has_joined { return (:deposit(id, Naira(amount)), false) }
     for _ in 0..amount {
-      if @held() > 0 { @hand_in_coin(id, now) }
+      if @held() > 0 { @hand_in_coin(id, now) } else { @surplus += 1 }
     }
 
     @slips[id] = amount
     return (:deposit(id, Naira(amount)), true)
   }
 
-  if kind is 5 | 6 and rng.choice(@slips.keys()) is some(slip) {
-    counted = if rng.below(5) > 0 { @slips[slip] } else { rng.below(@slips[slip] + 2) }
+  if kind is 5 | 6
+      and rng.choice(@slips.keys().filter(each => not @found.has(each))) is some(slip) {
+    counted = if rng.below(3) > 0 { @slips[slip] } else { rng.below(@slips[slip] + 2) }
     return (:count(slip, Naira(counted)), @count(slip, counted, now))
   }
 
   if kind == 7 {
     amount = rng.below(5)
-    @repay(amount)
+    if @has_joined { @repay(amount) }
     return (:repayment(id, Naira(amount)), @has_joined)
   }
 
@@ -122,6 +145,11 @@ fn Model.step(edit self, edit rng: random.Rng, id: Str, now: Int) -> (Action, Bo
     is_owed = @coins.has(:owed(slip))
     while @coins.has(:owed(slip)) { @move_coin(:owed(slip), :waived(slip)) }
     return (:waiver(slip), is_owed)
+  }
+
+  if kind == 9 and rng.choice(@short_slips.keys()) is some(slip) {
+    total = @found[slip] + rng.below(@slips[slip] - @found[slip] + 2)
+    return (:recount(slip, Naira(total)), @recount(slip, total))
   }
 
   price = rng.below(9)
@@ -147,18 +175,38 @@ fn Model.count(edit self, slip: Str, counted: Int, now: Int) -> Bool {
   }
 
   if missing > 0 { @short_slips[slip] = now }
-  if missing > tolerances[level_of(@credit)] {
-    @credit = max(0, min(one_level_down(@credit), @credit - missing))
+  @paid[slip] = paid
+  @found[slip] = counted
+  @judge(:was_counted(slip))
+  true
+}
+
+fn Model.recount(edit self, slip: Str, total: Int) -> Bool {
+  if @found[slip] >= @paid[slip] or total <= @found[slip] or total > @slips[slip] { return false }
+  for _ in @found[slip]..min(total, @paid[slip]) {
+    if @coins.has(:owed(slip)) {
+      @move_coin(:owed(slip), :confirmed)
+    } else if @coins.has(:waived(slip)) {
+      @move_coin(:waived(slip), :confirmed)
+    } else {
+      @surplus += 1
+    }
   }
 
-  _ = @slips.swap_remove(slip)
+  // The rider's whole past is judged again.
+  @found[slip] = total
+  @credit = 0
+  @best_level = 0
+  for deed in replace(edit @deeds, []) { @judge(deed) }
   true
 }
 
 fn Model.repay(edit self, amount: Int) {
   for _ in 0..amount {
-    oldest = @debts().first() else return
-    @move_coin(:owed(oldest.slip), :confirmed)
+    match @debts().first() {
+      some(oldest) => @move_coin(:owed(oldest.slip), :confirmed)
+      none => @surplus += 1
+    }
   }
 }
 
@@ -200,7 +248,7 @@ test "two riders' week matches the model, hour by hour" (seed: u64) {
     for index, rider in ["ada", "bayo"] {
       edit model = models[index]
       model.tick(now)
-      for nth in 0..rng.below(3) {
+      for nth in 0..rng.below(4) {
         (action, is_allowed) = model.step(edit rng, "{rider} {now} {nth}", now)
         var is_accepted = true
         ledger.apply(Event { at: hour(now), rider, action }) catch _ { is_accepted = false }
@@ -208,6 +256,8 @@ test "two riders' week matches the model, hour by hour" (seed: u64) {
         model.tick(now)
       }
 
+      surpluses = ledger.surpluses.filter(surplus => surplus.rider == rider)
+      expect surpluses.sum(surplus => surplus.amount) == Naira(model.surplus)
       match ledger.status(rider, hour(now)) {
         some(status) => model.expect_status(status, now)
         none => expect model == Model {}

@@ -80,8 +80,8 @@ pub proof fn paying_in_full_clears_a_rider(before: Ledger, after: Ledger, event:
   prove if pouch.collections.first() is some(cash) { pouch.total >= cash.amount > 0 }
 }
 
-// An event raises credit only by handing in cash that's on time, and lowers it only by writing cash
-// off. It never starts a pause.
+// An event raises credit only by handing in cash that's on time, or by a recount, and lowers it
+// only by writing cash off. It never starts a pause.
 pub fn events_move_credit_fairly(edit ledger: Ledger, event: Event) -> ProofOnly<Bool> {
   claim if succeeds { result }
 
@@ -90,8 +90,8 @@ pub fn events_move_credit_fairly(edit ledger: Ledger, event: Event) -> ProofOnly
   after = status_of(ledger, event.rider, event.at)
   on_time = max(before.books.held - after.books.held - before.overdue, 0)
   proof_only(
-    after.credit <= before.credit + on_time
-      and (after.credit == before.credit + on_time
+    (after.credit <= before.credit + on_time or event.action is :recount(_, _))
+      and (after.credit >= before.credit + on_time
         or after.books.written_off > before.books.written_off)
       and (before.is_paused or not after.is_paused)
   )

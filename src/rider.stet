@@ -1,6 +1,7 @@
 // Ties one rider's trust to what they do with the company's cash.
 import ./account { Account }
 import ./events { Action, Denial, Rejection }
+import ./journal { Journal }
 import ./money { Amount, Naira }
 import ./policy { Policy }
 import ./pouch
@@ -10,15 +11,18 @@ import ./trust { Trust }
 pub type Rider {
   pub readonly last_event: Moment,  // A count that finds all the cash doesn't move this.
   pub readonly account: Account = Account.new(),
-  // This is as of the last event. A deadline may have passed since, so read it through `trust_at`.
-  trust: Trust = Trust.new(),
+  // This is as of the last event. A deadline may have passed since, so ask `trust_at` for the
+  // trust.
+  journal: Journal = Journal.new(),
 }
-  claim @trust.is_paused == @is_late(@last_event)
+  claim @journal.trust.is_paused == @is_late(@last_event)
   // Until a count is short, a rider's deadlines are those of their own level.
-  claim if @account.debts.shortfalls.is_empty() { @trust.deadline_credit == @trust.credit }
+  claim if @account.debts.shortfalls.is_empty() {
+    @journal.trust.deadline_credit == @journal.trust.credit
+  }
 
 pub fn Rider.new(now: Moment) -> Rider {
-  claim result.last_event == now and result.trust.best_credit == 0
+  claim result.last_event == now and result.journal.trust.best_credit == 0
   claim result.account.books.collected == 0
   claim result.account.parcels.is_empty() and result.account.deposits.is_empty()
   claim result.account.debts.shortfalls.is_empty()
@@ -28,16 +32,17 @@ pub fn Rider.new(now: Moment) -> Rider {
 
 pub fn Rider.trust_at(self, policy: Policy, now: Moment) -> Trust {
   claim result.is_paused == @is_late(now)
-  claim result.credit <= @trust.credit and result.best_credit == @trust.best_credit
+  claim result.credit <= @journal.trust.credit and result.best_credit == @journal.trust.best_credit
   claim if @is_late(now) and not @is_late(@last_event) {
-    policy.rank(result.credit) == max(policy.rank(@trust.credit) - 1, 0)
-      and result.credit == policy.start_below(@trust.credit)
-      and result.deadline_credit == policy.start_below(@trust.deadline_credit)
+    policy.rank(result.credit) == max(policy.rank(@journal.trust.credit) - 1, 0)
+      and result.credit == policy.start_below(@journal.trust.credit)
+      and result.deadline_credit == policy.start_below(@journal.trust.deadline_credit)
   } else {
-    result.credit == @trust.credit and result.deadline_credit == @trust.deadline_credit
+    result.credit == @journal.trust.credit
+      and result.deadline_credit == @journal.trust.deadline_credit
   }
 
-  @trust.reviewed(policy, @account.pouch.has_overdue(now))
+  @journal.trust.reviewed(policy, @account.pouch.has_overdue(now))
 }
 
 pub spec fn Rider.is_late(self, now: Moment) -> Bool {
@@ -89,7 +94,8 @@ pub fn Rider.apply(edit self, policy: Policy, action: Action, now: Moment, denie
     or @account.at_risk() - rules.shortfall_of(old self, action)
       <= max((old @account).at_risk(), @trust_at(policy, now).ceiling(policy))
 
-  // Only cash that's handed in on time earns credit, and only a shortfall takes any away.
+  // Only cash that's handed in on time earns credit, and only a shortfall takes any away. A recount
+  // can only give some back.
   spec before = (old self).trust_at(policy, now).credit
   claim if succeeds {
     after = @trust_at(policy, now).credit
@@ -103,12 +109,13 @@ pub fn Rider.apply(edit self, policy: Policy, action: Action, now: Moment, denie
         )
       :count(slip, counted) if counted + tolerance < (old @account.deposits)[slip].paid =>
         after <= before and policy.rank(after) <= max(policy.rank(before) - 1, 0)
+      :recount(_, _) => after >= before
       else => after == before
     }
   }
 
   if now < @last_event { fail Rejection.out_of_order }
-  var trust = @trust_at(policy, now)
+  trust = @trust_at(policy, now)
   match action {
     :pickup(parcel, price) => {
       if @denial(policy, price, now) is some(denial) { fail Rejection.denied(denial) }
@@ -116,19 +123,24 @@ pub fn Rider.apply(edit self, policy: Policy, action: Action, now: Moment, denie
     }
     :delivery(parcel) => @account.deliver(parcel, denied_price, now, now + trust.deadline(policy))
     :refusal(parcel) => _ = @account.unload(parcel, denied_price)
-    :deposit(slip, amount) => trust = trust.credited(@account.deposit(slip, amount, now))
+    :deposit(slip, amount) => {
+      on_time = @account.deposit(slip, amount, now)
+      @journal.review(policy, trust.is_paused)
+      @journal.add(policy, :earned(on_time))
+    }
     :count(slip, counted) => {
       missing = @account.count(slip, counted, now)
 
       // The rider's clock stays put, or a slow count would shut out what they did before it.
       if missing == 0 { return }
-      trust = trust.after_shortfall(policy, missing)
+      @journal.review(policy, trust.is_paused)
+      @journal.add(policy, :shortfall(slip, missing))
     }
     :repayment(_, amount) => @account.repay(amount)
     :waiver(slip) => @account.waive(slip)
-    :recount(slip, total) => @account.recount(slip, total)
+    :recount(slip, total) => @journal.amend(policy, slip, @account.recount(slip, total))
   }
 
   @last_event = now
-  @trust = trust.reviewed(policy, @account.pouch.has_overdue(now))
+  @journal.review(policy, @account.pouch.has_overdue(now))
 }

@@ -98,7 +98,7 @@ test "a full count changes only the books, however late it is" {
   var rider = trusted_rider()
   rider.on(1000, :count("first slip", 100))
   expect rider.account.books == Books { collected: 300, confirmed: 100, awaiting: 200 }
-  expect rider.trust == trusted_rider().trust and rider.last_event == hour(0)
+  expect rider.journal.trust == trusted_rider().journal.trust and rider.last_event == hour(0)
 }
 
 test "a shortfall is written off once, and costs a level" {
@@ -145,4 +145,28 @@ test "a recount finds no more than the deposit paid, and then the slip is no lon
   rider.on(2, :recount("s", 95))
   expect rider.account.books == Books { collected: 90, confirmed: 90 }
   expect rider.on(3, :recount("s", 100)) fails :slip_not_short
+}
+
+test "after a recount, a pause costs what it would have, even one that no event has yet seen" {
+  var rider = trusted_rider()
+  rider.collect(0, "a", 50)
+  rider.on(1, :count("second slip", 190))
+  if each(false, true) { rider.on(25, :deposit("s", 50)) }
+  expect rider.credit(25) == 0
+  rider.on(26, :recount("second slip", 200))
+  expect rider.credit(26) == 100
+}
+
+test "a recount makes a lost level of one that the rider would have reached and lost" {
+  var rider = Rider.new(hour(0))
+  for id in ["a", "b"] {
+    rider.collect(0, id, 60)
+    rider.on(0, :deposit(id, 60))
+    rider.on(0, :count(id, 59))
+  }
+
+  expect rider.trust_at(ladder(), hour(0)).lost_levels(ladder()).is_empty()
+  rider.on(1, :recount("a", 60))
+  expect rider.trust_at(ladder(), hour(1)).lost_levels(ladder()).map(goal => goal.name)
+    == ["steady"]
 }

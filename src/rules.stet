@@ -207,7 +207,8 @@ spec fn keeps_deadlines(
 }
 
 // Only cash that's handed in on time earns credit, and only a shortfall that's past the tolerance
-// takes any away. A count never changes the credit that sets deadlines.
+// takes any away. A recount can only give some back. Neither changes the credit that sets
+// deadlines.
 spec fn moves_credit(
   policy: Policy,
   before: Rider,
@@ -226,7 +227,10 @@ spec fn moves_credit(
     was.credit + on_time
   }
 
-  trust.credit == credit
-    and trust.deadline_credit == was.deadline_credit + on_time
-    and trust.best_credit == max(was.best_credit, trust.credit)
+  trust.deadline_credit == was.deadline_credit + on_time
+    and if action is :recount(_, _) {
+      trust.credit >= was.credit and trust.best_credit >= was.best_credit
+    } else {
+      trust.credit == credit and trust.best_credit == max(was.best_credit, trust.credit)
+    }
 }
