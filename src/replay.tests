@@ -1,8 +1,9 @@
 import random
 import ./books { Books }
 import ./events { Action }
-import ./fixtures { hour, ladder }
+import ./fixtures { hour, ladder, three_levels }
 import ./money { Naira }
+import ./policy { Level }
 
 fn ada(at: Int, take action: Action) -> Event { Event { at: hour(at), rider: "ada", action } }
 
@@ -150,6 +151,21 @@ fn random_work(seed: u64) -> (List<Event>, List<Event>, Naira) {
   (work, counts, Naira(paid))
 }
 
+// Returns a repayment, a waiver or a recount to follow each count. Some are mistakes.
+fn random_settlements(seed: u64, counts: [Event]) -> List<Event> {
+  var rng = random.new(seed +% 1)
+  counts.map(count => {
+    :count(slip, counted) = count.action else panic("it's a count")
+    action: Action = match rng.below(4) {
+      0 => :repayment(slip, Naira(rng.below(100)))
+      1 => :waiver(slip)
+      else => :recount(slip, counted + Naira(rng.below(20)))
+    }
+
+    Event { ..count, at: count.at + rng.below(20) * 1h, action }
+  })
+}
+
 test "all the cash that customers paid is booked, whatever was refused" (seed: u64) {
   (work, counts, paid) = random_work(seed)
   replay = Replay.of(ladder(), work + counts, hour(90))
@@ -158,11 +174,36 @@ test "all the cash that customers paid is booked, whatever was refused" (seed: u
 
 test "with one pickup for each parcel, counts change no cash held, deadline or pause" (seed: u64) {
   (work, counts, _) = random_work(seed)
+  settlements = if each(false, true) { random_settlements(seed, counts) } else { [] }
   for now in 0..90 by 5 {
-    counted = Replay.of(ladder(), work + counts, hour(now)).status("ada")
+    counted = Replay.of(ladder(), work + counts + settlements, hour(now)).status("ada")
     uncounted = Replay.of(ladder(), work, hour(now)).status("ada")
     expect counted?.is_paused == uncounted?.is_paused
     expect counted?.deadline == uncounted?.deadline
     expect counted?.collections == uncounted?.collections
+  }
+}
+
+test "recounts leave the credit that their totals would have, had they come first" (seed: u64) {
+  levels = three_levels().map(level => Level { ..level, tolerance: level.credit_needed })
+  policy = if each(false, true) { Policy.new(levels) } else { ladder() }
+  (work, counts, _) = random_work(seed)
+  log = work + counts + random_settlements(seed, counts)
+  for now in 0..110 by 5 {
+    replay = Replay.of(policy, log, hour(now))
+    var totals = Map<Text, Amount>()
+    for index, event in log {
+      is_accepted = event.at <= hour(now) and replay.rejected.all(each => each.index != index)
+      if is_accepted and event.action is :recount(slip, total) { totals[slip] = total }
+    }
+
+    corrected = counts.map(count => {
+      :count(slip, counted) = count.action else panic("it's a count")
+      Event { ..count, action: :count(slip, totals.get(slip) else counted) }
+    })
+
+    status = replay.status("ada")
+    expected = Replay.of(policy, work + corrected, hour(now)).status("ada")
+    expect status?.credit == expected?.credit and status?.lost_levels == expected?.lost_levels
   }
 }
