@@ -9,7 +9,11 @@ cd dispatch
 stet add "$library" lagos/courier_trust
 
 cat > src/main.stet <<'END'
-import lagos/courier_trust { Event, Ledger, Level, Policy, Rejection, Replay, Status, Surplus }
+import lagos/courier_trust {
+  Debt, Event, Ledger, Level, Policy, Rejection, Replay, Status, Surplus,
+}
+
+fn debt_line(debt: Debt) -> Text { "{debt.slip} {debt.amount} {debt.since}" }
 
 fn surplus_line(surplus: Surplus) -> Text { "{surplus.rider} {surplus.slip} {surplus.amount}" }
 
@@ -22,7 +26,7 @@ fn line_for(status: Status, now: Moment) -> Text {
 fn main() {
   policy = Policy.new([
     Level { name: "starter", ceiling: 100, deadline: 1s, credit_needed: 0 },
-    Level { name: "steady", ceiling: 200, deadline: 2s, credit_needed: 50 },
+    Level { name: "steady", ceiling: 200, deadline: 2s, credit_needed: 50, tolerance: 4 },
   ])
   start = Moment.epoch()
   log = [
@@ -57,6 +61,18 @@ fn main() {
     Event { at: start, rider: "bayo", action: :delivery("P3") },
   ]
   Console.print("{Replay.of(policy, sent_anyway, now).went_out.keys()}")
+
+  for event in [
+    Event { at: start, rider: "ada", action: :count("S1", 40) },
+    Event { at: start, rider: "ada", action: :repayment("R1", 1) },
+    Event { at: start, rider: "ada", action: :recount("S1", 46) },
+    Event { at: start, rider: "ada", action: :waiver("S1") },
+  ] {
+    ledger.apply(event)
+    status = ledger.status("ada", start) else panic("ada has events")
+    debts = status.debts.map(debt => debt_line(debt)).join(" ")
+    Console.print("{status.level} {status.owed} [{debts}]")
+  }
 }
 END
 
@@ -72,4 +88,8 @@ the rider is paused until ₦70.00 is handed in
 ada S1 5.00
 ada S1 5.00
 [0]
+starter 10.00 [S1 10.00 1970-01-01T00:00:00.000Z]
+starter 9.00 [S1 9.00 1970-01-01T00:00:00.000Z]
+steady 3.00 [S1 3.00 1970-01-01T00:00:00.000Z]
+steady 0.00 []
 END

@@ -41,3 +41,29 @@ test "$(grep -c 'starter  active' rounded_out)" = 500
 test "$(grep '^Collected' rounded_out)" = "$(grep '^Collected' out)"
 test "$(grep -c ', but it went out$' rounded_out)" = 420000
 test "$(grep -c '^Surplus ₦98.75 ' rounded_out)" = 84000
+
+# Every count is ₦300 short. A third of that is repaid and the rest is waived, and months later it's
+# all found. Every rider then stands just where they did.
+awk -F, -v OFS=, '$3 != "count" { print; next } {
+  print $1, $2, "count", $4, "19701.25"
+  sub(/23:30/, "23:45", $1)
+  print $1, $2, "repayment", $4, 100
+  print $1, $2, "waiver", $4, ""
+  print "2027-07-01T00:00:00Z", $2, "recount", $4, $5
+}' events.csv > miscounted.csv
+"$PROGRAM" --levels levels.csv --events miscounted.csv report > miscounted_out
+test "$(grep '^r[0-9]' miscounted_out)" = "$(grep '^r[0-9]' out)"
+test "$(grep '^Collected' miscounted_out)" = "$(grep '^Collected' out)"
+test "$(grep -c '^Surplus ₦100.00 ' miscounted_out)" = 84000
+
+# One rider settles 100,000 shortfalls, each as it comes.
+awk 'BEGIN {
+  print "at,rider,event,id,amount"
+  split("pickup,4000 delivery, deposit,4000 count,3700 repayment,100 recount,3950", steps, " ")
+  for (id = 1; id <= 100000; id++) for (n = 1; n <= 6; n++) {
+    split(steps[n], step, ",")
+    printf "2027-01-04T08:00:00Z,ada,%s,%d,%s\n", step[1], id, step[2]
+  }
+}' > one_rider.csv
+"$PROGRAM" --levels levels.csv --events one_rider.csv report > one_rider_out
+grep -qF 'confirmed ₦400,000,000.00 + awaiting ₦0.00 + written off ₦0.00 ' one_rider_out
