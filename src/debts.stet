@@ -39,8 +39,19 @@ pub type Debts {
   claim @settled <= @shortfalls.size
   claim every shortfall in @shortfalls.values()[..@settled] { shortfall.owed == 0 }
 
+// Returns the deposit on a slip that was found short, and the hub's latest figure for it.
+pub spec fn Debts.figures(self, slip: Text) -> (Deposit, Amount)? {
+  shortfall = try @shortfalls.get(slip)
+  (shortfall.deposit, shortfall.found)
+}
+
+pub spec fn Debts.missing_on(self, slip: Text) -> Amount {
+  if @figures(slip) is some((deposit, found)) { max(deposit.paid - found, 0) } else { 0 }
+}
+
 // Whether the amount has gone to the oldest debts, and nothing else has changed.
 pub spec fn is_repaid(before: [Shortfall], after: [Shortfall], amount: Naira) -> Bool {
+  opaque
   after.size == before.size and every index, was in before {
     left = max(amount - before[..index].sum(older => older.owed), 0)
     after[index].owed == max(was.owed - left, 0)
@@ -62,9 +73,16 @@ pub fn Debts.repay(edit self, amount: Amount) {
   require amount <= @total
   claim @total == old @total - amount and @shortfalls.keys() == (old @shortfalls).keys()
   claim is_repaid((old @shortfalls).values(), @shortfalls.values(), amount)
+  claim every slip: Text { @figures(slip) == (old self).figures(slip) }
 
   var left = amount
+  spec was = @shortfalls.values()
   while left > 0 {
+    invariant @shortfalls.keys() == (old @shortfalls).keys() and left <= amount
+    invariant left == 0 or @shortfalls.values()[@settled..] == was[@settled..]
+    invariant left == 0 or amount - left == was[..@settled].sum(older => older.owed)
+    invariant is_repaid(was, @shortfalls.values(), amount - left)
+
     edit oldest = @shortfalls.value_at(@settled)
     part = min(left, oldest.owed)
     oldest.owed -= part
@@ -103,7 +121,9 @@ pub fn Debts.recount(edit self, slip: Str, total: Amount) -> Amount {
 
 // Lists the debts, oldest first.
 pub fn Debts.unpaid(self) -> List<Debt> {
-  claim result.sum(debt => debt.amount) == @total
+  claim result == @shortfalls.entry_list()
+    .filter(entry => entry.value.owed > 0)
+    .map(entry => Debt { slip: entry.key, amount: entry.value.owed, since: entry.value.counted_at })
 
   @shortfalls.filter_map((slip, shortfall) => if shortfall.owed > 0 {
     Debt { slip, amount: shortfall.owed, since: shortfall.counted_at }

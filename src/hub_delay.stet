@@ -7,7 +7,7 @@ import ./events { Action, Event }
 import ./history {
   deposits, has_single_pickups, pickups, without_counts, without_counts_or_pickups,
 }
-import ./ledger { Ledger, parcel_is_in_one_place }
+import ./ledger { Ledger, new_slips_await_nothing, parcel_is_in_one_place }
 import ./money { Amount }
 import ./policy { Policy }
 import ./pouch { due_before }
@@ -226,12 +226,6 @@ proof fn newcomers_agree(one: Ledger, other: Ledger, name: Text, now: Moment) {
   require agree(one, other, now)
 
   claim on_same_clock(one.policy, one.rider(name, now), other.rider(name, now), now)
-}
-
-proof fn new_slips_await_nothing(ledger: Ledger, name: Text, slip: Text, now: Moment) {
-  claim if deposits(ledger.history, slip) == 0 {
-    not ledger.rider(name, now).account.deposits.has(slip)
-  }
 }
 
 // This is why no count, or backlog of counts, can get a delivery or a deposit rejected.

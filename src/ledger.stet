@@ -30,6 +30,7 @@ pub type Ledger {
   pub readonly history: ProofOnly<List<Event>> = proof_only([]),  // The accepted events.
 }
   claim @collected == @riders.values().sum(rider => rider.account.books.collected)
+  claim every _, rider in @riders { rider.follows(@policy) }
   // The riders are just those who've been given a parcel, or have taken one to the door.
   claim every name: Text {
     @riders.has(name) == @history.any(event => event.rider == name and is_about_a_parcel(event))
@@ -79,6 +80,19 @@ internal proof fn parcel_is_in_one_place(ledger: Ledger, parcel: Text, name: Tex
   second = ledger.riders.keys().find(other) else return
   prove identical(riders[second], ledger.riders[other])
   carriers_are_counted(riders, parcel, first, second)
+}
+
+internal proof fn new_slips_await_nothing(ledger: Ledger, name: Text, slip: Text, now: Moment) {
+  claim if deposits(ledger.history, slip) == 0 {
+    not ledger.rider(name, now).account.deposits.has(slip)
+  }
+
+  riders = ledger.riders.values()
+  index = ledger.riders.keys().find(name) else return
+  prove identical(riders[index], ledger.riders[name])
+  prove if riders[index].account.deposits.has(slip) {
+    riders.count(rider => rider.account.deposits.has(slip)) > 0
+  }
 }
 
 proof fn carriers_are_counted(riders: [Rider], parcel: Text, first: Int, second: Int) {
@@ -215,8 +229,18 @@ pub fn Ledger.apply(edit self, event: Event) fails Rejection {
   }
 
   @check_id(event)
-  prove if event.action is :pickup(parcel, _) { not before.account.parcels.has(parcel) }
-  prove if event.action is :deposit(slip, _) { not before.account.deposits.has(slip) }
+  prove if event.action is :pickup(parcel, _) { not before.account.parcels.has(parcel) } by {
+    if event.action is :pickup(parcel, _) {
+      parcel_is_in_one_place(self, parcel, event.rider, event.rider)
+    }
+  }
+
+  prove if event.action is :deposit(slip, _) { not before.account.deposits.has(slip) } by {
+    if event.action is :deposit(slip, _) {
+      new_slips_await_nothing(self, event.rider, slip, event.at)
+    }
+  }
+
   if event.action is :pickup(parcel, price)
       and @denial(event.rider, price, event.at) is some(denial) {
     @denied_pickups[parcel] = DeniedPickup { at: event.at, rider: event.rider, price }

@@ -1,7 +1,7 @@
 // Ties one rider's trust to what they do with the company's cash.
 import ./account { Account }
 import ./events { Action, Denial, Rejection }
-import ./journal { Journal }
+import ./journal { Change, Journal, pause_changes }
 import ./money { Amount, Naira }
 import ./policy { Policy }
 import ./pouch
@@ -20,12 +20,15 @@ pub type Rider {
   claim if @account.debts.shortfalls.is_empty() {
     @journal.trust.deadline_credit == @journal.trust.credit
   }
+  // The journal has each slip that's still short, just once and by its latest figure.
+  claim every slip: Text { @journal.missing_on(slip) == @account.debts.missing_on(slip) }
 
 pub fn Rider.new(now: Moment) -> Rider {
   claim result.last_event == now and result.journal.trust.best_credit == 0
   claim result.account.books.collected == 0
   claim result.account.parcels.is_empty() and result.account.deposits.is_empty()
   claim result.account.debts.shortfalls.is_empty()
+  claim result.changes_at(now).is_empty() and every policy: Policy { result.follows(policy) }
 
   Rider { last_event: now }
 }
@@ -44,6 +47,14 @@ pub fn Rider.trust_at(self, policy: Policy, now: Moment) -> Trust {
 
   @journal.trust.reviewed(policy, @account.pouch.has_overdue(now))
 }
+
+// All that has changed the rider's trust, including a pause that no event has yet seen.
+pub spec fn Rider.changes_at(self, now: Moment) -> [Change] {
+  @journal.changes() + pause_changes(@is_late(@last_event), @is_late(now))
+}
+
+// Whether the rider's trust is what those changes lead to.
+pub spec fn Rider.follows(self, policy: Policy) -> Bool { @journal.follows(policy) }
 
 pub spec fn Rider.is_late(self, now: Moment) -> Bool {
   @account.pouch.collections.any(cash => cash.due < now)
@@ -82,6 +93,8 @@ pub fn Rider.denial(self, policy: Policy, price: Amount, now: Moment) -> Denial?
 
 // `denied_price` is for a delivery or a refusal of a parcel that this rider was denied.
 pub fn Rider.apply(edit self, policy: Policy, action: Action, now: Moment, denied_price: Amount?) {
+  proved require @follows(policy)
+  claim @follows(policy)
   claim if fails { identical(self, old self) }
   claim succeeds == rules.allows(policy, old self, action, now, denied_price)
   claim if succeeds {

@@ -6,6 +6,7 @@
 import ./account { Deposit }
 import ./debts { Shortfall, is_repaid }
 import ./events { Action }
+import ./journal { amended, count_changes, pause_changes }
 import ./money { Amount, Naira }
 import ./policy { Policy }
 import ./pouch { Collection, due_before, is_rest_of }
@@ -50,6 +51,7 @@ pub spec fn is_step(
     and moves_debts(before, after, action, now)
     and keeps_deadlines(policy, before, after, action, now, denied_price)
     and moves_credit(policy, before, after, action, after.last_event)
+    and keeps_journal(before, after, action, after.last_event)
 }
 
 // A parcel is carried from its pickup to the door, and a slip awaits from its deposit to its count.
@@ -80,8 +82,13 @@ spec fn paid_by(rider: Rider, action: Action) -> Amount {
   if action is :deposit(_, amount) { min(amount, rider.account.books.held) } else { 0 }
 }
 
+// Returns the part of that which isn't overdue.
+spec fn on_time_in(rider: Rider, action: Action, now: Moment) -> Amount {
+  max(paid_by(rider, action) - due_before(rider.account.pouch.collections, now), 0)
+}
+
 // Returns the cash that the action finds missing.
-pub spec fn shortfall_of(rider: Rider, action: Action) -> Naira {
+pub spec fn shortfall_of(rider: Rider, action: Action) -> Amount {
   :count(slip, counted) = action else return 0
   deposit = rider.account.deposits.get(slip) else return 0
   max(deposit.paid - counted, 0)
@@ -146,6 +153,7 @@ spec fn moves_cash(before: Rider, after: Rider, action: Action, denied_price: Am
 // A short count adds a debt for the missing cash, after the others. A repayment pays the oldest,
 // a waiver forgives one, and a recount lowers what's owed or was waived on its slip.
 spec fn moves_debts(before: Rider, after: Rider, action: Action, now: Moment) -> Bool {
+  opaque
   was = before.account.debts.shortfalls
   shortfalls = after.account.debts.shortfalls
   missing = shortfall_of(before, action)
@@ -159,6 +167,9 @@ spec fn moves_debts(before: Rider, after: Rider, action: Action, now: Moment) ->
       and new.counted_at == now
       and new.owed == missing
     :repayment(_, _) => shortfalls.keys() == was.keys()
+      and (every id: Text {
+        after.account.debts.figures(id) == before.account.debts.figures(id)
+      })
       and is_repaid(was.values(), shortfalls.values(), recovered_by(before, action))
     :waiver(slip) => shortfalls.keys() == was.keys()
       and (every id: Text { id == slip or shortfalls.get(id) == was.get(id) })
@@ -218,8 +229,7 @@ spec fn moves_credit(
 ) -> Bool {
   was = before.trust_at(policy, now)
   trust = after.trust_at(policy, now)
-  overdue = due_before(before.account.pouch.collections, now)
-  on_time = max(paid_by(before, action) - overdue, 0)
+  on_time = on_time_in(before, action, now)
   missing = shortfall_of(before, action)
   credit = if missing > policy.levels[policy.rank(was.credit)].tolerance {
     max(min(policy.start_below(was.credit), was.credit - missing), 0)
@@ -233,4 +243,19 @@ spec fn moves_credit(
     } else {
       trust.credit == credit and trust.best_credit == max(was.best_credit, trust.credit)
     }
+}
+
+// The journal gets each deposit, short count and pause, and a recount changes just its own count.
+spec fn keeps_journal(before: Rider, after: Rider, action: Action, now: Moment) -> Bool {
+  opaque
+  was = before.changes_at(now)
+  after.changes_at(now) == match action {
+    :deposit(_, _) => was
+      + [:earned(on_time_in(before, action, now))]
+      + pause_changes(before.is_late(now), after.is_late(now))
+    :count(slip, _) => was + count_changes(slip, shortfall_of(before, action))
+    :recount(slip, total) if before.account.debts.shortfalls.get(slip) is some(shortfall) =>
+      amended(was, slip, max(shortfall.deposit.paid - total, 0))
+    else => was
+  }
 }
