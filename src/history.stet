@@ -1,5 +1,5 @@
 // Terms for claims about a list of events, such as how often an id appears in it.
-import ./events { Event }
+import ./events { Action, Event }
 
 pub spec fn pickups(history: [Event], parcel: Text) -> Int {
   history.count(event => event.action is :pickup(id, _) and id == parcel)
@@ -21,8 +21,13 @@ pub spec fn repayments(history: [Event], receipt: Text) -> Int {
   history.count(event => event.action is :repayment(id, _) and id == receipt)
 }
 
-pub spec fn without_counts(events: [Event]) -> [Event] {
-  events.filter(event => event.action is not :count(_, _))
+// Whether it's about cash that has already left the rider's hands.
+pub spec fn is_bookkeeping(action: Action) -> Bool {
+  action is :count(_, _) | :recount(_, _) | :repayment(_, _) | :waiver(_)
+}
+
+pub spec fn without_bookkeeping(events: [Event]) -> [Event] {
+  events.filter(event => not is_bookkeeping(event.action))
 }
 
 pub spec fn is_about_a_parcel(event: Event) -> Bool {
@@ -30,7 +35,7 @@ pub spec fn is_about_a_parcel(event: Event) -> Bool {
 }
 
 // The deliveries, refusals and deposits.
-pub spec fn without_counts_or_pickups(events: [Event]) -> [Event] {
+pub spec fn without_bookkeeping_or_pickups(events: [Event]) -> [Event] {
   events.filter(event => event.action is :delivery(_) | :refusal(_) | :deposit(_, _))
 }
 

@@ -1,11 +1,12 @@
 // The proof that a hub's delay never makes a rider late. Nothing calls this module.
 //
-// Take two logs with the same pickups, deliveries, refusals and deposits. Their counts may come at
-// any time or never, and find any amount. The two ledgers start on the same clock, and no event
-// takes them off it.
+// Take two logs with the same pickups, deliveries, refusals and deposits. Their bookkeeping, which
+// is their counts, recounts, repayments and waivers, may come at any time or never, and be of any
+// amount. The two ledgers start on the same clock, and no event takes them off it.
 import ./events { Action, Event }
 import ./history {
-  deposits, has_single_pickups, pickups, without_counts, without_counts_or_pickups,
+  deposits, has_single_pickups, is_bookkeeping, pickups, without_bookkeeping,
+  without_bookkeeping_or_pickups,
 }
 import ./ledger { Ledger, new_slips_await_nothing, parcel_is_in_one_place }
 import ./money { Amount }
@@ -14,10 +15,10 @@ import ./pouch { due_before }
 import ./replay { Replay, events_at, replayed, tried }
 import ./rider { Rider }
 import ./rules
-import ./time_order { counts_reorder_nothing, is_chronological, pickups_stay_single }
+import ./time_order { bookkeeping_reorders_nothing, is_chronological, pickups_stay_single }
 
 // Where no parcel has more than one pickup, it doesn't matter which pickups are accepted.
-pub proof fn counts_change_no_cash_deadline_or_pause(
+pub proof fn bookkeeping_changes_no_cash_deadline_or_pause(
   policy: Policy,
   first: [Event],
   second: [Event],
@@ -26,13 +27,13 @@ pub proof fn counts_change_no_cash_deadline_or_pause(
   other: Replay,
   name: Text,
 ) {
-  require without_counts(first) == without_counts(second)
+  require without_bookkeeping(first) == without_bookkeeping(second)
   require has_single_pickups(first), has_single_pickups(second)
   require identical(one, Replay.of(policy, first, until))
   require identical(other, Replay.of(policy, second, until))
 
-  claim without_counts_or_pickups(one.ledger.history)
-    == without_counts_or_pickups(other.ledger.history)
+  claim without_bookkeeping_or_pickups(one.ledger.history)
+    == without_bookkeeping_or_pickups(other.ledger.history)
   claim one.ledger.riders.has(name) == other.ledger.riders.has(name)
   claim if one.status(name) returns some(status) and other.status(name) returns some(other_status) {
     status.books.held == other_status.books.held
@@ -43,7 +44,7 @@ pub proof fn counts_change_no_cash_deadline_or_pause(
       }
   }
 
-  counts_reorder_nothing(first, second, one.order, other.order, until)
+  bookkeeping_reorders_nothing(first, second, one.order, other.order, until)
 
   // Putting either log in order of time repeats no pickup.
   pickups_stay_single(first, one.order, until)
@@ -68,11 +69,11 @@ pub proof fn hub_delay_makes_nobody_late(
   other: Replay,
   name: Text,
 ) {
-  require without_counts(first) == without_counts(second)
+  require without_bookkeeping(first) == without_bookkeeping(second)
   require identical(one, Replay.of(policy, first, until))
   require identical(other, Replay.of(policy, second, until))
 
-  // A short count lowers the ceiling, so its date can decide which parcels a rider is given.
+  // A short count leaves less room, so its date can decide which parcels a rider is given.
   spec all_counts_are_full = has_no_shortfall(one.ledger) and has_no_shortfall(other.ledger)
 
   require all_counts_are_full
@@ -80,7 +81,7 @@ pub proof fn hub_delay_makes_nobody_late(
       == pickup_answers(policy, events_at(second, other.order))
 
   // Both accept the same pickups, deliveries, refusals and deposits.
-  claim without_counts(one.ledger.history) == without_counts(other.ledger.history)
+  claim without_bookkeeping(one.ledger.history) == without_bookkeeping(other.ledger.history)
   claim one.ledger.riders.has(name) == other.ledger.riders.has(name)
   claim if one.status(name) returns some(status) and other.status(name) returns some(other_status) {
     status.is_paused == other_status.is_paused
@@ -89,7 +90,7 @@ pub proof fn hub_delay_makes_nobody_late(
       and (not all_counts_are_full or status.credit == other_status.credit)
   }
 
-  counts_reorder_nothing(first, second, one.order, other.order, until)
+  bookkeeping_reorders_nothing(first, second, one.order, other.order, until)
   histories_agree(
     policy,
     events_at(first, one.order),
@@ -109,6 +110,7 @@ spec fn pickup_answers(policy: Policy, events: [Event]) -> [Bool] {
     + [replayed(policy, earlier) is some(ledger) and ledger.allows(event)]
 }
 
+// A shortfall that's since been settled or recounted still counts.
 spec fn has_no_shortfall(ledger: Ledger) -> Bool {
   every _, rider in ledger.riders { rider.account.debts.shortfalls.is_empty() }
 }
@@ -141,7 +143,7 @@ proof fn riders_act(
   require rules.is_step(policy, other, other_after, action, now, other_denied_price)
   require rules.collected_by(one, action, denied_price)
     == rules.collected_by(other, action, other_denied_price)
-  require action is not :count(_, _)
+  require not is_bookkeeping(action)
 
   claim on_same_clock(policy, one_after, other_after, now)
 }
@@ -180,7 +182,7 @@ spec fn same_clocks(one: Ledger, other: Ledger, now: Moment) -> Bool {
 spec fn agree(one: Ledger, other: Ledger, now: Moment) -> Bool {
   one.policy == other.policy
     and one.collected == other.collected
-    and without_counts_or_pickups(one.history) == without_counts_or_pickups(other.history)
+    and without_bookkeeping_or_pickups(one.history) == without_bookkeeping_or_pickups(other.history)
     and denials_are_past(one, now)
     and denials_are_past(other, now)
     and same_prices(one, other)
@@ -189,7 +191,7 @@ spec fn agree(one: Ledger, other: Ledger, now: Moment) -> Bool {
 
 // They've given each pickup the same answer too.
 spec fn same_pickups(one: Ledger, other: Ledger) -> Bool {
-  without_counts(one.history) == without_counts(other.history)
+  without_bookkeeping(one.history) == without_bookkeeping(other.history)
     and (every parcel: Text { one.is_free(parcel) == other.is_free(parcel) })
     and every name: Text {
       if one.riders.get(name) is some(rider) and other.riders.get(name) is some(other_rider) {
@@ -204,8 +206,8 @@ proof fn ledgers_wait(one: Ledger, other: Ledger, now: Moment, later: Moment) {
   claim agree(one, other, later)
 }
 
-proof fn count_for_one(one: Ledger, other: Ledger, after: Ledger, event: Event, now: Moment) {
-  require agree(one, other, now), event.action is :count(_, _), event.at <= now
+proof fn bookkeeping_for_one(one: Ledger, other: Ledger, after: Ledger, event: Event, now: Moment) {
+  require agree(one, other, now), is_bookkeeping(event.action), event.at <= now
   require identical(tried(one, event), some(after))
 
   claim agree(after, other, now)
@@ -218,8 +220,8 @@ proof fn count_for_one(one: Ledger, other: Ledger, after: Ledger, event: Event, 
   }
 }
 
-proof fn counts_use_no_id(events: [Event], id: Text) {
-  claim deposits(without_counts_or_pickups(events), id) == deposits(events, id)
+proof fn bookkeeping_uses_no_slip(events: [Event], id: Text) {
+  claim deposits(without_bookkeeping_or_pickups(events), id) == deposits(events, id)
 }
 
 proof fn newcomers_agree(one: Ledger, other: Ledger, name: Text, now: Moment) {
@@ -242,8 +244,8 @@ proof fn same_answer(one: Ledger, other: Ledger, event: Event) {
 
   newcomers_agree(one, other, event.rider, event.at)
   if event.action is :deposit(id, _) {
-    counts_use_no_id(one.history, id)
-    counts_use_no_id(other.history, id)
+    bookkeeping_uses_no_slip(one.history, id)
+    bookkeeping_uses_no_slip(other.history, id)
     new_slips_await_nothing(one, event.rider, id, event.at)
     new_slips_await_nothing(other, event.rider, id, event.at)
   } else if event.action is :delivery(id) | :refusal(id) {
@@ -286,7 +288,7 @@ proof fn price_after(ledger: Ledger, after: Ledger, event: Event, name: Text, pa
   parcel_is_in_one_place(ledger, parcel, event.rider, name)
 }
 
-// The same event, other than a count, takes two ledgers that agree to these two.
+// The same event, other than bookkeeping, takes two ledgers that agree to these two.
 spec fn both_try(
   one: Ledger,
   other: Ledger,
@@ -295,7 +297,7 @@ spec fn both_try(
   event: Event,
 ) -> Bool {
   agree(one, other, event.at)
-    and event.action is not :count(_, _)
+    and not is_bookkeeping(event.action)
     and (if event.action is :pickup(parcel, _) {
       one.is_free(parcel) == other.is_free(parcel)
     } else {
@@ -441,7 +443,7 @@ proof fn free_until_a_pickup(policy: Policy, events: [Event], ledger: Ledger, pa
   parcel_is_in_one_place(before, parcel, event.rider, event.rider)
 }
 
-// The induction. It takes a count off the end of either list, or else the same event off both.
+// The induction. It takes bookkeeping off the end of either list, or else the same event off both.
 proof fn histories_agree(
   policy: Policy,
   first: [Event],
@@ -450,7 +452,7 @@ proof fn histories_agree(
   other: Ledger,
   now: Moment,
 ) {
-  require without_counts(first) == without_counts(second)
+  require without_bookkeeping(first) == without_bookkeeping(second)
   require is_chronological(first, now), is_chronological(second, now)
   require identical(replayed(policy, first), some(one)),
     identical(replayed(policy, second), some(other))
@@ -464,18 +466,18 @@ proof fn histories_agree(
   claim agree(one, other, now)
   claim if answers_match { same_pickups(one, other) }
 
-  if first.last() is some(event) and event.action is :count(_, _) {
+  if first.last() is some(event) and is_bookkeeping(event.action) {
     earlier = first[..first.size - 1]
     before = replayed(policy, earlier) else return
     if has_no_shortfall(one) { shortfalls_stay(before, one, event) }
     histories_agree(policy, earlier, second, before, other, now)
-    count_for_one(before, other, one, event, now)
-  } else if second.last() is some(event) and event.action is :count(_, _) {
+    bookkeeping_for_one(before, other, one, event, now)
+  } else if second.last() is some(event) and is_bookkeeping(event.action) {
     earlier = second[..second.size - 1]
     before = replayed(policy, earlier) else return
     if has_no_shortfall(other) { shortfalls_stay(before, other, event) }
     histories_agree(policy, earlier, first, before, one, now)
-    count_for_one(before, one, other, event, now)
+    bookkeeping_for_one(before, one, other, event, now)
   } else if first.last() is some(event) {
     prove second.last() == event
     first_earlier = first[..first.size - 1]

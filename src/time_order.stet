@@ -1,7 +1,7 @@
-// Lemmas about the order of a replay. Together they show that adding or moving counts in a log
+// Lemmas about the order of a replay. Together they show that adding or moving bookkeeping in a log
 // doesn't reorder its other events.
 import ./events { Event }
-import ./history { has_single_pickups, without_counts }
+import ./history { has_single_pickups, without_bookkeeping }
 import ./replay { events_at, is_time_order }
 
 pub spec fn is_chronological(events: [Event], until: Moment) -> Bool {
@@ -11,25 +11,25 @@ pub spec fn is_chronological(events: [Event], until: Moment) -> Bool {
   }
 }
 
-pub proof fn counts_reorder_nothing(
+pub proof fn bookkeeping_reorders_nothing(
   first: [Event],
   second: [Event],
   first_order: [Int],
   second_order: [Int],
   until: Moment,
 ) {
-  require without_counts(first) == without_counts(second)
+  require without_bookkeeping(first) == without_bookkeeping(second)
   require is_time_order(first_order, first, until), is_time_order(second_order, second, until)
 
   spec one = events_at(first, first_order)
   spec other = events_at(second, second_order)
 
   claim is_chronological(one, until) and is_chronological(other, until)
-  claim without_counts(one) == without_counts(other)
+  claim without_bookkeeping(one) == without_bookkeeping(other)
 
-  // Both lists are in order of time, with or without their counts.
-  prove is_chronological(without_counts(one), until)
-      and is_chronological(without_counts(other), until) by {
+  // Both lists are in order of time, with or without their bookkeeping.
+  prove is_chronological(without_bookkeeping(one), until)
+      and is_chronological(without_bookkeeping(other), until) by {
     order_is_chronological(first, first_order, until)
     order_is_chronological(second, second_order, until)
     stays_chronological(one, until)
@@ -38,7 +38,7 @@ pub proof fn counts_reorder_nothing(
 
   // Each has the events of any one moment in its log's order, and the logs agree on that.
   prove every moment: Moment {
-    dated(without_counts(one), moment) == dated(without_counts(other), moment)
+    dated(without_bookkeeping(one), moment) == dated(without_bookkeeping(other), moment)
   } by {
     order_keeps_ties(first, first_order, until, moment)
     order_keeps_ties(second, second_order, until, moment)
@@ -48,7 +48,7 @@ pub proof fn counts_reorder_nothing(
     filters_commute(second, moment)
   }
 
-  ties_settle_the_order(without_counts(one), without_counts(other), until)
+  ties_settle_the_order(without_bookkeeping(one), without_bookkeeping(other), until)
 }
 
 pub proof fn pickups_stay_single(log: [Event], order: [Int], until: Moment) {
@@ -66,13 +66,13 @@ spec fn positions_dated(log: [Event], positions: [Int], moment: Moment) -> [Int]
 }
 
 proof fn filters_commute(events: [Event], moment: Moment) {
-  claim dated(without_counts(events), moment) == without_counts(dated(events, moment))
+  claim dated(without_bookkeeping(events), moment) == without_bookkeeping(dated(events, moment))
 }
 
 proof fn stays_chronological(events: [Event], until: Moment) {
   require is_chronological(events, until)
 
-  claim is_chronological(without_counts(events), until)
+  claim is_chronological(without_bookkeeping(events), until)
 }
 
 proof fn events_line_up(log: [Event], order: [Int]) {
