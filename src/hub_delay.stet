@@ -116,7 +116,7 @@ spec fn has_no_shortfall(ledger: Ledger) -> Bool {
 }
 
 // They owe the same cash by every moment, and would be given the same deadline for more.
-spec fn on_same_clock(policy: Policy, one: Rider, other: Rider, now: Moment) -> Bool {
+internal spec fn on_same_clock(policy: Policy, one: Rider, other: Rider, now: Moment) -> Bool {
   one.last_event <= now
     and other.last_event <= now
     and one.account.books.held == other.account.books.held
@@ -127,7 +127,7 @@ spec fn on_same_clock(policy: Policy, one: Rider, other: Rider, now: Moment) -> 
     and one.trust_at(policy, now).deadline_credit == other.trust_at(policy, now).deadline_credit
 }
 
-proof fn riders_act(
+internal proof fn riders_act(
   policy: Policy,
   one: Rider,
   other: Rider,

@@ -1,7 +1,9 @@
 // Ties one rider's trust to what they do with the company's cash.
 import ./account { Account }
 import ./events { Action, Denial, Rejection }
-import ./journal { Change, Journal, pause_changes }
+import ./journal {
+  Change, Journal, amended, amending_to_the_same_figure, changes_settle_trust, pause_changes,
+}
 import ./money { Amount, Naira }
 import ./policy { Policy }
 import ./pouch
@@ -156,4 +158,26 @@ pub fn Rider.apply(edit self, policy: Policy, action: Action, now: Moment, denie
 
   @last_event = now
   @journal.review(policy, @account.pouch.has_overdue(now))
+}
+
+pub proof fn same_changes_give_same_trust(policy: Policy, one: Rider, other: Rider, now: Moment) {
+  require one.follows(policy), other.follows(policy)
+  require one.is_late(now) == other.is_late(now), one.changes_at(now) == other.changes_at(now)
+
+  claim one.trust_at(policy, now) == other.trust_at(policy, now)
+
+  changes_settle_trust(policy, one.journal, other.journal, one.is_late(now))
+}
+
+// Amending a slip changes nothing if it isn't short, or if it's to the hub's latest figure.
+pub proof fn journal_is_up_to_date(rider: Rider, slip: Text, now: Moment) {
+  spec missing = rider.account.debts.missing_on(slip)
+
+  claim every figure: Amount {
+    if missing == 0 or figure == missing {
+      amended(rider.changes_at(now), slip, figure) == rider.changes_at(now)
+    }
+  }
+
+  amending_to_the_same_figure(rider.journal, slip, missing)
 }

@@ -163,6 +163,7 @@ spec fn moves_debts(before: Rider, after: Rider, action: Action, now: Moment) ->
       and shortfalls.get(slip) is some(new)
       and new.deposit == before.account.deposits.get(slip)
       and new.found == counted
+      and not was.has(slip)
       and new.waived == 0
       and new.counted_at == now
       and new.owed == missing
