@@ -231,7 +231,7 @@ proof fn newcomers_agree(one: Ledger, other: Ledger, name: Text, now: Moment) {
 }
 
 // This is why no count, or backlog of counts, can get a delivery or a deposit rejected.
-proof fn same_answer(one: Ledger, other: Ledger, event: Event) {
+internal proof fn same_answer(one: Ledger, other: Ledger, event: Event) {
   require agree(one, other, event.at), event.action is :delivery(_) | :refusal(_) | :deposit(_, _)
 
   claim one.allows(event) == other.allows(event)
@@ -444,7 +444,7 @@ proof fn free_until_a_pickup(policy: Policy, events: [Event], ledger: Ledger, pa
 }
 
 // The induction. It takes bookkeeping off the end of either list, or else the same event off both.
-proof fn histories_agree(
+internal proof fn histories_agree(
   policy: Policy,
   first: [Event],
   second: [Event],

@@ -4,7 +4,8 @@
 // last recount's total, and the slip is never recounted. The second rider's journal is always the
 // first's with that count amended, so they're the same once the first has been amended too.
 import ./events { Action, Event }
-import ./hub_delay { on_same_clock, riders_act }
+import ./history { has_single_pickups, without_bookkeeping }
+import ./hub_delay { histories_agree, on_same_clock, riders_act, same_answer }
 import ./journal { amended, amendments_commute, count_changes, pause_changes }
 import ./ledger { Ledger }
 import ./money { Amount, Naira }
@@ -100,6 +101,50 @@ pub proof fn a_recount_corrects_the_first_count(
     other.riders[miscount.rider],
     now,
   )
+}
+
+// The two logs always book the same cash if no parcel has more than one pickup.
+pub proof fn single_pickups_book_the_same(
+  policy: Policy,
+  miscount: Miscount,
+  later: [Event],
+  now: Moment,
+) {
+  spec logged = miscount.as_logged(later)
+  spec corrected = miscount.as_corrected(later)
+
+  require is_chronological(logged, now), is_chronological(corrected, now)
+  require has_single_pickups(logged), has_single_pickups(corrected)
+  require replayed(policy, logged) is not none, replayed(policy, corrected) is not none
+  decreases later.size
+
+  claim miscount.books_the_same(policy, later)
+
+  event = later.last() else return
+  rest = later[..later.size - 1]
+  prove logged == miscount.as_logged(rest) + [event]
+  prove corrected
+    == miscount.as_corrected(rest) + if miscount.is_recount(event) { [] } else { [event] }
+  single_pickups_book_the_same(policy, miscount, rest, now)
+  if event.action is not (:delivery(_) | :deposit(_, _)) { return }
+
+  one = replayed(policy, miscount.as_logged(rest)) else return
+  other = replayed(policy, miscount.as_corrected(rest)) else return
+  only_bookkeeping_differs(miscount, rest)
+  histories_agree(
+    policy,
+    miscount.as_logged(rest),
+    miscount.as_corrected(rest),
+    one,
+    other,
+    event.at,
+  )
+  same_answer(one, other, event)
+}
+
+proof fn only_bookkeeping_differs(miscount: Miscount, later: [Event]) {
+  claim without_bookkeeping(miscount.as_logged(later))
+    == without_bookkeeping(miscount.as_corrected(later))
 }
 
 // They hold the same cash, and have the same slips to be counted and recounted, but for this one.

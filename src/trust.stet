@@ -13,6 +13,8 @@ pub type Trust {
   pub readonly is_paused: Bool,
 }
   claim @credit <= @best_credit
+  // No count or recount leaves a rider better off than having no shortfalls would.
+  claim @credit <= @deadline_credit
 
 pub fn Trust.new() -> Trust {
   Trust { credit: 0, deadline_credit: 0, best_credit: 0, is_paused: false }
