@@ -52,7 +52,6 @@ proof fn amends_one_place(changes: [Change], position: Int, slip: Text, missing:
   claim amended(changes, slip, missing) == earlier + count_changes(slip, missing) + later
   claim changes[position] == :shortfall(slip, shortfalls_on(changes, slip)[0])
 
-  prove changes == earlier + [changes[position]] + later
   amends_nothing_else(earlier, slip, missing)
   amends_nothing_else(later, slip, missing)
 }
@@ -91,17 +90,7 @@ pub proof fn amending_to_the_same_figure(journal: Journal, slip: Text, missing: 
   claim amended(journal.changes(), slip, missing) == journal.changes()
   claim every other: Amount {
     missing > 0 or amended(journal.changes(), slip, other) == journal.changes()
-  } by {
-    if missing == 0 { amends_nothing_else(journal.changes(), slip, other) }
   }
-
-  if missing > 0 { only_figure(journal.changes(), slip, missing) }
-}
-
-proof fn only_figure(changes: [Change], slip: Text, missing: Amount) {
-  require missing > 0, every each in shortfalls_on(changes, slip) { each == missing }
-
-  claim amended(changes, slip, missing) == changes
 }
 
 proof fn paths_end_together(

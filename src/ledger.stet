@@ -87,6 +87,7 @@ internal proof fn new_slips_await_nothing(ledger: Ledger, name: Text, slip: Text
     not ledger.rider(name, now).account.deposits.has(slip)
   }
 
+  // A rider who awaits its count adds one to the count in Ledger's claim.
   riders = ledger.riders.values()
   index = ledger.riders.keys().find(name) else return
   prove identical(riders[index], ledger.riders[name])

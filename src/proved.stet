@@ -24,6 +24,9 @@ pub fn advice_restores_a_level(
 
   before = status_of(ledger, name, now)
   lost = before.lost_levels[nth]
+
+  // So it's no matter that the part of a deposit that's surplus pays nothing.
+  prove before.overdue <= before.books.held
   ledger.apply(Event { at: now, rider: name, action: :deposit(slip, amount) })
   after = status_of(ledger, name, now)
   is_restored = ledger.policy.rank(after.credit) >= lost.rank

@@ -122,9 +122,6 @@ pub proof fn single_pickups_book_the_same(
 
   event = later.last() else return
   rest = later[..later.size - 1]
-  prove logged == miscount.as_logged(rest) + [event]
-  prove corrected
-    == miscount.as_corrected(rest) + if miscount.is_recount(event) { [] } else { [event] }
   single_pickups_book_the_same(policy, miscount, rest, now)
   if event.action is not (:delivery(_) | :deposit(_, _)) { return }
 
@@ -193,10 +190,6 @@ proof fn riders_wait(
   require correspond(policy, one, other, slip, total, now), now <= later
 
   claim correspond(policy, one, other, slip, total, later)
-
-  pause = pause_changes(one.is_late(now), one.is_late(later))
-  prove one.changes_at(later) == one.changes_at(now) + pause
-  prove other.changes_at(later) == other.changes_at(now) + pause
 }
 
 // Nothing that a rider's credit depends on has changed.
@@ -426,6 +419,8 @@ proof fn logs_correspond(
 
   if later.last() is some(event) {
     rest = later[..later.size - 1]
+
+    // Both logs end with this event, unless it's a recount that the second leaves out.
     prove miscount.as_logged(later) == miscount.as_logged(rest) + [event]
     prove miscount.as_corrected(later)
       == miscount.as_corrected(rest) + if miscount.is_recount(event) { [] } else { [event] }
