@@ -29,7 +29,8 @@ None.
 - Names and ids are compared exactly, so "Ada" and "ada" are two riders. But the command drops the
   spaces and tabs around each cell, and around a name in its arguments, and refuses a blank name.
 - A collection's deadline is fixed at delivery, and no change of level moves it. It runs through
-  nights and weekends. Cash handed in at the very deadline is on time, and there's no grace after it.
+  nights and weekends. Cash handed in at the very deadline is on time, and there's no grace after
+  it.
 - A deposit pays the cash that's due soonest, so overdue cash goes first.
 - Cash that awaits a hub's count doesn't use up the ceiling, so a false deposit frees room until
   it's counted.
@@ -49,9 +50,9 @@ None.
   no held cash, and changes no credit. What's left over is surplus, and pays no later debt.
 - A waiver forgives all that's still owed on a slip, and is a mistake if that's nothing. The cash
   stays written off, and credit doesn't change.
-- A recount is of the rider's own slip, whose latest figure is below what the deposit paid. Its total
-  has to be above that figure, and at most the slip's whole amount. It finds no more than the deposit
-  paid. Found cash that was already repaid is surplus, and pays no other debt.
+- A recount is of the rider's own slip, whose latest figure is below what the deposit paid. Its
+  total has to be above that figure, and at most the slip's whole amount. It finds no more than the
+  deposit paid. Found cash that was already repaid is surplus, and pays no other debt.
 - A pickup that was refused before a recount stays refused.
 - A rider who's paused, or left above a lowered ceiling, can still deliver and deposit, but takes no
   parcel, not even a prepaid one.

@@ -5,13 +5,17 @@ much each rider may carry.
 
 - Each naira that a rider hands in on time is a naira of *credit*. Credit climbs the company's trust
   levels, which set a cash ceiling and a hand-in deadline.
-- Cash in hand and undelivered parcels both count toward the ceiling.
+- Cash in hand, debts and undelivered parcels all count toward the ceiling.
 - A rider who keeps cash past its deadline loses a level, and is paused until it's handed in.
-- A shortfall in a hub's count is written off, and costs a level too.
+- A shortfall in a hub's count is written off, and the rider owes it as a *debt* on that slip. It
+  costs a level too, unless it's within their level's *tolerance*.
+- A debt has no deadline. The rider can repay it, the company can waive it, or a recount can find
+  the cash. Only a recount gives credit back, as if the first count had found that much.
 - A parcel can go out though its pickup was refused. If that was its latest pickup, that rider's
   delivery is booked at that price, even past the ceiling. A customer's refusal is accepted too.
 - A deposit of more than the rider holds pays all of it, and the rest is *surplus*. That's listed,
-  but it's in none of the books' totals, earns no credit and pays no later cash.
+  but it's in none of the books' totals, earns no credit and pays no later cash. So is a
+  repayment beyond what's owed, and cash that a recount finds after it was repaid.
 
 NOTES.md has the finer rules.
 
@@ -38,11 +42,13 @@ The last one prints:
 line that's left out. `can-take` answers as of the present, or of that event if it's later. For any
 other time, add `--at 2027-01-05T03:00:00+01:00`.
 
-The report ends with a `Refused` line for each refused pickup, and then a `Surplus` line for each
-surplus. A `Refused` line ends with `, but it went out` if the parcel reached the door anyway.
+The report ends with a `Refused` line for each refused pickup, a `Surplus` line for each surplus,
+and then a `Debt` line for each unpaid debt, by rider and then oldest first. A `Refused` line ends
+with `, but it went out` if the parcel reached the door anyway. `rider` lists that rider's debts.
 
 The levels file has the columns `level,ceiling,deadline,credit_needed`, lowest level first. The
 first needs no credit, and each later one needs more and has a ceiling that's at least as high.
+There may be a `tolerance` column too, whose amounts can't fall either. A blank or absent one is 0.
 
 The events file has the columns `at,rider,event,id,amount`. Times give their offset, and amounts are
 in naira. Rows are replayed in order of time, and ties in the file's order.
@@ -54,6 +60,9 @@ in naira. Rows are replayed in order of time, and ties in the file's order.
 | `refusal`, by the customer | the parcel | empty |
 | `deposit` | a deposit slip | what the rider handed in |
 | `count` | the slip | what the hub found. Less than the deposit paid is a shortfall |
+| `repayment` | a receipt | what the rider paid toward their debts, already counted |
+| `waiver` | the slip | empty, since all that's owed on it is forgiven |
+| `recount` | the slip | the total that the hub now finds, which is more than before |
 
 The exit code is 0 for an answer or a yes, and 1 for a no or an unknown rider. It's 2 if the input
 can't be read. It's 3 if some events contradict the log, such as a second delivery of one parcel:
@@ -69,14 +78,16 @@ Make a `Ledger` (src/ledger.stet) from a `Policy`, and call:
 - `apply(event)` to record an event. It fails with a `Rejection` if the event isn't allowed.
   Apply refused pickups too, so that their parcels can be booked if they go out.
 - `denial(rider, price, now)` for why a rider can't take a parcel, or none if they can.
-- `status(rider, now)` for their level, each collection's age and what would restore a lost level.
+- `status(rider, now)` for their level, each collection's age, their debts and what would restore a
+  lost level.
 - `rider_names()` for who the riders are, and `books()` for where all the company's cash is.
 
-Its field `surpluses` lists each surplus, with its rider, slip and time.
+Its field `surpluses` lists each surplus, with its rider, slip and time. For a repayment's, `slip`
+is the receipt's id.
 
 `Replay.of(policy, events, until)` builds a ledger from a log that's in any order. Its `rejected`
-lists the events that weren't accepted, and `went_out` has the log's positions of the refused pickups
-whose parcels went out.
+lists the events that weren't accepted, and `went_out` has the log's positions of the refused
+pickups whose parcels went out.
 
 ## Limits
 
@@ -84,7 +95,8 @@ whose parcels went out.
 - A live ledger needs each rider's events in order of time, full counts aside: events that are dated
   before a full count may still come after it. So replay the log if a hub may report late.
 - A short count can still cost a rider a parcel, and so the credit and longer deadline that it would
-  have earned. Where a parcel has several pickups, it can decide which is accepted.
+  have earned. Where a parcel has several pickups, it can decide which is accepted. That goes for a
+  debt within the tolerance too, and a recount undoes neither.
 
 ## What's proved
 
@@ -92,26 +104,33 @@ These hold for every input to the library, in calls that return. They're proved 
 that a user makes, on `Ledger` and `Replay`. src/rules.stet says exactly what each event does.
 
 - **The books.** Cash collected equals cash confirmed, awaiting confirmation, written off and held,
-  for each rider and for the company. Each event moves just its own amount, between the right totals.
+  for each rider and for the company. Each event moves just its own amount, between the right
+  totals. A rider's written-off cash is exactly what they owe, plus what was waived and never found.
+- **Debts.** A short count adds a debt of just the missing cash. A repayment pays the oldest debts
+  first, a waiver forgives what's left on one slip, and a recount lowers that slip's debt by what it
+  newly finds. No other event changes a debt, and nobody owes more on a slip than is still missing.
 - **Surplus.** A deposit books only what the rider held, and its count confirms no more than that.
-  The rest is listed once in `surpluses`, and no count changes it. After a deposit of at least what
-  they hold, a rider holds nothing and isn't paused.
-- **The ceiling.** No pickup is accepted from a rider who's late, or whose cash and parcels would
-  pass their ceiling. `denial` says no in just those cases, with the right reason and figures.
+  The rest is listed once in `surpluses`, and no later event changes it. So is the part of a
+  repayment that wasn't owed, and the part of a recount's find that was no longer written off. After
+  a deposit of at least what they hold, a rider holds nothing and isn't paused.
+- **The ceiling.** No pickup is accepted from a rider who's late, or whose cash, debts and parcels
+  would pass their ceiling. `denial` says no in just those cases, with the right reason and figures.
 - **What's accepted.** Any other pickup is, unless the parcel is already out or delivered. So is a
   rider's deposit of any amount, on a new slip, however many slips await a count. So is a delivery
   or a refusal of a parcel that's carried, or whose latest pickup was refused to that rider no later
-  than it, and a count of no more than an awaiting slip's amount. The only exceptions are an event
-  that's dated before its rider's last (not counting full counts), and a delivery that would
-  overflow the company's total.
+  than it, and a count of no more than an awaiting slip's amount. So is a rider's repayment on a new
+  receipt, a waiver of a slip that they owe on, and a recount of their short slip that finds more
+  than before and at most its amount. The only exceptions are an event that's dated before its
+  rider's last (not counting full counts), and a delivery that would overflow the company's total.
 - **Joining.** The riders are just those with an accepted pickup, delivery or refusal. From anyone
-  else, no deposit or count is accepted.
+  else, no other event is accepted.
 - **Deadlines.** A collection is due one deadline after its delivery, and nothing later moves that.
   The deadline is that of the level that the rider would have with no shortfalls. A deposit pays
   the cash that's due soonest.
 - **Pauses.** A rider is paused exactly while they hold cash that's past its deadline.
-- **A hub's delay.** Take two logs that differ only in their counts, which may come at any time or
-  never, and find any amount. Replay both up to the same moment.
+- **A hub's delay.** Take two logs that differ only in their counts, recounts, repayments and
+  waivers, which may come at any time or never, and be of any amount. Replay both up to the same
+  moment.
   - If no parcel has more than one pickup, they accept the same deliveries, refusals and deposits.
     Each rider holds the same cash, due at the same times, and has the same pause and deadline.
   - In any log, if no count is short, they accept the same pickups, deliveries, refusals and
@@ -120,14 +139,21 @@ that a user makes, on `Ledger` and `Replay`. src/rules.stet says exactly what ea
 - **A full count.** In a `Ledger`, whatever order events reach it in, a count that finds all the
   cash changes nobody's pause, overdue cash, deadline or credit. Nor does it change whether a
   pickup, delivery, refusal or deposit would be accepted next.
+- **A recount.** Take a log in order of time, in which a slip is counted short and then recounted.
+  Take another in which that count found the last accepted recount's total, and which has no later
+  recounts of it. They give the rider the same credit and lost levels, provided that they accept the
+  same deliveries and deposits, at the same prices. They do if no parcel has more than one pickup.
 - **Credit.** A deposit earns exactly the held cash that it pays on time, and nothing else earns
-  any. Only falling behind or a shortfall takes credit away, by the amounts in NOTES.md.
+  any. Only falling behind or a shortfall that's past the tolerance takes credit away, by the
+  amounts in NOTES.md. A recount never lowers credit, or raises it above what it would be with no
+  shortfalls.
 - **Restoring a level.** `status` lists every level that a rider has reached and lost. A deposit at
   that moment restores one exactly if, surplus aside, it covers the overdue cash and the amount
   that's named. A smaller one leaves just the difference to hand in. The rest of a status is true of
   the rider too.
 - **Nothing twice.** Among all riders, a parcel is with at most one and is delivered at most once,
-  and a slip is deposited at most once and counted at most once.
+  a slip is deposited at most once and has at most one first count, and a receipt is used at most
+  once.
 - **Rejections.** A rejected event changes nothing, except that a refused pickup is remembered. An
   event changes no other rider's record.
 - **Replays.** `Replay.of` gives the ledger that comes of applying each event up to `until` once, in
@@ -135,7 +161,8 @@ that a user makes, on `Ledger` and `Replay`. src/rules.stet says exactly what ea
 
 ## Where the proofs stop
 
-- The proof about a hub's delay is for events that are applied in order of time, as `Replay` does.
+- The proofs about a hub's delay and a recount are for events that are applied in order of time, as
+  `Replay` does.
 - Nothing is proved of the command: its reading of CSV, its choice of the time to answer for, its
   output and its exit codes.
 - It isn't proved that a call returns. Overflow is checked at run time, and an amount or a company
@@ -150,9 +177,12 @@ that a user makes, on `Ledger` and `Replay`. src/rules.stet says exactly what ea
   time of `can-take`'s answer is also tried on random logs and clocks.
 - That another project can add the library and call it, by test/package.sh.
 - Size. test/run.sh replays a million events, which takes about half a second and 170 MB, and then
-  the same log with no counts, and with every parcel refused and every deposit rounded up. The time
-  also grows with the square of the collections that one rider holds at once: 25,000 take up to half
-  a second, and 100,000 up to 7 seconds.
+  the same log with no counts, with every parcel refused and every deposit rounded up, and with
+  every count short and then settled. The time also grows with the square of the collections that
+  one rider holds at once: 25,000 take up to half a second, and 100,000 up to 7 seconds. A recount
+  takes time for each of its rider's deposits since the count. So 100,000 prompt ones take a third
+  of a second, but if one rider's slips are all recounted at the end, 10,000 take a second and
+  30,000 nine.
 
-A coin-by-coin model also checks deadlines, credit and the books, in case a claim shares a mistake
-with the code.
+A coin-by-coin model also checks deadlines, credit, debts and the books, in case a claim shares a
+mistake with the code.
