@@ -23,15 +23,29 @@ None.
 8. After an accepted deposit of at least what they hold, a rider holds nothing and isn't paused.
 9. After a recount, a rider has just the credit and lost levels that they'd have if the hub had
    found that total the first time and the same events had been accepted.
+10. A rider who hands in all but their tolerance, leaving nothing overdue, is never paused over that
+    change in the next 168 hours.
+11. Only a deposit moves a deadline, never to an earlier time, and never for cash that's overdue.
+12. Where every level's tolerance is 0, no deadline ever moves.
 
 ## Other rules
 - A rider joins at the first level, with their first accepted pickup, delivery or refusal.
 - Names and ids are compared exactly, so "Ada" and "ada" are two riders. But the command drops the
   spaces and tabs around each cell, and around a name in its arguments, and refuses a blank name.
-- A collection's deadline is fixed at delivery, and no change of level moves it. It runs through
+- A collection's deadline is set at delivery, and no change of level moves it. It runs through
   nights and weekends. Cash handed in at the very deadline is on time, and there's no grace after
   it.
-- A deposit pays the cash that's due soonest, so overdue cash goes first.
+- A deposit pays the cash that's due soonest, so overdue cash goes first. Cash that's due at the same
+  moment is paid and listed in the order collected, and deliveries at one moment in the order
+  accepted.
+- What a deposit leaves is small change if it's no more than the tolerance in all, and none of it is
+  overdue. Undelivered parcels and debts aren't part of it. It falls due 168 hours after the
+  deposit, except for any that's already due later.
+- Any accepted deposit gives small change its week, even one of ₦0, and however often it has had one.
+- The tolerance for small change is taken before the deposit earns its credit, and after any pause
+  that has begun.
+- Small change is held cash, and not a debt. It counts toward the ceiling, keeps its parcel and its
+  age, earns credit if it's handed in by its new deadline, and pauses the rider after that.
 - Cash that awaits a hub's count doesn't use up the ceiling, so a false deposit frees room until
   it's counted.
 - A count confirms at most what its deposit paid, and is short only below that. A count above the
@@ -40,10 +54,10 @@ None.
 - Each pause costs one level, however long it lasts and however many collections fall overdue in it.
   So a rider who hands in just the overdue cash, and then misses the next deadline, loses two.
 - A count that's short by more than the tolerance costs a level, or as much credit as all the
-  missing cash if that's more. The tolerance is for each count, and is that of the rider's level at
+  missing cash if that's more. This tolerance is for each count, and is that of the rider's level at
   the count, after any pause that has begun. A full count changes only the books.
-- A shortfall lowers the ceiling from the date of the count, but deadlines follow the level that the
-  rider would have with no shortfalls.
+- A shortfall lowers the ceiling from the date of the count, but deadlines, and the tolerance for
+  small change, follow the level that the rider would have with no shortfalls.
 - A count within the tolerance is still short, and so is one that's since been settled or recounted.
 - A debt has no deadline and pauses nobody, however large it is. Deposits and surplus never pay it.
 - A repayment pays debts in the order of their first counts, and ties in the order accepted. It pays
