@@ -26,7 +26,7 @@ pub fn Account.new() -> Account { Account {} }
 
 // What the company would lose if the rider vanished.
 pub spec fn Account.at_risk(self) -> Naira {
-  @pouch.collections.sum(cash => cash.amount) + @debts.total + @parcels.values().sum()
+  @pouch.collections().sum(cash => cash.amount) + @debts.total + @parcels.values().sum()
 }
 
 pub fn Account.load(edit self, parcel: Str, price: Amount) {

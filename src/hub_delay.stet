@@ -121,8 +121,8 @@ internal spec fn on_same_clock(policy: Policy, one: Rider, other: Rider, now: Mo
     and other.last_event <= now
     and one.account.books.held == other.account.books.held
     and (every moment: Moment {
-      due_before(one.account.pouch.collections, moment)
-        == due_before(other.account.pouch.collections, moment)
+      due_before(one.account.pouch.collections(), moment)
+        == due_before(other.account.pouch.collections(), moment)
     })
     and one.trust_at(policy, now).deadline_credit == other.trust_at(policy, now).deadline_credit
 }

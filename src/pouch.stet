@@ -9,13 +9,20 @@ pub fn Collection.age(self, now: Moment) -> Duration { now - @collected_at }
 // Cash is still on time at the very moment that it's due.
 pub fn Collection.is_overdue(self, now: Moment) -> Bool { @due < now }
 
-// The collections are in the order that they fall due, and ties are in the order collected.
-pub type Pouch { pub readonly collections: List<Collection>, pub readonly total: Amount }
-  claim @total == @collections.sum(cash => cash.amount)
-  claim every cash in @collections { cash.amount > 0 }
-  claim every later in 0..@collections.size {
-    every earlier in 0..later { @collections[earlier].due <= @collections[later].due }
+// `turn` numbers the entries in the order collected, which `collected_at` can't tell if two tie.
+data Entry { cash: Collection, turn: Int }
+
+// The entries are in the order that they fall due, and ties are in the order collected.
+pub type Pouch { entries: List<Entry>, next_turn: Int, pub readonly total: Amount }
+  claim @total == @collections().sum(cash => cash.amount)
+  claim every entry in @entries { entry.cash.amount > 0 and entry.turn < @next_turn }
+  claim every later in 0..@entries.size {
+    every earlier in 0..later { @entries[earlier].may_precede(@entries[later]) }
   }
+
+spec fn Entry.may_precede(self, other: Entry) -> Bool {
+  @cash.due < other.cash.due or (@cash.due == other.cash.due and @turn <= other.turn)
+}
 
 pub spec fn due_before(collections: [Collection], moment: Moment) -> Naira {
   collections.sum(cash => if cash.due < moment { cash.amount } else { 0 })
@@ -29,69 +36,79 @@ pub spec fn is_rest_of(rest: [Collection], all: [Collection]) -> Bool {
   }
 }
 
-pub fn Pouch.new() -> Pouch { Pouch { collections: [], total: 0 } }
+pub fn Pouch.new() -> Pouch { Pouch { entries: [], next_turn: 0, total: 0 } }
+
+pub fn Pouch.collections(self) -> List<Collection> { @entries.map(entry => entry.cash) }
 
 pub fn Pouch.has_overdue(self, now: Moment) -> Bool {
-  claim result == @collections.any(cash => cash.due < now)
-  claim result == (due_before(@collections, now) > 0)
+  claim result == @collections().any(cash => cash.due < now)
+  claim result == (due_before(@collections(), now) > 0)
 
-  @collections.first() is some(first) and first.is_overdue(now)
+  @entries.first() is some(first) and first.cash.is_overdue(now)
 }
 
 pub fn Pouch.overdue(self, now: Moment) -> Amount {
-  claim result == due_before(@collections, now)
+  claim result == due_before(@collections(), now)
 
-  @collections.sum(cash => if cash.is_overdue(now) { cash.amount } else { 0 })
+  @entries.sum(entry => if entry.cash.is_overdue(now) { entry.cash.amount } else { 0 })
 }
 
 pub fn Pouch.add(edit self, take cash: Collection) {
   claim @total == old @total + (old cash).amount
   claim if (old cash).amount == 0 {
-    @collections == old @collections
+    @collections() == (old self).collections()
   } else {
-    is_permutation(@collections, old @collections + [old cash])
+    is_permutation(@collections(), (old self).collections() + [old cash])
   }
 
   claim every moment: Moment {
-    due_before(@collections, moment)
-      == due_before(old @collections, moment) + due_before([old cash], moment)
+    due_before(@collections(), moment)
+      == due_before((old self).collections(), moment) + due_before([old cash], moment)
   }
 
   // A prepaid parcel leaves nothing to hand in, so it must never fall overdue.
   if cash.amount == 0 { return }
 
   // After a change of level, newer cash can be due before older cash.
-  position = @collections.partition_point(held => held.due <= cash.due)
+  position = @entries.partition_point(held => held.cash.due <= cash.due)
   @total += cash.amount
-  @collections.insert(position, cash)
+  @entries.insert(position, Entry { cash, turn: @next_turn })
+  @next_turn += 1
 }
 
 // Takes out the cash that's due soonest, and returns how much of it was on time.
 pub fn Pouch.hand_in(edit self, amount: Amount, now: Moment) -> Amount {
   require amount <= @total
   claim @total == old @total - amount
-  spec overdue = due_before(old @collections, now)
+  spec overdue = due_before((old self).collections(), now)
   claim result == max(amount - overdue, 0)
-  claim is_rest_of(@collections, old @collections)
+  claim is_rest_of(@collections(), (old self).collections())
   claim every moment: Moment {
-    due_before(@collections, moment) == max(due_before(old @collections, moment) - amount, 0)
+    due_before(@collections(), moment)
+      == max(due_before((old self).collections(), moment) - amount, 0)
   }
 
   var left = amount, on_time: Amount = 0
   while left > 0 {
     invariant on_time == max(amount - left - overdue, 0)
     invariant every moment: Moment {
-      due_before(@collections, moment)
-        == max(due_before(old @collections, moment) - (amount - left), 0)
+      due_before(@collections(), moment)
+        == max(due_before((old self).collections(), moment) - (amount - left), 0)
     }
 
-    part = min(left, @collections[0].amount)
-    if not @collections[0].is_overdue(now) { on_time += part }
-    @collections[0].amount -= part
-    if @collections[0].amount == 0 { _ = @collections.remove(0) }
+    part = min(left, @entries[0].cash.amount)
+    if not @entries[0].cash.is_overdue(now) { on_time += part }
+    @entries[0].cash.amount -= part
+    if @entries[0].cash.amount == 0 { _ = @entries.remove(0) }
     @total -= part
     left -= part
   }
 
   on_time
+}
+
+// Makes all the cash fall due at `due`, except for any that's already due later.
+pub fn Pouch.postpone(edit self, due: Moment) {
+  for edit entry in @entries { entry.cash.due = max(entry.cash.due, due) }
+  @entries.sort_by(entry => (entry.cash.due, entry.turn))
 }

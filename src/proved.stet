@@ -80,7 +80,7 @@ pub proof fn paying_in_full_clears_a_rider(before: Ledger, after: Ledger, event:
   }
 
   spec pouch = after.rider(event.rider, event.at).account.pouch
-  prove if pouch.collections.first() is some(cash) { pouch.total >= cash.amount > 0 }
+  prove if pouch.collections().first() is some(cash) { pouch.total >= cash.amount > 0 }
 }
 
 // An event raises credit only by handing in cash that's on time, or by a recount, and lowers it

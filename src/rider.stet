@@ -59,7 +59,7 @@ pub spec fn Rider.changes_at(self, now: Moment) -> [Change] {
 pub spec fn Rider.follows(self, policy: Policy) -> Bool { @journal.follows(policy) }
 
 pub spec fn Rider.is_late(self, now: Moment) -> Bool {
-  @account.pouch.collections.any(cash => cash.due < now)
+  @account.pouch.collections().any(cash => cash.due < now)
 }
 
 pub spec fn Rider.may_take(self, policy: Policy, price: Amount, now: Moment) -> Bool {
@@ -72,7 +72,7 @@ pub spec fn Rider.may_take(self, policy: Policy, price: Amount, now: Moment) -> 
 pub spec fn Rider.explains(self, denial: Denial, policy: Policy, now: Moment) -> Bool {
   match denial {
     :paused(overdue) =>
-      @is_late(now) and overdue == pouch.due_before(@account.pouch.collections, now)
+      @is_late(now) and overdue == pouch.due_before(@account.pouch.collections(), now)
     :over_ceiling(carrying, ceiling) => not @is_late(now)
       and carrying == @account.at_risk()
       and ceiling == @trust_at(policy, now).ceiling(policy)
@@ -119,7 +119,7 @@ pub fn Rider.apply(edit self, policy: Policy, action: Action, now: Moment, denie
       :deposit(_, amount) => after
         == before + max(
           min(amount, old @account.books.held)
-            - pouch.due_before(old @account.pouch.collections, now),
+            - pouch.due_before((old @account).pouch.collections(), now),
           0,
         )
       :count(slip, counted) if counted + tolerance < (old @account.deposits)[slip].paid =>

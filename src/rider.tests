@@ -79,7 +79,7 @@ test "a promotion doesn't move the deadline of cash that's already held" {
   rider.collect(0, "b", 50)
   rider.on(1, :deposit("t", 10))
   rider.collect(1, "c", 5)
-  expect rider.account.pouch.collections.map(cash => cash.due) == [hour(4), hour(9)]
+  expect rider.account.pouch.collections().map(cash => cash.due) == [hour(4), hour(9)]
 }
 
 test "nor does a demotion, or a deposit that pays part of the cash" {
@@ -89,8 +89,8 @@ test "nor does a demotion, or a deposit that pays part of the cash" {
   rider.on(10, :pickup("c", 50))
   rider.on(25, :delivery("c"))
   rider.on(26, :deposit("s", 70))
-  expect rider.account.pouch.collections.map(cash => cash.due) == [hour(33), hour(34)]
-  expect rider.account.pouch.collections.map(cash => "{cash.parcel} {cash.amount}")
+  expect rider.account.pouch.collections().map(cash => cash.due) == [hour(33), hour(34)]
+  expect rider.account.pouch.collections().map(cash => "{cash.parcel} {cash.amount}")
     == ["c 30.00", "b 50.00"]
 }
 
@@ -117,7 +117,7 @@ test "a rider who's left above a lowered ceiling can deliver, but takes nothing 
   rider.on(2, :count("first slip", 99))
   expect rider.on(2, :pickup("b", 0)) fails :denied(:over_ceiling(401, 200))
   rider.on(3, :delivery("a"))
-  expect rider.account.pouch.collections[0].due == hour(27)
+  expect rider.account.pouch.collections()[0].due == hour(27)
 }
 
 test "an event can't be dated before the last one" {

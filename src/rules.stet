@@ -84,7 +84,7 @@ spec fn paid_by(rider: Rider, action: Action) -> Amount {
 
 // Returns the part of that which isn't overdue.
 spec fn on_time_in(rider: Rider, action: Action, now: Moment) -> Amount {
-  max(paid_by(rider, action) - due_before(rider.account.pouch.collections, now), 0)
+  max(paid_by(rider, action) - due_before(rider.account.pouch.collections(), now), 0)
 }
 
 // Returns the cash that the action finds missing.
@@ -198,8 +198,8 @@ spec fn keeps_deadlines(
   now: Moment,
   denied_price: Amount?,
 ) -> Bool {
-  was_held = before.account.pouch.collections
-  held = after.account.pouch.collections
+  was_held = before.account.pouch.collections()
+  held = after.account.pouch.collections()
   match action {
     :delivery(parcel) => {
       amount = collected_by(before, action, denied_price)

@@ -31,7 +31,7 @@ internal spec fn Status.describes(self, rider: Rider, policy: Policy, now: Momen
     and @level == policy.levels[rank].name
     and @ceiling == policy.levels[rank].ceiling
     and @deadline == policy.levels[policy.rank(trust.deadline_credit)].deadline
-    and @collections == rider.account.pouch.collections
+    and @collections == rider.account.pouch.collections()
     and @is_paused == @collections.any(cash => cash.due < now)
     and @overdue == due_before(@collections, now)
     and @to_come == rider.account.parcels.values().sum()
@@ -62,7 +62,7 @@ internal fn Status.of(rider: Rider, policy: Policy, now: Moment) -> Status {
     overdue: rider.account.pouch.overdue(now),
     to_come: rider.account.to_come,
     books: rider.account.books,
-    collections: rider.account.pouch.collections,
+    collections: rider.account.pouch.collections(),
     owed: rider.account.debts.total,
     debts: rider.account.debts.unpaid(),
     lost_levels: trust.lost_levels(policy),
