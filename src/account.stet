@@ -5,6 +5,9 @@ import ./events { Rejection }
 import ./money { Amount, Naira }
 import ./pouch { Collection, Pouch }
 
+// How long after a deposit the small change that it leaves may be kept.
+const small_change_wait = 168h
+
 // The amount on a slip, and the part of it that paid cash that was held. Only that part is booked.
 pub data Deposit { amount: Amount, paid: Amount }
 
@@ -53,14 +56,26 @@ pub fn Account.deliver(edit self, parcel: Str, denied_price: Amount?, now: Momen
   @books.held += amount
 }
 
-// Returns how much was on time. The cash stops ageing here, and not when the hub counts it.
-pub fn Account.deposit(edit self, slip: Str, amount: Amount, now: Moment) -> Amount {
+// Returns how much was on time. The cash stops ageing here, and not when the hub counts it. What's
+// left is small change if it's within the tolerance and none of it is overdue.
+pub fn Account.deposit(
+  edit self,
+  slip: Str,
+  amount: Amount,
+  tolerance: Amount,
+  now: Moment,
+) -> Amount {
   if @deposits.has(slip) { fail Rejection.slip_reused }
   paid = min(amount, @pouch.total)
   @deposits[slip] = Deposit { amount, paid }
   @books.held -= paid
   @books.awaiting += paid
-  @pouch.hand_in(paid, now)
+  on_time = @pouch.hand_in(paid, now)
+  if @pouch.total <= tolerance and not @pouch.has_overdue(now) {
+    @pouch.postpone(now + small_change_wait)
+  }
+
+  on_time
 }
 
 // Returns the shortfall, which is written off and becomes a debt.

@@ -15,7 +15,7 @@ const deadline_hours = [9, 20, 6]  // They rise and fall, so cash comes due out 
 const starts = [0, 10, 25]
 const tolerances = [0, 1, 3]
 
-type Place = held(due: Int) | on_slip(Text) | confirmed | owed(Text) | waived(Text)
+type Place = held(due: Int, parcel: Text) | on_slip(Text) | confirmed | owed(Text) | waived(Text)
 
 type Deed = paid_a_coin_on_time | fell_behind | was_counted(Text)
 
@@ -42,9 +42,9 @@ fn one_level_down(credit: Int) -> Int {
   if level_of(credit) == 2 { starts[1] } else { 0 }
 }
 
-fn Model.held(self) -> Int { @coins.count(coin => coin is :held(_)) }
+fn Model.held(self) -> Int { @coins.count(coin => coin is :held(_, _)) }
 
-fn Model.late(self, now: Int) -> Int { @coins.count(coin => coin is :held(due) and due < now) }
+fn Model.late(self, now: Int) -> Int { @coins.count(coin => coin is :held(due, _) and due < now) }
 
 fn Model.on_slip(self, slip: Str) -> Int { @coins.count(coin => coin == :on_slip(slip)) }
 
@@ -86,10 +86,18 @@ fn Model.tick(edit self, now: Int) {
   @is_paused = @late(now) > 0
 }
 
+// Lists the held coins' deadlines, positions and parcels, in the order that they'd be handed in.
+fn Model.queue(self) -> List<(Int, Int, Text)> {
+  var queue = List<(Int, Int, Text)>()
+  for position, coin in @coins {
+    if coin is :held(due, parcel) { queue.push((due, position, parcel)) }
+  }
+
+  queue.sorted()
+}
+
 fn Model.hand_in_coin(edit self, slip: Str, now: Int) {
-  dues = @coins.filter_map(coin => if coin is :held(due) { some(due) } else { none })
-  soonest = dues.min() else panic("a coin is held")
-  position = @coins.find(:held(soonest)) else panic("that coin is held")
+  (soonest, position, _) = @queue().first() else panic("a coin is held")
   @coins[position] = :on_slip(slip)
   if soonest >= now {
     @judge(:paid_a_coin_on_time)
@@ -100,7 +108,7 @@ fn Model.hand_in_coin(edit self, slip: Str, now: Int) {
 // Takes a parcel to the door, where most customers pay.
 fn Model.knock(edit self, edit rng: random.Rng, parcel: Str, price: Int, now: Int) -> Action {
   if rng.below(5) == 0 { return :refusal(parcel) }
-  @coins.grow_by(price, :held(now + deadline_hours[level_of(@credit_without_shortfalls)]))
+  @coins.grow_by(price, :held(now + deadline_hours[level_of(@credit_without_shortfalls)], parcel))
   :delivery(parcel)
 }
 
@@ -119,10 +127,22 @@ fn Model.step(edit self, edit rng: random.Rng, id: Str, now: Int) -> (Action, Bo
   }
 
   if kind is 3 | 4 {
-    amount = if rng.below(2) == 0 { @held() } else { rng.below(@held() + 4) }
+    amount = match rng.below(3) {
+      0 => @held()
+      1 => max(@held() - rng.below(5), 0)
+      else => rng.below(@held() + 4)
+    }
+
     if not @has_joined { return (:deposit(id, Naira(amount)), false) }
+    tolerance = tolerances[level_of(@credit_without_shortfalls)]
     for _ in 0..amount {
       if @held() > 0 { @hand_in_coin(id, now) } else { @surplus += 1 }
+    }
+
+    if @held() <= tolerance and @late(now) == 0 {
+      for edit coin in @coins {
+        if coin is :held(due, parcel) and due < now + 168 { coin = :held(now + 168, parcel) }
+      }
     }
 
     @slips[id] = amount
@@ -221,6 +241,10 @@ fn Model.expect_status(self, status: Status, now: Int) {
   expect status.is_paused == @is_paused and status.overdue == Naira(@late(now))
   expect status.to_come == Naira(@parcels.values().sum())
   expect status.owed == Naira(@owed()) and status.debts == @debts()
+  collections = @queue()
+    .chunks_by(((_, _, parcel)) => parcel)
+    .map(coins => (coins[0].2, Naira(coins.size), hour(coins[0].0)))
+  expect status.collections.map(cash => (cash.parcel, Naira(cash.amount), cash.due)) == collections
   gaps = starts[level + 1..].map(start => Naira(start - @credit))
   expect status.next_level.map(goal => Naira(goal.cash_needed)) == gaps.first()
   expect status.lost_levels.map(goal => Naira(goal.cash_needed)) == gaps[..@best_level - level]
@@ -233,7 +257,7 @@ fn Model.expect_status(self, status: Status, now: Int) {
   }
 }
 
-test "two riders' week matches the model, hour by hour" (seed: u64) {
+test "two riders' working week, and the week after, match the model, hour by hour" (seed: u64) {
   levels = List.filled_by(3, rank => Level {
     name: "level {rank}",
     ceiling: Naira(ceilings[rank]),
@@ -244,11 +268,14 @@ test "two riders' week matches the model, hour by hour" (seed: u64) {
 
   var ledger = Ledger.new(Policy.new(levels)), rng = random.new(seed)
   var models = [Model {}, Model {}]
-  for now in 0..168 {
+  for now in 0..340 {
     for index, rider in ["ada", "bayo"] {
       edit model = models[index]
       model.tick(now)
-      for nth in 0..rng.below(4) {
+
+      // The second week is quiet, so that small change falls due.
+      steps = if now < 168 or rng.below(60) == 0 { rng.below(4) } else { 0 }
+      for nth in 0..steps {
         (action, is_allowed) = model.step(edit rng, "{rider} {now} {nth}", now)
         var is_accepted = true
         ledger.apply(Event { at: hour(now), rider, action }) catch _ { is_accepted = false }

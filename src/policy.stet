@@ -9,7 +9,9 @@ pub data Level {
   ceiling: Amount,     // The most that a rider may carry, in cash, debts and undelivered parcels.
   deadline: Deadline,  // How long a rider may keep cash after collecting it.
   credit_needed: Amount,
-  tolerance: Amount = 0,  // A count that's short by no more than this costs no credit.
+  // A count that's short by no more than this costs no credit, and a rider whose deposit leaves no
+  // more than this may keep it for a week.
+  tolerance: Amount = 0,
 }
 
 // The levels, lowest first.

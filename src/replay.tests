@@ -126,6 +126,10 @@ test "an empty log has empty books" {
   expect Replay.of(ladder(), [], hour(0)).ledger.books() == Books {}
 }
 
+fn tolerant_ladder() -> Policy {
+  Policy.new(three_levels().map(level => Level { ..level, tolerance: level.credit_needed }))
+}
+
 // Ada takes a new parcel to the door every other hour, whether or not she's refused it. Returns her
 // events, the hub's counts of her slips, and what her customers paid.
 fn random_work(seed: u64) -> (List<Event>, List<Event>, Naira) {
@@ -174,10 +178,11 @@ test "all the cash that customers paid is booked, whatever was refused" (seed: u
 
 test "with one pickup for each parcel, counts change no cash held, deadline or pause" (seed: u64) {
   (work, counts, _) = random_work(seed)
+  policy = if each(false, true) { tolerant_ladder() } else { ladder() }
   settlements = if each(false, true) { random_settlements(seed, counts) } else { [] }
   for now in 0..90 by 5 {
-    counted = Replay.of(ladder(), work + counts + settlements, hour(now)).status("ada")
-    uncounted = Replay.of(ladder(), work, hour(now)).status("ada")
+    counted = Replay.of(policy, work + counts + settlements, hour(now)).status("ada")
+    uncounted = Replay.of(policy, work, hour(now)).status("ada")
     expect counted?.is_paused == uncounted?.is_paused
     expect counted?.deadline == uncounted?.deadline
     expect counted?.collections == uncounted?.collections
@@ -185,8 +190,7 @@ test "with one pickup for each parcel, counts change no cash held, deadline or p
 }
 
 test "recounts leave the credit that their totals would have, had they come first" (seed: u64) {
-  levels = three_levels().map(level => Level { ..level, tolerance: level.credit_needed })
-  policy = if each(false, true) { Policy.new(levels) } else { ladder() }
+  policy = if each(false, true) { tolerant_ladder() } else { ladder() }
   (work, counts, _) = random_work(seed)
   log = work + counts + random_settlements(seed, counts)
   for now in 0..110 by 5 {

@@ -139,7 +139,7 @@ pub fn Rider.apply(edit self, policy: Policy, action: Action, now: Moment, denie
     :delivery(parcel) => @account.deliver(parcel, denied_price, now, now + trust.deadline(policy))
     :refusal(parcel) => _ = @account.unload(parcel, denied_price)
     :deposit(slip, amount) => {
-      on_time = @account.deposit(slip, amount, now)
+      on_time = @account.deposit(slip, amount, trust.change_tolerance(policy), now)
       @journal.review(policy, trust.is_paused)
       @journal.add(policy, :earned(on_time))
     }

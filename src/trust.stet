@@ -28,6 +28,11 @@ pub fn Trust.ceiling(self, policy: Policy) -> Amount {
 
 pub fn Trust.deadline(self, policy: Policy) -> Deadline { policy.level(@deadline_credit).deadline }
 
+// The most that a deposit may leave as small change. It moves deadlines, so it follows their level.
+pub fn Trust.change_tolerance(self, policy: Policy) -> Amount {
+  policy.level(@deadline_credit).tolerance
+}
+
 pub fn Trust.credited(self, on_time: Amount) -> Trust {
   claim result.credit == @credit + on_time
 
