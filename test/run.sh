@@ -67,3 +67,24 @@ awk 'BEGIN {
 }' > one_rider.csv
 "$PROGRAM" --levels levels.csv --events one_rider.csv report > one_rider_out
 grep -qF 'confirmed ₦400,000,000.00 + awaiting ₦0.00 + written off ₦0.00 ' one_rider_out
+
+# Each rider's first deposit is ₦50 short of their cash, and they carry that change from one day to
+# the next. It's overdue only a week after their last deposit.
+printf 'level,ceiling,deadline,credit_needed,tolerance\nstarter,30000,12h,0,100\n' > tolerant.csv
+sed '/^2027-01-01/s/,20001.25$/,19951.25/' events.csv > change.csv
+"$PROGRAM" --levels tolerant.csv --events change.csv --at 2027-07-05T17:00:00Z report > change_out
+test "$(grep -c 'starter  active' change_out)" = 500
+grep -qF 'written off ₦0.00 + held ₦25,000.00' change_out
+"$PROGRAM" --levels tolerant.csv --events change.csv --at 2027-07-05T17:00:01Z report > late_out
+test "$(grep -c 'starter  paused' late_out)" = 500
+
+# One rider's change is 10,000 collections of a kobo, and a deposit of nothing follows each.
+awk 'BEGIN {
+  print "at,rider,event,id,amount"
+  for (id = 1; id <= 10000; id++) {
+    at = sprintf("2027-01-04T%02d:%02d:%02dZ", id / 3600, id / 60 % 60, id % 60)
+    printf "%s,ada,pickup,P%d,0.01\n%s,ada,delivery,P%d,\n%s,ada,deposit,S%d,0\n", at, id, at, id, at, id
+  }
+}' > kobos.csv
+"$PROGRAM" --levels tolerant.csv --events kobos.csv rider ada > kobos_out
+test "$(sed -n 's/^  P\([0-9]*\): .* due 2027-01-11T03:46:40+01:00$/\1/p' kobos_out)" = "$(seq 10000)"
