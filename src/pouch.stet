@@ -88,22 +88,18 @@ pub fn Pouch.hand_in(edit self, amount: Amount, now: Moment) -> Amount {
       == max(due_before((old self).collections(), moment) - amount, 0)
   }
 
-  var left = amount, on_time: Amount = 0
+  var left = amount, on_time: Amount = 0, emptied = 0
   while left > 0 {
-    invariant on_time == max(amount - left - overdue, 0)
-    invariant every moment: Moment {
-      due_before(@collections(), moment)
-        == max(due_before((old self).collections(), moment) - (amount - left), 0)
-    }
-
-    part = min(left, @entries[0].cash.amount)
-    if not @entries[0].cash.is_overdue(now) { on_time += part }
-    @entries[0].cash.amount -= part
-    if @entries[0].cash.amount == 0 { _ = @entries.remove(0) }
-    @total -= part
+    edit cash = @entries[emptied].cash
+    part = min(left, cash.amount)
+    if not cash.is_overdue(now) { on_time += part }
+    cash.amount -= part
+    if cash.amount == 0 { emptied += 1 }
     left -= part
   }
 
+  @entries.remove_range(0, emptied)
+  @total -= amount
   on_time
 }
 
