@@ -4,6 +4,7 @@ import ./debts { Debts }
 import ./events { Rejection }
 import ./money { Amount, Naira }
 import ./pouch { Collection, Pouch }
+import ./rules { is_left_by_deposit }
 
 // How long after a deposit the small change that it leaves may be kept.
 const small_change_wait = 168h
@@ -65,6 +66,16 @@ pub fn Account.deposit(
   tolerance: Amount,
   now: Moment,
 ) -> Amount {
+  claim if succeeds {
+    is_left_by_deposit(
+      @pouch.collections(),
+      (old @pouch).collections(),
+      min(amount, old @books.held),
+      tolerance,
+      now,
+    )
+  }
+
   if @deposits.has(slip) { fail Rejection.slip_reused }
   paid = min(amount, @pouch.total)
   @deposits[slip] = Deposit { amount, paid }

@@ -24,6 +24,8 @@ spec fn Entry.may_precede(self, other: Entry) -> Bool {
   @cash.due < other.cash.due or (@cash.due == other.cash.due and @turn <= other.turn)
 }
 
+spec fn cash_in(entries: [Entry]) -> [Collection] { entries.map(entry => entry.cash) }
+
 pub spec fn due_before(collections: [Collection], moment: Moment) -> Naira {
   collections.sum(cash => if cash.due < moment { cash.amount } else { 0 })
 }
@@ -34,6 +36,20 @@ pub spec fn is_rest_of(rest: [Collection], all: [Collection]) -> Bool {
     was = all[all.size - rest.size + index]
     cash.amount <= was.amount and cash == Collection { ..was, amount: cash.amount }
   }
+}
+
+// Returns what's left once this much is paid, from the first collection on.
+pub spec fn left_after(collections: [Collection], amount: Naira) -> [Collection] {
+  claim is_rest_of(result, collections)
+
+  first = collections.first() else return []
+  if amount <= 0 { return collections }
+  if amount >= first.amount { return left_after(collections[1..], amount - first.amount) }
+  [Collection { ..first, amount: first.amount - amount }] + collections[1..]
+}
+
+pub spec fn postponed(collections: [Collection], due: Moment) -> [Collection] {
+  collections.map(cash => if cash.due < due { Collection { ..cash, due } } else { cash })
 }
 
 pub fn Pouch.new() -> Pouch { Pouch { entries: [], next_turn: 0, total: 0 } }
@@ -82,7 +98,7 @@ pub fn Pouch.hand_in(edit self, amount: Amount, now: Moment) -> Amount {
   claim @total == old @total - amount
   spec overdue = due_before((old self).collections(), now)
   claim result == max(amount - overdue, 0)
-  claim is_rest_of(@collections(), (old self).collections())
+  claim @collections() == left_after((old self).collections(), amount)
   claim every moment: Moment {
     due_before(@collections(), moment)
       == max(due_before((old self).collections(), moment) - amount, 0)
@@ -90,6 +106,15 @@ pub fn Pouch.hand_in(edit self, amount: Amount, now: Moment) -> Amount {
 
   var left = amount, on_time: Amount = 0, emptied = 0
   while left > 0 {
+    invariant cash_in(@entries[emptied..]).sum(cash => cash.amount) == @total - (amount - left)
+    invariant on_time == max(amount - left - overdue, 0)
+    invariant left_after(cash_in(@entries[emptied..]), left)
+      == left_after((old self).collections(), amount)
+    invariant every moment: Moment {
+      due_before(cash_in(@entries[emptied..]), moment)
+        == max(due_before((old self).collections(), moment) - (amount - left), 0)
+    }
+
     edit cash = @entries[emptied].cash
     part = min(left, cash.amount)
     if not cash.is_overdue(now) { on_time += part }
@@ -105,6 +130,28 @@ pub fn Pouch.hand_in(edit self, amount: Amount, now: Moment) -> Amount {
 
 // Makes all the cash fall due at `due`, except for any that's already due later.
 pub fn Pouch.postpone(edit self, due: Moment) {
+  claim @total == old @total
+  claim is_permutation(@collections(), postponed((old self).collections(), due))
+  claim every moment: Moment {
+    due_before(@collections(), moment)
+      == if moment <= due { 0 } else { due_before((old self).collections(), moment) }
+  }
+
   for edit entry in @entries { entry.cash.due = max(entry.cash.due, due) }
+  spec moved = @entries
+  prove cash_in(moved) == postponed((old self).collections(), due)
   @entries.sort_by(entry => (entry.cash.due, entry.turn))
+  proof permutation_map(@entries, moved, entry => entry.cash)
+  proof postponing((old self).collections(), @collections(), due)
+}
+
+proof fn postponing(was: [Collection], held: [Collection], due: Moment) {
+  require is_permutation(held, postponed(was, due))
+
+  claim held.sum(cash => cash.amount) == was.sum(cash => cash.amount)
+  claim every moment: Moment {
+    due_before(held, moment) == if moment <= due { 0 } else { due_before(was, moment) }
+  } by {
+    prove due_before(held, moment) == due_before(postponed(was, due), moment)
+  }
 }

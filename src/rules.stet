@@ -9,7 +9,7 @@ import ./events { Action }
 import ./journal { amended, count_changes, pause_changes }
 import ./money { Amount, Naira }
 import ./policy { Policy }
-import ./pouch { Collection, due_before, is_rest_of }
+import ./pouch { Collection, due_before, left_after, postponed }
 import ./rider { Rider }
 
 // Nothing else is a reason to reject an action. In particular, uncounted slips are none.
@@ -189,7 +189,31 @@ spec fn moves_debts(before: Rider, after: Rider, action: Action, now: Moment) ->
   }
 }
 
-// A collection gets its deadline at delivery, and keeps it until its last kobo is handed in.
+// A deposit pays the cash that's due soonest. If the rest is within the tolerance and none of it is
+// overdue, it falls due 168 hours later, or when it did if that's later still.
+pub spec fn is_left_by_deposit(
+  held: [Collection],
+  was_held: [Collection],
+  paid: Amount,
+  tolerance: Amount,
+  now: Moment,
+) -> Bool {
+  rest = left_after(was_held, paid)
+  waits =
+    was_held.sum(cash => cash.amount) - paid <= tolerance and due_before(was_held, now) <= paid
+  (if waits { is_permutation(held, postponed(rest, now + 168h)) } else { held == rest })
+    and every moment: Moment {
+      due_before(held, moment)
+        == if waits and moment <= now + 168h {
+          0
+        } else {
+          max(due_before(was_held, moment) - paid, 0)
+        }
+    }
+}
+
+// A collection gets its deadline at delivery, and keeps it until its last kobo is handed in, unless
+// a deposit leaves it as small change.
 spec fn keeps_deadlines(
   policy: Policy,
   before: Rider,
@@ -210,9 +234,9 @@ spec fn keeps_deadlines(
           due_before(held, moment) == due_before(was_held, moment) + due_before([cash], moment)
         }
     }
-    // It pays the cash that's due soonest.
-    :deposit(_, amount) => is_rest_of(held, was_held) and every moment: Moment {
-      due_before(held, moment) == max(due_before(was_held, moment) - amount, 0)
+    :deposit(_, _) => {
+      level = policy.levels[policy.rank(before.trust_at(policy, now).deadline_credit)]
+      is_left_by_deposit(held, was_held, paid_by(before, action), level.tolerance, now)
     }
     else => held == was_held
   }
