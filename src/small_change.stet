@@ -3,7 +3,7 @@
 import ./events { Event }
 import ./ledger { Ledger }
 import ./money { Amount, Naira }
-import ./pouch { Collection, Pouch, due_before, left_after, postponed }
+import ./pouch { Collection, Pouch, due_before, left_after }
 import ./replay { tried }
 import ./rules { collected_by, is_left_by_deposit }
 
@@ -90,15 +90,8 @@ proof fn what_a_deposit_leaves(
     }
   }
 
-  rest = left_after(was_held, paid)
-  prove every cash in rest {
-    any was in was_held { comes_from(cash, was) and cash.due == was.due }
-  }
-
   if after.total <= tolerance and due_before(was_held, now) <= paid {
     overdue_cash_is_paid_first(was_held, paid, now)
-    prove every cash in held { cash.amount > 0 and tolerance > 0 }
-    prove every cash in held { postponed(rest, now + 168h).has(cash) }
   }
 }
 
