@@ -7,8 +7,11 @@ much each rider may carry.
   levels, which set a cash ceiling and a hand-in deadline.
 - Cash in hand, debts and undelivered parcels all count toward the ceiling.
 - A rider who keeps cash past its deadline loses a level, and is paused until it's handed in.
+- A deposit that leaves no more than the rider's *tolerance*, with none of it overdue, leaves *small
+  change*. That's still held cash, but it falls due 168 hours after the deposit, unless it was due
+  later already.
 - A shortfall in a hub's count is written off, and the rider owes it as a *debt* on that slip. It
-  costs a level too, unless it's within their level's *tolerance*.
+  costs a level too, unless it's within their level's tolerance.
 - A debt has no deadline. The rider can repay it, the company can waive it, or a recount can find
   the cash. Only a recount gives credit back, as if the first count had found that much.
 - A parcel can go out though its pickup was refused. If that was its latest pickup, that rider's
@@ -97,6 +100,7 @@ pickups whose parcels went out.
 - A short count can still cost a rider a parcel, and so the credit and longer deadline that it would
   have earned. Where a parcel has several pickups, it can decide which is accepted. That goes for a
   debt within the tolerance too, and a recount undoes neither.
+- Every deposit that leaves small change gives it a new week, so a rider can keep it indefinitely.
 
 ## What's proved
 
@@ -124,9 +128,15 @@ that a user makes, on `Ledger` and `Replay`. src/rules.stet says exactly what ea
   rider's last (not counting full counts), and a delivery that would overflow the company's total.
 - **Joining.** The riders are just those with an accepted pickup, delivery or refusal. From anyone
   else, no other event is accepted.
-- **Deadlines.** A collection is due one deadline after its delivery, and nothing later moves that.
-  The deadline is that of the level that the rider would have with no shortfalls. A deposit pays
-  the cash that's due soonest.
+- **Deadlines.** A collection is due one deadline after its delivery. The deadline is that of the
+  level that the rider would have with no shortfalls. A deposit pays the cash that's due soonest.
+  Only the rider's own deposit moves a deadline, never to an earlier time, never for cash that's
+  overdue, and never if every level's tolerance is 0.
+- **Small change.** A deposit moves deadlines only if it leaves nothing overdue and no more than the
+  tolerance. That's the tolerance of the level that sets the rider's deadlines, just before the
+  deposit. All that's left is then due 168 hours after it, or when it was if that's later, and keeps
+  its parcel and its age. Whatever events follow, the rider can be paused in those hours only over a
+  parcel that they deliver afterward.
 - **Pauses.** A rider is paused exactly while they hold cash that's past its deadline.
 - **A hub's delay.** Take two logs that differ only in their counts, recounts, repayments and
   waivers, which may come at any time or never, and be of any amount. Replay both up to the same
@@ -172,17 +182,19 @@ that a user makes, on `Ledger` and `Replay`. src/rules.stet says exactly what ea
 
 - Which reason a rejected event is given. A model in which three riders share a few ids checks the
   reasons that concern ids and amounts, and examples check the others.
+- That cash that's due at one moment is listed and paid in the order collected, by examples and by
+  the model below.
 - `rider_names`, `went_out` and a collection's `age`, by examples.
 - The command, by examples, by damaged logs, and by random logs with and without their mistakes. The
   time of `can-take`'s answer is also tried on random logs and clocks.
 - That another project can add the library and call it, by test/package.sh.
 - Size. test/run.sh replays a million events, which takes about half a second and 170 MB, and then
-  the same log with no counts, with every parcel refused and every deposit rounded up, and with
-  every count short and then settled. The time also grows with the square of the collections that
-  one rider holds at once: 25,000 take up to half a second, and 100,000 up to 7 seconds. A recount
-  takes time for each of its rider's deposits since the count. So 100,000 prompt ones take a third
-  of a second, but if one rider's slips are all recounted at the end, 10,000 take a second and
-  30,000 nine.
+  the same log with no counts, with every parcel refused and every deposit rounded up, with every
+  count short and then settled, and with small change left by every deposit. A deposit may take time
+  for each collection that it leaves. So if a rider's small change grows to 10,000 collections, with
+  a deposit after each, that takes 0.6 seconds. A recount takes time for each of its rider's
+  deposits since the count. So 100,000 prompt ones take a third of a second, but if one rider's
+  slips are all recounted at the end, 10,000 take a second and 30,000 nine.
 
-A coin-by-coin model also checks deadlines, credit, debts and the books, in case a claim shares a
-mistake with the code.
+A coin-by-coin model also checks deadlines, small change, credit, debts and the books, in case a
+claim shares a mistake with the code.
