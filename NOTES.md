@@ -35,13 +35,13 @@ None.
 - A collection's deadline is set at delivery, and no change of level moves it. It runs through
   nights and weekends. Cash handed in at the very deadline is on time, and there's no grace after
   it.
-- A deposit pays the cash that's due soonest, so overdue cash goes first. Cash that's due at the same
-  moment is paid and listed in the order collected, and deliveries at one moment in the order
+- A deposit pays the cash that's due soonest, so overdue cash goes first. Cash that's due at the
+  same moment is paid and listed in the order collected, and deliveries at one moment in the order
   accepted.
 - What a deposit leaves is small change if it's no more than the tolerance in all, and none of it is
   overdue. Undelivered parcels and debts aren't part of it. It falls due 168 hours after the
   deposit, except for any that's already due later.
-- Any accepted deposit gives small change its week, even one of ₦0, and however often it has had one.
+- Any accepted deposit gives small change its week, even one of ₦0, and even if it has had one.
 - The tolerance for small change is taken before the deposit earns its credit, and after any pause
   that has begun.
 - Small change is held cash, and not a debt. It counts toward the ceiling, keeps its parcel and its
