@@ -107,6 +107,9 @@ pickups whose parcels went out.
 These hold for every input to the library, in calls that return. They're proved through the calls
 that a user makes, on `Ledger` and `Replay`. src/rules.stet says exactly what each event does.
 
+A rider's *deadline level* is the level that their deposits and pauses would give them if shortfalls
+cost no credit. It's their own level, unless a shortfall has left them below it.
+
 - **The books.** Cash collected equals cash confirmed, awaiting confirmation, written off and held,
   for each rider and for the company. Each event moves just its own amount, between the right
   totals. A rider's written-off cash is exactly what they owe, plus what was waived and never found.
@@ -114,53 +117,56 @@ that a user makes, on `Ledger` and `Replay`. src/rules.stet says exactly what ea
   first, a waiver forgives what's left on one slip, and a recount lowers that slip's debt by what it
   newly finds. No other event changes a debt, and nobody owes more on a slip than is still missing.
 - **Surplus.** A deposit books only what the rider held, and its count confirms no more than that.
-  The rest is listed once in `surpluses`, and no later event changes it. So is the part of a
-  repayment that wasn't owed, and the part of a recount's find that was no longer written off. After
-  a deposit of at least what they hold, a rider holds nothing and isn't paused.
-- **The ceiling.** No pickup is accepted from a rider who's late, or whose cash, debts and parcels
-  would pass their ceiling. `denial` says no in just those cases, with the right reason and figures.
-- **What's accepted.** Any other pickup is, unless the parcel is already out or delivered. So is a
-  rider's deposit of any amount, on a new slip, however many slips await a count. So is a delivery
-  or a refusal of a parcel that's carried, or whose latest pickup was refused to that rider no later
-  than it, and a count of no more than an awaiting slip's amount. So is a rider's repayment on a new
-  receipt, a waiver of a slip that they owe on, and a recount of their short slip that finds more
-  than before and at most its amount. The only exceptions are an event that's dated before its
-  rider's last (not counting full counts), and a delivery that would overflow the company's total.
+  The rest is listed once in `surpluses`, and no later event changes it. The same goes for the part
+  of a repayment that wasn't owed, and for cash that a recount finds after it was repaid. After an
+  accepted deposit of at least what they hold, a rider holds nothing and isn't paused.
+- **The ceiling.** No pickup is accepted from a rider who's paused, or if its price, with their
+  cash, debts and undelivered parcels, would pass their ceiling. `denial` says no in just those
+  cases, with the right reason and figures. A rider can still end up past their ceiling, by losing a
+  level, by a short count or by delivering a parcel that they were refused.
+- **What's accepted.** Each of these is accepted, unless it's dated before its rider's last accepted
+  event. A count that found all the cash is never taken as that last event.
+  - A pickup that the rule above allows, if the parcel isn't already out or delivered.
+  - A delivery or a customer's refusal of a parcel that the rider carries, or whose latest pickup
+    they'd been refused by then. A delivery is rejected if it would overflow the company's total.
+  - A rider's deposit of any amount on a new slip, however many slips await a count.
+  - A first count of the rider's slip, of no more than the slip's amount.
+  - A rider's repayment on a new receipt, or a waiver of a slip that they owe on.
+  - A recount of the rider's short slip that finds more than before, and at most the slip's amount.
 - **Joining.** The riders are just those with an accepted pickup, delivery or refusal. From anyone
   else, no other event is accepted.
-- **Deadlines.** A collection is due one deadline after its delivery. The deadline is that of the
-  level that the rider would have with no shortfalls. A deposit pays the cash that's due soonest.
-  Only the rider's own deposit moves a deadline, never to an earlier time, never for cash that's
-  overdue, and never if every level's tolerance is 0.
-- **Small change.** A deposit moves deadlines only if it leaves nothing overdue and no more than the
-  tolerance. That's the tolerance of the level that sets the rider's deadlines, just before the
-  deposit. All that's left is then due 168 hours after it, or when it was if that's later, and keeps
-  its parcel and its age. Whatever events follow, the rider can be paused in those hours only over a
-  parcel that they deliver afterward.
+- **Deadlines.** A delivery's cash is due after the time that the rider's deadline level allows. A
+  deposit pays the cash that's due soonest. Only the rider's own deposit moves a deadline, never to
+  an earlier time, never for cash that's overdue, and never if every level's tolerance is 0.
+- **Small change.** A deposit moves deadlines only if it leaves nothing overdue, and no more than
+  the tolerance of the rider's deadline level just before it. All that's left is then due 168 hours
+  after the deposit, unless it was due later already, and keeps its parcel and its age. Whatever
+  follows, the rider can be paused in those hours only over a parcel that they deliver afterward.
 - **Pauses.** A rider is paused exactly while they hold cash that's past its deadline.
-- **A hub's delay.** Take two logs that differ only in their counts, recounts, repayments and
-  waivers, which may come at any time or never, and be of any amount. Replay both up to the same
-  moment.
-  - If no parcel has more than one pickup, they accept the same deliveries, refusals and deposits.
-    Each rider holds the same cash, due at the same times, and has the same pause and deadline.
-  - In any log, if no count is short, they accept the same pickups, deliveries, refusals and
-    deposits, and give each rider the same pause, overdue cash, deadline and credit. If some are
-    short, all of that but the credit still holds, provided that the same pickups are accepted.
+- **A hub's delay.** Take a log, and add, remove, move or change any of its counts, recounts,
+  repayments and waivers. Replay both logs up to the same moment. They accept the same deliveries,
+  refusals and deposits, and give each rider the same pause, overdue cash and time to hand in new
+  cash, if any one of these is true:
+  - No parcel has more than one pickup. Each rider then also holds the same amounts, due at the
+    same times.
+  - No count is short in either log. The accepted pickups and each rider's credit are then the same
+    too.
+  - Both logs accept the same pickups.
 - **A full count.** In a `Ledger`, whatever order events reach it in, a count that finds all the
   cash changes nobody's pause, overdue cash, deadline or credit. Nor does it change whether a
   pickup, delivery, refusal or deposit would be accepted next.
-- **A recount.** Take a log in order of time, in which a slip is counted short and then recounted.
-  Take another in which that count found the last accepted recount's total, and which has no later
-  recounts of it. They give the rider the same credit and lost levels, provided that they accept the
-  same deliveries and deposits, at the same prices. They do if no parcel has more than one pickup.
+- **A recount.** After a slip is recounted, its rider has the credit and lost levels that they'd
+  have if its first count had found that total. This assumes that the right count would have led to
+  the same deliveries and deposits being accepted, at the same prices. It always would if no parcel
+  has more than one pickup.
 - **Credit.** A deposit earns exactly the held cash that it pays on time, and nothing else earns
-  any. Only falling behind or a shortfall that's past the tolerance takes credit away, by the
-  amounts in NOTES.md. A recount never lowers credit, or raises it above what it would be with no
-  shortfalls.
-- **Restoring a level.** `status` lists every level that a rider has reached and lost. A deposit at
-  that moment restores one exactly if, surplus aside, it covers the overdue cash and the amount
-  that's named. A smaller one leaves just the difference to hand in. The rest of a status is true of
-  the rider too.
+  any. Only the start of a pause or a shortfall that's past the tolerance takes credit away, by the
+  amounts in NOTES.md. A recount never lowers credit, or raises it above what it would be if
+  shortfalls cost nothing.
+- **Restoring a level.** `status` lists every level that a rider has reached and lost, with the cash
+  that would restore it. A deposit at that moment restores the level exactly if it pays the overdue
+  cash and that much more, not counting surplus. A smaller one leaves just the difference to hand
+  in. A status's other figures match the rider's record too.
 - **Nothing twice.** Among all riders, a parcel is with at most one and is delivered at most once,
   a slip is deposited at most once and has at most one first count, and a receipt is used at most
   once.
@@ -172,7 +178,11 @@ that a user makes, on `Ledger` and `Replay`. src/rules.stet says exactly what ea
 ## Where the proofs stop
 
 - The proofs about a hub's delay and a recount are for events that are applied in order of time, as
-  `Replay` does.
+  `Replay` does. In a live `Ledger`, a short count, recount, repayment or waiver shuts out a deposit
+  that's dated before it but arrives after it. That can pause a rider who paid on time.
+- "No parcel has more than one pickup" means every pickup in the whole log, even a refused one. So
+  it's untrue once any parcel is offered or sent out again, as P3 is in demo/events.csv. In such a
+  log, a short count's date can change what's booked and who's paused.
 - Nothing is proved of the command: its reading of CSV, its choice of the time to answer for, its
   output and its exit codes.
 - It isn't proved that a call returns. Overflow is checked at run time, and an amount or a company
