@@ -74,3 +74,67 @@ could hurt a user.
    and `rider` then says that she has six. Should falling deadlines be refused?
 8. **Small change can be kept for ever.** Log A and a ₦0 deposit each week leaves her active a year
    later, with the same ₦100. Should a deposit of nothing renew the week?
+
+## 2027-01-08, a second review, of 787a70d
+
+No new bug. The code hasn't changed since the review above, so its bug is still open. Levels, times
+and the rider are as they are there.
+
+### What I tried
+
+- 1,500 random logs, comparing the program's answers with each other, and finding no difference:
+  - with no tolerances, against a build from before small change (71b905a);
+  - `--at` against a log that's cut at that time, times in mixed offsets, and one company's log
+    merged with another's;
+  - `can-take` against really adding that pickup;
+  - handing in just what `rider` says would end a pause or reach a level, and a kobo less.
+- A log that grows by late uploads, and levels that are changed under an old log.
+- The command line: repeated and empty options, odd names and prices, and a full disk for its
+  output. Also repeated columns, line numbers after blank lines and long cells, and the years 27 and
+  9999.
+- Another project that calls a live `Ledger`, with different riders' events out of order. A million
+  events, with `status`, `denial` and `books` after each, took 3 seconds.
+- 500,000 mistakes, which were all named, and 300,000 riders. Each took a second.
+
+### More gaps for the owner to decide
+
+I saw each of these, and the worst is first. None breaks a written rule, but each could hurt a user.
+
+1. **A deposit that's uploaded late can drop another rider's cash from the books, and pause him.**
+   A replay decides each pickup afresh, so one that was really refused can come out as accepted.
+   README.md says to log refused pickups and to replay late reports, and warns only of short counts.
+   - Ada: 08:00 pickup P1 20000; 08:30 delivery P1; 09:10 pickup P2 25000, which is refused.
+   - Bayo: 08:00 pickup P3 25000; 08:10 delivery P3; 08:20 deposit S2 25000; 09:15 pickup P2 25000;
+     10:00 delivery P2; 10:30 deposit S3 25000; 11:00 pickup P4 9000; 11:30 delivery P4.
+   - At 18:00 he's steady and active, and ₦79,000 is collected. Now add her 09:00 deposit S1 20000.
+     His two lines for P2 are left out, with exit code 3, and only ₦54,000 is collected. He's a
+     paused starter, and she has ₦25,000 to come from a parcel that she never had.
+   - If nobody else takes P2, it still uses up her ceiling, and there's no warning.
+
+   It's not listed as a bug because a log can't say that a pickup was refused. Should it?
+2. **Changing the levels rewrites the past.** 08:00 pickup P1 30000; 08:30 delivery P1; 09:00
+   deposit S1 30000; 09:10 pickup P2 30000; 09:30 delivery P2; 14:30 deposit S2 30000. She's steady.
+   Cut starter's deadline to 4h afterward, and she's a starter with no credit, with exit code 0.
+   Raise the demo's first ceiling to 60000, and its line 8 becomes a mistake. Should levels be dated?
+3. **A rider who repays before the hub counts has to pay twice.** 08:00 pickup P1 20000; 08:30
+   delivery P1; 09:00 deposit S1 20000; 10:00 repayment R1 5000; count S1 15000. With the count at
+   09:30 she owes nothing. At 11:00 she owes ₦5,000, beside a surplus of ₦5,000. Likewise, if a
+   deposit of ₦20,000 is listed just before its delivery, both at 09:00, it's all surplus. At 16:00
+   she's paused over cash that the hub has counted. Both exit with 0. Should surplus be usable?
+4. **A second `--events` replaces the first without a word.** With one hub's file in which ada is
+   paused, and then another's, `can-take ada 1` prints `yes, as a new rider` and exits with 0.
+   Should a repeated option be refused?
+5. **A live `Ledger` needs each parcel's events in order too,** and README.md asks only for each
+   rider's. 08:00 pickup P1 20000; 10:00 bayo's pickup P1 20000; her 09:00 refusal P1, arriving
+   late; 11:00 his delivery P1. Both of his are rejected, and nothing is collected, where `Replay`
+   books ₦20,000. Should README.md say so?
+6. **A parcel that's never reported is never late.** A year after 08:00 pickup P1 30000, she's still
+   active, with ₦30,000 to come, and `rider` shows neither the parcel nor its age. So a rider who
+   keeps the cash and reports no delivery loses no level. Should parcels have a deadline?
+7. **Some true counts can't be recorded.** On a ₦20,000 slip, a count of 20050 is left out, and the
+   cash stays awaiting. So is a recount of 2000 after a mistyped count of 20000, and ₦20,000 stays
+   confirmed. While the former is in the log, `can-take` exits with 3 for a yes and for a no alike.
+   Should a hub be able to report more than the slip, or to correct a count downward?
+8. **A surplus that the hub never found is still listed.** She holds ₦2,000, her slip is mistyped as
+   20000, and the hub counts 2000. The report shows `Surplus ₦18,000.00` from her, and nothing to
+   say that it doesn't exist. Should the line give what was counted?
