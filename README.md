@@ -43,7 +43,8 @@ The last one prints:
 
 `report` and `rider` answer as of the log's latest event, which may be a refused pickup but not a
 line that's left out. `can-take` answers as of the present, or of that event if it's later. For any
-other time, add `--at 2027-01-05T03:00:00+01:00`.
+other time, add `--at 2027-01-05T03:00:00+01:00`. No option may be given twice, so put all the hubs'
+events in one file.
 
 The report ends with a `Refused` line for each refused pickup, a `Surplus` line for each surplus,
 and then a `Debt` line for each unpaid debt, by rider and then oldest first. A `Refused` line ends
@@ -67,9 +68,10 @@ in naira. Rows are replayed in order of time, and ties in the file's order.
 | `waiver` | the slip | empty, since all that's owed on it is forgiven |
 | `recount` | the slip | the total that the hub now finds, which is more than before |
 
-The exit code is 0 for an answer or a yes, and 1 for a no or an unknown rider. It's 2 if the input
-can't be read. It's 3 if some events contradict the log, such as a second delivery of one parcel:
-they're named on standard error, and the answer is printed without them.
+The exit code is 0 for an answer or a yes, and 1 for a no or an unknown rider. It's 2, with no
+answer, if the command line or a file is refused or can't be read. It's 3 if some events contradict
+the log, such as a second delivery of one parcel: they're named on standard error, and the answer is
+printed without them.
 
 ## The library
 

@@ -84,7 +84,10 @@ fn answer(command: Command, replay: Replay, log: EventLog) -> u8 {
 }
 
 fn main() -> u8 {
-  options = cli.read<Options>("courier-trust") catch e { return cli.report(e) }
+  options = cli.read<Options>("courier-trust", reject_repeats: true) catch e {
+    return cli.report(e)
+  }
+
   policy = sheets.read_policy(io.read_text(options.levels.path())) catch e {
     complain("levels: {e}")
     return exit_bad_input

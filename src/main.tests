@@ -826,7 +826,7 @@ test "a deposit that ends a pause has the tolerance of the lower level" with sce
 }
 
 test "a second hub's log doesn't get a paused rider a yes" with scenarios {
-  stderr = "courier-trust: --events was given twice\n"
+  stderr = "courier-trust: --events was given twice (see --help)\n"
   with_tolerances(log_a, () => {
     write_file("other", "at,rider,event,id,amount\n2027-01-04T08:00:00+01:00,bayo,pickup,P9,100")
     arguments = each("--events other can-take ada 1", "can-take ada 1 --events=other")
@@ -839,7 +839,7 @@ test "no option can be repeated, even with the same value" with scenarios {
     each(("--events", "events"), ("--levels", "levels"), ("--at", "2027-01-04T15:00:00+01:00"))
   again = option + each(" ", "=") + value
   command = each("report", "rider ada", "can-take ada 1")
-  stderr = "courier-trust: {option} was given twice\n"
+  stderr = "courier-trust: {option} was given twice (see --help)\n"
   with_tolerances(log_a, () => {
     expect run_at("15:00", each("{again} {command}", "{command} {again}"))
       == CommandResult { exit_code: 2, stderr }
