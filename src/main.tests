@@ -845,3 +845,34 @@ test "no option can be repeated, even with the same value" with scenarios {
       == CommandResult { exit_code: 2, stderr }
   })
 }
+
+// Writes a starter level, whose four columns are followed by these.
+fn write_starter(headings: Str, cells: Str) {
+  write_file(
+    "levels",
+    "level,ceiling,deadline,credit_needed,{headings}\nstarter,30000,6h,0,{cells}",
+  )
+}
+
+test "a misspelled heading is named, and pauses nobody" with scenarios {
+  heading = each("Tolerance", "tolerence", "tolerance (₦)", "notes")
+  stderr = "courier-trust: levels: line 1: the heading '{heading}' isn't one of "
+    + "level, ceiling, deadline, credit_needed, tolerance\n"
+  with_tolerances(keeps_100, () => {
+    write_starter(heading, "100")
+    expect run_at("15:00", "can-take ada 1") == CommandResult { exit_code: 2, stderr }
+    write_starter("tolerance,{heading}", "100,")
+    expect run_at("15:00", "can-take ada 1") == CommandResult { exit_code: 2, stderr }
+  })
+}
+
+test "tolerance may be padded or absent, and events may have extra columns" with scenarios {
+  paused = "no: the rider is paused until ₦100.00 is handed in\n"
+  lines = keeps_100.map(row => "2027-01-04T{row[..5]}:00+01:00{row[5..]},yaba")
+  with_demo(() => {
+    write_file("events", "at,rider,event,id,amount,hub\n" + lines.join("\n"))
+    expect run_at("15:00", "can-take ada 1") == CommandResult { exit_code: 1, stdout: paused }
+    write_starter(each("tolerance", " tolerance\t"), "100")
+    expect run_at("15:00", "can-take ada 1") == CommandResult { stdout: "yes\n" }
+  })
+}
