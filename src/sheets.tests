@@ -1,3 +1,4 @@
+import random
 import ./fixtures { hour, three_levels }
 
 const levels_header = "level,ceiling,deadline,credit_needed\n"
@@ -20,6 +21,37 @@ test "a tolerance is an amount, and a blank one is 0" {
   expect read_policy(header + "new,100,4h,0," + each("-1", "0.001", "5%")) fails csv.RecordError {
     line: 2,
     ..,
+  }
+}
+
+// Reads one level from its headings and cells, or returns none if it's refused.
+fn level_from(columns: [(Text, Text)]) -> Level? {
+  header = columns.map(((heading, _)) => "\"{heading}\"").join(",")
+  row = columns.map(((_, cell)) => cell).join(",")
+  policy = read_policy("{header}\n{row}") catch _ { return none }
+  policy.levels[0]
+}
+
+test "if levels are accepted, every one of their columns matters" (seed: u64) {
+  var rng = random.new(seed)
+  var columns: List<(Text, Text)> = [
+    ("level", "new"),
+    ("ceiling", "100"),
+    ("deadline", "4h"),
+    ("credit_needed", "0"),
+  ]
+  for _ in 0..rng.below(3) {
+    name = ["tolerance", "tolerance", "Tolerance", "toleranc", "ceiling", ""][rng.below(6)]
+    padding = ["", " ", "\t", "\n", "\u{a0}"][rng.below(5)]
+    columns.push((if rng.below(2) == 0 { name + padding } else { padding + name }, "5"))
+  }
+
+  rng.shuffle(edit columns)
+  level = level_from(columns) else return
+  for index in 0..columns.size {
+    var changed = copy columns
+    changed[index].1 = "1" + columns[index].1
+    expect level_from(changed) != level
   }
 }
 
