@@ -53,9 +53,11 @@ with `, but it went out` if the parcel reached the door anyway. `rider` lists th
 The levels file has the columns `level,ceiling,deadline,credit_needed`, lowest level first. The
 first needs no credit, and each later one needs more and has a ceiling that's at least as high.
 There may be a `tolerance` column too, whose amounts can't fall either. A blank or absent one is 0.
+Any other column is refused, even one with a blank heading.
 
-The events file has the columns `at,rider,event,id,amount`. Times give their offset, and amounts are
-in naira. Rows are replayed in order of time, and ties in the file's order.
+The events file has the columns `at,rider,event,id,amount`, and any others are ignored. Times give
+their offset, and amounts are in naira. Rows are replayed in order of time, and ties in the file's
+order.
 
 | event | id | amount |
 |-|-|-|

@@ -32,7 +32,7 @@ Name is FromText {
   misfit = "can't be blank"
 
   fn read(text: Str) -> Name? {
-    trimmed = text.trim_chars(ascii_set(" \t"))
+    trimmed = sheets.trim_cell(text)
     if trimmed.is_empty() { none } else { Name { trimmed } }
   }
 }

@@ -25,7 +25,35 @@ pub BadRow is Shown {
   fn text(self) -> Text { "line {@line}: {@reason}" }
 }
 
+// Drops just what the CSV reader's `trim_cells` does.
+pub fn trim_cell(cell: Str) -> Text { cell.trim_chars(ascii_set(" \t")) }
+
+// `tolerance` may be absent, so if other columns were ignored, a misspelling would set it to 0.
+fn check_level_headings(text: Str) {
+  // A named reader would refuse a repeated heading without saying which.
+  var reader = csv.reader(text, ',')
+  if not reader.next() { return }
+
+  line = reader.line
+  known = csv.column_names<LevelRow>()
+  headings = reader.row.map(cell => trim_cell(cell))
+  for index, heading in headings {
+    if heading.is_empty() {
+      fail BadRow { line, reason: "column {index + 1} has a blank heading" }
+    }
+
+    if not known.has(heading) {
+      fail BadRow { line, reason: "the heading '{heading}' isn't one of {known.join(", ")}" }
+    }
+
+    if headings[..index].has(heading) {
+      fail BadRow { line, reason: "the heading '{heading}' appears twice" }
+    }
+  }
+}
+
 pub fn read_policy(text: Str) -> Policy {
+  check_level_headings(text)
   var reader = csv.named_reader(text, ','), levels = List<Level>()
   while reader.next() {
     line = reader.line

@@ -24,6 +24,24 @@ test "a tolerance is an amount, and a blank one is 0" {
   }
 }
 
+test "a blank or repeated heading is named, even if no level follows" {
+  (headings, reason) = each(
+    ("", "column 5 has a blank heading"),
+    ("tolerance, ", "column 6 has a blank heading"),
+    ("tolerance,tolerance", "the heading 'tolerance' appears twice"),
+    (" level", "the heading 'level' appears twice"),
+  )
+  text = "level,ceiling,deadline,credit_needed,{headings}\n"
+  var complaint = ""
+  _ = read_policy(text) catch e { complaint = "{e}" }
+  expect complaint == "line 1: {reason}"
+}
+
+test "a byte order mark or a blank line may come before the headings" {
+  text = each("\u{feff}", "\n") + levels_header + "new,100,4h,0"
+  expect read_policy(text).levels == three_levels()[..1]
+}
+
 // Reads one level from its headings and cells, or returns none if it's refused.
 fn level_from(columns: [(Text, Text)]) -> Level? {
   header = columns.map(((heading, _)) => "\"{heading}\"").join(",")
