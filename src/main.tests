@@ -876,3 +876,20 @@ test "tolerance may be padded or absent, and events may have extra columns" with
     expect run_at("15:00", "can-take ada 1") == CommandResult { stdout: "yes\n" }
   })
 }
+
+test "a time past the year 9999 is in Lagos time too" with scenarios {
+  with_tolerances([], () => {
+    rows: List<Text> = [
+      "08:00,ada,pickup,P1,2000", "08:30,ada,delivery,P1,", "09:00,ada,deposit,S1,1950",
+    ]
+    write_day(rows, "9999-12-31")
+    expect run("rider ada").stdout.lines()[4]
+      == "  P1: ₦50.00, held for 30m0s, due +010000-01-07T09:00:00+01:00"
+
+    write_day(["18:00,ada,pickup,P1,2000", "18:30,ada,delivery,P1,"], "9999-12-31")
+    expect run("rider ada").stdout.lines()[4]
+      == "  P1: ₦2,000.00, held for 0s, due +010000-01-01T00:30:00+01:00"
+    expect run("--at 9999-12-31T23:00:00Z report").stdout.lines()[0]
+      == "As of +010000-01-01T00:00:00+01:00"
+  })
+}
