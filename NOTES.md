@@ -82,5 +82,5 @@ None.
   figures.
 - A `Ledger` rejects an event or a question that's dated before that rider's last accepted event,
   not counting full counts.
-- The command prints times as they are in Lagos. A log with no events, or only mistakes, is answered
-  as of the present.
+- The command prints times as they are in Lagos. A year past 9999 has a sign and six digits.
+- A log with no events, or only mistakes, is answered as of the present.

@@ -11,10 +11,22 @@ import ./status { Status }
 // Lagos is an hour ahead of UTC all year.
 const lagos_offset_minutes = 60
 
+// The calendar repeats after this long.
+const four_centuries = 146_097 * 24h
+
 fn lagos_time(moment: Moment) -> Text {
-  // A Timestamp would pull a deadline that's past the year 9999 back into it.
-  if moment.ms() > time.max_millis { return "{moment}" }
-  time.Timestamp.of(moment).format_with_offset(lagos_offset_minutes)
+  // A Timestamp ends with the year 9999, so a later time is printed from a year that's just like
+  // it.
+  var earlier = moment, years_back = 0
+  while (earlier + lagos_offset_minutes * 1m).ms() > time.max_millis {
+    earlier -= four_centuries
+    years_back += 400
+  }
+
+  text = time.Timestamp.of(earlier).format_with_offset(lagos_offset_minutes)
+  if years_back == 0 { return text }
+  year = text[..4].to_int() else panic("a timestamp starts with its year")
+  "+{(year + years_back).zero_pad(6)}{text[4..]}"
 }
 
 // Names and ids come from the log, so they mustn't be able to control a terminal.
