@@ -893,3 +893,46 @@ test "a time past the year 9999 is in Lagos time too" with scenarios {
       == "As of +010000-01-01T00:00:00+01:00"
   })
 }
+
+const mistyped_slip: List<Text> = [
+  "08:00,ada,pickup,P1,2000", "08:30,ada,delivery,P1,", "09:00,ada,deposit,S1,20000",
+]
+
+test "a deposit's surplus says how much of it the hub found, if that's less" with scenarios {
+  confirmed = "confirmed ₦2,000.00 + awaiting ₦0.00 + written off ₦0.00"
+  (counted, books, ending) = each(
+    (2_000, confirmed, ", but the hub found ₦0.00 of it"),
+    (2_500, confirmed, ", but the hub found ₦500.00 of it"),
+    (20_000, confirmed, ""),
+    (
+      1_500,
+      "confirmed ₦1,500.00 + awaiting ₦0.00 + written off ₦500.00",
+      ", but the hub found ₦0.00 of it\nDebt ₦500.00 on S1 from ada since 2027-01-04T10:00:00+01:00",
+    ),
+  )
+  surplus = "Surplus ₦18,000.00 on S1 from ada at 2027-01-04T09:00:00+01:00"
+  with_tolerances(mistyped_slip + ["10:00,ada,count,S1,{counted}"], () => {
+    expect run_at("09:59", "report").stdout.ends_with("{surplus}\n")
+    outcome = run("report")
+    expect outcome.exit_code == 0
+    expect outcome.stdout.ends_with(
+      "Collected ₦2,000.00 = {books} + held ₦0.00\n{surplus}{ending}\n"
+    )
+  })
+}
+
+test "a recount changes its deposit's line, and no other with the same id" with scenarios {
+  rows = mistyped_slip
+    + ["10:00,ada,count,S1,1500", "10:30,ada,repayment,S1,600", "11:00,ada,recount,S1,2300"]
+  with_tolerances(rows, () => {
+    outcome = run("report")
+    expect outcome.exit_code == 0
+    expect outcome.stdout.ends_with("""
+      Collected ₦2,000.00 = confirmed ₦2,000.00 + awaiting ₦0.00 + written off ₦0.00 + held ₦0.00
+      Surplus ₦18,000.00 on S1 from ada at 2027-01-04T09:00:00+01:00, but the hub found ₦300.00 of it
+      Surplus ₦100.00 on S1 from ada at 2027-01-04T10:30:00+01:00
+      Surplus ₦500.00 on S1 from ada at 2027-01-04T11:00:00+01:00
+
+      """)
+  })
+}
