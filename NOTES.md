@@ -1,7 +1,8 @@
 # Notes
 
 ## Open questions
-None.
+- Should a hub be able to recount a slip that isn't short? Today that's a mistake. So once a count
+  has covered what its deposit paid, the found part of its surplus can't be corrected.
 
 ## Rules that must always hold
 1. No naira goes missing: cash collected equals cash confirmed, awaiting confirmation, written off
@@ -49,7 +50,8 @@ None.
 - Cash that awaits a hub's count doesn't use up the ceiling, so a false deposit frees room until
   it's counted.
 - A count confirms at most what its deposit paid, and is short only below that. A count above the
-  slip's whole amount is a mistake. A surplus stays listed whatever the count finds.
+  slip's whole amount is a mistake. A surplus stays listed, at its full amount, whatever the count
+  finds.
 - Losing a level sets credit to the start of the level below, or to 0 at the first level.
 - Each pause costs one level, however long it lasts and however many collections fall overdue in it.
   So a rider who hands in just the overdue cash, and then misses the next deadline, loses two.

@@ -19,6 +19,8 @@ much each rider may carry.
 - A deposit of more than the rider holds pays all of it, and the rest is *surplus*. That's listed,
   but it's in none of the books' totals, earns no credit and pays no later cash. So is a
   repayment beyond what's owed, and cash that a recount finds after it was repaid.
+- Once a slip is counted, the *found* part of its deposit's surplus is what its latest count or
+  recount has beyond what the deposit paid, or else 0.
 
 NOTES.md has the finer rules.
 
@@ -48,7 +50,8 @@ events in one file.
 
 The report ends with a `Refused` line for each refused pickup, a `Surplus` line for each surplus,
 and then a `Debt` line for each unpaid debt, by rider and then oldest first. A `Refused` line ends
-with `, but it went out` if the parcel reached the door anyway. `rider` lists that rider's debts.
+with `, but it went out` if the parcel reached the door anyway. A `Surplus` line gives the found
+part if that's less, as in `, but the hub found ₦0.00 of it`. `rider` lists that rider's debts.
 
 The levels file has the columns `level,ceiling,deadline,credit_needed`, lowest level first. The
 first needs no credit, and each later one needs more and has a ceiling that's at least as high.
@@ -90,7 +93,8 @@ Make a `Ledger` (src/ledger.stet) from a `Policy`, and call:
 - `rider_names()` for who the riders are, and `books()` for where all the company's cash is.
 
 Its field `surpluses` lists each surplus, with its rider, slip and time. For a repayment's, `slip`
-is the receipt's id.
+is the receipt's id. `found` is the found part, or none while the slip awaits a count. A repayment's
+or a recount's surplus is all found.
 
 `Replay.of(policy, events, until)` builds a ledger from a log that's in any order. Its `rejected`
 lists the events that weren't accepted, and `went_out` has the log's positions of the refused
@@ -121,9 +125,10 @@ cost no credit. It's their own level, unless a shortfall has left them below it.
   first, a waiver forgives what's left on one slip, and a recount lowers that slip's debt by what it
   newly finds. No other event changes a debt, and nobody owes more on a slip than is still missing.
 - **Surplus.** A deposit books only what the rider held, and its count confirms no more than that.
-  The rest is listed once in `surpluses`, and no later event changes it. The same goes for the part
-  of a repayment that wasn't owed, and for cash that a recount finds after it was repaid. After an
-  accepted deposit of at least what they hold, a rider holds nothing and isn't paused.
+  The rest is listed once in `surpluses`. The same goes for the part of a repayment that wasn't
+  owed, and for cash that a recount finds after it was repaid. Each count or recount sets the found
+  part of its own deposit's surplus, and nothing else ever changes what's listed. After an accepted
+  deposit of at least what they hold, a rider holds nothing and isn't paused.
 - **The ceiling.** No pickup is accepted from a rider who's paused, or if its price, with their
   cash, debts and undelivered parcels, would pass their ceiling. `denial` says no in just those
   cases, with the right reason and figures. A rider can still end up past their ceiling, by losing a

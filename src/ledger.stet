@@ -1,6 +1,6 @@
 // The whole company's riders, built up one event at a time.
 import ./books { Books }
-import ./events { Denial, Event, Rejection }
+import ./events { Action, Denial, Event, Rejection }
 import ./history { counts, deliveries, deposits, is_about_a_parcel, repayments }
 import ./money { Amount, Naira }
 import ./policy { Policy }
@@ -14,7 +14,18 @@ internal data DeniedPickup { at: Moment, rider: Text, price: Amount }
 // What a deposit had beyond the cash that its rider held, or a repayment beyond their debts, or
 // what a recount found of cash that was already repaid. It's in none of the books' totals. For a
 // repayment, `slip` is the receipt's id.
-pub data Surplus { at: Moment, rider: Text, slip: Text, amount: Amount }
+pub data Surplus {
+  at: Moment,
+  rider: Text,
+  slip: Text,
+  amount: Amount,
+  // How much of it a hub has found, or none while its slip awaits a count. A repayment's or a
+  // recount's was all counted as it came.
+  found: Amount? = none,
+}
+
+// A deposit that had a surplus: the held cash that it paid, and where its surplus is listed.
+data Overpayment { paid: Amount, position: Size }
 
 pub type Ledger {
   pub readonly policy: Policy,
@@ -24,7 +35,8 @@ pub type Ledger {
   internal readonly denied_pickups: Map<Text, DeniedPickup> = Map(),
   used_slips: Set<Text> = Set(),
   used_receipts: Set<Text> = Set(),
-  pub readonly surpluses: List<Surplus> = [],  // In the order that they were accepted.
+  pub readonly surpluses: List<Surplus> = [],    // In the order that they were accepted.
+  overpayments: Map<Text, Overpayment> = Map(),  // By slip.
   // No other total of cash or credit can exceed this one, so only this is checked for overflow.
   pub readonly collected: Amount = 0,
   pub readonly history: ProofOnly<List<Event>> = proof_only([]),  // The accepted events.
@@ -49,6 +61,11 @@ pub type Ledger {
   }
   claim every receipt: Text {
     repayments(@history, receipt) == if @used_receipts.has(receipt) { 1 } else { 0 }
+  }
+  claim every slip: Text {
+    if @overpayments.get(slip) is some(overpayment) {
+      @surpluses.get(overpayment.position) is some(surplus) and surplus.slip == slip
+    }
   }
   // A denied pickup leaves its parcel free.
   claim every parcel: Text {
@@ -149,6 +166,15 @@ pub spec fn Ledger.denies(self, event: Event) -> Bool {
     and not @may_take(event.rider, price, event.at)
 }
 
+// Returns the surpluses that are already listed, with what the action finds of its slip's.
+spec fn Ledger.surpluses_counted(self, action: Action) -> [Surplus] {
+  :count(slip, total) | :recount(slip, total) = action else return @surpluses
+  Overpayment { paid, position } = @overpayments.get(slip) else return @surpluses
+  @surpluses[..position]
+    + [Surplus { ..@surpluses[position], found: if total > paid { total - paid } else { 0 } }]
+    + @surpluses[position + 1..]
+}
+
 // Each rider's events have to come in order of time. A rider joins with their first parcel.
 pub fn Ledger.apply(edit self, event: Event) fails Rejection {
   claim succeeds == (old self).allows(event)
@@ -162,6 +188,7 @@ pub fn Ledger.apply(edit self, event: Event) fails Rejection {
   claim if fails and not (old self).denies(event) { identical(self, old self) }
   claim @policy == old @policy
   spec before = (old self).rider(event.rider, event.at)
+  claim if fails :out_of_order { event.at < before.last_event }
   claim if succeeds {
     @riders.get(event.rider) is some(after)
       and rules.is_step(
@@ -197,15 +224,27 @@ pub fn Ledger.apply(edit self, event: Event) fails Rejection {
     }
   }
 
-  // Each surplus is listed once, and stays as it is whatever a count finds.
+  // Each surplus is listed once. After that, only a count or a recount of a deposit's slip changes
+  // it, and only in how much was found.
   spec extra = rules.surplus_of(before, event.action)
+  spec counted = if succeeds { (old self).surpluses_counted(event.action) } else { old @surpluses }
   claim if succeeds
       and event.action is :deposit(slip, _) | :repayment(slip, _) | :recount(slip, _)
       and extra > 0 {
+    found: Amount? = if event.action is :deposit(_, _) { none } else { extra }
     @surpluses
-      == old @surpluses + [Surplus { at: event.at, rider: event.rider, slip, amount: extra }]
+      == counted + [Surplus { at: event.at, rider: event.rider, slip, amount: extra, found }]
   } else {
-    @surpluses == old @surpluses
+    @surpluses == counted
+  }
+
+  claim every id: Text {
+    if succeeds and event.action is :deposit(slip, _) and slip == id and extra > 0 {
+      @overpayments.get(id)
+        == Overpayment { paid: before.account.books.held, position: (old @surpluses).size }
+    } else {
+      @overpayments.get(id) == (old @overpayments).get(id)
+    }
   }
 
   // Nobody who is late, or has too little room, is given a parcel.
@@ -263,7 +302,14 @@ pub fn Ledger.apply(edit self, event: Event) fails Rejection {
   }
 
   @collected = collected
-  if surplus is some(listed) { @surpluses.push(listed) }
+  if surplus is some(listed) {
+    if event.action is :deposit(slip, amount) {
+      @overpayments[slip] = Overpayment { paid: amount - listed.amount, position: @surpluses.size }
+    }
+
+    @surpluses.push(listed)
+  }
+
   @history = proof_only(@history + [event])
   match event.action {
     :delivery(_) if denied_price is none => {}  // Its pickup took the parcel.
@@ -277,7 +323,10 @@ pub fn Ledger.apply(edit self, event: Event) fails Rejection {
     }
     :deposit(slip, _) => @used_slips.add(slip)
     :repayment(receipt, _) => @used_receipts.add(receipt)
-    :count(_, _) | :waiver(_) | :recount(_, _) => {}
+    :count(slip, total) | :recount(slip, total) => if @overpayments.get(slip) is some(overpayment) {
+      @surpluses[overpayment.position].found = max(total - overpayment.paid, 0)
+    }
+    :waiver(_) => {}
   }
 }
 
@@ -324,11 +373,9 @@ fn Ledger.surplus_from(self, event: Event) -> Surplus? {
     else => return none
   }
 
-  if extra > 0 {
-    Surplus { at: event.at, rider: event.rider, slip, amount: extra }
-  } else {
-    none
-  }
+  if extra <= 0 { return none }
+  found: Amount? = if event.action is :deposit(_, _) { none } else { extra }
+  Surplus { at: event.at, rider: event.rider, slip, amount: extra, found }
 }
 
 pub spec fn Ledger.may_take(self, name: Str, price: Amount, now: Moment) -> Bool {

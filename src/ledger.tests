@@ -46,6 +46,19 @@ test "nor after a count that found nothing" {
   expect ledger.on(3, "ada", :deposit("s", 20)) fails :slip_reused
 }
 
+test "a deposit's surplus is found by its count, and a repayment's at once" {
+  var ledger = Ledger.new(ladder())
+  ledger.on(0, "ada", :pickup("a", 50))
+  ledger.on(0, "ada", :delivery("a"))
+  ledger.on(1, "ada", :repayment("s", 7))
+  ledger.on(1, "ada", :deposit("s", 80))
+  expect ledger.surpluses.map(surplus => surplus.found) == [some(7), none]
+  expect ledger.on(2, "bayo", :count("s", 70)) fails :slip_not_awaiting
+  ledger.on(2, "ada", :count("s", 60))
+  expect ledger.on(3, "ada", :recount("s", 70)) fails :slip_not_short
+  expect ledger.surpluses.map(surplus => surplus.found) == [some(7), some(10)]
+}
+
 test "someone with no events is at the first level" {
   expect Ledger.new(ladder()).denial("ada", 100, hour(0)) is none
   expect Ledger.new(ladder()).denial("ada", 100.01, hour(0)) == :over_ceiling(0, 100)

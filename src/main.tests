@@ -341,12 +341,13 @@ test "a count confirms at most what the deposit paid, and is short only below th
   )
   with_demo(() => {
     write_day(rounds_up + ["11:00,ada,count,S1,{counted}"])
+    ending = if counted < 10_000 { ", but the hub found ₦0.00 of it" } else { "" }
     debt = "Debt ₦50.00 on S1 from ada since 2027-01-04T11:00:00+01:00\n"
     outcome = run("report")
     expect outcome.exit_code == exit_code
     expect outcome.stdout.ends_with(
       "Collected ₦9,950.00 = {books} + held ₦0.00\n"
-        + "Surplus ₦50.00 on S1 from ada at 2027-01-04T10:00:00+01:00\n"
+        + "Surplus ₦50.00 on S1 from ada at 2027-01-04T10:00:00+01:00{ending}\n"
         + if counted == 9_900 { debt } else { "" }
     )
     expect run("rider ada").stdout.contains("with {credit} of credit")

@@ -50,6 +50,11 @@ fn Model.on_slip(self, slip: Str) -> Int { @coins.count(coin => coin == :on_slip
 
 fn Model.owed(self) -> Int { @coins.count(coin => coin is :owed(_)) }
 
+// A slip that's counted has lost the coins of its surplus that its latest figure doesn't reach.
+fn Model.surplus_not_found(self) -> Int {
+  @found.map((slip, found) => @slips[slip] - max(found, @paid[slip])).sum()
+}
+
 fn Model.debts(self) -> List<Debt> {
   debts = @short_slips.map((slip, at) => Debt {
     slip,
@@ -285,6 +290,8 @@ test "two riders' working week, and the week after, match the model, hour by hou
 
       surpluses = ledger.surpluses.filter(surplus => surplus.rider == rider)
       expect surpluses.sum(surplus => surplus.amount) == Naira(model.surplus)
+      expect surpluses.sum(surplus => surplus.found else surplus.amount)
+        == Naira(model.surplus - model.surplus_not_found())
       match ledger.status(rider, hour(now)) {
         some(status) => model.expect_status(status, now)
         none => expect model == Model {}

@@ -76,9 +76,15 @@ pub fn company(replay: Replay, log: [Event]) -> Text {
   }
 
   for surplus in replay.ledger.surpluses {
+    outcome = if surplus.found is some(found) and found < surplus.amount {
+      ", but the hub found {show(found)} of it"
+    } else {
+      ""
+    }
+
     footer.push(
       "Surplus {show(surplus.amount)} on {surplus.slip} from {surplus.rider}"
-        + " at {lagos_time(surplus.at)}"
+        + " at {lagos_time(surplus.at)}{outcome}"
     )
   }
 

@@ -73,6 +73,8 @@ fn main() {
     debts = status.debts.map(debt => debt_line(debt)).join(" ")
     Console.print("{status.level} {status.owed} [{debts}]")
   }
+
+  if ledger.surpluses[0].found is some(found) { Console.print("found {found}") }
 }
 END
 
@@ -92,4 +94,5 @@ starter 10.00 [S1 10.00 1970-01-01T00:00:00.000Z]
 starter 9.00 [S1 9.00 1970-01-01T00:00:00.000Z]
 steady 3.00 [S1 3.00 1970-01-01T00:00:00.000Z]
 steady 0.00 []
+found 0.00
 END
