@@ -937,3 +937,140 @@ test "a recount changes its deposit's line, and no other with the same id" with 
       """)
   })
 }
+
+// Returns the riders' rows of a report, with one space between their cells.
+fn rider_rows(stdout: Str) -> List<Text> {
+  stdout.split_text("\n\n").list()[1].lines()[1..].map(row => row.words().list().join(" "))
+}
+
+fn refused_lines(stdout: Str) -> List<Text> {
+  stdout.lines().filter(line => line.starts_with("Refused")).map(line => "{line}")
+}
+
+test "a late upload loses no other rider's cash, and doesn't pause him" with scenarios {
+  rows = log_a + [
+    "09:10,ada,pickup,P2,25000",
+    "08:00,bayo,pickup,P3,25000",
+    "08:10,bayo,delivery,P3,",
+    "08:20,bayo,deposit,S2,25000",
+    "09:15,bayo,pickup,P2,25000",
+    "10:00,bayo,delivery,P2,",
+    "10:30,bayo,deposit,S3,25000",
+    "11:00,bayo,pickup,P4,9000",
+    "11:30,bayo,delivery,P4,",
+    "09:00,ada,deposit,S1,20000",
+  ]
+  refused = "Refused P2 (₦25,000.00) to bayo at 2027-01-04T09:15:00+01:00: "
+    + "the parcel is already with a rider"
+  stdout = """
+    As of 2027-01-04T18:00:00+01:00
+
+    Rider  Level    State      Ceiling       Held  To come  Overdue
+    ada    starter  active  ₦30,000.00      ₦0.00    ₦0.00    ₦0.00
+    bayo   steady   active  ₦80,000.00  ₦9,000.00    ₦0.00    ₦0.00
+
+    Collected ₦79,000.00 = confirmed ₦0.00 + awaiting ₦70,000.00 + written off ₦0.00 + held ₦9,000.00
+    {refused}, but it went out
+
+    """
+  with_tolerances(rows, () => {
+    expect run_at("18:00", "report") == CommandResult { stdout }
+    earlier = run_at("09:30", "report")
+    expect earlier.exit_code == 0 and refused_lines(earlier.stdout) == [refused]
+    expect rider_rows(earlier.stdout) == [
+      "ada starter active ₦30,000.00 ₦0.00 ₦25,000.00 ₦0.00",
+      "bayo starter active ₦30,000.00 ₦0.00 ₦0.00 ₦0.00",
+    ]
+  })
+}
+
+// Returns the next day's report, when P3 has a second pickup and S2 is counted short.
+fn report_with_second_pickup(cells: Str, counted_at: Str) -> Text {
+  write_day(
+    two_deposits + [
+      "{counted_at},ada,count,S2,29000",
+      "11:00,ada,pickup,P3,40000",
+      "11:05,{cells}",
+      "12:00,ada,delivery,P3,",
+      "13:00,ada,deposit,S3,40000",
+    ]
+  )
+  outcome = run("--at 2027-01-05T12:00:00+01:00 report")
+  expect outcome.exit_code == 0
+  outcome.stdout
+}
+
+test "a short count's date loses no cash, though two riders picked a parcel up" with scenarios {
+  hers = "Refused P3 (₦40,000.00) to ada at 2027-01-04T11:00:00+01:00"
+  his = "Refused P3 (₦40,000.00) to bayo at 2027-01-04T11:05:00+01:00"
+  counted_at = each("10:30", "14:00")
+  refused: List<Text> = if counted_at == "10:30" {
+    [
+      "{hers}: the price doesn't fit: ₦1,000.00 of a ₦30,000.00 ceiling is in use, but it went out",
+      "{his}: the price doesn't fit: ₦0.00 of a ₦30,000.00 ceiling is in use",
+    ]
+  } else {
+    ["{his}: the parcel is already with a rider"]
+  }
+
+  with_tolerances([], () => {
+    stdout = report_with_second_pickup("bayo,pickup,P3,40000", counted_at)
+    expect stdout.contains("Collected ₦100,000.00 ") and not stdout.contains("Surplus")
+    expect rider_rows(stdout) == ["ada starter active ₦30,000.00 ₦0.00 ₦0.00 ₦0.00"]
+    expect refused_lines(stdout) == refused
+  })
+}
+
+test "a rider's repeated pickup sets the price, whichever date a short count has" with scenarios {
+  with_tolerances([], () => {
+    stdout = report_with_second_pickup("ada,pickup,P3,45000", each("10:30", "14:00"))
+    expect stdout.contains("Collected ₦105,000.00 ")
+    expect rider_rows(stdout) == ["ada starter paused ₦30,000.00 ₦5,000.00 ₦0.00 ₦5,000.00"]
+    went_out = refused_lines(stdout).filter(line => line.ends_with(", but it went out"))
+    expect went_out is [line] and line.contains("T11:05:00")
+  })
+}
+
+const two_pickups: List<Text> = ["08:00,ada,pickup,P1,20000", "08:10,bayo,pickup,P1,20000"]
+
+const bayo_took_it = "Refused P1 (₦20,000.00) to bayo at 2027-01-04T08:10:00+01:00: "
+  + "the parcel is already with a rider, but it went out"
+
+test "the first delivery by a rider with a pickup is the parcel's last event" with scenarios {
+  rows = two_pickups + [
+    "08:50,chidi,delivery,P1,",
+    "09:00,bayo,delivery,P1,",
+    "09:30,ada,delivery,P1,",
+    "09:40,ada,pickup,P1,20000",
+  ]
+  with_tolerances(rows, () => {
+    outcome = run("report")
+    expect outcome.exit_code == 3 and refused_lines(outcome.stdout) == [bayo_took_it]
+    expect outcome.stderr == """
+      courier-trust: events: line 4 was left out: the rider isn't carrying that parcel
+      courier-trust: events: line 6 was left out: the rider isn't carrying that parcel
+      courier-trust: events: line 7 was left out: the parcel is already with a rider, or delivered
+
+      """
+    expect rider_rows(outcome.stdout) == [
+      "ada starter active ₦30,000.00 ₦0.00 ₦0.00 ₦0.00",
+      "bayo starter active ₦30,000.00 ₦20,000.00 ₦0.00 ₦0.00",
+    ]
+  })
+}
+
+test "a customer's refusal ends every rider's pickup, and frees the parcel" with scenarios {
+  rows =
+    two_pickups + ["09:00,bayo,refusal,P1,", "09:30,ada,delivery,P1,", "09:40,ada,pickup,P1,20000"]
+  with_tolerances(rows, () => {
+    outcome = run("report")
+    expect outcome.exit_code == 3 and refused_lines(outcome.stdout) == [bayo_took_it]
+    expect outcome.stderr
+      == "courier-trust: events: line 5 was left out: the rider isn't carrying that parcel\n"
+    expect outcome.stdout.contains("Collected ₦0.00 ")
+    expect rider_rows(outcome.stdout) == [
+      "ada starter active ₦30,000.00 ₦0.00 ₦20,000.00 ₦0.00",
+      "bayo starter active ₦30,000.00 ₦0.00 ₦0.00 ₦0.00",
+    ]
+  })
+}
