@@ -4,6 +4,7 @@ import ./events { Action }
 import ./fixtures { hour, ladder, three_levels }
 import ./money { Naira }
 import ./policy { Level }
+import ./pouch { Collection }
 
 fn ada(at: Int, take action: Action) -> Event { Event { at: hour(at), rider: "ada", action } }
 
@@ -210,4 +211,78 @@ test "recounts leave the credit that their totals would have, had they come firs
     expected = Replay.of(policy, work + corrected, hour(now)).status("ada")
     expect status?.credit == expected?.credit and status?.lost_levels == expected?.lost_levels
   }
+}
+
+const riders = ["ada", "bayo", "chidi"]
+
+// Three riders pick up the same few parcels, report on them at random, and use a new slip for each
+// deposit. Returns their events, the hubs' counts, and what customers paid each rider. That's
+// worked out from the pickups and reports alone, with no thought of who'd be refused.
+fn contested_work(seed: u64) -> (List<Event>, List<Event>, [Naira; 3]) {
+  var rng = random.new(seed), work = List<Event>(), counts = List<Event>()
+  var prices = Map<(Int, Int), Naira>(), delivered = Set<Int>(), paid = [Naira(0); 3]
+  for step in 0..150 {
+    who = rng.below(3)
+    parcel = step / 8 + rng.below(2)
+    amount = rng.below(160)
+    at = hour(step / 3)
+    action: Action = match rng.below(10) {
+      0..=3 => :pickup("{parcel}", Naira(amount))
+      4..=6 => :delivery("{parcel}")
+      7 => :refusal("{parcel}")
+      else => :deposit("{step}", Naira(amount))
+    }
+
+    work.push(Event { at, rider: riders[who], action })
+    match action {
+      :pickup(_, price) if not delivered.has(parcel) => prices[(parcel, who)] = price
+      :delivery(_) | :refusal(_) if prices.get((parcel, who)) is some(price) => {
+        if action is :delivery(_) {
+          paid[who] += price
+          delivered.add(parcel)
+        }
+
+        prices.retain((key, _) => key.0 != parcel)
+      }
+      :deposit(slip, _) => counts.push(Event {
+        at: at + rng.below(10) * 1h,
+        rider: riders[who],
+        action: :count(slip, Naira(rng.below(amount + 2))),
+      })
+      else => {}
+    }
+  }
+
+  (work, counts, paid)
+}
+
+test "each rider has the cash that they were paid, whatever is yet to be uploaded" (seed: u64) {
+  (work, counts, paid) = contested_work(seed)
+  var rng = random.new(seed +% 2)
+  uploaded = (work + counts).filter(
+    event => event.action is not (:deposit(_, _) | :count(_, _)) or rng.below(3) > 0
+  )
+  replay = Replay.of(ladder(), uploaded, hour(90))
+  for who, name in riders {
+    expect (replay.status(name)?.books.collected else 0) == paid[who]
+  }
+}
+
+test "however many pickups a parcel has, counts change no cash held, deadline or pause" (
+  seed: u64,
+) {
+  (work, counts, _) = contested_work(seed)
+  policy = if each(false, true) { tolerant_ladder() } else { ladder() }
+  log = work + counts + random_settlements(seed, counts)
+  for now in 0..80 by 5 {
+    counted = Replay.of(policy, log, hour(now))
+    uncounted = Replay.of(policy, work, hour(now))
+    for name in riders { expect clock_of(counted, name) == clock_of(uncounted, name) }
+  }
+}
+
+// Returns the rider's cash, time to hand in more, and pause. They may not have joined yet.
+fn clock_of(replay: Replay, name: Str) -> (List<Collection>, Duration, Bool) {
+  status = replay.status(name) else return ([], replay.ledger.policy.levels[0].deadline, false)
+  (status.collections, status.deadline, status.is_paused)
 }
