@@ -9,18 +9,20 @@
    and still held. A rider's written-off cash is exactly what they owe, plus what was waived and
    never found.
 2. A rider is never given a parcel whose price, with their cash held, debts and parcels still to be
-   delivered, would pass their ceiling. A rider who isn't paused is given any parcel that fits.
-3. A hub's delay in confirming a deposit never makes the rider late. Where no parcel has more than
-   one pickup in a log, moving, changing, adding or removing counts (short or full), recounts,
-   repayments or waivers changes nobody's cash held, deadlines or pauses. In other logs that holds
-   if no count is short, or if the same pickups are accepted.
+   delivered, would pass their ceiling. A rider who isn't paused is given any parcel that fits, unless
+   it's with a rider or delivered.
+3. A hub's delay in confirming a deposit never makes the rider late. Where no two deposits in a log
+   share a slip, moving, changing, adding or removing counts (short or full), recounts, repayments
+   or waivers changes nobody's cash held, deadlines or pauses. In other logs that holds if no parcel
+   has more than one pickup, if no count is short, or if the same pickups are accepted.
 4. A rider is paused exactly while they hold cash that's past its deadline.
 5. Only cash handed in on time raises a level, or a recount that gives back what a shortfall cost.
    Only lateness or a shortfall lowers one.
 6. What a rider is told would restore a lost level does restore it, and no less would. It has to be
    cash that they collected.
-7. Nothing is counted twice, and no parcel is delivered twice. An event that's rejected changes
-   nothing, except that a refused pickup is remembered in case its parcel goes out.
+7. Nothing is counted twice, and a parcel is with at most one rider and is delivered at most once.
+   An event that's rejected changes nothing, except that a refused pickup is remembered in case its
+   parcel goes out.
 8. After an accepted deposit of at least what they hold, a rider holds nothing and isn't paused.
 9. After a recount, a rider has just the credit and lost levels that they'd have if the hub had
    found that total the first time and the same events had been accepted.
@@ -28,6 +30,7 @@
     change in the next 168 hours.
 11. Only a deposit moves a deadline, never to an earlier time, and never for cash that's overdue.
 12. Where every level's tolerance is 0, no deadline ever moves.
+13. No option, and no column of the levels, is ignored without a word.
 
 ## Other rules
 - A rider joins at the first level, with their first accepted pickup, delivery or refusal.
@@ -72,10 +75,10 @@
 - A pickup that was refused before a recount stays refused.
 - A rider who's paused, or left above a lowered ceiling, can still deliver and deposit, but takes no
   parcel, not even a prepaid one.
-- A refused pickup changes no figure, isn't cash to come, and leaves the parcel free for anyone.
-  It's forgotten at the parcel's next pickup, delivery or refusal that isn't a mistake. In a live
-  `Ledger`, the next is the next to reach it, and a delivery or a refusal that's dated before the
-  refused pickup is a mistake.
+- A refused pickup changes no figure, isn't cash to come, and doesn't keep the parcel from anyone.
+- In a live `Ledger`, a rider's latest pickup and a parcel's first report go by the order that they
+  reach it in. A report can't rest on a refused pickup that's dated after it.
+- Another rider's report on a parcel isn't an event of the rider who carried it.
 - A parcel that a customer refused is no longer cash to come, and may be sent out again. Its return
   to the hub isn't tracked.
 - A delivered parcel's id, a slip's id and a receipt's id can't be used again, by any rider or hub.

@@ -14,8 +14,12 @@ much each rider may carry.
   costs a level too, unless it's within their level's tolerance.
 - A debt has no deadline. The rider can repay it, the company can waive it, or a recount can find
   the cash. Only a recount gives credit back, as if the first count had found that much.
-- A parcel can go out though its pickup was refused. If that was its latest pickup, that rider's
-  delivery is booked at that price, even past the ceiling. A customer's refusal is accepted too.
+- A pickup is refused if the parcel is already with a rider, even the same one, or else for a pause
+  or the ceiling. A pickup of a delivered parcel is a mistake.
+- A log can't say which pickup really went out. So any rider with a pickup of a parcel, accepted or
+  refused, may *report* its delivery or the customer's refusal. A delivery is booked at the price of
+  that rider's own latest pickup of it, even past the ceiling. The first report ends every earlier
+  pickup of the parcel, which is then no longer cash to come for whoever carried it.
 - A deposit of more than the rider holds pays all of it, and the rest is *surplus*. That's listed,
   but it's in none of the books' totals, earns no credit and pays no later cash. So is a
   repayment beyond what's owed, and cash that a recount finds after it was repaid.
@@ -50,8 +54,9 @@ events in one file.
 
 The report ends with a `Refused` line for each refused pickup, a `Surplus` line for each surplus,
 and then a `Debt` line for each unpaid debt, by rider and then oldest first. A `Refused` line ends
-with `, but it went out` if the parcel reached the door anyway. A `Surplus` line gives the found
-part if that's less, as in `, but the hub found ₦0.00 of it`. `rider` lists that rider's debts.
+with `, but it went out` if it was its rider's latest pickup of a parcel that they then reported on.
+A `Surplus` line gives the found part if that's less, as in `, but the hub found ₦0.00 of it`.
+`rider` lists that rider's debts.
 
 The levels file has the columns `level,ceiling,deadline,credit_needed`, lowest level first. The
 first needs no credit, and each later one needs more and has a ceiling that's at least as high.
@@ -105,6 +110,10 @@ pickups whose parcels went out.
 - An accepted line with a wrong year moves the time of the answer. So does a refused pickup.
 - A live ledger needs each rider's events in order of time, full counts aside: events that are dated
   before a full count may still come after it. So replay the log if a hub may report late.
+- A live ledger needs each parcel's events in order too.
+- A late upload can put a parcel against the wrong rider's ceiling, until its delivery or refusal.
+- A rider's repeated pickup sets the price. Until the parcel's delivery or refusal, their ceiling
+  still counts the price of the pickup that was accepted.
 - A short count can still cost a rider a parcel, and so the credit and longer deadline that it would
   have earned. Where a parcel has several pickups, it can decide which is accepted. That goes for a
   debt within the tolerance too, and a recount undoes neither.

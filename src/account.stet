@@ -39,15 +39,17 @@ pub fn Account.load(edit self, parcel: Str, price: Amount) {
   @to_come += price
 }
 
-// Returns the parcel's price. One that went out though its pickup was denied was never loaded, so
-// the caller gives its price.
-pub fn Account.unload(edit self, parcel: Str, denied_price: Amount?) -> Amount {
-  if @parcels.swap_remove(parcel) is some(price) {
-    @to_come -= price
-    return price
-  }
+// The parcel is no longer cash to come, if it ever was.
+pub fn Account.release(edit self, parcel: Str) {
+  if @parcels.swap_remove(parcel) is some(price) { @to_come -= price }
+}
 
-  denied_price else fail Rejection.parcel_not_carried
+// Returns the price of the rider's latest pickup of the parcel. If that was denied, it was never
+// loaded, so the caller gives its price.
+pub fn Account.unload(edit self, parcel: Str, denied_price: Amount?) -> Amount {
+  price = denied_price else @parcels.get(parcel) else fail Rejection.parcel_not_carried
+  @release(parcel)
+  price
 }
 
 pub fn Account.deliver(edit self, parcel: Str, denied_price: Amount?, now: Moment, due: Moment) {

@@ -16,6 +16,7 @@ pub type Action =
 
 // Why a rider can't take a parcel.
 pub type Denial =
+  | with_a_rider  // This rider or another already has the parcel.
   | paused(overdue: Amount)
   | over_ceiling(carrying: Amount, ceiling: Amount)
   | over_any_ceiling  // The cash, debts and parcels add up to more than an Amount can hold.
@@ -23,6 +24,7 @@ pub type Denial =
 pub Denial is Shown {
   fn text(self) -> Text {
     match self {
+      :with_a_rider => "the parcel is already with a rider"
       :paused(overdue) => "the rider is paused until {money.show(overdue)} is handed in"
       :over_ceiling(carrying, ceiling) =>
         "the price doesn't fit: {money.show(carrying)} of a {money.show(ceiling)} ceiling is in use"

@@ -150,14 +150,15 @@ internal proof fn riders_act(
 
 // Returns what the rider would collect for the parcel, whether they were given it or denied it.
 spec fn price_at_door(ledger: Ledger, name: Text, parcel: Text) -> Amount? {
-  if ledger.carries(name, parcel) { return ledger.riders[name].account.parcels.get(parcel) }
-  pickup = try ledger.denied_pickups.get(parcel)
-  if pickup.rider == name { pickup.price } else { none }
+  if ledger.denied_pickups.get(parcel, name) is some(pickup) { return pickup.price }
+  (try ledger.riders.get(name)).account.parcels.get(parcel)
 }
 
 spec fn denials_are_past(ledger: Ledger, now: Moment) -> Bool {
-  every parcel: Text {
-    if ledger.denied_pickups.get(parcel) is some(pickup) { pickup.at <= now }
+  every name: Text {
+    every parcel: Text {
+      if ledger.denied_pickups.get(parcel, name) is some(pickup) { pickup.at <= now }
+    }
   }
 }
 
@@ -434,7 +435,8 @@ proof fn free_until_a_pickup(policy: Policy, events: [Event], ledger: Ledger, pa
   require identical(replayed(policy, events), some(ledger)), pickups(events, parcel) == 0
   decreases events.size
 
-  claim ledger.is_free(parcel) and not ledger.denied_pickups.has(parcel)
+  claim ledger.is_free(parcel)
+  claim every name: Text { ledger.denied_pickups.get(parcel, name) is none }
 
   event = events.last() else return
   earlier = events[..events.size - 1]

@@ -22,6 +22,8 @@ data Slip {
 type Fates {
   riders: Set<Text> = Set(),
   parcels: Map<Text, Parcel> = Map(),
+  // By parcel and rider, until the parcel's next report.
+  prices: Map<(Text, Text), Amount> = Map(),
   slips: Map<Text, Slip> = Map(),
   counted_slips: List<Text> = [],  // In the order of their counts.
   receipts: Set<Text> = Set(),
@@ -51,17 +53,25 @@ fn Fates.books(self, rider: Str) -> Books {
   books
 }
 
+fn Fates.to_come(self, rider: Str) -> Naira {
+  @parcels.values()
+    .sum(parcel => if parcel is :carried(courier, price) and courier == rider { price } else { 0 })
+}
+
 // Returns why the action is rejected, or none if it's accepted.
 fn Fates.step(edit self, rider: Str, action: Action) -> Rejection? {
   match action {
     :pickup(id, price) => {
-      if @parcels.has(id) { return :parcel_taken }
+      if @parcels.get(id) is some(:delivered(_, _)) { return :parcel_taken }
+      @prices[(id, "{rider}")] = price
+      if @parcels.has(id) { return :denied(:with_a_rider) }
       @parcels[id] = :carried(rider, price)
       @riders.add(rider)
     }
     :delivery(id) | :refusal(id) => {
-      some(:carried(courier, price)) = @parcels.get(id) else return :parcel_not_carried
-      if courier != rider { return :parcel_not_carried }
+      price = @prices.get((id, "{rider}")) else return :parcel_not_carried
+      @prices.retain((key, _) => key.0 != id)
+      @riders.add(rider)
       if action is :delivery(_) {
         @parcels[id] = :delivered(rider, price)
       } else {
@@ -135,6 +145,10 @@ test "ids that are used again and again match the model" (seed: u64) {
     var rejection: Rejection? = none
     ledger.apply(Event { at: hour(now), rider, action }) catch reason { rejection = reason }
     expect rejection == fates.step(rider, action)
-    expect (ledger.status(rider, hour(now))?.books else Books {}) == fates.books(rider)
+    for name in ["rider 0", "rider 1", "rider 2"] {
+      status = ledger.status(name, hour(now))
+      expect (status?.books else Books {}) == fates.books(name)
+      expect (status?.to_come else 0) == fates.to_come(name)
+    }
   }
 }

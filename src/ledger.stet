@@ -1,5 +1,6 @@
 // The whole company's riders, built up one event at a time.
 import ./books { Books }
+import ./denied_pickups { DeniedPickup, DeniedPickups }
 import ./events { Action, Denial, Event, Rejection }
 import ./history { counts, deliveries, deposits, is_about_a_parcel, repayments }
 import ./money { Amount, Naira }
@@ -7,9 +8,6 @@ import ./policy { Policy }
 import ./rider { Rider }
 import ./rules
 import ./status { Status }
-
-// A pickup that was refused for the ceiling or a pause. The parcel may have gone out all the same.
-internal data DeniedPickup { at: Moment, rider: Text, price: Amount }
 
 // What a deposit had beyond the cash that its rider held, or a repayment beyond their debts, or
 // what a recount found of cash that was already repaid. It's in none of the books' totals. For a
@@ -30,9 +28,9 @@ data Overpayment { paid: Amount, position: Size }
 pub type Ledger {
   pub readonly policy: Policy,
   internal readonly riders: Map<Text, Rider> = Map(),
-  taken_parcels: Set<Text> = Set(),  // Those that are with a rider, or delivered.
-  // The parcels whose latest pickup was denied, until that rider reports from the customer's door.
-  internal readonly denied_pickups: Map<Text, DeniedPickup> = Map(),
+  carriers: Map<Text, Text> = Map(),  // The rider that each parcel is with.
+  delivered: Set<Text> = Set(),
+  internal readonly denied_pickups: DeniedPickups = DeniedPickups.new(),
   used_slips: Set<Text> = Set(),
   used_receipts: Set<Text> = Set(),
   pub readonly surpluses: List<Surplus> = [],    // In the order that they were accepted.
@@ -47,11 +45,13 @@ pub type Ledger {
   claim every name: Text {
     @riders.has(name) == @history.any(event => event.rider == name and is_about_a_parcel(event))
   }
-  // A parcel that's taken is in just one place: with one rider, or delivered.
+  // A parcel is in at most one place: with one rider, or delivered.
   claim every parcel: Text {
-    taken = if @taken_parcels.has(parcel) { 1 } else { 0 }
-    carriers = @riders.values().count(rider => rider.account.parcels.has(parcel))
-    taken == carriers + deliveries(@history, parcel)
+    every name: Text { @carries(name, parcel) == (@carriers.get(parcel) == name) }
+  }
+  claim every parcel: Text {
+    deliveries(@history, parcel) == (if @delivered.has(parcel) { 1 } else { 0 })
+      and not (@delivered.has(parcel) and @carriers.has(parcel))
   }
   // So is a slip that's used: awaiting a count for one rider, or counted.
   claim every slip: Text {
@@ -67,9 +67,11 @@ pub type Ledger {
       @surpluses.get(overpayment.position) is some(surplus) and surplus.slip == slip
     }
   }
-  // A denied pickup leaves its parcel free.
+  // A delivered parcel has no pickup left that could go out.
   claim every parcel: Text {
-    not (@denied_pickups.has(parcel) and @taken_parcels.has(parcel))
+    every name: Text {
+      not @delivered.has(parcel) or @denied_pickups.get(parcel, name) is none
+    }
   }
 
 // However a ledger came about, and whichever riders and hubs took part.
@@ -80,23 +82,36 @@ pub proof fn nothing_is_counted_twice(ledger: Ledger, id: Text) {
   claim ledger.riders.values().count(rider => rider.account.parcels.has(id))
       + deliveries(ledger.history, id)
     <= 1
+
+  riders = ledger.riders.values()
+  names = ledger.riders.keys()
+  prove every index in 0..riders.size {
+    riders[index].account.parcels.has(id) == (ledger.carriers.get(id) == names[index])
+  } by {
+    prove identical(riders[index], ledger.riders[names[index]])
+    prove ledger.carries(names[index], id) == (ledger.carriers.get(id) == names[index])
+  }
+
+  at_most_one_carrier(riders, id)
+}
+
+proof fn at_most_one_carrier(riders: [Rider], parcel: Text) {
+  require every later in 0..riders.size {
+    every earlier in 0..later {
+      not (riders[earlier].account.parcels.has(parcel)
+        and riders[later].account.parcels.has(parcel))
+    }
+  }
+
+  claim riders.count(rider => rider.account.parcels.has(parcel)) <= 1
 }
 
 internal proof fn parcel_is_in_one_place(ledger: Ledger, parcel: Text, name: Text, other: Text) {
   claim if ledger.carries(name, parcel) {
     not ledger.is_free(parcel)
-      and not ledger.denied_pickups.has(parcel)
+      and not ledger.is_delivered(parcel)
       and (other == name or not ledger.carries(other, parcel))
   }
-
-  // Each of the two who carries it adds one to the count in Ledger's claim.
-  riders = ledger.riders.values()
-  first = ledger.riders.keys().find(name) else return
-  prove identical(riders[first], ledger.riders[name])
-  carriers_are_counted(riders, parcel, first, first)
-  second = ledger.riders.keys().find(other) else return
-  prove identical(riders[second], ledger.riders[other])
-  carriers_are_counted(riders, parcel, first, second)
 }
 
 internal proof fn new_slips_await_nothing(ledger: Ledger, name: Text, slip: Text, now: Moment) {
@@ -113,18 +128,12 @@ internal proof fn new_slips_await_nothing(ledger: Ledger, name: Text, slip: Text
   }
 }
 
-proof fn carriers_are_counted(riders: [Rider], parcel: Text, first: Int, second: Int) {
-  require 0 <= first < riders.size, 0 <= second < riders.size
-
-  claim if riders[first].account.parcels.has(parcel)
-      and riders[second].account.parcels.has(parcel) {
-    riders.count(rider => rider.account.parcels.has(parcel)) >= if first == second { 1 } else { 2 }
-  }
-}
-
 pub fn Ledger.new(take policy: Policy) -> Ledger {
   claim result.policy == old policy and result.riders.is_empty() and result.history.is_empty()
-  claim result.denied_pickups.is_empty() and result.surpluses.is_empty()
+  claim result.surpluses.is_empty()
+  claim every parcel: Text {
+    every name: Text { result.denied_pickups.get(parcel, name) is none }
+  }
 
   Ledger { policy }
 }
@@ -138,8 +147,12 @@ internal spec fn Ledger.carries(self, name: Text, parcel: Text) -> Bool {
   @riders.get(name) is some(rider) and rider.account.parcels.has(parcel)
 }
 
+pub spec fn Ledger.is_delivered(self, parcel: Text) -> Bool { @delivered.has(parcel) }
+
 // Whether the parcel is neither with a rider nor delivered.
-pub spec fn Ledger.is_free(self, parcel: Text) -> Bool { not @taken_parcels.has(parcel) }
+pub spec fn Ledger.is_free(self, parcel: Text) -> Bool {
+  not @carriers.has(parcel) and not @is_delivered(parcel)
+}
 
 pub spec fn Ledger.allows(self, event: Event) -> Bool {
   denied_price = @denied_price(event)
@@ -158,12 +171,13 @@ pub spec fn Ledger.allows(self, event: Event) -> Bool {
       <= Naira.units(Int.max_value())
 }
 
-// Whether the event is a pickup that only the ceiling or a pause stands in the way of.
+// Whether the event is a pickup that's no mistake, but is refused: for the ceiling, for a pause, or
+// because the parcel is with a rider.
 pub spec fn Ledger.denies(self, event: Event) -> Bool {
   event.action is :pickup(parcel, price)
-    and @is_free(parcel)
+    and not @is_delivered(parcel)
     and event.at >= @rider(event.rider, event.at).last_event
-    and not @may_take(event.rider, price, event.at)
+    and not (@is_free(parcel) and @may_take(event.rider, price, event.at))
 }
 
 // Returns the surpluses that are already listed, with what the action finds of its slip's.
@@ -184,7 +198,10 @@ pub fn Ledger.apply(edit self, event: Event) fails Rejection {
     @history == old @history + [event]
   }
 
-  claim if (old self).denies(event) { fails :denied(_) }
+  claim if (old self).denies(event) and event.action is :pickup(parcel, _) {
+    (fails :denied(_)) and (fails :denied(:with_a_rider)) == not (old self).is_free(parcel)
+  }
+
   claim if fails and not (old self).denies(event) { identical(self, old self) }
   claim @policy == old @policy
   spec before = (old self).rider(event.rider, event.at)
@@ -201,17 +218,30 @@ pub fn Ledger.apply(edit self, event: Event) fails Rejection {
       )
   }
 
+  // Another rider's record changes only if they carry a parcel that the event reports on.
   claim every name: Text {
-    name == event.rider or identical(@riders.get(name), (old @riders).get(name))
+    name == event.rider
+      or if succeeds
+          and event.action is :delivery(parcel) | :refusal(parcel)
+          and (old self).carries(name, parcel) {
+            @riders.get(name) is some(carrier) and carrier.is_released((old @riders)[name], parcel)
+          } else {
+            identical(@riders.get(name), (old @riders).get(name))
+          }
   }
 
-  // A denied pickup is remembered until the parcel's next event that isn't a mistake.
+  // A denied pickup is remembered until its rider's next pickup of the parcel, or anyone's report
+  // on it. Mistakes don't count.
   claim every id: Text {
-    @denied_pickups.get(id) == match event.action {
-      :pickup(parcel, price) if parcel == id and (old self).denies(event) =>
-        some(DeniedPickup { at: event.at, rider: event.rider, price })
-      :pickup(parcel, _) | :delivery(parcel) | :refusal(parcel) if parcel == id and succeeds => none
-      else => (old @denied_pickups).get(id)
+    every name: Text {
+      is_theirs = name == event.rider
+      @denied_pickups.get(id, name) == match event.action {
+        :pickup(parcel, price) if parcel == id and is_theirs and (old self).denies(event) =>
+          some(DeniedPickup { at: event.at, price })
+        :pickup(parcel, _) if parcel == id and is_theirs and succeeds => none
+        :delivery(parcel) | :refusal(parcel) if parcel == id and succeeds => none
+        else => (old @denied_pickups).get(id, name)
+      }
     }
   }
 
@@ -282,8 +312,8 @@ pub fn Ledger.apply(edit self, event: Event) fails Rejection {
   }
 
   if event.action is :pickup(parcel, price)
-      and @denial(event.rider, price, event.at) is some(denial) {
-    @denied_pickups[parcel] = DeniedPickup { at: event.at, rider: event.rider, price }
+      and @pickup_denial(event.rider, parcel, price, event.at) is some(denial) {
+    @denied_pickups.put(parcel, event.rider, DeniedPickup { at: event.at, price })
     fail Rejection.denied(denial)
   }
 
@@ -312,14 +342,19 @@ pub fn Ledger.apply(edit self, event: Event) fails Rejection {
 
   @history = proof_only(@history + [event])
   match event.action {
-    :delivery(_) if denied_price is none => {}  // Its pickup took the parcel.
-    :pickup(parcel, _) | :delivery(parcel) => {
-      @taken_parcels.add(parcel)
-      _ = @denied_pickups.swap_remove(parcel)
+    :pickup(parcel, _) => {
+      @carriers[parcel] = event.rider
+      @denied_pickups.remove(parcel, event.rider)
     }
-    :refusal(parcel) => {
-      @taken_parcels.swap_remove(parcel)  // It may be sent out again.
-      _ = @denied_pickups.swap_remove(parcel)
+    :delivery(parcel) | :refusal(parcel) => {
+      // The first report ends every pickup of the parcel. After a refusal, it may be sent out
+      // again.
+      if @carriers.swap_remove(parcel) is some(carrier) and carrier != event.rider {
+        @riders[carrier].release(parcel)
+      }
+
+      @denied_pickups.remove_all(parcel)
+      if event.action is :delivery(_) { @delivered.add(parcel) }
     }
     :deposit(slip, _) => @used_slips.add(slip)
     :repayment(receipt, _) => @used_receipts.add(receipt)
@@ -333,8 +368,7 @@ pub fn Ledger.apply(edit self, event: Event) fails Rejection {
 // Returns the price of the denied pickup that this delivery or refusal shows to have gone out.
 internal fn Ledger.denied_price(self, event: Event) -> Amount? {
   if event.action is :delivery(parcel) | :refusal(parcel)
-      and @denied_pickups.get(parcel) is some(pickup)
-      and pickup.rider == event.rider
+      and @denied_pickups.get(parcel, event.rider) is some(pickup)
       and pickup.at <= event.at {
     return pickup.price
   }
@@ -344,21 +378,26 @@ internal fn Ledger.denied_price(self, event: Event) -> Amount? {
 
 fn Ledger.check_id(self, event: Event) {
   match event.action {
-    :pickup(parcel, _) => if @taken_parcels.has(parcel) { fail Rejection.parcel_taken }
+    :pickup(parcel, _) => if @delivered.has(parcel) { fail Rejection.parcel_taken }
     :deposit(slip, _) => if @used_slips.has(slip) { fail Rejection.slip_reused }
     :repayment(receipt, _) => if @used_receipts.has(receipt) { fail Rejection.receipt_reused }
     :delivery(_) | :refusal(_) | :count(_, _) | :waiver(_) | :recount(_, _) => {}
   }
 }
 
+// Returns why a pickup of an undelivered parcel is refused, or none if it isn't.
+fn Ledger.pickup_denial(self, name: Str, parcel: Str, price: Amount, now: Moment) -> Denial? {
+  if not @carriers.has(parcel) { return @denial(name, price, now) }
+  if @riders.get(name) is some(rider) and now < rider.last_event { fail Rejection.out_of_order }
+  :with_a_rider
+}
+
 // Returns the cash that the event would collect.
 fn Ledger.cash_from(self, event: Event) -> Amount {
   :delivery(parcel) = event.action else return 0
-  if @riders.get(event.rider) is some(rider) and rider.account.parcels.get(parcel) is some(price) {
-    return price
-  }
-
-  @denied_price(event) else 0
+  if @denied_price(event) is some(price) { return price }
+  rider = @riders.get(event.rider) else return 0
+  rider.account.parcels.get(parcel) else 0
 }
 
 // Returns the surplus that the event would leave.

@@ -10,8 +10,8 @@ fn Ledger.on(edit self, at: Int, rider: Str, action: Action) {
 test "a parcel is with one rider at a time, and is paid for once" {
   var ledger = Ledger.new(ladder())
   ledger.on(0, "ada", :pickup("a", 60))
-  expect ledger.on(0, "bayo", :pickup("a", 60)) fails :parcel_taken
   expect ledger.on(0, "bayo", :delivery("a")) fails :parcel_not_carried
+  expect ledger.on(0, "bayo", :pickup("a", 60)) fails :denied(:with_a_rider)
   expect not ledger.riders.has("bayo")
   ledger.on(1, "ada", :refusal("a"))
   ledger.on(2, "bayo", :pickup("a", 60))
@@ -117,16 +117,16 @@ test "a slow count doesn't shut out a deposit that was made before it" {
     and status.credit == 80
 }
 
-test "only the latest denied pickup can be delivered, after its time, at its price and once" {
+test "a rider's latest denied pickup can be delivered, after its time, at its price and once" {
   var ledger = Ledger.new(ladder())
   expect ledger.on(0, "ada", :pickup("a", 150)) fails :denied(_)
   expect ledger.on(1, "bayo", :pickup("a", 160)) fails :denied(_)
   expect ledger.on(2, "bayo", :pickup("a", 170)) fails :denied(_)
-  expect ledger.on(3, "ada", :delivery("a")) fails :parcel_not_carried
   expect ledger.on(1, "bayo", :delivery("a")) fails :parcel_not_carried
   expect ledger.rider_names().is_empty()
 
   ledger.on(2, "bayo", :delivery("a"))
+  expect ledger.on(3, "ada", :delivery("a")) fails :parcel_not_carried
   expect ledger.on(3, "bayo", each(:delivery("a"), :refusal("a"))) fails :parcel_not_carried
   expect ledger.on(3, "ada", :pickup("a", 1)) fails :parcel_taken
   expect ledger.books() == Books { collected: 170, held: 170 }
@@ -153,6 +153,39 @@ test "a denied pickup is forgotten after a later trip, but not after a mistaken 
   expect ledger.on(1, "bayo", :pickup("b", each(50, 500))) fails :out_of_order
   expect ledger.on(3, "ada", :delivery("a")) fails :parcel_not_carried
   ledger.on(3, "ada", :delivery("b"))
+}
+
+test "that a parcel is with a rider comes before a pause or the ceiling, but not a mistake" {
+  var ledger = Ledger.new(ladder())
+  ledger.on(1, "ada", :pickup("a", 50))
+  ledger.on(1, "ada", :delivery("a"))
+  ledger.on(1, each("ada", "bayo"), :pickup("b", 50))
+  expect ledger.on(each(2, 9), "ada", :pickup("b", 150)) fails :denied(:with_a_rider)
+  expect ledger.on(0, "ada", :pickup("b", 1)) fails :out_of_order
+  ledger.on(9, "ada", :delivery("b"))
+  expect ledger.books() == Books { collected: 200, held: 200 }
+}
+
+test "an accepted pickup replaces the price of that rider's denied one" {
+  var ledger = Ledger.new(ladder())
+  expect ledger.on(0, "ada", :pickup("a", 150)) fails :denied(_)
+  ledger.on(1, "ada", :pickup("a", 50))
+  ledger.on(2, "ada", :delivery("a"))
+  expect ledger.books() == Books { collected: 50, held: 50 }
+}
+
+test "another rider's report doesn't shut out the carrier's earlier deposit" {
+  var ledger = Ledger.new(ladder())
+  ledger.on(0, "ada", :pickup("a", 50))
+  ledger.on(0, "ada", :delivery("a"))
+  ledger.on(0, "ada", :pickup("b", 50))
+  expect ledger.on(1, "bayo", :pickup("b", 50)) fails :denied(_)
+  ledger.on(9, "bayo", each(:delivery("b"), :refusal("b")))
+  ledger.on(2, "ada", :deposit("s", 50))
+  expect ledger.status("ada", hour(9)) is some(ada)
+    and not ada.is_paused
+    and ada.credit == 50
+    and ada.to_come == 0
 }
 
 test "a denied parcel can leave more in use than an amount can record" {

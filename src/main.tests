@@ -261,7 +261,8 @@ test "a parcel that goes out despite a refusal is booked, and its cash falls due
   })
 }
 
-test "a refused parcel that another rider then takes is no longer the first's" with scenarios {
+test "a refused parcel that another rider then takes is booked to whoever reports first"
+    with scenarios {
   with_demo(() => {
     write_day([
       "08:00,ada,pickup,P1,25000",
@@ -271,17 +272,17 @@ test "a refused parcel that another rider then takes is no longer the first's" w
       "09:30,bayo,delivery,P2,",
     ])
     stdout = """
-      As of 2027-01-04T09:30:00+01:00
+      As of 2027-01-04T09:00:00+01:00
 
       Rider  Level    State      Ceiling        Held     To come  Overdue
-      ada    starter  active  ₦30,000.00       ₦0.00  ₦25,000.00    ₦0.00
-      bayo   starter  active  ₦30,000.00  ₦10,000.00       ₦0.00    ₦0.00
+      ada    starter  active  ₦30,000.00  ₦10,000.00  ₦25,000.00    ₦0.00
+      bayo   starter  active  ₦30,000.00       ₦0.00       ₦0.00    ₦0.00
 
       Collected ₦10,000.00 = confirmed ₦0.00 + awaiting ₦0.00 + written off ₦0.00 + held ₦10,000.00
-      Refused P2 (₦10,000.00) to ada at 2027-01-04T08:05:00+01:00: the price doesn't fit: ₦25,000.00 of a ₦30,000.00 ceiling is in use
+      Refused P2 (₦10,000.00) to ada at 2027-01-04T08:05:00+01:00: the price doesn't fit: ₦25,000.00 of a ₦30,000.00 ceiling is in use, but it went out
 
       """
-    stderr = "courier-trust: events: line 5 was left out: the rider isn't carrying that parcel\n"
+    stderr = "courier-trust: events: line 6 was left out: the rider isn't carrying that parcel\n"
     expect run("report") == CommandResult { exit_code: 3, stdout, stderr }
   })
 }

@@ -53,8 +53,7 @@ pub proof fn a_denied_parcel_can_go_out(before: Ledger, after: Ledger, event: Ev
 
   spec rider = before.rider(event.rider, event.at)
 
-  claim if before.denied_pickups.get(parcel) is some(pickup)
-      and pickup.rider == event.rider
+  claim if before.denied_pickups.get(parcel, event.rider) is some(pickup)
       and pickup.at <= event.at {
     cash: Naira = if event.action is :delivery(_) { pickup.price } else { 0 }
     if event.at >= rider.last_event and before.collected + cash <= Naira.units(Int.max_value()) {

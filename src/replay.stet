@@ -70,7 +70,7 @@ pub fn Replay.of(take policy: Policy, log: [Event], until: Moment) -> Replay {
   claim every each in result.rejected { each.reason is not :out_of_order }
 
   var ledger = Ledger.new(policy), rejected = List<Rejected>()
-  var latest_denied = Map<Text, Int>(), went_out = Set<Int>()
+  var latest_denied = Map<(Text, Text), Int>(), went_out = Set<Int>()
   var order = List.filled_by(log.size, index => index)
   order.sort_by_int(index => log[index].at.micros())
   spec var done = 0
@@ -94,14 +94,14 @@ pub fn Replay.of(take policy: Policy, log: [Event], until: Moment) -> Replay {
     ledger.apply(event) catch reason {
       rejected.push(Rejected { index, reason })
       if reason is :denied(_) and event.action is :pickup(parcel, _) {
-        latest_denied[parcel] = index
+        latest_denied[(parcel, event.rider)] = index
       }
 
       continue
     }
 
     if follows_denial and event.action is :delivery(parcel) | :refusal(parcel) {
-      went_out.add(latest_denied[parcel])
+      went_out.add(latest_denied[(parcel, event.rider)])
     }
   }
 

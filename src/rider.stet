@@ -71,6 +71,7 @@ pub spec fn Rider.may_take(self, policy: Policy, price: Amount, now: Moment) -> 
 // Whether the denial gives the right reason, with the right figures.
 pub spec fn Rider.explains(self, denial: Denial, policy: Policy, now: Moment) -> Bool {
   match denial {
+    :with_a_rider => false  // That's about a parcel, and not about the rider.
     :paused(overdue) =>
       @is_late(now) and overdue == pouch.due_before(@account.pouch.collections(), now)
     :over_ceiling(carrying, ceiling) => not @is_late(now)
@@ -158,6 +159,28 @@ pub fn Rider.apply(edit self, policy: Policy, action: Action, now: Moment, denie
 
   @last_event = now
   @journal.review(policy, @account.pouch.has_overdue(now))
+}
+
+// Whether this is the same record, but that the parcel is no longer cash to come.
+pub spec fn Rider.is_released(self, before: Rider, parcel: Str) -> Bool {
+  @last_event == before.last_event
+    and identical(@journal, before.journal)
+    and identical(@account.pouch, before.account.pouch)
+    and identical(@account.deposits, before.account.deposits)
+    and identical(@account.debts, before.account.debts)
+    and @account.books == before.account.books
+    and @account.to_come == before.account.to_come - (before.account.parcels.get(parcel) else 0)
+    and every id: Text {
+      @account.parcels.get(id) == if id == parcel { none } else { before.account.parcels.get(id) }
+    }
+}
+
+// Another rider took the parcel to the door. That's no event of this rider's, so their clock stays
+// put.
+pub fn Rider.release(edit self, parcel: Str) {
+  claim @is_released(old self, parcel)
+
+  @account.release(parcel)
 }
 
 pub proof fn same_changes_give_same_trust(policy: Policy, one: Rider, other: Rider, now: Moment) {

@@ -1,8 +1,8 @@
 // When an action is accepted, and what it has to do to the rider, as terms for claims. The code
 // never calls these, so a slip in it can't change them too.
 //
-// `denied_price` is the price at which the rider was denied the action's parcel, if that was the
-// parcel's latest pickup.
+// `denied_price` is the price at which the rider was denied the action's parcel, if that was
+// their latest pickup of it.
 import ./account { Deposit }
 import ./debts { Shortfall, is_repaid }
 import ./events { Action }
@@ -74,7 +74,7 @@ spec fn tracks_ids(before: Rider, after: Rider, action: Action) -> Bool {
 // Returns the cash that the action takes from a customer.
 pub spec fn collected_by(rider: Rider, action: Action, denied_price: Amount?) -> Naira {
   :delivery(parcel) = action else return 0
-  rider.account.parcels.get(parcel) else denied_price else 0
+  denied_price else rider.account.parcels.get(parcel) else 0
 }
 
 // Returns the held cash that the action hands in. The rest of a deposit is surplus.

@@ -1,0 +1,46 @@
+// The pickups that were refused. Any of them may have gone out all the same, so each rider's latest
+// is kept until someone reports from the customer's door.
+import ./money { Amount }
+
+pub data DeniedPickup { at: Moment, price: Amount }
+
+// By parcel, and then by rider.
+pub type DeniedPickups { by_parcel: Map<Text, Map<Text, DeniedPickup>> = Map() }
+
+pub fn DeniedPickups.new() -> DeniedPickups { DeniedPickups {} }
+
+pub fn DeniedPickups.get(self, parcel: Str, rider: Str) -> DeniedPickup? {
+  (try @by_parcel.get(parcel)).get(rider)
+}
+
+pub fn DeniedPickups.put(edit self, parcel: Str, rider: Str, pickup: DeniedPickup) {
+  claim every id: Text {
+    every name: Text {
+      @get(id, name)
+        == if id == parcel and name == rider { some(pickup) } else { (old self).get(id, name) }
+    }
+  }
+
+  @by_parcel.get_or_insert(parcel, Map()).set(rider, pickup)
+}
+
+pub fn DeniedPickups.remove(edit self, parcel: Str, rider: Str) {
+  claim every id: Text {
+    every name: Text {
+      @get(id, name) == if id == parcel and name == rider { none } else { (old self).get(id, name) }
+    }
+  }
+
+  edit by_rider = @by_parcel.get(parcel) else return
+  by_rider.swap_remove(rider)
+}
+
+pub fn DeniedPickups.remove_all(edit self, parcel: Str) {
+  claim every id: Text {
+    every name: Text {
+      @get(id, name) == if id == parcel { none } else { (old self).get(id, name) }
+    }
+  }
+
+  @by_parcel.swap_remove(parcel)
+}
