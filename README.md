@@ -145,12 +145,16 @@ cost no credit. It's their own level, unless a shortfall has left them below it.
 - **What's accepted.** Each of these is accepted, unless it's dated before its rider's last accepted
   event. A count that found all the cash is never taken as that last event.
   - A pickup that the rule above allows, if the parcel isn't already out or delivered.
-  - A delivery or a customer's refusal of a parcel that the rider carries, or whose latest pickup
-    they'd been refused by then. A delivery is rejected if it would overflow the company's total.
+  - A delivery or a customer's refusal of a parcel that the rider carries, or that they'd been
+    refused by then, with no report on it since. A delivery is rejected if it would overflow the
+    company's total.
   - A rider's deposit of any amount on a new slip, however many slips await a count.
   - A first count of the rider's slip, of no more than the slip's amount.
   - A rider's repayment on a new receipt, or a waiver of a slip that they owe on.
   - A recount of the rider's short slip that finds more than before, and at most the slip's amount.
+- **Several pickups.** A pickup of a parcel that's with a rider is refused for that reason, whatever
+  the rider's pause or ceiling. A delivery is booked at the price of that rider's own latest pickup.
+  An accepted report ends every pickup of the parcel, and takes it off its carrier's cash to come.
 - **Joining.** The riders are just those with an accepted pickup, delivery or refusal. From anyone
   else, no other event is accepted.
 - **Deadlines.** A delivery's cash is due after the time that the rider's deadline level allows. A
@@ -162,9 +166,12 @@ cost no credit. It's their own level, unless a shortfall has left them below it.
   follows, the rider can be paused in those hours only over a parcel that they deliver afterward.
 - **Pauses.** A rider is paused exactly while they hold cash that's past its deadline.
 - **A hub's delay.** Take a log, and add, remove, move or change any of its counts, recounts,
-  repayments and waivers. Replay both logs up to the same moment. They accept the same deliveries,
-  refusals and deposits, and give each rider the same pause, overdue cash and time to hand in new
-  cash, if any one of these is true:
+  repayments and waivers. Replay both logs up to the same moment. If no two deposits share a slip,
+  then however many pickups a parcel has, each rider holds the same amounts, due at the same times,
+  and has the same pause and time to hand in new cash. Anyone who has joined in only one of the logs
+  holds nothing and isn't paused. Whether or not slips are shared, the logs accept the same
+  deliveries, refusals and deposits, and give each rider the same pause, overdue cash and time to
+  hand in new cash, if any one of these is true:
   - No parcel has more than one pickup. Each rider then also holds the same amounts, due at the
     same times.
   - No count is short in either log. The accepted pickups and each rider's credit are then the same
@@ -189,7 +196,7 @@ cost no credit. It's their own level, unless a shortfall has left them below it.
   a slip is deposited at most once and has at most one first count, and a receipt is used at most
   once.
 - **Rejections.** A rejected event changes nothing, except that a refused pickup is remembered. An
-  event changes no other rider's record.
+  event changes no other rider's record, except that a report takes its parcel off their hands.
 - **Replays.** `Replay.of` gives the ledger that comes of applying each event up to `until` once, in
   order of time, with ties in the log's order. It lists exactly those that were rejected.
 
@@ -198,9 +205,9 @@ cost no credit. It's their own level, unless a shortfall has left them below it.
 - The proofs about a hub's delay and a recount are for events that are applied in order of time, as
   `Replay` does. In a live `Ledger`, a short count, recount, repayment or waiver shuts out a deposit
   that's dated before it but arrives after it. That can pause a rider who paid on time.
-- "No parcel has more than one pickup" means every pickup in the whole log, even a refused one. So
-  it's untrue once any parcel is offered or sent out again, as P3 is in demo/events.csv. In such a
-  log, a short count's date can change what's booked and who's paused.
+- "No two deposits share a slip" and "no parcel has more than one pickup" are about every line of
+  the log, even one that's refused or left out. If both are untrue, a short count's date can decide
+  whether a newcomer has joined, and so whose deposit gets a shared slip and who's paused.
 - Nothing is proved of the command: its reading of CSV, its choice of the time to answer for, its
   output and its exit codes.
 - It isn't proved that a call returns. Overflow is checked at run time, and an amount or a company
@@ -212,6 +219,9 @@ cost no credit. It's their own level, unless a shortfall has left them below it.
   reasons that concern ids and amounts, and examples check the others.
 - That cash that's due at one moment is listed and paid in the order collected, by examples and by
   the model below.
+- That the reported surplus is just the hubs' cash beyond the books, by random logs.
+- That a repeated option is refused, by examples, and that no column of the levels is ignored, by
+  random headers. Printed times are checked on random moments from 20,000 years.
 - `rider_names`, `went_out` and a collection's `age`, by examples.
 - The command, by examples, by damaged logs, and by random logs with and without their mistakes. The
   time of `can-take`'s answer is also tried on random logs and clocks.

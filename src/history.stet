@@ -39,6 +39,17 @@ pub spec fn without_bookkeeping_or_pickups(events: [Event]) -> [Event] {
   events.filter(event => event.action is :delivery(_) | :refusal(_) | :deposit(_, _))
 }
 
+// Whether no two deposits share a slip.
+pub spec fn has_distinct_slips(events: [Event]) -> Bool {
+  every index, event in events {
+    every other_index, other in events {
+      if event.action is :deposit(slip, _) and other.action is :deposit(other_slip, _) {
+        index == other_index or slip != other_slip
+      }
+    }
+  }
+}
+
 // Whether no parcel has more than one pickup.
 pub spec fn has_single_pickups(events: [Event]) -> Bool {
   every index, event in events {

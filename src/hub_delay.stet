@@ -5,7 +5,7 @@
 // amount. The two ledgers start on the same clock, and no event takes them off it.
 import ./events { Action, Event }
 import ./history {
-  deposits, has_single_pickups, is_bookkeeping, pickups, without_bookkeeping,
+  deposits, has_distinct_slips, has_single_pickups, is_bookkeeping, pickups, without_bookkeeping,
   without_bookkeeping_or_pickups,
 }
 import ./ledger { Ledger, new_slips_await_nothing, parcel_is_in_one_place }
@@ -15,7 +15,53 @@ import ./pouch { due_before }
 import ./replay { Replay, events_at, replayed, tried }
 import ./rider { Rider }
 import ./rules
-import ./time_order { bookkeeping_reorders_nothing, is_chronological, pickups_stay_single }
+import ./time_order {
+  bookkeeping_reorders_nothing, is_chronological, pickups_stay_single, slips_stay_distinct,
+}
+
+// This holds however many pickups a parcel has, and whichever are accepted. Slips have to be
+// distinct because a rider may have joined in only one log, and there could use up another's slip.
+pub proof fn bookkeeping_moves_nobodys_cash(
+  policy: Policy,
+  first: [Event],
+  second: [Event],
+  until: Moment,
+  one: Replay,
+  other: Replay,
+  name: Text,
+) {
+  require without_bookkeeping(first) == without_bookkeeping(second)
+  require has_distinct_slips(first), has_distinct_slips(second)
+  require identical(one, Replay.of(policy, first, until))
+  require identical(other, Replay.of(policy, second, until))
+
+  claim one.ledger.collected == other.ledger.collected
+  claim if one.status(name) returns some(status) and other.status(name) returns some(other_status) {
+    status.books.held == other_status.books.held
+      and status.is_paused == other_status.is_paused
+      and status.deadline == other_status.deadline
+      and every moment: Moment {
+        due_before(status.collections, moment) == due_before(other_status.collections, moment)
+      }
+  }
+
+  claim if one.status(name) returns some(status) and not other.ledger.riders.has(name) {
+    status.books.held == 0 and not status.is_paused and status.deadline == policy.levels[0].deadline
+  }
+
+  bookkeeping_reorders_nothing(first, second, one.order, other.order, until)
+  slips_stay_distinct(first, one.order, until)
+  slips_stay_distinct(second, other.order, until)
+  histories_agree(
+    policy,
+    events_at(first, one.order),
+    events_at(second, other.order),
+    one.ledger,
+    other.ledger,
+    until,
+  )
+  prove on_same_clock(policy, one.ledger.rider(name, until), other.ledger.rider(name, until), until)
+}
 
 // Where no parcel has more than one pickup, it doesn't matter which pickups are accepted.
 pub proof fn bookkeeping_changes_no_cash_deadline_or_pause(
@@ -59,7 +105,8 @@ pub proof fn bookkeeping_changes_no_cash_deadline_or_pause(
   )
 }
 
-// This holds however many pickups a parcel has.
+// Nor does it matter how many pickups a parcel has, or whether slips are shared, if the same
+// pickups are accepted.
 pub proof fn hub_delay_makes_nobody_late(
   policy: Policy,
   first: [Event],
@@ -151,7 +198,15 @@ internal proof fn riders_act(
 // Returns what the rider would collect for the parcel, whether they were given it or denied it.
 spec fn price_at_door(ledger: Ledger, name: Text, parcel: Text) -> Amount? {
   if ledger.denied_pickups.get(parcel, name) is some(pickup) { return pickup.price }
+  price_carried(ledger, name, parcel)
+}
+
+spec fn price_carried(ledger: Ledger, name: Text, parcel: Text) -> Amount? {
   (try ledger.riders.get(name)).account.parcels.get(parcel)
+}
+
+spec fn to_come(ledger: Ledger, name: Text) -> Amount {
+  ledger.riders.get(name)?.account.to_come else 0
 }
 
 spec fn denials_are_past(ledger: Ledger, now: Moment) -> Bool {
@@ -170,11 +225,10 @@ spec fn same_prices(one: Ledger, other: Ledger) -> Bool {
   }
 }
 
+// Someone who hasn't joined is on a new rider's clock.
 spec fn same_clocks(one: Ledger, other: Ledger, now: Moment) -> Bool {
   every name: Text {
-    one.riders.has(name) == other.riders.has(name)
-      and (not one.riders.has(name)
-        or on_same_clock(one.policy, one.riders[name], other.riders[name], now))
+    on_same_clock(one.policy, one.rider(name, now), other.rider(name, now), now)
   }
 }
 
@@ -183,22 +237,30 @@ spec fn same_clocks(one: Ledger, other: Ledger, now: Moment) -> Bool {
 spec fn agree(one: Ledger, other: Ledger, now: Moment) -> Bool {
   one.policy == other.policy
     and one.collected == other.collected
-    and without_bookkeeping_or_pickups(one.history) == without_bookkeeping_or_pickups(other.history)
+    and (every parcel: Text { one.is_delivered(parcel) == other.is_delivered(parcel) })
     and denials_are_past(one, now)
     and denials_are_past(other, now)
     and same_prices(one, other)
     and same_clocks(one, other, now)
 }
 
+// They have the same riders, and have accepted the same deliveries, refusals and deposits.
+spec fn same_work(one: Ledger, other: Ledger) -> Bool {
+  without_bookkeeping_or_pickups(one.history) == without_bookkeeping_or_pickups(other.history)
+    and every name: Text { one.riders.has(name) == other.riders.has(name) }
+}
+
 // They've given each pickup the same answer too.
 spec fn same_pickups(one: Ledger, other: Ledger) -> Bool {
   without_bookkeeping(one.history) == without_bookkeeping(other.history)
     and (every parcel: Text { one.is_free(parcel) == other.is_free(parcel) })
-    and every name: Text {
-      if one.riders.get(name) is some(rider) and other.riders.get(name) is some(other_rider) {
-        rider.account.to_come == other_rider.account.to_come
-      }
-    }
+    and every name: Text { same_load(one, other, name) }
+}
+
+spec fn same_load(one: Ledger, other: Ledger, name: Text) -> Bool {
+  to_come(one, name) == to_come(other, name) and every parcel: Text {
+    price_carried(one, name, parcel) == price_carried(other, name, parcel)
+  }
 }
 
 proof fn ledgers_wait(one: Ledger, other: Ledger, now: Moment, later: Moment) {
@@ -207,11 +269,55 @@ proof fn ledgers_wait(one: Ledger, other: Ledger, now: Moment, later: Moment) {
   claim agree(one, other, later)
 }
 
+// Only a rider's own delivery, or their deposit of cash that they hold, can move their clock.
+proof fn clock_stays_put(before: Ledger, after: Ledger, event: Event, name: Text, now: Moment) {
+  require identical(tried(before, event), some(after))
+  require before.rider(name, now).last_event <= now, event.at <= now
+  require name != event.rider
+    or not before.allows(event)
+    or event.action is not (:delivery(_) | :deposit(_, _))
+    or (event.action is :deposit(_, _) and before.rider(name, now).account.books.held == 0)
+
+  claim on_same_clock(before.policy, before.rider(name, now), after.rider(name, now), now)
+
+  if name == event.rider and before.allows(event) {
+    was = before.rider(name, event.at)
+    step_moves_no_clock(
+      before.policy,
+      was,
+      after.riders[name],
+      event.action,
+      event.at,
+      before.denied_price(event),
+      now,
+    )
+    prove on_same_clock(before.policy, before.rider(name, now), was, now)
+  }
+}
+
+proof fn step_moves_no_clock(
+  policy: Policy,
+  before: Rider,
+  after: Rider,
+  action: Action,
+  at: Moment,
+  denied_price: Amount?,
+  now: Moment,
+) {
+  require rules.is_step(policy, before, after, action, at, denied_price)
+  require before.last_event <= at <= now
+  require action is not (:delivery(_) | :deposit(_, _))
+    or (action is :deposit(_, _) and before.account.books.held == 0)
+
+  claim on_same_clock(policy, before, after, now)
+}
+
 proof fn bookkeeping_for_one(one: Ledger, other: Ledger, after: Ledger, event: Event, now: Moment) {
   require agree(one, other, now), is_bookkeeping(event.action), event.at <= now
   require identical(tried(one, event), some(after))
 
   claim agree(after, other, now)
+  claim if same_work(one, other) { same_work(after, other) }
   claim if same_pickups(one, other) { same_pickups(after, other) }
 
   prove every name: Text {
@@ -219,13 +325,20 @@ proof fn bookkeeping_for_one(one: Ledger, other: Ledger, after: Ledger, event: E
       price_at_door(after, name, parcel) == price_at_door(one, name, parcel)
     }
   }
+
+  prove every name: Text {
+    on_same_clock(one.policy, after.rider(name, now), other.rider(name, now), now)
+  } by {
+    prove on_same_clock(one.policy, one.rider(name, now), other.rider(name, now), now)
+    clock_stays_put(one, after, event, name, now)
+  }
 }
 
 proof fn bookkeeping_uses_no_slip(events: [Event], id: Text) {
   claim deposits(without_bookkeeping_or_pickups(events), id) == deposits(events, id)
 }
 
-proof fn newcomers_agree(one: Ledger, other: Ledger, name: Text, now: Moment) {
+proof fn riders_agree(one: Ledger, other: Ledger, name: Text, now: Moment) {
   require agree(one, other, now)
 
   claim on_same_clock(one.policy, one.rider(name, now), other.rider(name, now), now)
@@ -233,7 +346,9 @@ proof fn newcomers_agree(one: Ledger, other: Ledger, name: Text, now: Moment) {
 
 // This is why no count, or backlog of counts, can get a delivery or a deposit rejected.
 internal proof fn same_answer(one: Ledger, other: Ledger, event: Event) {
-  require agree(one, other, event.at), event.action is :delivery(_) | :refusal(_) | :deposit(_, _)
+  require agree(one, other, event.at)
+  require event.action is :delivery(_) | :refusal(_)
+    or (event.action is :deposit(_, _) and same_work(one, other))
 
   claim one.allows(event) == other.allows(event)
   claim rules.collected_by(one.rider(event.rider, event.at), event.action, one.denied_price(event))
@@ -243,7 +358,7 @@ internal proof fn same_answer(one: Ledger, other: Ledger, event: Event) {
       other.denied_price(event),
     )
 
-  newcomers_agree(one, other, event.rider, event.at)
+  riders_agree(one, other, event.rider, event.at)
   if event.action is :deposit(id, _) {
     bookkeeping_uses_no_slip(one.history, id)
     bookkeeping_uses_no_slip(other.history, id)
@@ -255,13 +370,14 @@ internal proof fn same_answer(one: Ledger, other: Ledger, event: Event) {
 }
 
 proof fn same_answer_to_a_pickup(one: Ledger, other: Ledger, event: Event) {
-  require agree(one, other, event.at), same_pickups(one, other), event.action is :pickup(_, _)
+  require agree(one, other, event.at), same_work(one, other), same_pickups(one, other)
+  require event.action is :pickup(_, _)
   require has_no_shortfall(one), has_no_shortfall(other)
 
   claim one.allows(event) == other.allows(event)
 
   :pickup(parcel, price) = event.action else return
-  newcomers_agree(one, other, event.rider, event.at)
+  riders_agree(one, other, event.rider, event.at)
   parcel_is_in_one_place(one, parcel, event.rider, event.rider)
   parcel_is_in_one_place(other, parcel, event.rider, event.rider)
   first = one.rider(event.rider, event.at)
@@ -270,23 +386,42 @@ proof fn same_answer_to_a_pickup(one: Ledger, other: Ledger, event: Event) {
   prove first.trust_at(one.policy, event.at).credit == second.trust_at(one.policy, event.at).credit
 }
 
-// A pickup of a free parcel sets its price at the door, whether it's accepted or denied.
+// A pickup sets its rider's price at the door, whether it's accepted or denied.
 proof fn price_after(ledger: Ledger, after: Ledger, event: Event, name: Text, parcel: Text) {
   require identical(tried(ledger, event), some(after))
   require ledger.rider(event.rider, event.at).last_event <= event.at
 
   claim price_at_door(after, name, parcel) == match event.action {
-    :pickup(id, price) if id == parcel and ledger.is_free(parcel) => if name == event.rider {
+    :pickup(id, price) if id == parcel and name == event.rider and not ledger.is_delivered(id) =>
       some(price)
-    } else {
-      none
-    }
     :delivery(id) | :refusal(id) if id == parcel and ledger.allows(event) => none
     else => price_at_door(ledger, name, parcel)
   }
 
   parcel_is_in_one_place(ledger, parcel, name, event.rider)
   parcel_is_in_one_place(ledger, parcel, event.rider, name)
+}
+
+// Only an accepted pickup loads a parcel, and anyone's report on it unloads it.
+proof fn load_after(ledger: Ledger, after: Ledger, event: Event, name: Text) {
+  require identical(tried(ledger, event), some(after))
+
+  spec is_accepted = ledger.allows(event)
+
+  claim to_come(after, name)
+    == to_come(ledger, name) + match event.action {
+      :pickup(_, price) if is_accepted and name == event.rider => price
+      :delivery(id) | :refusal(id) if is_accepted => -(price_carried(ledger, name, id) else 0)
+      else => 0
+    }
+
+  claim every parcel: Text {
+    price_carried(after, name, parcel) == match event.action {
+      :pickup(id, price) if is_accepted and id == parcel and name == event.rider => some(price)
+      :delivery(id) | :refusal(id) if is_accepted and id == parcel => none
+      else => price_carried(ledger, name, parcel)
+    }
+  }
 }
 
 // The same event, other than bookkeeping, takes two ledgers that agree to these two.
@@ -299,20 +434,13 @@ spec fn both_try(
 ) -> Bool {
   agree(one, other, event.at)
     and not is_bookkeeping(event.action)
-    and (if event.action is :pickup(parcel, _) {
-      one.is_free(parcel) == other.is_free(parcel)
+    and (if event.action is :deposit(slip, _) {
+      deposits(one.history, slip) == deposits(other.history, slip)
     } else {
       true
     })
     and identical(tried(one, event), some(one_after))
     and identical(tried(other, event), some(other_after))
-}
-
-proof fn pickup_for_one(one: Ledger, other: Ledger, after: Ledger, event: Event) {
-  require same_clocks(one, other, event.at), event.action is :pickup(_, _)
-  require one.riders.has(event.rider), identical(tried(one, event), some(after))
-
-  claim same_clocks(after, other, event.at)
 }
 
 proof fn clocks_stay_together(
@@ -321,44 +449,39 @@ proof fn clocks_stay_together(
   one_after: Ledger,
   other_after: Ledger,
   event: Event,
+  name: Text,
 ) {
+  spec now = event.at
+
   require both_try(one, other, one_after, other_after, event)
 
-  claim same_clocks(one_after, other_after, event.at)
+  claim on_same_clock(one.policy, one_after.rider(name, now), other_after.rider(name, now), now)
 
-  name = event.rider
-  if event.action is :pickup(_, _) and one.riders.has(name) {
-    pickup_for_one(one, other, one_after, event)
-    pickup_for_one(other, one_after, other_after, event)
-    return
-  }
-
-  // No count can have lowered a newcomer's ceiling, so even a pickup gets the same answer.
-  if event.action is not :pickup(_, _) { same_answer(one, other, event) }
-  prove one.allows(event) == other.allows(event)
-  if one.allows(event) {
-    newcomers_agree(one, other, name, event.at)
+  riders_agree(one, other, name, now)
+  if event.action is :delivery(_) | :refusal(_) { same_answer(one, other, event) }
+  if name == event.rider and one.allows(event) and other.allows(event) {
     riders_act(
       one.policy,
-      one.rider(name, event.at),
-      other.rider(name, event.at),
+      one.rider(name, now),
+      other.rider(name, now),
       one_after.riders[name],
       other_after.riders[name],
       event.action,
-      event.at,
+      now,
       one.denied_price(event),
       other.denied_price(event),
     )
-
-    // Nobody else's record changes, in either ledger.
-    prove every each: Text {
-      each == name or identical(one_after.riders.get(each), one.riders.get(each))
-    }
-
-    prove every each: Text {
-      each == name or identical(other_after.riders.get(each), other.riders.get(each))
-    }
+    return
   }
+
+  // If just one ledger accepts a deposit, its rider hasn't joined the other, and so holds nothing.
+  if event.action is :deposit(slip, _) {
+    new_slips_await_nothing(one, name, slip, now)
+    new_slips_await_nothing(other, name, slip, now)
+  }
+
+  clock_stays_put(one, one_after, event, name, now)
+  clock_stays_put(other, other_after, event, name, now)
 }
 
 proof fn prices_stay_together(
@@ -374,8 +497,8 @@ proof fn prices_stay_together(
   claim every parcel: Text {
     price_at_door(one_after, name, parcel) == price_at_door(other_after, name, parcel)
   } by {
-    newcomers_agree(one, other, event.rider, event.at)
-    if event.action is not :pickup(_, _) { same_answer(one, other, event) }
+    riders_agree(one, other, event.rider, event.at)
+    if event.action is :delivery(_) | :refusal(_) { same_answer(one, other, event) }
     price_after(one, one_after, event, name, parcel)
     price_after(other, other_after, event, name, parcel)
     prove price_at_door(one, name, parcel) == price_at_door(other, name, parcel)
@@ -393,8 +516,14 @@ proof fn event_for_both(
 
   claim agree(one_after, other_after, event.at)
 
-  if event.action is not :pickup(_, _) { same_answer(one, other, event) }
-  clocks_stay_together(one, other, one_after, other_after, event)
+  if event.action is :delivery(_) | :refusal(_) { same_answer(one, other, event) }
+  now = event.at
+  prove every name: Text {
+    on_same_clock(one.policy, one_after.rider(name, now), other_after.rider(name, now), now)
+  } by {
+    clocks_stay_together(one, other, one_after, other_after, event, name)
+  }
+
   prove every name: Text {
     every parcel: Text {
       price_at_door(one_after, name, parcel) == price_at_door(other_after, name, parcel)
@@ -402,6 +531,24 @@ proof fn event_for_both(
   } by {
     prices_stay_together(one, other, one_after, other_after, event, name)
   }
+}
+
+proof fn work_stays_together(
+  one: Ledger,
+  other: Ledger,
+  one_after: Ledger,
+  other_after: Ledger,
+  event: Event,
+) {
+  require both_try(one, other, one_after, other_after, event), same_work(one, other)
+  require if event.action is :pickup(parcel, _) { one.is_free(parcel) == other.is_free(parcel) }
+
+  claim same_work(one_after, other_after)
+
+  if event.action is not :pickup(_, _) { same_answer(one, other, event) }
+
+  // No count can have lowered a newcomer's ceiling, so even their pickup gets the same answer.
+  prove if not one.riders.has(event.rider) { one.allows(event) == other.allows(event) }
 }
 
 proof fn pickups_stay_together(
@@ -416,12 +563,10 @@ proof fn pickups_stay_together(
 
   claim same_pickups(one_after, other_after)
 
-  if event.action is :delivery(parcel) | :refusal(parcel) {
-    parcel_is_in_one_place(one, parcel, event.rider, event.rider)
-    parcel_is_in_one_place(other, parcel, event.rider, event.rider)
-    prove price_at_door(one, event.rider, parcel) == price_at_door(other, event.rider, parcel)
-    prove one.rider(event.rider, event.at).account.parcels.get(parcel)
-      == other.rider(event.rider, event.at).account.parcels.get(parcel)
+  prove every name: Text { same_load(one_after, other_after, name) } by {
+    prove same_load(one, other, name)
+    load_after(one, one_after, event, name)
+    load_after(other, other_after, event, name)
   }
 }
 
@@ -445,6 +590,18 @@ proof fn free_until_a_pickup(policy: Policy, events: [Event], ledger: Ledger, pa
   parcel_is_in_one_place(before, parcel, event.rider, event.rider)
 }
 
+proof fn unused_until_a_deposit(policy: Policy, events: [Event], ledger: Ledger, slip: Text) {
+  require identical(replayed(policy, events), some(ledger)), deposits(events, slip) == 0
+  decreases events.size
+
+  claim deposits(ledger.history, slip) == 0
+
+  if events.is_empty() { return }
+  earlier = events[..events.size - 1]
+  before = replayed(policy, earlier) else return
+  unused_until_a_deposit(policy, earlier, before, slip)
+}
+
 // The induction. It takes bookkeeping off the end of either list, or else the same event off both.
 internal proof fn histories_agree(
   policy: Policy,
@@ -461,11 +618,14 @@ internal proof fn histories_agree(
 
   spec answers_match = pickup_answers(policy, first) == pickup_answers(policy, second)
     or (has_no_shortfall(one) and has_no_shortfall(other))
+  spec same_riders_join =
+    answers_match or (has_single_pickups(first) and has_single_pickups(second))
 
-  require answers_match or (has_single_pickups(first) and has_single_pickups(second))
+  require same_riders_join or (has_distinct_slips(first) and has_distinct_slips(second))
   decreases first.size + second.size
 
   claim agree(one, other, now)
+  claim if same_riders_join { same_work(one, other) }
   claim if answers_match { same_pickups(one, other) }
 
   if first.last() is some(event) and is_bookkeeping(event.action) {
@@ -490,13 +650,25 @@ internal proof fn histories_agree(
     if has_no_shortfall(other) { shortfalls_stay(other_before, other, event) }
     histories_agree(policy, first_earlier, second_earlier, one_before, other_before, event.at)
     match event.action {
-      :pickup(parcel, _) => if not answers_match {
+      :pickup(parcel, _) => if same_riders_join and not answers_match {
         free_until_a_pickup(policy, first_earlier, one_before, parcel)
         free_until_a_pickup(policy, second_earlier, other_before, parcel)
       } else if has_no_shortfall(one) and has_no_shortfall(other) {
         same_answer_to_a_pickup(one_before, other_before, event)
       }
+      :deposit(slip, _) => if same_riders_join {
+        bookkeeping_uses_no_slip(one_before.history, slip)
+        bookkeeping_uses_no_slip(other_before.history, slip)
+        same_answer(one_before, other_before, event)
+      } else {
+        unused_until_a_deposit(policy, first_earlier, one_before, slip)
+        unused_until_a_deposit(policy, second_earlier, other_before, slip)
+      }
       else => same_answer(one_before, other_before, event)
+    }
+
+    if same_riders_join {
+      work_stays_together(one_before, other_before, one, other, event)
     }
 
     if answers_match {

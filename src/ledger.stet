@@ -299,12 +299,6 @@ pub fn Ledger.apply(edit self, event: Event) fails Rejection {
   }
 
   @check_id(event)
-  prove if event.action is :pickup(parcel, _) { not before.account.parcels.has(parcel) } by {
-    if event.action is :pickup(parcel, _) {
-      parcel_is_in_one_place(self, parcel, event.rider, event.rider)
-    }
-  }
-
   prove if event.action is :deposit(slip, _) { not before.account.deposits.has(slip) } by {
     if event.action is :deposit(slip, _) {
       new_slips_await_nothing(self, event.rider, slip, event.at)
@@ -315,6 +309,12 @@ pub fn Ledger.apply(edit self, event: Event) fails Rejection {
       and @pickup_denial(event.rider, parcel, price, event.at) is some(denial) {
     @denied_pickups.put(parcel, event.rider, DeniedPickup { at: event.at, price })
     fail Rejection.denied(denial)
+  }
+
+  prove if event.action is :pickup(parcel, _) { not before.account.parcels.has(parcel) } by {
+    if event.action is :pickup(parcel, _) {
+      parcel_is_in_one_place(self, parcel, event.rider, event.rider)
+    }
   }
 
   denied_price = @denied_price(event)

@@ -1,7 +1,7 @@
 // Lemmas about the order of a replay. Together they show that adding or moving bookkeeping in a log
 // doesn't reorder its other events.
 import ./events { Event }
-import ./history { has_single_pickups, without_bookkeeping }
+import ./history { has_distinct_slips, has_single_pickups, without_bookkeeping }
 import ./replay { events_at, is_time_order }
 
 pub spec fn is_chronological(events: [Event], until: Moment) -> Bool {
@@ -55,6 +55,12 @@ pub proof fn pickups_stay_single(log: [Event], order: [Int], until: Moment) {
   require is_time_order(order, log, until), has_single_pickups(log)
 
   claim has_single_pickups(events_at(log, order))
+}
+
+pub proof fn slips_stay_distinct(log: [Event], order: [Int], until: Moment) {
+  require is_time_order(order, log, until), has_distinct_slips(log)
+
+  claim has_distinct_slips(events_at(log, order))
 }
 
 spec fn dated(events: [Event], moment: Moment) -> [Event] {
