@@ -228,11 +228,12 @@ cost no credit. It's their own level, unless a shortfall has left them below it.
 - That another project can add the library and call it, by test/package.sh.
 - Size. test/run.sh replays a million events, which takes about half a second and 170 MB, and then
   the same log with no counts, with every parcel refused and every deposit rounded up, with every
-  count short and then settled, and with small change left by every deposit. A deposit may take time
-  for each collection that it leaves. So if a rider's small change grows to 10,000 collections, with
-  a deposit after each, that takes 0.6 seconds. A recount takes time for each of its rider's
-  deposits since the count. So 100,000 prompt ones take a third of a second, but if one rider's
-  slips are all recounted at the end, 10,000 take a second and 30,000 nine.
+  count short and then settled, with small change left by every deposit, with two pickups of every
+  parcel, and with every slip mistyped. A deposit may take time for each collection that it leaves.
+  So if a rider's small change grows to 10,000 collections, with a deposit after each, that takes
+  0.6 seconds. A recount takes time for each of its rider's deposits since the count. So 100,000
+  prompt ones take a third of a second, but if one rider's slips are all recounted at the end,
+  10,000 take a second and 30,000 nine.
 
 A coin-by-coin model also checks deadlines, small change, credit, debts and the books, in case a
 claim shares a mistake with the code.

@@ -88,3 +88,26 @@ awk 'BEGIN {
 }' > kobos.csv
 "$PROGRAM" --levels tolerant.csv --events kobos.csv rider ada > kobos_out
 test "$(sed -n 's/^  P\([0-9]*\): .* due 2027-01-11T03:46:40+01:00$/\1/p' kobos_out)" = "$(seq 10000)"
+
+# Every parcel is first picked up by another rider, who never reports on it. The books are the same,
+# and nobody is left with cash to come.
+awk -F, -v OFS=, '$3 == "pickup" { print $1, "other " $2, $3, $4, 1 } { print }' events.csv > contested.csv
+"$PROGRAM" --levels levels.csv --events contested.csv report > contested_out
+test "$(grep '^Collected' contested_out)" = "$(grep '^Collected' out)"
+test "$(grep -c ' active .* ₦0.00 *₦0.00 *₦0.00$' contested_out)" = 1000
+test "$(grep -c 'already with a rider, but it went out$' contested_out)" = 420000
+
+# 200,000 riders pick up one parcel, each at their own price, and one of them delivers it.
+awk 'BEGIN {
+  print "at,rider,event,id,amount"
+  for (n = 1; n <= 200000; n++) printf "2027-01-04T08:00:00Z,r%d,pickup,P1,%d\n", n, n
+  print "2027-01-04T09:00:00Z,r777,delivery,P1,"
+}' > crowd.csv
+"$PROGRAM" --levels levels.csv --events crowd.csv report > crowd_out
+grep -qF 'Collected ₦777.00 ' crowd_out
+test "$(grep -c ', but it went out$' crowd_out)" = 1
+
+# Every slip is mistyped, and the hubs find just what was paid.
+sed '/,deposit,/s/,20001.25$/,200012.5/' events.csv > mistyped.csv
+"$PROGRAM" --levels levels.csv --events mistyped.csv report > mistyped_out
+test "$(grep -c ', but the hub found ₦0.00 of it$' mistyped_out)" = 84000
