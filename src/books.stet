@@ -14,6 +14,8 @@ pub spec fn Books.is_balanced(self) -> Bool {
 }
 
 pub fn Books.total(parts: [Books]) -> Books {
+  claim if every part in parts { part.is_balanced() } { result.is_balanced() }
+
   Books {
     collected: parts.sum(part => part.collected),
     confirmed: parts.sum(part => part.confirmed),

@@ -35,7 +35,7 @@ pub Denial is Shown {
 
 pub type Rejection =
   | denied(Denial)
-  | parcel_taken
+  | parcel_taken  // From a ledger, this means delivered. One that's only with a rider is denied.
   | parcel_not_carried
   | slip_reused
   | slip_not_awaiting

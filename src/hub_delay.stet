@@ -360,6 +360,7 @@ internal proof fn same_answer(one: Ledger, other: Ledger, event: Event) {
 
   riders_agree(one, other, event.rider, event.at)
   if event.action is :deposit(id, _) {
+    // The slip is new in both ledgers, or in neither.
     bookkeeping_uses_no_slip(one.history, id)
     bookkeeping_uses_no_slip(other.history, id)
     new_slips_await_nothing(one, event.rider, id, event.at)
@@ -564,7 +565,6 @@ proof fn pickups_stay_together(
   claim same_pickups(one_after, other_after)
 
   prove every name: Text { same_load(one_after, other_after, name) } by {
-    prove same_load(one, other, name)
     load_after(one, one_after, event, name)
     load_after(other, other_after, event, name)
   }

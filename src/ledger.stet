@@ -53,7 +53,7 @@ pub type Ledger {
     deliveries(@history, parcel) == (if @delivered.has(parcel) { 1 } else { 0 })
       and not (@delivered.has(parcel) and @carriers.has(parcel))
   }
-  // So is a slip that's used: awaiting a count for one rider, or counted.
+  // A slip that's used is in just one: awaiting a count for one rider, or counted.
   claim every slip: Text {
     used = if @used_slips.has(slip) { 1 } else { 0 }
     waiters = @riders.values().count(rider => rider.account.deposits.has(slip))
@@ -122,7 +122,6 @@ internal proof fn new_slips_await_nothing(ledger: Ledger, name: Text, slip: Text
   // A rider who awaits its count adds one to the count in Ledger's claim.
   riders = ledger.riders.values()
   index = ledger.riders.keys().find(name) else return
-  prove identical(riders[index], ledger.riders[name])
   prove if riders[index].account.deposits.has(slip) {
     riders.count(rider => rider.account.deposits.has(slip)) > 0
   }

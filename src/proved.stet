@@ -62,8 +62,6 @@ pub proof fn a_denied_parcel_can_go_out(before: Ledger, after: Ledger, event: Ev
   } else {
     rider.account.parcels.has(parcel) or not before.allows(event)
   }
-
-  parcel_is_in_one_place(before, parcel, event.rider, event.rider)
 }
 
 // A rider who hands in at least what they hold, on a new slip, holds nothing and isn't paused.
