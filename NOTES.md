@@ -9,8 +9,8 @@
    and still held. A rider's written-off cash is exactly what they owe, plus what was waived and
    never found.
 2. A rider is never given a parcel whose price, with their cash held, debts and parcels still to be
-   delivered, would pass their ceiling. A rider who isn't paused is given any parcel that fits, unless
-   it's with a rider or delivered.
+   delivered, would pass their ceiling. A rider who isn't paused is given any parcel that fits,
+   unless it's with a rider or delivered.
 3. A hub's delay in confirming a deposit never makes the rider late. Where no two deposits in a log
    share a slip, moving, changing, adding or removing counts (short or full), recounts, repayments
    or waivers changes nobody's cash held, deadlines or pauses. In other logs that holds if no parcel

@@ -145,16 +145,17 @@ cost no credit. It's their own level, unless a shortfall has left them below it.
 - **What's accepted.** Each of these is accepted, unless it's dated before its rider's last accepted
   event. A count that found all the cash is never taken as that last event.
   - A pickup that the rule above allows, if the parcel isn't already out or delivered.
-  - A delivery or a customer's refusal of a parcel that the rider carries, or that they'd been
-    refused by then, with no report on it since. A delivery is rejected if it would overflow the
-    company's total.
+  - A delivery or a customer's refusal of a parcel that the rider carries, or whose latest pickup
+    by them was refused by then, with no report on it since. A delivery is rejected if it would
+    overflow the company's total.
   - A rider's deposit of any amount on a new slip, however many slips await a count.
   - A first count of the rider's slip, of no more than the slip's amount.
   - A rider's repayment on a new receipt, or a waiver of a slip that they owe on.
   - A recount of the rider's short slip that finds more than before, and at most the slip's amount.
-- **Several pickups.** A pickup of a parcel that's with a rider is refused for that reason, whatever
-  the rider's pause or ceiling. A delivery is booked at the price of that rider's own latest pickup.
-  An accepted report ends every pickup of the parcel, and takes it off its carrier's cash to come.
+- **Several pickups.** With events in order of time, a pickup of a parcel that's with a rider is
+  refused for that reason, whatever the rider's pause or ceiling, and a delivery is booked at the
+  price of that rider's own latest pickup. An accepted report ends every pickup of the parcel, and
+  takes it off its carrier's cash to come.
 - **Joining.** The riders are just those with an accepted pickup, delivery or refusal. From anyone
   else, no other event is accepted.
 - **Deadlines.** A delivery's cash is due after the time that the rider's deadline level allows. A
