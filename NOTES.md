@@ -1,8 +1,6 @@
 # Notes
 
-## Open questions
-- Should a hub be able to recount a slip that isn't short? Today that's a mistake. So once a count
-  has covered what its deposit paid, the found part of its surplus can't be corrected.
+README.md explains the terms, and gives the main rules.
 
 ## Rules that must always hold
 1. No naira goes missing: cash collected equals cash confirmed, awaiting confirmation, written off
@@ -26,66 +24,52 @@
 8. After an accepted deposit of at least what they hold, a rider holds nothing and isn't paused.
 9. After a recount, a rider has just the credit and lost levels that they'd have if the hub had
    found that total the first time and the same events had been accepted.
-10. A rider who hands in all but their tolerance, leaving nothing overdue, is never paused over that
-    change in the next 168 hours.
-11. Only a deposit moves a deadline, never to an earlier time, and never for cash that's overdue.
-12. Where every level's tolerance is 0, no deadline ever moves.
-13. No option, and no column of the levels, is ignored without a word.
+10. Only a deposit that leaves small change moves a deadline, never to an earlier time, and never
+    for cash that's overdue, so none moves where every level's tolerance is 0. A rider who hands in
+    all but their tolerance, leaving nothing overdue, is never paused over that change in the next
+    168 hours.
+11. No option, and no column of the levels, is ignored without a word.
 
 ## Other rules
-- A rider joins at the first level, with their first accepted pickup, delivery or refusal.
-- Names and ids are compared exactly, so "Ada" and "ada" are two riders. But the command drops the
-  spaces and tabs around each cell, and around a name in its arguments, and refuses a blank name.
-- A collection's deadline is set at delivery, and no change of level moves it. It runs through
-  nights and weekends. Cash handed in at the very deadline is on time, and there's no grace after
-  it.
-- A deposit pays the cash that's due soonest, so overdue cash goes first. Cash that's due at the
-  same moment is paid and listed in the order collected, and deliveries at one moment in the order
-  accepted.
-- What a deposit leaves is small change if it's no more than the tolerance in all, and none of it is
-  overdue. Undelivered parcels and debts aren't part of it. It falls due 168 hours after the
-  deposit, except for any that's already due later.
-- Any accepted deposit gives small change its week, even one of ₦0, and even if it has had one.
-- The tolerance for small change is taken before the deposit earns its credit, and after any pause
-  that has begun.
-- Small change is held cash, and not a debt. It counts toward the ceiling, keeps its parcel and its
-  age, earns credit if it's handed in by its new deadline, and pauses the rider after that.
-- Cash that awaits a hub's count doesn't use up the ceiling, so a false deposit frees room until
-  it's counted.
-- A count confirms at most what its deposit paid, and is short only below that. A count above the
-  slip's whole amount is a mistake. A surplus stays listed, at its full amount, whatever the count
-  finds.
-- Losing a level sets credit to the start of the level below, or to 0 at the first level.
-- Each pause costs one level, however long it lasts and however many collections fall overdue in it.
-  So a rider who hands in just the overdue cash, and then misses the next deadline, loses two.
-- A count that's short by more than the tolerance costs a level, or as much credit as all the
-  missing cash if that's more. This tolerance is for each count, and is that of the rider's level at
-  the count, after any pause that has begun. A full count changes only the books.
-- A shortfall lowers the ceiling from the date of the count, but deadlines, and the tolerance for
-  small change, follow the level that the rider would have with no shortfalls.
-- A count within the tolerance is still short, and so is one that's since been settled or recounted.
-- A debt has no deadline and pauses nobody, however large it is. Deposits and surplus never pay it.
-- A repayment pays debts in the order of their first counts, and ties in the order accepted. It pays
-  no held cash, and changes no credit. What's left over is surplus, and pays no later debt.
-- A waiver forgives all that's still owed on a slip, and is a mistake if that's nothing. The cash
-  stays written off, and credit doesn't change.
-- A recount is of the rider's own slip, whose latest figure is below what the deposit paid. Its
-  total has to be above that figure, and at most the slip's whole amount. It finds no more than the
-  deposit paid. Found cash that was already repaid is surplus, and pays no other debt.
-- A pickup that was refused before a recount stays refused.
+
+### Parcels
 - A rider who's paused, or left above a lowered ceiling, can still deliver and deposit, but takes no
   parcel, not even a prepaid one.
-- A refused pickup changes no figure, isn't cash to come, and doesn't keep the parcel from anyone.
-- In a live `Ledger`, a rider's latest pickup and a parcel's first report go by the order that they
-  reach it in. A report can't rest on a refused pickup that's dated after it.
-- Another rider's report on a parcel isn't an event of the rider who carried it.
-- A parcel that a customer refused is no longer cash to come, and may be sent out again. Its return
-  to the hub isn't tracked.
-- A delivered parcel's id, a slip's id and a receipt's id can't be used again, by any rider or hub.
-  A receipt may have the same id as a slip.
 - A rider whose cash, debts and parcels add up to more than can be recorded is refused with no
   figures.
-- A `Ledger` rejects an event or a question that's dated before that rider's last accepted event,
-  not counting full counts.
+- A refused pickup isn't cash to come, and doesn't keep the parcel from anyone.
+- A parcel that a customer refused may be sent out again. Its return to the hub isn't tracked.
+
+### Deadlines and pauses
+- A collection's deadline runs through nights and weekends. Cash handed in at the very deadline is
+  on time, and there's no grace after it.
+- Cash that's due at the same moment is paid and listed in the order collected, and deliveries at
+  one moment in the order accepted.
+- Any accepted deposit can leave small change, even one of ₦0. The tolerance is taken before the
+  deposit earns its credit, and after any pause that has begun. It's compared with all the cash
+  that's left, and not with undelivered parcels or debts.
+- Each pause costs one level, however long it lasts and however many collections fall overdue in it.
+  So a rider who hands in just the overdue cash, and then misses the next deadline, loses two.
+- Losing a level sets credit to the start of the level below, or to 0 at the first level.
+
+### Counts and debts
+- A count that's short by more than the tolerance costs a level, or as much credit as all the
+  missing cash if that's more, from the date of the count. This tolerance is for each count, and is
+  that of the rider's own level at the count, after any pause that has begun.
+- A count or a recount is of the rider's own slip, and confirms at most what its deposit paid. The
+  slip is short while its latest figure is below that.
+- Only a repayment pays debts, in the order of their first counts, and ties in the order accepted.
+  It pays no held cash.
+- A waiver of a slip on which nothing is owed is a mistake. Waived cash stays written off.
+
+### Names, ids and times
+- Names and ids are compared exactly, so "Ada" and "ada" are two riders. But the command drops the
+  spaces and tabs around each cell, and around a name in its arguments, and refuses a blank name.
+- A delivered parcel's id, a slip's id and a receipt's id can't be used again, by any rider or hub.
+  A receipt may have the same id as a slip.
+- A `Ledger` rejects an event or a question that's dated before that rider's last accepted event.
+  Neither a full count nor another rider's report on their parcel is taken as that event.
+- In a live `Ledger`, a rider's latest pickup and a parcel's first report go by the order that they
+  reach it in. A report can't rest on a refused pickup that's dated after it.
 - The command prints times as they are in Lagos. A year past 9999 has a sign and six digits.
 - A log with no events, or only mistakes, is answered as of the present.

@@ -118,6 +118,16 @@ pickups whose parcels went out.
   have earned. Where a parcel has several pickups, it can decide which is accepted. That goes for a
   debt within the tolerance too, and a recount undoes neither.
 - Every deposit that leaves small change gives it a new week, so a rider can keep it indefinitely.
+- Changed levels apply to the whole past. Deadlines may fall as levels rise.
+- A repayment that comes before its short count, or a deposit before its delivery, is surplus until
+  the log is corrected.
+- A log that's cut short may be read as whole.
+- A parcel that's never reported is never late.
+- Uncounted deposits earn credit and don't use up the ceiling, so a false deposit frees room until
+  it's counted. Only the ceiling limits the total of tolerated shortfalls.
+- A count or a recount can't pass its slip's amount, or be corrected downward.
+- A slip that isn't short can't be recounted, so its surplus's found part is then final.
+- A misspelled name can get `yes, as a new rider`, with exit code 0.
 
 ## What's proved
 
