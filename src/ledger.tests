@@ -84,6 +84,21 @@ test "the largest amounts don't overflow" {
   expect ledger.books() == Books { collected: most, awaiting: most }
 }
 
+test "an event that's out of order is rejected for that, unless its id is used or it overflows" {
+  var ledger = Ledger.new(ladder())
+  expect ledger.on(0, "ada", :pickup("huge", Naira.units(Int.max_value()))) fails :denied(_)
+  ledger.on(1, "ada", :pickup("a", 50))
+  ledger.on(1, "ada", :delivery("a"))
+  ledger.on(1, "ada", :deposit("s", 50))
+  ledger.on(1, "ada", :repayment("r", 1))
+  expect ledger.on(0, "ada", :pickup("a", 1)) fails :parcel_taken
+  expect ledger.on(0, "ada", :deposit("s", 1)) fails :slip_reused
+  expect ledger.on(0, "ada", :repayment("r", 1)) fails :receipt_reused
+  expect ledger.on(0, "ada", :delivery("huge")) fails :too_large
+  expect ledger.on(0, "ada", each(:delivery("b"), :refusal("b"), :waiver("s"))) fails :out_of_order
+  expect ledger.on(0, "ada", each(:count("t", 1), :recount("s", 1))) fails :out_of_order
+}
+
 test "doing what the status says restores a lost level, and a kobo less doesn't" {
   var ledger = Ledger.new(ladder())
   ledger.on(0, "ada", :pickup("a", 100))

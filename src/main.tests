@@ -1075,3 +1075,131 @@ test "a customer's refusal ends every rider's pickup, and frees the parcel" with
     ]
   })
 }
+
+fn no_room(in_use: Str) -> CommandResult {
+  stdout = "no: the price doesn't fit: ₦{in_use} of a ₦30,000.00 ceiling is in use\n"
+  CommandResult { exit_code: 1, stdout }
+}
+
+test "a repeated pickup's price counts toward the ceiling only from its delivery" with scenarios {
+  rows: List<Text> = [
+    "08:00,ada,pickup,P1,10000", "08:05,ada,pickup,P1,25000", "09:00,ada,delivery,P1,",
+  ]
+  with_tolerances(rows, () => {
+    expect run_at("08:30", "can-take ada 20000") == CommandResult { stdout: "yes\n" }
+    expect run_at("08:30", "can-take ada 20001") == no_room("10,000.00")
+    expect run_at("09:00", "can-take ada 5000") == CommandResult { stdout: "yes\n" }
+    expect run_at("09:00", "can-take ada 5001") == no_room("25,000.00")
+  })
+}
+
+test "a repayment that comes before its short count is surplus, and pays nothing" with scenarios {
+  rows = log_a
+    + ["09:00,ada,deposit,S1,20000", "10:00,ada,repayment,R1,5000", "11:00,ada,count,S1,15000"]
+  with_tolerances(rows, () => {
+    outcome = run_at("11:00", "report")
+    expect outcome.exit_code == 0
+    expect outcome.stdout.ends_with("""
+      Collected ₦20,000.00 = confirmed ₦15,000.00 + awaiting ₦0.00 + written off ₦5,000.00 + held ₦0.00
+      Surplus ₦5,000.00 on R1 from ada at 2027-01-04T10:00:00+01:00
+      Debt ₦5,000.00 on S1 from ada since 2027-01-04T11:00:00+01:00
+
+      """)
+  })
+}
+
+test "a deposit that's listed before its delivery is surplus, until that's corrected"
+    with scenarios {
+  pickup = "08:00,ada,pickup,P1,20000"
+  deposit = "09:00,ada,deposit,S1,20000"
+  delivery = "09:00,ada,delivery,P1,"
+  paused = "no: the rider is paused until ₦20,000.00 is handed in\n"
+  with_tolerances([pickup, deposit, delivery], () => {
+    expect run_at("15:00", "can-take ada 1") == CommandResult { stdout: "yes\n" }
+    expect run_at("15:01", "can-take ada 1") == CommandResult { exit_code: 1, stdout: paused }
+    mistaken = run_at("15:01", "report")
+    expect mistaken.exit_code == 0
+    expect mistaken.stdout.ends_with(
+      "\nSurplus ₦20,000.00 on S1 from ada at 2027-01-04T09:00:00+01:00\n"
+    )
+
+    write_day([pickup, delivery, deposit])
+    corrected = run_at("15:01", "report")
+    expect corrected.exit_code == 0
+    expect rider_rows(corrected.stdout) == ["ada starter active ₦30,000.00 ₦0.00 ₦0.00 ₦0.00"]
+    expect corrected.stdout.ends_with("awaiting ₦20,000.00 + written off ₦0.00 + held ₦0.00\n")
+  })
+}
+
+test "a count above its slip is left out, and then a yes and a no both exit with 3" with scenarios {
+  stderr = "courier-trust: events: line 5 was left out: the deposit was only ₦20,000.00\n"
+  (price, answer) = each((30_000, CommandResult { stdout: "yes\n" }), (30_001, no_room("0.00")))
+  with_tolerances(log_a + ["09:00,ada,deposit,S1,20000", "10:00,ada,count,S1,20050"], () => {
+    expect run_at("09:59", "can-take ada {price}") == answer
+    expect run_at("10:00", "can-take ada {price}")
+      == CommandResult { ..answer, exit_code: 3, stderr }
+  })
+}
+
+test "a slip that isn't short can't be recounted, so its found part is final" with scenarios {
+  with_tolerances(mistyped_slip + ["10:00,ada,count,S1,2000", "11:00,ada,recount,S1,2500"], () => {
+    outcome = run_at("11:00", "report")
+    expect outcome.exit_code == 3
+    expect outcome.stderr
+      == "courier-trust: events: line 6 was left out: the rider has no such deposit that's short\n"
+    expect outcome.stdout.ends_with(
+      "\nSurplus ₦18,000.00 on S1 from ada at 2027-01-04T09:00:00+01:00"
+        + ", but the hub found ₦0.00 of it\n"
+    )
+  })
+}
+
+test "a parcel that's never reported is never late, and stays cash to come" with scenarios {
+  a_year_on = "--at 2028-01-04T08:00:00+01:00"
+  with_tolerances(["08:00,ada,pickup,P1,30000"], () => {
+    outcome = run("{a_year_on} report")
+    expect outcome.exit_code == 0
+    expect rider_rows(outcome.stdout) == ["ada starter active ₦30,000.00 ₦0.00 ₦30,000.00 ₦0.00"]
+    expect run("{a_year_on} can-take ada 0") == CommandResult { stdout: "yes\n" }
+    expect run("{a_year_on} can-take ada 1") == no_room("30,000.00")
+  })
+}
+
+test "a rider who resumes and then misses the next deadline loses a second level" with scenarios {
+  rows: List<Text> = [
+    "08:00,ada,pickup,P1,250000",
+    "08:30,ada,delivery,P1,",
+    "09:00,ada,deposit,S1,250000",
+    "09:10,ada,pickup,P2,1000",
+    "09:10,ada,pickup,P3,2000",
+    "10:00,ada,delivery,P2,",
+    "12:00,ada,delivery,P3,",
+  ]
+  lines = rows.map(row => "2027-01-04T{row[..5]}:00+01:00{row[5..]}")
+    + ["2027-01-05T11:00:00+01:00,ada,deposit,S2,1000"]
+  paused = "Paused. To resume, hand in the overdue"
+  (time_of_day, standing, advice) = each(
+    (
+      "10:30",
+      "steady, with ₦50,000.00",
+      "{paused} ₦1,000.00.\nTo restore trusted, hand in another ₦200,000.00 on time.\n",
+    ),
+    (
+      "11:00",
+      "steady, with ₦50,000.00",
+      "To restore trusted, hand in another ₦200,000.00 on time.\n",
+    ),
+    (
+      "12:01",
+      "starter, with ₦0.00",
+      "{paused} ₦2,000.00.\nTo restore steady, hand in another ₦50,000.00 on time.\n"
+        + "To restore trusted, hand in another ₦250,000.00 on time.\n",
+    ),
+  )
+  with_tolerances([], () => {
+    write_file("events", "at,rider,event,id,amount\n" + lines.join("\n"))
+    outcome = run("--at 2027-01-05T{time_of_day}:00+01:00 rider ada")
+    expect outcome.exit_code == 0 and outcome.stdout.lines()[1] == "Level {standing} of credit"
+    expect outcome.stdout.ends_with("undelivered parcels: ₦0.00\n{advice}")
+  })
+}
