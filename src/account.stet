@@ -12,6 +12,12 @@ const small_change_wait = 168h
 // The amount on a slip, and the part of it that paid cash that was held. Only that part is booked.
 pub data Deposit { amount: Amount, paid: Amount }
 
+// The cash that an action brings in beyond what the books take.
+pub data Excess {
+  surplus: Amount = 0,  // The action's own.
+  found: Amount = 0,    // How much a count or a recount finds of its deposit's surplus.
+}
+
 pub type Account {
   pub readonly parcels: Map<Text, Amount> = Map(),  // The price of each undelivered parcel.
   pub readonly to_come: Amount = 0,
@@ -67,7 +73,7 @@ pub fn Account.deposit(
   amount: Amount,
   tolerance: Amount,
   now: Moment,
-) -> Amount {
+) -> (Amount, Excess) {
   claim if succeeds {
     is_left_by_deposit(
       @pouch.collections(),
@@ -88,11 +94,11 @@ pub fn Account.deposit(
     @pouch.postpone(now + small_change_wait)
   }
 
-  on_time
+  (on_time, Excess { surplus: amount - paid })
 }
 
 // Returns the shortfall, which is written off and becomes a debt.
-pub fn Account.count(edit self, slip: Str, counted: Amount, now: Moment) -> Amount {
+pub fn Account.count(edit self, slip: Str, counted: Amount, now: Moment) -> (Amount, Excess) {
   deposit = @deposits.get(slip) else fail Rejection.slip_not_awaiting
   if counted > deposit.amount { fail Rejection.more_than_deposited(deposit.amount) }
   confirmed = min(counted, deposit.paid)
@@ -103,22 +109,24 @@ pub fn Account.count(edit self, slip: Str, counted: Amount, now: Moment) -> Amou
   @books.written_off += missing
   if missing > 0 { @debts.add(slip, deposit, counted, now) }
 
-  missing
+  (missing, Excess { found: counted - confirmed })
 }
 
-pub fn Account.repay(edit self, amount: Amount) {
+pub fn Account.repay(edit self, amount: Amount) -> Excess {
   paid = min(amount, @debts.total)
   @debts.repay(paid)
   @books.written_off -= paid
   @books.confirmed += paid
+  Excess { surplus: amount - paid }
 }
 
 pub fn Account.waive(edit self, slip: Str) { @debts.waive(slip) }
 
 // Returns what's still missing.
-pub fn Account.recount(edit self, slip: Str, total: Amount) -> Amount {
-  recovered = @debts.recount(slip, total)
+pub fn Account.recount(edit self, slip: Str, total: Amount) -> (Amount, Excess) {
+  (recovered, repaid) = @debts.recount(slip, total)
   @books.written_off -= recovered
   @books.confirmed += recovered
-  @debts.shortfalls[slip].missing()
+  shortfall = @debts.shortfalls[slip]
+  (shortfall.missing(), Excess { surplus: repaid, found: max(total - shortfall.deposit.paid, 0) })
 }

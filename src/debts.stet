@@ -17,13 +17,6 @@ pub data Shortfall {
 
 pub fn Shortfall.missing(self) -> Amount { max(@deposit.paid - @found, 0) }
 
-pub fn Shortfall.written_off(self) -> Amount { @owed + @waived }
-
-// Returns how much of the missing cash a recount finds.
-pub fn Shortfall.newly_found(self, total: Amount) -> Amount {
-  max(min(total, @deposit.paid) - @found, 0)
-}
-
 pub type Debts {
   // By slip, in the order that they arose.
   pub readonly shortfalls: Map<Text, Shortfall> = Map(),
@@ -101,8 +94,8 @@ pub fn Debts.waive(edit self, slip: Str) {
   @total -= owed
 }
 
-// Returns how much of the newly found cash was still written off. The rest had been repaid.
-pub fn Debts.recount(edit self, slip: Str, total: Amount) -> Amount {
+// Returns the newly found cash in two parts: what was still written off, and what had been repaid.
+pub fn Debts.recount(edit self, slip: Str, total: Amount) -> (Amount, Amount) {
   edit shortfall = @shortfalls.get(slip) else fail Rejection.slip_not_short
   if shortfall.missing() == 0 { fail Rejection.slip_not_short }
   if total <= shortfall.found { fail Rejection.no_more_found(shortfall.found) }
@@ -110,13 +103,14 @@ pub fn Debts.recount(edit self, slip: Str, total: Amount) -> Amount {
     fail Rejection.more_than_deposited(shortfall.deposit.amount)
   }
 
-  recovered = min(shortfall.newly_found(total), shortfall.written_off())
+  newly_found = min(total, shortfall.deposit.paid) - shortfall.found
+  recovered = min(newly_found, shortfall.owed + shortfall.waived)
   cleared = min(recovered, shortfall.owed)
   shortfall.found = total
   shortfall.owed -= cleared
   shortfall.waived -= recovered - cleared
   @total -= cleared
-  recovered
+  (recovered, newly_found - recovered)
 }
 
 // Lists the debts, oldest first.

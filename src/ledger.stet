@@ -22,9 +22,6 @@ pub data Surplus {
   found: Amount? = none,
 }
 
-// A deposit that had a surplus: the held cash that it paid, and where its surplus is listed.
-data Overpayment { paid: Amount, position: Size }
-
 pub type Ledger {
   pub readonly policy: Policy,
   internal readonly riders: Map<Text, Rider> = Map(),
@@ -33,8 +30,9 @@ pub type Ledger {
   internal readonly denied_pickups: DeniedPickups = DeniedPickups.new(),
   used_slips: Set<Text> = Set(),
   used_receipts: Set<Text> = Set(),
-  pub readonly surpluses: List<Surplus> = [],    // In the order that they were accepted.
-  overpayments: Map<Text, Overpayment> = Map(),  // By slip.
+  pub readonly surpluses: List<Surplus> = [],  // In the order that they were accepted.
+  // An index of the deposits' surpluses, so that a count needn't search the list for its slip's.
+  surplus_by_slip: Map<Text, Size> = Map(),
   // No other total of cash or credit can exceed this one, so only this is checked for overflow.
   pub readonly collected: Amount = 0,
   pub readonly history: ProofOnly<List<Event>> = proof_only([]),  // The accepted events.
@@ -63,8 +61,8 @@ pub type Ledger {
     repayments(@history, receipt) == if @used_receipts.has(receipt) { 1 } else { 0 }
   }
   claim every slip: Text {
-    if @overpayments.get(slip) is some(overpayment) {
-      @surpluses.get(overpayment.position) is some(surplus) and surplus.slip == slip
+    if @surplus_by_slip.get(slip) is some(position) {
+      @surpluses.get(position) is some(surplus) and surplus.slip == slip
     }
   }
   // A delivered parcel has no pickup left that could go out.
@@ -179,13 +177,12 @@ pub spec fn Ledger.denies(self, event: Event) -> Bool {
     and not (@is_free(parcel) and @may_take(event.rider, price, event.at))
 }
 
-// Returns the surpluses that are already listed, with what the action finds of its slip's.
-spec fn Ledger.surpluses_counted(self, action: Action) -> [Surplus] {
-  :count(slip, total) | :recount(slip, total) = action else return @surpluses
-  Overpayment { paid, position } = @overpayments.get(slip) else return @surpluses
-  @surpluses[..position]
-    + [Surplus { ..@surpluses[position], found: if total > paid { total - paid } else { 0 } }]
-    + @surpluses[position + 1..]
+// Returns the surpluses that are already listed, with what the event finds of its slip's.
+spec fn Ledger.surpluses_counted(self, event: Event) -> [Surplus] {
+  :count(slip, _) | :recount(slip, _) = event.action else return @surpluses
+  position = @surplus_by_slip.get(slip) else return @surpluses
+  found = rules.surplus_found_by(@rider(event.rider, event.at), event.action)
+  @surpluses[..position] + [Surplus { ..@surpluses[position], found }] + @surpluses[position + 1..]
 }
 
 // Each rider's events have to come in order of time. A rider joins with their first parcel.
@@ -256,7 +253,7 @@ pub fn Ledger.apply(edit self, event: Event) fails Rejection {
   // Each surplus is listed once. After that, only a count or a recount of a deposit's slip changes
   // it, and only in how much was found.
   spec extra = rules.surplus_of(before, event.action)
-  spec counted = if succeeds { (old self).surpluses_counted(event.action) } else { old @surpluses }
+  spec counted = if succeeds { (old self).surpluses_counted(event) } else { old @surpluses }
   claim if succeeds
       and event.action is :deposit(slip, _) | :repayment(slip, _) | :recount(slip, _)
       and extra > 0 {
@@ -269,10 +266,9 @@ pub fn Ledger.apply(edit self, event: Event) fails Rejection {
 
   claim every id: Text {
     if succeeds and event.action is :deposit(slip, _) and slip == id and extra > 0 {
-      @overpayments.get(id)
-        == Overpayment { paid: before.account.books.held, position: (old @surpluses).size }
+      @surplus_by_slip.get(id) == (old @surpluses).size
     } else {
-      @overpayments.get(id) == (old @overpayments).get(id)
+      @surplus_by_slip.get(id) == (old @surplus_by_slip).get(id)
     }
   }
 
@@ -317,26 +313,31 @@ pub fn Ledger.apply(edit self, event: Event) fails Rejection {
   }
 
   denied_price = @denied_price(event)
-  surplus = @surplus_from(event)
   collected = @collected.checked_add(@cash_from(event)) else fail Rejection.too_large
-  if edit @riders.get(event.rider) is some(rider) {
+  excess = if edit @riders.get(event.rider) is some(rider) {
     rider.apply(@policy, event.action, event.at, denied_price)
   } else {
     var newcomer = Rider.new(event.at)
-    newcomer.apply(@policy, event.action, event.at, denied_price)
+    extra = newcomer.apply(@policy, event.action, event.at, denied_price)
 
     // A newcomer's record would allow these too.
     if event.action is :deposit(_, _) | :repayment(_, _) { fail Rejection.unknown_rider }
     @riders[event.rider] = newcomer
+    extra
   }
 
   @collected = collected
-  if surplus is some(listed) {
-    if event.action is :deposit(slip, amount) {
-      @overpayments[slip] = Overpayment { paid: amount - listed.amount, position: @surpluses.size }
-    }
-
-    @surpluses.push(listed)
+  if excess.surplus > 0
+      and event.action is :deposit(slip, _) | :repayment(slip, _) | :recount(slip, _) {
+    if event.action is :deposit(_, _) { @surplus_by_slip[slip] = @surpluses.size }
+    found: Amount? = if event.action is :deposit(_, _) { none } else { excess.surplus }
+    @surpluses.push(Surplus {
+      at: event.at,
+      rider: event.rider,
+      slip,
+      amount: excess.surplus,
+      found,
+    })
   }
 
   @history = proof_only(@history + [event])
@@ -357,8 +358,8 @@ pub fn Ledger.apply(edit self, event: Event) fails Rejection {
     }
     :deposit(slip, _) => @used_slips.add(slip)
     :repayment(receipt, _) => @used_receipts.add(receipt)
-    :count(slip, total) | :recount(slip, total) => if @overpayments.get(slip) is some(overpayment) {
-      @surpluses[overpayment.position].found = max(total - overpayment.paid, 0)
+    :count(slip, _) | :recount(slip, _) => if @surplus_by_slip.get(slip) is some(position) {
+      @surpluses[position].found = excess.found
     }
     :waiver(_) => {}
   }
@@ -397,23 +398,6 @@ fn Ledger.cash_from(self, event: Event) -> Amount {
   if @denied_price(event) is some(price) { return price }
   rider = @riders.get(event.rider) else return 0
   rider.account.parcels.get(parcel) else 0
-}
-
-// Returns the surplus that the event would leave.
-fn Ledger.surplus_from(self, event: Event) -> Surplus? {
-  (slip, extra) = match event.action {
-    :deposit(id, amount) => (id[..], amount - (try @riders.get(event.rider)).account.books.held)
-    :repayment(id, amount) => (id[..], amount - (try @riders.get(event.rider)).account.debts.total)
-    :recount(id, total) => {
-      shortfall = try (try @riders.get(event.rider)).account.debts.shortfalls.get(id)
-      (id[..], shortfall.newly_found(total) - shortfall.written_off())
-    }
-    else => return none
-  }
-
-  if extra <= 0 { return none }
-  found: Amount? = if event.action is :deposit(_, _) { none } else { extra }
-  Surplus { at: event.at, rider: event.rider, slip, amount: extra, found }
 }
 
 pub spec fn Ledger.may_take(self, name: Str, price: Amount, now: Moment) -> Bool {

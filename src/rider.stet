@@ -1,5 +1,5 @@
 // Ties one rider's trust to what they do with the company's cash.
-import ./account { Account }
+import ./account { Account, Excess }
 import ./events { Action, Denial, Rejection }
 import ./journal {
   Change, Journal, amended, amending_to_the_same_figure, changes_settle_trust, pause_changes,
@@ -95,13 +95,21 @@ pub fn Rider.denial(self, policy: Policy, price: Amount, now: Moment) -> Denial?
 }
 
 // `denied_price` is for a delivery or a refusal of a parcel that this rider was denied.
-pub fn Rider.apply(edit self, policy: Policy, action: Action, now: Moment, denied_price: Amount?) {
+pub fn Rider.apply(
+  edit self,
+  policy: Policy,
+  action: Action,
+  now: Moment,
+  denied_price: Amount?,
+) -> Excess {
   proved require @follows(policy)
   claim @follows(policy)
   claim if fails { identical(self, old self) }
   claim succeeds == rules.allows(policy, old self, action, now, denied_price)
   claim if succeeds {
     rules.is_step(policy, old self, self, action, now, denied_price)
+      and result.surplus == rules.surplus_of(old self, action)
+      and result.found == rules.surplus_found_by(old self, action)
   }
 
   // Only a denied parcel's delivery or a new debt can add to what's at risk and leave it above the
@@ -132,33 +140,50 @@ pub fn Rider.apply(edit self, policy: Policy, action: Action, now: Moment, denie
 
   if now < @last_event { fail Rejection.out_of_order }
   trust = @trust_at(policy, now)
-  match action {
+  excess = match action {
     :pickup(parcel, price) => {
       if @denial(policy, price, now) is some(denial) { fail Rejection.denied(denial) }
       @account.load(parcel, price)
+      Excess {}
     }
-    :delivery(parcel) => @account.deliver(parcel, denied_price, now, now + trust.deadline(policy))
-    :refusal(parcel) => _ = @account.unload(parcel, denied_price)
+    :delivery(parcel) => {
+      @account.deliver(parcel, denied_price, now, now + trust.deadline(policy))
+      Excess {}
+    }
+    :refusal(parcel) => {
+      _ = @account.unload(parcel, denied_price)
+      Excess {}
+    }
     :deposit(slip, amount) => {
-      on_time = @account.deposit(slip, amount, trust.change_tolerance(policy), now)
+      (on_time, extra) = @account.deposit(slip, amount, trust.change_tolerance(policy), now)
       @journal.review(policy, trust.is_paused)
       @journal.add(policy, :earned(on_time))
+      extra
     }
     :count(slip, counted) => {
-      missing = @account.count(slip, counted, now)
+      (missing, extra) = @account.count(slip, counted, now)
 
       // The rider's clock stays put, or a slow count would shut out what they did before it.
-      if missing == 0 { return }
+      if missing == 0 { return extra }
       @journal.review(policy, trust.is_paused)
       @journal.add(policy, :shortfall(slip, missing))
+      extra
     }
     :repayment(_, amount) => @account.repay(amount)
-    :waiver(slip) => @account.waive(slip)
-    :recount(slip, total) => @journal.amend(policy, slip, @account.recount(slip, total))
+    :waiver(slip) => {
+      @account.waive(slip)
+      Excess {}
+    }
+    :recount(slip, total) => {
+      (missing, extra) = @account.recount(slip, total)
+      @journal.amend(policy, slip, missing)
+      extra
+    }
   }
 
   @last_event = now
   @journal.review(policy, @account.pouch.has_overdue(now))
+  excess
 }
 
 // Whether this is the same record, but that the parcel is no longer cash to come.

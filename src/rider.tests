@@ -1,7 +1,7 @@
 import ./fixtures { hour, ladder }
 import ./books { Books }
 
-fn Rider.on(edit self, at: Int, action: Action) { @apply(ladder(), action, hour(at), none) }
+fn Rider.on(edit self, at: Int, action: Action) { _ = @apply(ladder(), action, hour(at), none) }
 
 fn Rider.collect(edit self, at: Int, parcel: Str, price: Amount) {
   @on(at, :pickup(parcel, price))

@@ -122,6 +122,17 @@ pub spec fn surplus_of(rider: Rider, action: Action) -> Naira {
   }
 }
 
+// Returns what a count or a recount finds beyond the cash that its deposit paid.
+pub spec fn surplus_found_by(rider: Rider, action: Action) -> Amount {
+  match action {
+    :count(slip, counted) if rider.account.deposits.get(slip) is some(deposit) =>
+      max(counted - deposit.paid, 0)
+    :recount(slip, total) if rider.account.debts.shortfalls.get(slip) is some(shortfall) =>
+      max(total - shortfall.deposit.paid, 0)
+    else => 0
+  }
+}
+
 // Each total in the books moves by just what the action says.
 spec fn moves_cash(before: Rider, after: Rider, action: Action, denied_price: Amount?) -> Bool {
   was = before.account.books
