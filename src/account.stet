@@ -50,16 +50,9 @@ pub fn Account.release(edit self, parcel: Str) {
   if @parcels.swap_remove(parcel) is some(price) { @to_come -= price }
 }
 
-// Returns the price of the rider's latest pickup of the parcel. If that was denied, it was never
-// loaded, so the caller gives its price.
-pub fn Account.unload(edit self, parcel: Str, denied_price: Amount?) -> Amount {
-  price = denied_price else @parcels.get(parcel) else fail Rejection.parcel_not_carried
+// The price is the caller's to give, since the rider's latest pickup may never have been loaded.
+pub fn Account.deliver(edit self, parcel: Str, amount: Amount, now: Moment, due: Moment) {
   @release(parcel)
-  price
-}
-
-pub fn Account.deliver(edit self, parcel: Str, denied_price: Amount?, now: Moment, due: Moment) {
-  amount = @unload(parcel, denied_price)
   @pouch.add(Collection { parcel, amount, collected_at: now, due })
   @books.collected += amount
   @books.held += amount

@@ -182,21 +182,20 @@ internal proof fn riders_act(
   other_after: Rider,
   action: Action,
   now: Moment,
-  denied_price: Amount?,
-  other_denied_price: Amount?,
+  price: Amount?,
+  other_price: Amount?,
 ) {
   require on_same_clock(policy, one, other, now)
-  require rules.is_step(policy, one, one_after, action, now, denied_price)
-  require rules.is_step(policy, other, other_after, action, now, other_denied_price)
-  require rules.collected_by(one, action, denied_price)
-    == rules.collected_by(other, action, other_denied_price)
+  require rules.is_step(policy, one, one_after, action, now, price)
+  require rules.is_step(policy, other, other_after, action, now, other_price)
+  require rules.collected_by(action, price) == rules.collected_by(action, other_price)
   require not is_bookkeeping(action)
 
   claim on_same_clock(policy, one_after, other_after, now)
 }
 
 // Returns what the rider would collect for the parcel, whether they were given it or denied it.
-spec fn price_at_door(ledger: Ledger, name: Text, parcel: Text) -> Amount? {
+spec fn price_to_collect(ledger: Ledger, name: Text, parcel: Text) -> Amount? {
   if ledger.denied_pickups.get(parcel, name) is some(pickup) { return pickup.price }
   price_carried(ledger, name, parcel)
 }
@@ -220,7 +219,7 @@ spec fn denials_are_past(ledger: Ledger, now: Moment) -> Bool {
 spec fn same_prices(one: Ledger, other: Ledger) -> Bool {
   every name: Text {
     every parcel: Text {
-      price_at_door(one, name, parcel) == price_at_door(other, name, parcel)
+      price_to_collect(one, name, parcel) == price_to_collect(other, name, parcel)
     }
   }
 }
@@ -288,7 +287,7 @@ proof fn clock_stays_put(before: Ledger, after: Ledger, event: Event, name: Text
       after.riders[name],
       event.action,
       event.at,
-      before.denied_price(event),
+      before.price_at_door(event),
       now,
     )
     prove on_same_clock(before.policy, before.rider(name, now), was, now)
@@ -301,10 +300,10 @@ proof fn step_moves_no_clock(
   after: Rider,
   action: Action,
   at: Moment,
-  denied_price: Amount?,
+  price: Amount?,
   now: Moment,
 ) {
-  require rules.is_step(policy, before, after, action, at, denied_price)
+  require rules.is_step(policy, before, after, action, at, price)
   require before.last_event <= at <= now
   require action is not (:delivery(_) | :deposit(_, _))
     or (action is :deposit(_, _) and before.account.books.held == 0)
@@ -322,7 +321,7 @@ proof fn bookkeeping_for_one(one: Ledger, other: Ledger, after: Ledger, event: E
 
   prove every name: Text {
     every parcel: Text {
-      price_at_door(after, name, parcel) == price_at_door(one, name, parcel)
+      price_to_collect(after, name, parcel) == price_to_collect(one, name, parcel)
     }
   }
 
@@ -351,12 +350,7 @@ internal proof fn same_answer(one: Ledger, other: Ledger, event: Event) {
     or (event.action is :deposit(_, _) and same_work(one, other))
 
   claim one.allows(event) == other.allows(event)
-  claim rules.collected_by(one.rider(event.rider, event.at), event.action, one.denied_price(event))
-    == rules.collected_by(
-      other.rider(event.rider, event.at),
-      event.action,
-      other.denied_price(event),
-    )
+  claim one.price_at_door(event) == other.price_at_door(event)
 
   riders_agree(one, other, event.rider, event.at)
   if event.action is :deposit(id, _) {
@@ -366,7 +360,7 @@ internal proof fn same_answer(one: Ledger, other: Ledger, event: Event) {
     new_slips_await_nothing(one, event.rider, id, event.at)
     new_slips_await_nothing(other, event.rider, id, event.at)
   } else if event.action is :delivery(id) | :refusal(id) {
-    prove price_at_door(one, event.rider, id) == price_at_door(other, event.rider, id)
+    prove price_to_collect(one, event.rider, id) == price_to_collect(other, event.rider, id)
   }
 }
 
@@ -392,11 +386,11 @@ proof fn price_after(ledger: Ledger, after: Ledger, event: Event, name: Text, pa
   require identical(tried(ledger, event), some(after))
   require ledger.rider(event.rider, event.at).last_event <= event.at
 
-  claim price_at_door(after, name, parcel) == match event.action {
+  claim price_to_collect(after, name, parcel) == match event.action {
     :pickup(id, price) if id == parcel and name == event.rider and not ledger.is_delivered(id) =>
       some(price)
     :delivery(id) | :refusal(id) if id == parcel and ledger.allows(event) => none
-    else => price_at_door(ledger, name, parcel)
+    else => price_to_collect(ledger, name, parcel)
   }
 
   parcel_is_in_one_place(ledger, parcel, name, event.rider)
@@ -469,8 +463,8 @@ proof fn clocks_stay_together(
       other_after.riders[name],
       event.action,
       now,
-      one.denied_price(event),
-      other.denied_price(event),
+      one.price_at_door(event),
+      other.price_at_door(event),
     )
     return
   }
@@ -496,13 +490,13 @@ proof fn prices_stay_together(
   require both_try(one, other, one_after, other_after, event)
 
   claim every parcel: Text {
-    price_at_door(one_after, name, parcel) == price_at_door(other_after, name, parcel)
+    price_to_collect(one_after, name, parcel) == price_to_collect(other_after, name, parcel)
   } by {
     riders_agree(one, other, event.rider, event.at)
     if event.action is :delivery(_) | :refusal(_) { same_answer(one, other, event) }
     price_after(one, one_after, event, name, parcel)
     price_after(other, other_after, event, name, parcel)
-    prove price_at_door(one, name, parcel) == price_at_door(other, name, parcel)
+    prove price_to_collect(one, name, parcel) == price_to_collect(other, name, parcel)
   }
 }
 
@@ -527,7 +521,7 @@ proof fn event_for_both(
 
   prove every name: Text {
     every parcel: Text {
-      price_at_door(one_after, name, parcel) == price_at_door(other_after, name, parcel)
+      price_to_collect(one_after, name, parcel) == price_to_collect(other_after, name, parcel)
     }
   } by {
     prices_stay_together(one, other, one_after, other_after, event, name)

@@ -151,8 +151,19 @@ pub spec fn Ledger.is_free(self, parcel: Text) -> Bool {
   not @carriers.has(parcel) and not @is_delivered(parcel)
 }
 
+// Returns the price of the pickup that a delivery or a refusal reports on. A denied pickup is later
+// than any that its rider is carrying, but a report can't rest on one that's dated after it.
+internal spec fn Ledger.price_at_door(self, event: Event) -> Amount? {
+  :delivery(parcel) | :refusal(parcel) = event.action else return none
+  if @denied_pickups.get(parcel, event.rider) is some(pickup) and pickup.at <= event.at {
+    return pickup.price
+  }
+
+  @rider(event.rider, event.at).account.parcels.get(parcel)
+}
+
 pub spec fn Ledger.allows(self, event: Event) -> Bool {
-  denied_price = @denied_price(event)
+  price_at_door = @price_at_door(event)
   rider = @rider(event.rider, event.at)
   is_id_free = match event.action {
     :pickup(parcel, _) => @is_free(parcel)
@@ -163,9 +174,8 @@ pub spec fn Ledger.allows(self, event: Event) -> Bool {
 
   is_id_free
     and (@riders.has(event.rider) or is_about_a_parcel(event))
-    and rules.allows(@policy, rider, event.action, event.at, denied_price)
-    and @collected + rules.collected_by(rider, event.action, denied_price)
-      <= Naira.units(Int.max_value())
+    and rules.allows(@policy, rider, event.action, event.at, price_at_door)
+    and @collected + rules.collected_by(event.action, price_at_door) <= Naira.units(Int.max_value())
 }
 
 // Whether the event is a pickup that's no mistake, but is refused: for the ceiling, for a pause, or
@@ -210,7 +220,7 @@ pub fn Ledger.apply(edit self, event: Event) fails Rejection {
         after,
         event.action,
         event.at,
-        (old self).denied_price(event),
+        (old self).price_at_door(event),
       )
   }
 
@@ -312,13 +322,19 @@ pub fn Ledger.apply(edit self, event: Event) fails Rejection {
     }
   }
 
-  denied_price = @denied_price(event)
-  collected = @collected.checked_add(@cash_from(event)) else fail Rejection.too_large
+  price = if event.action is :delivery(parcel) | :refusal(parcel) {
+    @latest_price(event, parcel)
+  } else {
+    none
+  }
+
+  cash = if event.action is :delivery(_) { price else 0 } else { 0 }
+  collected = @collected.checked_add(cash) else fail Rejection.too_large
   excess = if edit @riders.get(event.rider) is some(rider) {
-    rider.apply(@policy, event.action, event.at, denied_price)
+    rider.apply(@policy, event.action, event.at, price)
   } else {
     var newcomer = Rider.new(event.at)
-    extra = newcomer.apply(@policy, event.action, event.at, denied_price)
+    extra = newcomer.apply(@policy, event.action, event.at, price)
 
     // A newcomer's record would allow these too.
     if event.action is :deposit(_, _) | :repayment(_, _) { fail Rejection.unknown_rider }
@@ -392,12 +408,9 @@ fn Ledger.pickup_denial(self, name: Str, parcel: Str, price: Amount, now: Moment
   :with_a_rider
 }
 
-// Returns the cash that the event would collect.
-fn Ledger.cash_from(self, event: Event) -> Amount {
-  :delivery(parcel) = event.action else return 0
-  if @denied_price(event) is some(price) { return price }
-  rider = @riders.get(event.rider) else return 0
-  rider.account.parcels.get(parcel) else 0
+// Returns the price of the rider's latest pickup of the parcel, or none if they have none.
+fn Ledger.latest_price(self, event: Event, parcel: Str) -> Amount? {
+  @denied_price(event) else (try @riders.get(event.rider)).account.parcels.get(parcel)
 }
 
 pub spec fn Ledger.may_take(self, name: Str, price: Amount, now: Moment) -> Bool {

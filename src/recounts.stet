@@ -67,7 +67,7 @@ spec fn same_cash(one: Ledger, other: Ledger, event: Event) -> Bool {
 }
 
 spec fn cash_from(ledger: Ledger, event: Event) -> Naira {
-  rules.collected_by(ledger.rider(event.rider, event.at), event.action, ledger.denied_price(event))
+  rules.collected_by(event.action, ledger.price_at_door(event))
 }
 
 pub proof fn a_recount_corrects_the_first_count(
@@ -269,23 +269,20 @@ proof fn action_for_both(
   total: Amount,
   action: Action,
   now: Moment,
-  denied_price: Amount?,
-  other_denied_price: Amount?,
+  price: Amount?,
+  other_price: Amount?,
 ) {
   require correspond(policy, one, other, slip, total, now)
   require action is :delivery(_) | :deposit(_, _) | :count(_, _)
     or (action is :recount(id, _) and id != slip)
-  require rules.is_step(policy, one, one_after, action, now, denied_price)
-  require rules.is_step(policy, other, other_after, action, now, other_denied_price)
-  require rules.collected_by(one, action, denied_price)
-    == rules.collected_by(other, action, other_denied_price)
+  require rules.is_step(policy, one, one_after, action, now, price)
+  require rules.is_step(policy, other, other_after, action, now, other_price)
+  require rules.collected_by(action, price) == rules.collected_by(action, other_price)
 
   claim correspond(policy, one_after, other_after, slip, total, now)
 
   if action is :delivery(_) | :deposit(_, _) {
-    riders_act(
-      policy, one, other, one_after, other_after, action, now, denied_price, other_denied_price,
-    )
+    riders_act(policy, one, other, one_after, other_after, action, now, price, other_price)
   }
 
   prove on_same_clock(policy, one_after, other_after, now)
@@ -334,8 +331,8 @@ proof fn event_for_both(
       miscount.total,
       event.action,
       event.at,
-      one.denied_price(event),
-      other.denied_price(event),
+      one.price_at_door(event),
+      other.price_at_door(event),
     )
   } else {
     moves_no_credit(one, one_after, event, name)

@@ -94,27 +94,28 @@ pub fn Rider.denial(self, policy: Policy, price: Amount, now: Moment) -> Denial?
   if price > ceiling - carrying { :over_ceiling(carrying, ceiling) } else { none }
 }
 
-// `denied_price` is for a delivery or a refusal of a parcel that this rider was denied.
+// `price_at_door` is for a delivery or a refusal. It's the price of the rider's latest pickup of
+// the parcel, even a denied one, or none if they have no pickup to report on.
 pub fn Rider.apply(
   edit self,
   policy: Policy,
   action: Action,
   now: Moment,
-  denied_price: Amount?,
+  price_at_door: Amount?,
 ) -> Excess {
   proved require @follows(policy)
   claim @follows(policy)
   claim if fails { identical(self, old self) }
-  claim succeeds == rules.allows(policy, old self, action, now, denied_price)
+  claim succeeds == rules.allows(policy, old self, action, now, price_at_door)
   claim if succeeds {
-    rules.is_step(policy, old self, self, action, now, denied_price)
+    rules.is_step(policy, old self, self, action, now, price_at_door)
       and result.surplus == rules.surplus_of(old self, action)
       and result.found == rules.surplus_found_by(old self, action)
   }
 
   // Only a denied parcel's delivery or a new debt can add to what's at risk and leave it above the
   // ceiling.
-  claim (action is :delivery(_) and denied_price is not none)
+  claim (action is :delivery(parcel) and price_at_door != (old @account.parcels).get(parcel))
     or @account.at_risk() - rules.shortfall_of(old self, action)
       <= max((old @account).at_risk(), @trust_at(policy, now).ceiling(policy))
 
@@ -147,11 +148,13 @@ pub fn Rider.apply(
       Excess {}
     }
     :delivery(parcel) => {
-      @account.deliver(parcel, denied_price, now, now + trust.deadline(policy))
+      price = price_at_door else fail Rejection.parcel_not_carried
+      @account.deliver(parcel, price, now, now + trust.deadline(policy))
       Excess {}
     }
     :refusal(parcel) => {
-      _ = @account.unload(parcel, denied_price)
+      if price_at_door is none { fail Rejection.parcel_not_carried }
+      @account.release(parcel)
       Excess {}
     }
     :deposit(slip, amount) => {

@@ -1,7 +1,10 @@
 import ./fixtures { hour, ladder }
 import ./books { Books }
 
-fn Rider.on(edit self, at: Int, action: Action) { _ = @apply(ladder(), action, hour(at), none) }
+fn Rider.on(edit self, at: Int, action: Action) {
+  price = if action is :delivery(id) | :refusal(id) { @account.parcels.get(id) } else { none }
+  _ = @apply(ladder(), action, hour(at), price)
+}
 
 fn Rider.collect(edit self, at: Int, parcel: Str, price: Amount) {
   @on(at, :pickup(parcel, price))

@@ -1,8 +1,8 @@
 // When an action is accepted, and what it has to do to the rider, as terms for claims. The code
 // never calls these, so a slip in it can't change them too.
 //
-// `denied_price` is the price at which the rider was denied the action's parcel, if that was
-// their latest pickup of it.
+// `price_at_door` is the price of the rider's latest pickup of the parcel that the action reports
+// on, or none if they have no such pickup. `Ledger.price_at_door` says which pickup that is.
 import ./account { Deposit }
 import ./debts { Shortfall, is_repaid }
 import ./events { Action }
@@ -18,12 +18,12 @@ pub spec fn allows(
   rider: Rider,
   action: Action,
   now: Moment,
-  denied_price: Amount?,
+  price_at_door: Amount?,
 ) -> Bool {
   account = rider.account
   now >= rider.last_event and match action {
     :pickup(parcel, price) => not account.parcels.has(parcel) and rider.may_take(policy, price, now)
-    :delivery(parcel) | :refusal(parcel) => account.parcels.has(parcel) or denied_price is not none
+    :delivery(_) | :refusal(_) => price_at_door is not none
     :deposit(slip, _) => not account.deposits.has(slip)
     :count(slip, counted) =>
       account.deposits.get(slip) is some(deposit) and counted <= deposit.amount
@@ -42,14 +42,14 @@ pub spec fn is_step(
   after: Rider,
   action: Action,
   now: Moment,
-  denied_price: Amount?,
+  price_at_door: Amount?,
 ) -> Bool {
   is_full_count = action is :count(_, _) and shortfall_of(before, action) == 0
   after.last_event == (if is_full_count { before.last_event } else { now })
     and tracks_ids(before, after, action)
-    and moves_cash(before, after, action, denied_price)
+    and moves_cash(before, after, action, price_at_door)
     and moves_debts(before, after, action, now)
-    and keeps_deadlines(policy, before, after, action, now, denied_price)
+    and keeps_deadlines(policy, before, after, action, now, price_at_door)
     and moves_credit(policy, before, after, action, after.last_event)
     and keeps_journal(before, after, action, after.last_event)
 }
@@ -72,9 +72,8 @@ spec fn tracks_ids(before: Rider, after: Rider, action: Action) -> Bool {
 }
 
 // Returns the cash that the action takes from a customer.
-pub spec fn collected_by(rider: Rider, action: Action, denied_price: Amount?) -> Naira {
-  :delivery(parcel) = action else return 0
-  denied_price else rider.account.parcels.get(parcel) else 0
+pub spec fn collected_by(action: Action, price_at_door: Amount?) -> Naira {
+  if action is :delivery(_) and price_at_door is some(price) { price } else { 0 }
 }
 
 // Returns the held cash that the action hands in. The rest of a deposit is surplus.
@@ -134,10 +133,10 @@ pub spec fn surplus_found_by(rider: Rider, action: Action) -> Amount {
 }
 
 // Each total in the books moves by just what the action says.
-spec fn moves_cash(before: Rider, after: Rider, action: Action, denied_price: Amount?) -> Bool {
+spec fn moves_cash(before: Rider, after: Rider, action: Action, price_at_door: Amount?) -> Bool {
   was = before.account.books
   books = after.account.books
-  collected = collected_by(before, action, denied_price)
+  collected = collected_by(action, price_at_door)
   deposited = paid_by(before, action)
   confirmed: Naira = if action is :count(slip, counted)
       and before.account.deposits.get(slip) is some(deposit) {
@@ -231,13 +230,13 @@ spec fn keeps_deadlines(
   after: Rider,
   action: Action,
   now: Moment,
-  denied_price: Amount?,
+  price_at_door: Amount?,
 ) -> Bool {
   was_held = before.account.pouch.collections()
   held = after.account.pouch.collections()
   match action {
     :delivery(parcel) => {
-      amount = collected_by(before, action, denied_price)
+      amount = collected_by(action, price_at_door)
       level = policy.levels[policy.rank(before.trust_at(policy, now).deadline_credit)]
       cash = Collection { parcel, amount, collected_at: now, due: now + level.deadline }
       (if amount == 0 { held == was_held } else { is_permutation(held, was_held + [cash]) })

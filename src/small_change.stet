@@ -55,7 +55,7 @@ pub proof fn deadlines_move_fairly(before: Ledger, after: Ledger, event: Event, 
   } else if event.action is :delivery(parcel) and held != was_held {
     new = Collection {
       parcel,
-      amount: collected_by(rider, event.action, before.denied_price(event)),
+      amount: collected_by(event.action, before.price_at_door(event)),
       collected_at: event.at,
       due: event.at + rider.trust_at(before.policy, event.at).deadline(before.policy),
     }
