@@ -303,82 +303,150 @@ pub fn Ledger.apply(edit self, event: Event) fails Rejection {
     succeeds
   }
 
-  @check_id(event)
-  prove if event.action is :deposit(slip, _) { not before.account.deposits.has(slip) } by {
-    if event.action is :deposit(slip, _) {
-      new_slips_await_nothing(self, event.rider, slip, event.at)
-    }
+  match event.action {
+    :pickup(parcel, price) => @pick_up(event, parcel, price)
+    :delivery(parcel) => @deliver(event, parcel)
+    :refusal(parcel) => @take_back(event, parcel)
+    :deposit(slip, _) => @deposit(event, slip)
+    :count(slip, _) => @count(event, slip)
+    :repayment(receipt, _) => @repay(event, receipt)
+    :waiver(_) => @waive(event)
+    :recount(slip, _) => @recount(event, slip)
   }
+}
 
-  if event.action is :pickup(parcel, price)
-      and @pickup_denial(event.rider, parcel, price, event.at) is some(denial) {
+// Each kind of event has a method below. Ledger's claims tie the history to the other fields, and
+// have to hold whenever a method returns, so each adds its own event to the history.
+
+fn Ledger.pick_up(edit self, event: Event, parcel: Text, price: Amount) {
+  proved require event.action == :pickup(parcel, price)
+
+  if @delivered.has(parcel) { fail Rejection.parcel_taken }
+  if @pickup_denial(event.rider, parcel, price, event.at) is some(denial) {
     @denied_pickups.put(parcel, event.rider, DeniedPickup { at: event.at, price })
     fail Rejection.denied(denial)
   }
 
-  prove if event.action is :pickup(parcel, _) { not before.account.parcels.has(parcel) } by {
-    if event.action is :pickup(parcel, _) {
-      parcel_is_in_one_place(self, parcel, event.rider, event.rider)
-    }
-  }
+  proof parcel_is_in_one_place(self, parcel, event.rider, event.rider)
+  apply_or_join(edit @riders, @policy, event, none)
+  @carriers[parcel] = event.rider
+  @denied_pickups.remove(parcel, event.rider)
+  @history = proof_only(@history + [event])
+}
 
-  price = if event.action is :delivery(parcel) | :refusal(parcel) {
-    @latest_price(event, parcel)
-  } else {
-    none
-  }
+fn Ledger.deliver(edit self, event: Event, parcel: Text) {
+  proved require event.action == :delivery(parcel)
 
-  cash = if event.action is :delivery(_) { price else 0 } else { 0 }
-  collected = @collected.checked_add(cash) else fail Rejection.too_large
-  excess = if edit @riders.get(event.rider) is some(rider) {
-    rider.apply(@policy, event.action, event.at, price)
-  } else {
-    var newcomer = Rider.new(event.at)
-    extra = newcomer.apply(@policy, event.action, event.at, price)
-
-    // A newcomer's record would allow these too.
-    if event.action is :deposit(_, _) | :repayment(_, _) { fail Rejection.unknown_rider }
-    @riders[event.rider] = newcomer
-    extra
-  }
-
+  price = @latest_price(event, parcel)
+  collected = @collected.checked_add(price else 0) else fail Rejection.too_large
+  apply_or_join(edit @riders, @policy, event, price)
+  end_pickups(edit @riders, edit @carriers, edit @denied_pickups, parcel, event.rider)
+  @delivered.add(parcel)
   @collected = collected
-  if excess.surplus > 0
-      and event.action is :deposit(slip, _) | :repayment(slip, _) | :recount(slip, _) {
-    if event.action is :deposit(_, _) { @surplus_by_slip[slip] = @surpluses.size }
-    found: Amount? = if event.action is :deposit(_, _) { none } else { excess.surplus }
-    @surpluses.push(Surplus {
-      at: event.at,
-      rider: event.rider,
-      slip,
-      amount: excess.surplus,
-      found,
-    })
+  @history = proof_only(@history + [event])
+}
+
+// The customer turned the parcel away, so it may be sent out again.
+fn Ledger.take_back(edit self, event: Event, parcel: Text) {
+  proved require event.action == :refusal(parcel)
+
+  price = @latest_price(event, parcel)
+  apply_or_join(edit @riders, @policy, event, price)
+  end_pickups(edit @riders, edit @carriers, edit @denied_pickups, parcel, event.rider)
+  @history = proof_only(@history + [event])
+}
+
+fn Ledger.deposit(edit self, event: Event, slip: Text) {
+  proved require event.action is :deposit(id, _) and id == slip
+
+  if @used_slips.has(slip) { fail Rejection.slip_reused }
+  proof new_slips_await_nothing(self, event.rider, slip, event.at)
+  edit rider = @riders.get(event.rider) else fail Rejection.unknown_rider
+  excess = rider.apply(@policy, event.action, event.at, none)
+  if excess.surplus > 0 {
+    @surplus_by_slip[slip] = @surpluses.size
+    @surpluses.push(Surplus { at: event.at, rider: event.rider, slip, amount: excess.surplus })
+  }
+
+  @used_slips.add(slip)
+  @history = proof_only(@history + [event])
+}
+
+fn Ledger.count(edit self, event: Event, slip: Text) {
+  proved require event.action is :count(id, _) and id == slip
+
+  edit rider = @riders.get(event.rider) else fail Rejection.slip_not_awaiting
+  excess = rider.apply(@policy, event.action, event.at, none)
+  if @surplus_by_slip.get(slip) is some(position) { @surpluses[position].found = excess.found }
+  @history = proof_only(@history + [event])
+}
+
+fn Ledger.repay(edit self, event: Event, receipt: Text) {
+  proved require event.action is :repayment(id, _) and id == receipt
+
+  if @used_receipts.has(receipt) { fail Rejection.receipt_reused }
+  edit rider = @riders.get(event.rider) else fail Rejection.unknown_rider
+  excess = rider.apply(@policy, event.action, event.at, none)
+  if excess.surplus > 0 {
+    @surpluses.push(counted_surplus(event, receipt, excess.surplus))
+  }
+
+  @used_receipts.add(receipt)
+  @history = proof_only(@history + [event])
+}
+
+fn Ledger.waive(edit self, event: Event) {
+  proved require event.action is :waiver(_)
+
+  edit rider = @riders.get(event.rider) else fail Rejection.nothing_owed
+  _ = rider.apply(@policy, event.action, event.at, none)
+  @history = proof_only(@history + [event])
+}
+
+fn Ledger.recount(edit self, event: Event, slip: Text) {
+  proved require event.action is :recount(id, _) and id == slip
+
+  edit rider = @riders.get(event.rider) else fail Rejection.slip_not_short
+  excess = rider.apply(@policy, event.action, event.at, none)
+  if @surplus_by_slip.get(slip) is some(position) { @surpluses[position].found = excess.found }
+  if excess.surplus > 0 {
+    @surpluses.push(counted_surplus(event, slip, excess.surplus))
   }
 
   @history = proof_only(@history + [event])
-  match event.action {
-    :pickup(parcel, _) => {
-      @carriers[parcel] = event.rider
-      @denied_pickups.remove(parcel, event.rider)
-    }
-    :delivery(parcel) | :refusal(parcel) => {
-      // The first report ends every pickup of the parcel. After a refusal, it may be sent out
-      // again.
-      if @carriers.swap_remove(parcel) is some(carrier) and carrier != event.rider {
-        @riders[carrier].release(parcel)
-      }
+}
 
-      @denied_pickups.remove_all(parcel)
-      if event.action is :delivery(_) { @delivered.add(parcel) }
-    }
-    :deposit(slip, _) => @used_slips.add(slip)
-    :repayment(receipt, _) => @used_receipts.add(receipt)
-    :count(slip, _) | :recount(slip, _) => if @surplus_by_slip.get(slip) is some(position) {
-      @surpluses[position].found = excess.found
-    }
-    :waiver(_) => {}
+// Applies an event about a parcel to its rider. A newcomer joins by it, if it's accepted.
+fn apply_or_join(edit riders: Map<Text, Rider>, policy: Policy, event: Event, price: Amount?) {
+  proved require every _, rider in riders { rider.follows(policy) }
+
+  if edit riders.get(event.rider) is some(rider) {
+    _ = rider.apply(policy, event.action, event.at, price)
+  } else {
+    var newcomer = Rider.new(event.at)
+    _ = newcomer.apply(policy, event.action, event.at, price)
+    riders[event.rider] = newcomer
   }
+}
+
+// The first report on a parcel ends every pickup of it, whoever was carrying it.
+fn end_pickups(
+  edit riders: Map<Text, Rider>,
+  edit carriers: Map<Text, Text>,
+  edit denied_pickups: DeniedPickups,
+  parcel: Str,
+  reporter: Str,
+) {
+  if carriers.swap_remove(parcel) is some(carrier) and carrier != reporter {
+    riders[carrier].release(parcel)
+  }
+
+  denied_pickups.remove_all(parcel)
+}
+
+// A repayment's or a recount's surplus is counted as it comes, so it's all found.
+fn counted_surplus(event: Event, slip: Str, amount: Amount) -> Surplus {
+  Surplus { at: event.at, rider: event.rider, slip, amount, found: amount }
 }
 
 // Returns the price of the denied pickup that this delivery or refusal shows to have gone out.
@@ -390,15 +458,6 @@ internal fn Ledger.denied_price(self, event: Event) -> Amount? {
   }
 
   none
-}
-
-fn Ledger.check_id(self, event: Event) {
-  match event.action {
-    :pickup(parcel, _) => if @delivered.has(parcel) { fail Rejection.parcel_taken }
-    :deposit(slip, _) => if @used_slips.has(slip) { fail Rejection.slip_reused }
-    :repayment(receipt, _) => if @used_receipts.has(receipt) { fail Rejection.receipt_reused }
-    :delivery(_) | :refusal(_) | :count(_, _) | :waiver(_) | :recount(_, _) => {}
-  }
 }
 
 // Returns why a pickup of an undelivered parcel is refused, or none if it isn't.
