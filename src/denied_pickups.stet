@@ -2,10 +2,18 @@
 // is kept until someone reports from the customer's door.
 import ./money { Amount }
 
-pub data DeniedPickup { at: Moment, price: Amount }
+// `number` is how many pickups were denied before this one.
+pub data DeniedPickup { at: Moment, price: Amount, number: Size }
 
-// By parcel, and then by rider.
-pub type DeniedPickups { by_parcel: Map<Text, Map<Text, DeniedPickup>> = Map() }
+pub type DeniedPickups {
+  by_parcel: Map<Text, Map<Text, DeniedPickup>> = Map(),  // And then by rider.
+  pub readonly count: Size = 0,  // Of all that were ever denied, even if they're no longer kept.
+}
+  claim every parcel: Text {
+    every rider: Text {
+      if @get(parcel, rider) is some(pickup) { pickup.number < @count }
+    }
+  }
 
 pub fn DeniedPickups.new() -> DeniedPickups { DeniedPickups {} }
 
@@ -13,7 +21,10 @@ pub fn DeniedPickups.get(self, parcel: Str, rider: Str) -> DeniedPickup? {
   (try @by_parcel.get(parcel)).get(rider)
 }
 
-pub fn DeniedPickups.put(edit self, parcel: Str, rider: Str, pickup: DeniedPickup) {
+pub fn DeniedPickups.put(edit self, parcel: Str, rider: Str, at: Moment, price: Amount) {
+  spec pickup = DeniedPickup { at, price, number: old @count }
+
+  claim @count == old @count + 1
   claim every id: Text {
     every name: Text {
       @get(id, name)
@@ -21,7 +32,8 @@ pub fn DeniedPickups.put(edit self, parcel: Str, rider: Str, pickup: DeniedPicku
     }
   }
 
-  @by_parcel.get_or_insert(parcel, Map()).set(rider, pickup)
+  @by_parcel.get_or_insert(parcel, Map()).set(rider, DeniedPickup { at, price, number: @count })
+  @count += 1
 }
 
 pub fn DeniedPickups.remove(edit self, parcel: Str, rider: Str) {

@@ -127,7 +127,7 @@ internal proof fn new_slips_await_nothing(ledger: Ledger, name: Text, slip: Text
 
 pub fn Ledger.new(take policy: Policy) -> Ledger {
   claim result.policy == old policy and result.riders.is_empty() and result.history.is_empty()
-  claim result.surpluses.is_empty()
+  claim result.surpluses.is_empty() and result.denied_pickups.count == 0
   claim every parcel: Text {
     every name: Text { result.denied_pickups.get(parcel, name) is none }
   }
@@ -243,13 +243,15 @@ pub fn Ledger.apply(edit self, event: Event) fails Rejection {
       is_theirs = name == event.rider
       @denied_pickups.get(id, name) == match event.action {
         :pickup(parcel, price) if parcel == id and is_theirs and (old self).denies(event) =>
-          some(DeniedPickup { at: event.at, price })
+          some(DeniedPickup { at: event.at, price, number: (old @denied_pickups).count })
         :pickup(parcel, _) if parcel == id and is_theirs and succeeds => none
         :delivery(parcel) | :refusal(parcel) if parcel == id and succeeds => none
         else => (old @denied_pickups).get(id, name)
       }
     }
   }
+
+  claim @denied_pickups.count == (old @denied_pickups).count + if fails :denied(_) { 1 } else { 0 }
 
   // Only an accepted event takes a parcel or frees it.
   claim every id: Text {
@@ -323,7 +325,7 @@ fn Ledger.pick_up(edit self, event: Event, parcel: Text, price: Amount) {
 
   if @delivered.has(parcel) { fail Rejection.parcel_taken }
   if @pickup_denial(event.rider, parcel, price, event.at) is some(denial) {
-    @denied_pickups.put(parcel, event.rider, DeniedPickup { at: event.at, price })
+    @denied_pickups.put(parcel, event.rider, event.at, price)
     fail Rejection.denied(denial)
   }
 
@@ -449,12 +451,12 @@ fn counted_surplus(event: Event, slip: Str, amount: Amount) -> Surplus {
   Surplus { at: event.at, rider: event.rider, slip, amount, found: amount }
 }
 
-// Returns the price of the denied pickup that this delivery or refusal shows to have gone out.
-internal fn Ledger.denied_price(self, event: Event) -> Amount? {
+// Returns the denied pickup that this delivery or refusal shows to have gone out.
+internal fn Ledger.denied_pickup_behind(self, event: Event) -> DeniedPickup? {
   if event.action is :delivery(parcel) | :refusal(parcel)
       and @denied_pickups.get(parcel, event.rider) is some(pickup)
       and pickup.at <= event.at {
-    return pickup.price
+    return pickup
   }
 
   none
@@ -469,7 +471,8 @@ fn Ledger.pickup_denial(self, name: Str, parcel: Str, price: Amount, now: Moment
 
 // Returns the price of the rider's latest pickup of the parcel, or none if they have none.
 fn Ledger.latest_price(self, event: Event, parcel: Str) -> Amount? {
-  @denied_price(event) else (try @riders.get(event.rider)).account.parcels.get(parcel)
+  if @denied_pickup_behind(event) is some(pickup) { return pickup.price }
+  (try @riders.get(event.rider)).account.parcels.get(parcel)
 }
 
 pub spec fn Ledger.may_take(self, name: Str, price: Amount, now: Moment) -> Bool {

@@ -70,7 +70,8 @@ pub fn Replay.of(take policy: Policy, log: [Event], until: Moment) -> Replay {
   claim every each in result.rejected { each.reason is not :out_of_order }
 
   var ledger = Ledger.new(policy), rejected = List<Rejected>()
-  var latest_denied = Map<(Text, Text), Int>(), went_out = Set<Int>()
+  var denied_positions = List<Int>()  // Each denied pickup's position in the log, by its number.
+  var went_out = Set<Int>()
   var order = List.filled_by(log.size, index => index)
   order.sort_by_int(index => log[index].at.micros())
   spec var done = 0
@@ -86,22 +87,22 @@ pub fn Replay.of(take policy: Policy, log: [Event], until: Moment) -> Replay {
     }
 
     invariant every each in rejected { each.reason is not :out_of_order }
+    invariant denied_positions.size == ledger.denied_pickups.count
 
     event = log[index]
     if event.at > until { break }
     spec done += 1
-    follows_denial = ledger.denied_price(event) is not none
+    denied_pickup = ledger.denied_pickup_behind(event)
     ledger.apply(event) catch reason {
       rejected.push(Rejected { index, reason })
-      if reason is :denied(_) and event.action is :pickup(parcel, _) {
-        latest_denied[(parcel, event.rider)] = index
-      }
-
+      if reason is :denied(_) { denied_positions.push(index) }
       continue
     }
 
-    if follows_denial and event.action is :delivery(parcel) | :refusal(parcel) {
-      went_out.add(latest_denied[(parcel, event.rider)])
+    if denied_pickup is some(pickup) {
+      // The ledger numbers its denied pickups in turn, and each of those has been listed.
+      prove pickup.number < denied_positions.size
+      went_out.add(denied_positions[pickup.number])
     }
   }
 
