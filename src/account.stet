@@ -40,7 +40,7 @@ pub spec fn Account.at_risk(self) -> Naira {
 }
 
 pub fn Account.load(edit self, parcel: Str, price: Amount) {
-  if @parcels.has(parcel) { fail Rejection.parcel_taken }
+  if @parcels.has(parcel) { fail Rejection.denied(:with_a_rider) }
   @parcels[parcel] = price
   @to_come += price
 }

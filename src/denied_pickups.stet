@@ -1,4 +1,4 @@
-// The pickups that were refused. Any of them may have gone out all the same, so each rider's latest
+// The pickups that were denied. Any of them may have gone out all the same, so each rider's latest
 // is kept until someone reports from the customer's door.
 import ./money { Amount }
 

@@ -1,4 +1,10 @@
 // What the company reports, and why a report may be turned down.
+//
+// Three words are easy to mix up:
+// - A *refusal* is a customer's, who turns a parcel away at the door.
+// - A *denial* is the company's, which won't give a rider a parcel. The code always says that such
+//   a pickup is "denied". The command's output, README.md and NOTES.md say that it's "refused".
+// - A *rejection* is any event that a ledger doesn't accept. It's either a denial or a mistake.
 import ./money { Amount }
 
 pub data Event { at: Moment, rider: Text, action: Action }
@@ -35,7 +41,7 @@ pub Denial is Shown {
 
 pub type Rejection =
   | denied(Denial)
-  | parcel_taken  // From a ledger, this means delivered. One that's only with a rider is denied.
+  | parcel_taken  // The parcel was already delivered.
   | parcel_not_carried
   | slip_reused
   | slip_not_awaiting

@@ -178,7 +178,7 @@ pub spec fn Ledger.allows(self, event: Event) -> Bool {
     and @collected + rules.collected_by(event.action, price_at_door) <= Naira.units(Int.max_value())
 }
 
-// Whether the event is a pickup that's no mistake, but is refused: for the ceiling, for a pause, or
+// Whether the event is a pickup that's no mistake, but is denied: for the ceiling, for a pause, or
 // because the parcel is with a rider.
 pub spec fn Ledger.denies(self, event: Event) -> Bool {
   event.action is :pickup(parcel, price)
@@ -462,7 +462,7 @@ internal fn Ledger.denied_pickup_behind(self, event: Event) -> DeniedPickup? {
   none
 }
 
-// Returns why a pickup of an undelivered parcel is refused, or none if it isn't.
+// Returns why a pickup of an undelivered parcel is denied, or none if it isn't.
 fn Ledger.pickup_denial(self, name: Str, parcel: Str, price: Amount, now: Moment) -> Denial? {
   if not @carriers.has(parcel) { return @denial(name, price, now) }
   if @riders.get(name) is some(rider) and now < rider.last_event { fail Rejection.out_of_order }

@@ -102,7 +102,7 @@ fn main() -> u8 {
   until = options.at.map(at => at.moment()) else default_time(options.command, log, [], now)
   var replay = Replay.of(policy, log.events, until)
 
-  // A refused pickup is an ordinary answer, and not a mistake.
+  // A denied pickup is an ordinary answer, and not a mistake.
   mistakes = replay.rejected.filter(rejected => rejected.reason is not :denied(_))
   for mistake in mistakes {
     complain("events: line {log.lines[mistake.index]} was left out: {mistake.reason}")

@@ -32,6 +32,12 @@ test "cash and undelivered parcels share the ceiling, to the kobo" {
   expect rider.account.to_come == 70
 }
 
+test "a rider who carries a parcel is denied it, as a ledger would say" {
+  var rider = Rider.new(hour(0))
+  rider.on(0, :pickup("a", 10))
+  expect rider.on(1, :pickup("a", 10)) fails :denied(:with_a_rider)
+}
+
 test "a customer's refusal frees room, and collects nothing" {
   var rider = Rider.new(hour(0))
   rider.on(0, :pickup("a", 100))
