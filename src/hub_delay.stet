@@ -568,6 +568,10 @@ proof fn shortfalls_stay(ledger: Ledger, after: Ledger, event: Event) {
   require identical(tried(ledger, event), some(after)), has_no_shortfall(after)
 
   claim has_no_shortfall(ledger)
+
+  prove every name, rider in ledger.riders { rider.account.debts.shortfalls.is_empty() } by {
+    prove after.riders.has(name) and after.riders[name].account.debts.shortfalls.is_empty()
+  }
 }
 
 proof fn free_until_a_pickup(policy: Policy, events: [Event], ledger: Ledger, parcel: Text) {

@@ -1,4 +1,6 @@
 // The whole company's riders, built up one event at a time.
+part ledger_lemmas, ledger_rules
+
 import ./books { Books }
 import ./denied_pickups { DeniedPickup, DeniedPickups }
 import ./events { Action, Denial, Event, Rejection }
@@ -37,7 +39,7 @@ pub type Ledger {
   pub readonly collected: Amount = 0,
   pub readonly history: ProofOnly<List<Event>> = proof_only([]),  // The accepted events.
 }
-  claim @collected == @riders.values().sum(rider => rider.account.books.collected)
+  claim @collected == total_collected(@riders)
   claim every _, rider in @riders { rider.follows(@policy) }
   // The riders are just those who've been given a parcel, or have taken one to the door.
   claim every name: Text {
@@ -54,8 +56,7 @@ pub type Ledger {
   // A slip that's used is in just one: awaiting a count for one rider, or counted.
   claim every slip: Text {
     used = if @used_slips.has(slip) { 1 } else { 0 }
-    waiters = @riders.values().count(rider => rider.account.deposits.has(slip))
-    used == deposits(@history, slip) and used == waiters + counts(@history, slip)
+    used == deposits(@history, slip) and used == waiters(@riders, slip) + counts(@history, slip)
   }
   claim every receipt: Text {
     repayments(@history, receipt) == if @used_receipts.has(receipt) { 1 } else { 0 }
@@ -72,59 +73,6 @@ pub type Ledger {
     }
   }
 
-// However a ledger came about, and whichever riders and hubs took part.
-pub proof fn nothing_is_counted_twice(ledger: Ledger, id: Text) {
-  claim deliveries(ledger.history, id) <= 1
-  claim counts(ledger.history, id) <= deposits(ledger.history, id) <= 1
-  claim repayments(ledger.history, id) <= 1
-  claim ledger.riders.values().count(rider => rider.account.parcels.has(id))
-      + deliveries(ledger.history, id)
-    <= 1
-
-  riders = ledger.riders.values()
-  names = ledger.riders.keys()
-  prove every index in 0..riders.size {
-    riders[index].account.parcels.has(id) == (ledger.carriers.get(id) == names[index])
-  } by {
-    prove identical(riders[index], ledger.riders[names[index]])
-    prove ledger.carries(names[index], id) == (ledger.carriers.get(id) == names[index])
-  }
-
-  at_most_one_carrier(riders, id)
-}
-
-proof fn at_most_one_carrier(riders: [Rider], parcel: Text) {
-  require every later in 0..riders.size {
-    every earlier in 0..later {
-      not (riders[earlier].account.parcels.has(parcel)
-        and riders[later].account.parcels.has(parcel))
-    }
-  }
-
-  claim riders.count(rider => rider.account.parcels.has(parcel)) <= 1
-}
-
-internal proof fn parcel_is_in_one_place(ledger: Ledger, parcel: Text, name: Text, other: Text) {
-  claim if ledger.carries(name, parcel) {
-    not ledger.is_free(parcel)
-      and not ledger.is_delivered(parcel)
-      and (other == name or not ledger.carries(other, parcel))
-  }
-}
-
-internal proof fn new_slips_await_nothing(ledger: Ledger, name: Text, slip: Text, now: Moment) {
-  claim if deposits(ledger.history, slip) == 0 {
-    not ledger.rider(name, now).account.deposits.has(slip)
-  }
-
-  // A rider who awaits its count adds one to the count in Ledger's claim.
-  riders = ledger.riders.values()
-  index = ledger.riders.keys().find(name) else return
-  prove if riders[index].account.deposits.has(slip) {
-    riders.count(rider => rider.account.deposits.has(slip)) > 0
-  }
-}
-
 pub fn Ledger.new(take policy: Policy) -> Ledger {
   claim result.policy == old policy and result.riders.is_empty() and result.history.is_empty()
   claim result.surpluses.is_empty() and result.denied_pickups.count == 0
@@ -135,173 +83,56 @@ pub fn Ledger.new(take policy: Policy) -> Ledger {
   Ledger { policy }
 }
 
-// Returns the rider's record, or the one that they'd start with if they joined now.
-internal spec fn Ledger.rider(self, name: Str, now: Moment) -> Rider {
-  @riders.get(name) else Rider.new(now)
-}
-
-internal spec fn Ledger.carries(self, name: Text, parcel: Text) -> Bool {
-  @riders.get(name) is some(rider) and rider.account.parcels.has(parcel)
-}
-
-pub spec fn Ledger.is_delivered(self, parcel: Text) -> Bool { @delivered.has(parcel) }
-
-// Whether the parcel is neither with a rider nor delivered.
-pub spec fn Ledger.is_free(self, parcel: Text) -> Bool {
-  not @carriers.has(parcel) and not @is_delivered(parcel)
-}
-
-// Returns the price of the pickup that a delivery or a refusal reports on. A denied pickup is later
-// than any that its rider is carrying, but a report can't rest on one that's dated after it.
-internal spec fn Ledger.price_at_door(self, event: Event) -> Amount? {
-  :delivery(parcel) | :refusal(parcel) = event.action else return none
-  if @denied_pickups.get(parcel, event.rider) is some(pickup) and pickup.at <= event.at {
-    return pickup.price
-  }
-
-  @rider(event.rider, event.at).account.parcels.get(parcel)
-}
-
-pub spec fn Ledger.allows(self, event: Event) -> Bool {
-  price_at_door = @price_at_door(event)
-  rider = @rider(event.rider, event.at)
-  is_id_free = match event.action {
-    :pickup(parcel, _) => @is_free(parcel)
-    :deposit(slip, _) => deposits(@history, slip) == 0
-    :repayment(receipt, _) => repayments(@history, receipt) == 0
-    :delivery(_) | :refusal(_) | :count(_, _) | :waiver(_) | :recount(_, _) => true
-  }
-
-  is_id_free
-    and (@riders.has(event.rider) or is_about_a_parcel(event))
-    and rules.allows(@policy, rider, event.action, event.at, price_at_door)
-    and @collected + rules.collected_by(event.action, price_at_door) <= Naira.units(Int.max_value())
-}
-
-// Whether the event is a pickup that's no mistake, but is denied: for the ceiling, for a pause, or
-// because the parcel is with a rider.
-pub spec fn Ledger.denies(self, event: Event) -> Bool {
-  event.action is :pickup(parcel, price)
-    and not @is_delivered(parcel)
-    and event.at >= @rider(event.rider, event.at).last_event
-    and not (@is_free(parcel) and @may_take(event.rider, price, event.at))
-}
-
-// Returns the surpluses that are already listed, with what the event finds of its slip's.
-spec fn Ledger.surpluses_counted(self, event: Event) -> [Surplus] {
-  :count(slip, _) | :recount(slip, _) = event.action else return @surpluses
-  position = @surplus_by_slip.get(slip) else return @surpluses
-  found = rules.surplus_found_by(@rider(event.rider, event.at), event.action)
-  @surpluses[..position] + [Surplus { ..@surpluses[position], found }] + @surpluses[position + 1..]
-}
-
 // Each rider's events have to come in order of time. A rider joins with their first parcel.
+// The terms in these claims are in src/ledger_rules.stet.
 pub fn Ledger.apply(edit self, event: Event) fails Rejection {
-  claim succeeds == (old self).allows(event)
-  claim if fails {
-    identical(self, Ledger { ..old self, denied_pickups: @denied_pickups })
-  } else {
-    @history == old @history + [event]
-  }
+  spec before = old self
+  spec last_event = before.rider(event.rider, event.at).last_event
 
-  claim if (old self).denies(event) and event.action is :pickup(parcel, _) {
-    (fails :denied(_)) and (fails :denied(:with_a_rider)) == not (old self).is_free(parcel)
-  }
-
-  claim if fails and not (old self).denies(event) { identical(self, old self) }
-  claim @policy == old @policy
-  spec before = (old self).rider(event.rider, event.at)
-  claim if fails :out_of_order { event.at < before.last_event }
+  claim succeeds == before.allows(event)
+  claim @policy == before.policy
   claim if succeeds {
-    @riders.get(event.rider) is some(after)
-      and rules.is_step(
-        @policy,
-        before,
-        after,
-        event.action,
-        event.at,
-        (old self).price_at_door(event),
-      )
+    @history == before.history + [event]
+      and moves_its_rider(before, self, event)
+      and spares_other_riders(before, self, event)
+      and moves_its_parcel(before, self, event)
+      and forgets_ended_denials(before, self, event)
+      and lists_its_surplus(before, self, event)
+      and indexes_its_surplus(before, self, event)
   }
 
-  // Another rider's record changes only if they carry a parcel that the event reports on.
-  claim every name: Text {
-    name == event.rider
-      or if succeeds
-          and event.action is :delivery(parcel) | :refusal(parcel)
-          and (old self).carries(name, parcel) {
-            @riders.get(name) is some(carrier) and carrier.is_released((old @riders)[name], parcel)
-          } else {
-            identical(@riders.get(name), (old @riders).get(name))
-          }
+  // A rejected event changes nothing, except that a denied pickup is remembered.
+  claim if fails {
+    identical(self, Ledger { ..before, denied_pickups: @denied_pickups })
   }
 
-  // A denied pickup is remembered until its rider's next pickup of the parcel, or anyone's report
-  // on it. Mistakes don't count.
-  claim every id: Text {
-    every name: Text {
-      is_theirs = name == event.rider
-      @denied_pickups.get(id, name) == match event.action {
-        :pickup(parcel, price) if parcel == id and is_theirs and (old self).denies(event) =>
-          some(DeniedPickup { at: event.at, price, number: (old @denied_pickups).count })
-        :pickup(parcel, _) if parcel == id and is_theirs and succeeds => none
-        :delivery(parcel) | :refusal(parcel) if parcel == id and succeeds => none
-        else => (old @denied_pickups).get(id, name)
-      }
-    }
+  claim (fails :denied(_)) == before.denies(event)
+  claim if fails and not before.denies(event) { identical(self, before) }
+  claim if before.denies(event) and event.action is :pickup(parcel, _) {
+    remembers_the_denial(before, self, event)
+      and (fails :denied(:with_a_rider)) == not before.is_free(parcel)
   }
 
-  claim @denied_pickups.count == (old @denied_pickups).count + if fails :denied(_) { 1 } else { 0 }
-
-  // Only an accepted event takes a parcel or frees it.
-  claim every id: Text {
-    @is_free(id) == match event.action {
-      :pickup(parcel, _) | :delivery(parcel) if parcel == id and succeeds => false
-      :refusal(parcel) if parcel == id and succeeds => true
-      else => (old self).is_free(id)
-    }
-  }
-
-  // Each surplus is listed once. After that, only a count or a recount of a deposit's slip changes
-  // it, and only in how much was found.
-  spec extra = rules.surplus_of(before, event.action)
-  spec counted = if succeeds { (old self).surpluses_counted(event) } else { old @surpluses }
-  claim if succeeds
-      and event.action is :deposit(slip, _) | :repayment(slip, _) | :recount(slip, _)
-      and extra > 0 {
-    found: Amount? = if event.action is :deposit(_, _) { none } else { extra }
-    @surpluses
-      == counted + [Surplus { at: event.at, rider: event.rider, slip, amount: extra, found }]
-  } else {
-    @surpluses == counted
-  }
-
-  claim every id: Text {
-    if succeeds and event.action is :deposit(slip, _) and slip == id and extra > 0 {
-      @surplus_by_slip.get(id) == (old @surpluses).size
-    } else {
-      @surplus_by_slip.get(id) == (old @surplus_by_slip).get(id)
-    }
-  }
+  claim if fails :out_of_order { event.at < last_event }
 
   // Nobody who is late, or has too little room, is given a parcel.
   claim if succeeds and event.action is :pickup(_, price) {
-    (old self).may_take(event.rider, price, event.at)
+    before.may_take(event.rider, price, event.at)
   }
 
   // Anyone else is given any parcel that's waiting to go out.
   claim if event.action is :pickup(parcel, price)
-      and (old self).is_free(parcel)
-      and event.at >= before.last_event
-      and (old self).may_take(event.rider, price, event.at) {
+      and before.is_free(parcel)
+      and event.at >= last_event
+      and before.may_take(event.rider, price, event.at) {
     succeeds
   }
 
   // A rider can always hand in any amount, on a new slip.
   claim if event.action is :deposit(slip, _)
-      and (old @riders).has(event.rider)
-      and deposits(old @history, slip) == 0
-      and event.at >= before.last_event {
+      and before.riders.has(event.rider)
+      and deposits(before.history, slip) == 0
+      and event.at >= last_event {
     succeeds
   }
 
@@ -420,7 +251,23 @@ fn Ledger.recount(edit self, event: Event, slip: Text) {
 
 // Applies an event about a parcel to its rider. A newcomer joins by it, if it's accepted.
 fn apply_or_join(edit riders: Map<Text, Rider>, policy: Policy, event: Event, price: Amount?) {
-  proved require every _, rider in riders { rider.follows(policy) }
+  proved require is_about_a_parcel(event) and every _, rider in riders { rider.follows(policy) }
+  claim every slip: Text { waiters(riders, slip) == waiters(old riders, slip) }
+  claim if succeeds {
+    total_collected(riders) == total_collected(old riders) + rules.collected_by(event.action, price)
+  }
+
+  claim if succeeds {
+    every id: Text {
+      every name: Text {
+        is_carried_by(riders, name, id) == match event.action {
+          :pickup(parcel, _) if parcel == id and name == event.rider => true
+          :delivery(parcel) | :refusal(parcel) if parcel == id and name == event.rider => false
+          else => is_carried_by(old riders, name, id)
+        }
+      }
+    }
+  }
 
   if edit riders.get(event.rider) is some(rider) {
     _ = rider.apply(policy, event.action, event.at, price)
@@ -439,6 +286,15 @@ fn end_pickups(
   parcel: Str,
   reporter: Str,
 ) {
+  claim every slip: Text { waiters(riders, slip) == waiters(old riders, slip) }
+  claim total_collected(riders) == total_collected(old riders)
+  claim every id: Text {
+    every name: Text {
+      is_released = id == parcel and name != reporter and (old carriers).get(parcel) == name
+      is_carried_by(riders, name, id) == (is_carried_by(old riders, name, id) and not is_released)
+    }
+  }
+
   if carriers.swap_remove(parcel) is some(carrier) and carrier != reporter {
     riders[carrier].release(parcel)
   }
@@ -473,11 +329,6 @@ fn Ledger.pickup_denial(self, name: Str, parcel: Str, price: Amount, now: Moment
 fn Ledger.latest_price(self, event: Event, parcel: Str) -> Amount? {
   if @denied_pickup_behind(event) is some(pickup) { return pickup.price }
   (try @riders.get(event.rider)).account.parcels.get(parcel)
-}
-
-pub spec fn Ledger.may_take(self, name: Str, price: Amount, now: Moment) -> Bool {
-  rider = @riders.get(name) else return price <= @policy.levels[0].ceiling
-  rider.may_take(@policy, price, now)
 }
 
 // Returns why the rider can't take a parcel at this price, or none if they can. Someone who has no

@@ -137,4 +137,7 @@ pub proof fn a_full_count_changes_only_the_books(
       and status.deadline == was.deadline
       and status.credit == was.credit
   }
+
+  prove after.price_at_door(next) == before.price_at_door(next)
+  prove after.collected == before.collected
 }

@@ -214,6 +214,32 @@ proof fn moves_no_credit(before: Ledger, after: Ledger, event: Event, name: Text
 
   claim after.riders.has(name)
     and is_unmoved(before.policy, before.riders[name], after.riders[name], event.at)
+
+  was = before.riders[name]
+  if not before.allows(event) {
+    prove identical(after.riders, before.riders)
+  } else if event.rider == name {
+    price = before.price_at_door(event)
+    step_moves_no_credit(before.policy, was, after.riders[name], event.action, event.at, price)
+  } else if event.action is :delivery(parcel) | :refusal(parcel) and before.carries(name, parcel) {
+    prove after.riders[name].is_released(was, parcel)
+  } else {
+    prove identical(after.riders.get(name), before.riders.get(name))
+  }
+}
+
+proof fn step_moves_no_credit(
+  policy: Policy,
+  before: Rider,
+  after: Rider,
+  action: Action,
+  now: Moment,
+  price: Amount?,
+) {
+  require before.last_event <= now, rules.is_step(policy, before, after, action, now, price)
+  require action is :pickup(_, _) | :refusal(_) | :repayment(_, _) | :waiver(_)
+
+  claim is_unmoved(policy, before, after, now)
 }
 
 proof fn first_counts_correspond(
