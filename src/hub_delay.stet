@@ -52,7 +52,7 @@ pub proof fn bookkeeping_moves_nobodys_cash(
   bookkeeping_reorders_nothing(first, second, one.order, other.order, until)
   slips_stay_distinct(first, one.order, until)
   slips_stay_distinct(second, other.order, until)
-  histories_agree(
+  agree_with_distinct_slips(
     policy,
     events_at(first, one.order),
     events_at(second, other.order),
@@ -95,7 +95,7 @@ pub proof fn bookkeeping_changes_no_cash_deadline_or_pause(
   // Putting either log in order of time repeats no pickup.
   pickups_stay_single(first, one.order, until)
   pickups_stay_single(second, other.order, until)
-  histories_agree(
+  agree_with_single_pickups(
     policy,
     events_at(first, one.order),
     events_at(second, other.order),
@@ -138,7 +138,7 @@ pub proof fn hub_delay_makes_nobody_late(
   }
 
   bookkeeping_reorders_nothing(first, second, one.order, other.order, until)
-  histories_agree(
+  agree_with_same_pickups(
     policy,
     events_at(first, one.order),
     events_at(second, other.order),
@@ -337,6 +337,15 @@ proof fn bookkeeping_uses_no_slip(events: [Event], id: Text) {
   claim deposits(without_bookkeeping_or_pickups(events), id) == deposits(events, id)
 }
 
+proof fn same_work_uses_the_same_slips(one: Ledger, other: Ledger) {
+  require same_work(one, other)
+
+  claim every slip: Text { deposits(one.history, slip) == deposits(other.history, slip) } by {
+    bookkeeping_uses_no_slip(one.history, slip)
+    bookkeeping_uses_no_slip(other.history, slip)
+  }
+}
+
 proof fn riders_agree(one: Ledger, other: Ledger, name: Text, now: Moment) {
   require agree(one, other, now)
 
@@ -355,8 +364,7 @@ internal proof fn same_answer(one: Ledger, other: Ledger, event: Event) {
   riders_agree(one, other, event.rider, event.at)
   if event.action is :deposit(id, _) {
     // The slip is new in both ledgers, or in neither.
-    bookkeeping_uses_no_slip(one.history, id)
-    bookkeeping_uses_no_slip(other.history, id)
+    same_work_uses_the_same_slips(one, other)
     new_slips_await_nothing(one, event.rider, id, event.at)
     new_slips_await_nothing(other, event.rider, id, event.at)
   } else if event.action is :delivery(id) | :refusal(id) {
@@ -600,8 +608,28 @@ proof fn unused_until_a_deposit(policy: Policy, events: [Event], ledger: Ledger,
   unused_until_a_deposit(policy, earlier, before, slip)
 }
 
-// The induction. It takes bookkeeping off the end of either list, or else the same event off both.
-internal proof fn histories_agree(
+// Whether the lists are in order of time up to `now`, differ only in their bookkeeping, and lead to
+// these ledgers. Each induction starts from this. It takes bookkeeping off the end of either list,
+// or else the same event off both.
+spec fn lead_to_ledgers(
+  policy: Policy,
+  first: [Event],
+  second: [Event],
+  one: Ledger,
+  other: Ledger,
+  now: Moment,
+) -> Bool {
+  without_bookkeeping(first) == without_bookkeeping(second)
+    and is_chronological(first, now)
+    and is_chronological(second, now)
+    and identical(replayed(policy, first), some(one))
+    and identical(replayed(policy, second), some(other))
+}
+
+spec fn all_but_last(events: [Event]) -> [Event] { events[..max(events.size - 1, 0)] }
+
+// Each deposit's slip is new in both ledgers, whoever has joined them.
+proof fn agree_with_distinct_slips(
   policy: Policy,
   first: [Event],
   second: [Event],
@@ -609,70 +637,123 @@ internal proof fn histories_agree(
   other: Ledger,
   now: Moment,
 ) {
-  require without_bookkeeping(first) == without_bookkeeping(second)
-  require is_chronological(first, now), is_chronological(second, now)
-  require identical(replayed(policy, first), some(one)),
-    identical(replayed(policy, second), some(other))
-
-  spec answers_match = pickup_answers(policy, first) == pickup_answers(policy, second)
-    or (has_no_shortfall(one) and has_no_shortfall(other))
-  spec same_riders_join =
-    answers_match or (has_single_pickups(first) and has_single_pickups(second))
-
-  require same_riders_join or (has_distinct_slips(first) and has_distinct_slips(second))
+  require lead_to_ledgers(policy, first, second, one, other, now)
+  require has_distinct_slips(first), has_distinct_slips(second)
   decreases first.size + second.size
 
   claim agree(one, other, now)
-  claim if same_riders_join { same_work(one, other) }
-  claim if answers_match { same_pickups(one, other) }
 
+  first_earlier = all_but_last(first)
+  second_earlier = all_but_last(second)
+  one_before = replayed(policy, first_earlier) else return
+  other_before = replayed(policy, second_earlier) else return
   if first.last() is some(event) and is_bookkeeping(event.action) {
-    earlier = first[..first.size - 1]
-    before = replayed(policy, earlier) else return
-    if has_no_shortfall(one) { shortfalls_stay(before, one, event) }
-    histories_agree(policy, earlier, second, before, other, now)
-    bookkeeping_for_one(before, other, one, event, now)
+    agree_with_distinct_slips(policy, first_earlier, second, one_before, other, now)
+    bookkeeping_for_one(one_before, other, one, event, now)
   } else if second.last() is some(event) and is_bookkeeping(event.action) {
-    earlier = second[..second.size - 1]
-    before = replayed(policy, earlier) else return
-    if has_no_shortfall(other) { shortfalls_stay(before, other, event) }
-    histories_agree(policy, earlier, first, before, one, now)
-    bookkeeping_for_one(before, one, other, event, now)
+    agree_with_distinct_slips(policy, second_earlier, first, other_before, one, now)
+    bookkeeping_for_one(other_before, one, other, event, now)
   } else if first.last() is some(event) {
     prove second.last() == event
-    first_earlier = first[..first.size - 1]
-    second_earlier = second[..second.size - 1]
-    one_before = replayed(policy, first_earlier) else return
-    other_before = replayed(policy, second_earlier) else return
+    agree_with_distinct_slips(
+      policy, first_earlier, second_earlier, one_before, other_before, event.at,
+    )
+    if event.action is :deposit(slip, _) {
+      unused_until_a_deposit(policy, first_earlier, one_before, slip)
+      unused_until_a_deposit(policy, second_earlier, other_before, slip)
+    }
+
+    event_for_both(one_before, other_before, one, other, event)
+    ledgers_wait(one, other, event.at, now)
+  }
+}
+
+// Each pickup's parcel is free in both ledgers, so the same riders join them.
+internal proof fn agree_with_single_pickups(
+  policy: Policy,
+  first: [Event],
+  second: [Event],
+  one: Ledger,
+  other: Ledger,
+  now: Moment,
+) {
+  require lead_to_ledgers(policy, first, second, one, other, now)
+  require has_single_pickups(first), has_single_pickups(second)
+  decreases first.size + second.size
+
+  claim agree(one, other, now) and same_work(one, other)
+
+  first_earlier = all_but_last(first)
+  second_earlier = all_but_last(second)
+  one_before = replayed(policy, first_earlier) else return
+  other_before = replayed(policy, second_earlier) else return
+  if first.last() is some(event) and is_bookkeeping(event.action) {
+    agree_with_single_pickups(policy, first_earlier, second, one_before, other, now)
+    bookkeeping_for_one(one_before, other, one, event, now)
+  } else if second.last() is some(event) and is_bookkeeping(event.action) {
+    agree_with_single_pickups(policy, second_earlier, first, other_before, one, now)
+    bookkeeping_for_one(other_before, one, other, event, now)
+  } else if first.last() is some(event) {
+    prove second.last() == event
+    agree_with_single_pickups(
+      policy, first_earlier, second_earlier, one_before, other_before, event.at,
+    )
+    if event.action is :pickup(parcel, _) {
+      free_until_a_pickup(policy, first_earlier, one_before, parcel)
+      free_until_a_pickup(policy, second_earlier, other_before, parcel)
+    }
+
+    same_work_uses_the_same_slips(one_before, other_before)
+    work_stays_together(one_before, other_before, one, other, event)
+    event_for_both(one_before, other_before, one, other, event)
+    ledgers_wait(one, other, event.at, now)
+  }
+}
+
+// Each event gets the same answer from both ledgers, so they differ only in their bookkeeping.
+proof fn agree_with_same_pickups(
+  policy: Policy,
+  first: [Event],
+  second: [Event],
+  one: Ledger,
+  other: Ledger,
+  now: Moment,
+) {
+  require lead_to_ledgers(policy, first, second, one, other, now)
+  require pickup_answers(policy, first) == pickup_answers(policy, second)
+    or (has_no_shortfall(one) and has_no_shortfall(other))
+  decreases first.size + second.size
+
+  claim agree(one, other, now) and same_work(one, other) and same_pickups(one, other)
+
+  first_earlier = all_but_last(first)
+  second_earlier = all_but_last(second)
+  one_before = replayed(policy, first_earlier) else return
+  other_before = replayed(policy, second_earlier) else return
+  if first.last() is some(event) and is_bookkeeping(event.action) {
+    if has_no_shortfall(one) { shortfalls_stay(one_before, one, event) }
+    agree_with_same_pickups(policy, first_earlier, second, one_before, other, now)
+    bookkeeping_for_one(one_before, other, one, event, now)
+  } else if second.last() is some(event) and is_bookkeeping(event.action) {
+    if has_no_shortfall(other) { shortfalls_stay(other_before, other, event) }
+    agree_with_same_pickups(policy, second_earlier, first, other_before, one, now)
+    bookkeeping_for_one(other_before, one, other, event, now)
+  } else if first.last() is some(event) {
+    prove second.last() == event
     if has_no_shortfall(one) { shortfalls_stay(one_before, one, event) }
     if has_no_shortfall(other) { shortfalls_stay(other_before, other, event) }
-    histories_agree(policy, first_earlier, second_earlier, one_before, other_before, event.at)
-    match event.action {
-      :pickup(parcel, _) => if same_riders_join and not answers_match {
-        free_until_a_pickup(policy, first_earlier, one_before, parcel)
-        free_until_a_pickup(policy, second_earlier, other_before, parcel)
-      } else if has_no_shortfall(one) and has_no_shortfall(other) {
-        same_answer_to_a_pickup(one_before, other_before, event)
-      }
-      :deposit(slip, _) => if same_riders_join {
-        bookkeeping_uses_no_slip(one_before.history, slip)
-        bookkeeping_uses_no_slip(other_before.history, slip)
-        same_answer(one_before, other_before, event)
-      } else {
-        unused_until_a_deposit(policy, first_earlier, one_before, slip)
-        unused_until_a_deposit(policy, second_earlier, other_before, slip)
-      }
-      else => same_answer(one_before, other_before, event)
+    agree_with_same_pickups(
+      policy, first_earlier, second_earlier, one_before, other_before, event.at,
+    )
+    if event.action is not :pickup(_, _) {
+      same_answer(one_before, other_before, event)
+    } else if has_no_shortfall(one) and has_no_shortfall(other) {
+      same_answer_to_a_pickup(one_before, other_before, event)
     }
 
-    if same_riders_join {
-      work_stays_together(one_before, other_before, one, other, event)
-    }
-
-    if answers_match {
-      pickups_stay_together(one_before, other_before, one, other, event)
-    }
-
+    same_work_uses_the_same_slips(one_before, other_before)
+    work_stays_together(one_before, other_before, one, other, event)
+    pickups_stay_together(one_before, other_before, one, other, event)
     event_for_both(one_before, other_before, one, other, event)
     ledgers_wait(one, other, event.at, now)
   }

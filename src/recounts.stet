@@ -5,7 +5,7 @@
 // first's with that count amended, so they're the same once the first has been amended too.
 import ./events { Action, Event }
 import ./history { has_single_pickups, without_bookkeeping }
-import ./hub_delay { histories_agree, on_same_clock, riders_act, same_answer }
+import ./hub_delay { agree_with_single_pickups, on_same_clock, riders_act, same_answer }
 import ./journal { amended, amendments_commute, count_changes, pause_changes }
 import ./ledger { Ledger }
 import ./money { Amount, Naira }
@@ -128,7 +128,7 @@ pub proof fn single_pickups_book_the_same(
   one = replayed(policy, miscount.as_logged(rest)) else return
   other = replayed(policy, miscount.as_corrected(rest)) else return
   only_bookkeeping_differs(miscount, rest)
-  histories_agree(
+  agree_with_single_pickups(
     policy,
     miscount.as_logged(rest),
     miscount.as_corrected(rest),
