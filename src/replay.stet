@@ -58,12 +58,18 @@ pub spec fn disallowed(policy: Policy, log: [Event], order: [Int]) -> [Int] {
   disallowed(policy, log, earlier) + if is_allowed { [] } else { [index] }
 }
 
+// Whether its ledger is what comes of trying the log's events up to `until`, in order of time.
+pub spec fn Replay.is_of(self, policy: Policy, log: [Event], until: Moment) -> Bool {
+  @until == until
+    and is_time_order(@order, log, until)
+    and identical(replayed(policy, events_at(log, @order)), some(@ledger))
+    and @ledger.policy == policy
+}
+
 // Applies the events up to and including `until`, in order of time. Ties keep the log's order.
 pub fn Replay.of(take policy: Policy, log: [Event], until: Moment) -> Replay {
-  claim result.until == until and is_time_order(result.order, log, until)
-  claim identical(replayed(old policy, events_at(log, result.order)), some(result.ledger))
+  claim result.is_of(old policy, log, until)
   claim result.rejected.map(each => Int(each.index)) == disallowed(old policy, log, result.order)
-  claim result.ledger.policy == old policy
 
   // Each event is accepted once or listed as rejected, and never because of where it is in the log.
   claim result.ledger.history.size + result.rejected.size == result.order.size

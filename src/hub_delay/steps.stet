@@ -2,6 +2,24 @@
 // in one, and after any other event in both.
 part of hub_delay
 
+// This is where each induction starts.
+proof fn replays_lead_to_their_ledgers(logs: TwoLogs) {
+  require logs.differ_only_in_bookkeeping()
+
+  claim lead_to_ledgers(
+    logs.policy,
+    logs.first_tried(),
+    logs.second_tried(),
+    logs.one.ledger,
+    logs.other.ledger,
+    logs.until,
+  )
+
+  bookkeeping_reorders_nothing(
+    logs.first, logs.second, logs.one.order, logs.other.order, logs.until,
+  )
+}
+
 proof fn ledgers_wait(one: Ledger, other: Ledger, now: Moment, later: Moment) {
   require agree(one, other, now), now <= later
 
