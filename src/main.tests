@@ -5,6 +5,8 @@ import server/scenarios { CommandResult, move_clock, run_command, write_file }
 const demo_levels: [u8] = embed "../demo/levels.csv"
 const demo_events: [u8] = embed "../demo/events.csv"
 
+// Setting the scene.
+
 fn with_demo(scene: fn()) {
   scenarios.run(main, autostart: false, () => {
     write_file("levels", demo_levels)
@@ -13,8 +15,124 @@ fn with_demo(scene: fn()) {
   })
 }
 
+// Runs the scene with the demo's levels and these rows.
+fn with_log(rows: [Text], scene: fn()) {
+  with_demo(() => {
+    write_log(rows)
+    scene()
+  })
+}
+
+// Does the same, but the levels have tolerances.
+fn with_tolerances(rows: [Text], scene: fn()) {
+  with_log(rows, () => {
+    write_tolerances()
+    scene()
+  })
+}
+
+// Writes the demo's levels, with a column of tolerances.
+fn write_tolerances(steady: Str = "500") {
+  write_file(
+    "levels",
+    """
+      level,ceiling,deadline,credit_needed,tolerance
+      starter,30000,6h,0,100
+      steady,80000,12h,50000,{steady}
+      trusted,200000,24h,250000,1000
+      """,
+  )
+}
+
+// Each row starts with a time that `in_lagos` can read.
+fn write_log(rows: [Text], headings: Str = "at,rider,event,id,amount") {
+  lines = rows.map(row => {
+    (when, some(cells)) = row.cut(',') else panic("a row has several cells")
+    "{in_lagos(when)},{cells}"
+  })
+
+  write_file("events", "{headings}\n" + lines.join("\n"))
+}
+
+// Spells out a time such as "08:00" or "2027-01-05 03:00:01". The usual date is 2027-01-04.
+fn in_lagos(when: Str) -> Text {
+  (date, clock) = match when.cut(' ') {
+    (day, some(time_of_day)) => (day, time_of_day)
+    (time_of_day, none) => ("2027-01-04", time_of_day)
+  }
+
+  seconds = if clock.count(":") == 1 { ":00" } else { "" }
+  "{date}T{clock}{seconds}+01:00"
+}
+
+fn on_date(date: Str, rows: [Text]) -> List<Text> { rows.map(row => "{date} {row}") }
+
+// Logs that tests start from.
+
+const holds_9950: List<Text> = ["08:00,ada,pickup,P1,9950", "09:00,ada,delivery,P1,"]
+const holds_20000: List<Text> = ["08:00,ada,pickup,P1,20000", "08:30,ada,delivery,P1,"]
+const keeps_100: List<Text> = holds_20000 + ["09:00,ada,deposit,S1,19900"]
+
+// This leaves ada steady, with ₦60,000 of credit.
+const two_deposits: List<Text> = [
+  "08:00,ada,pickup,P1,30000",
+  "08:30,ada,delivery,P1,",
+  "09:00,ada,deposit,S1,30000",
+  "09:10,ada,pickup,P2,30000",
+  "09:30,ada,delivery,P2,",
+  "10:00,ada,deposit,S2,30000",
+]
+
+// Starts with a good pickup. The rest are in no order, and many contradict the others.
+fn random_lines(seed: u64) -> List<Text> {
+  var rng = random.new(seed)
+  var lines: List<Text> = ["at,rider,event,id,amount", "2027-01-04T00:00:00Z,r0,pickup,0,10000"]
+  for _ in 0..rng.below(30) {
+    at = "2027-01-04T{rng.below(24).zero_pad(2)}:00:00Z"
+    kind = ["pickup", "delivery", "refusal", "deposit", "count"][rng.below(5)]
+    amount = if kind is "delivery" | "refusal" { "" } else { "{rng.below(4) * 10_000}" }
+    lines.push("{at},r{rng.below(2)},{kind},{rng.below(4)},{amount}")
+  }
+
+  lines
+}
+
+// Running the command, and reading its answers.
+
 fn run(arguments: Str) -> CommandResult {
   run_command("--levels levels --events events {arguments}")
+}
+
+fn run_at(when: Str, arguments: Str) -> CommandResult { run("--at {in_lagos(when)} {arguments}") }
+
+fn expect_ada(when: Str, level: Str, credit: Str, owes: Str) {
+  outcome = run_at(when, "rider ada")
+  expect outcome.exit_code == 0
+  expect outcome.stdout.lines()[1] == "Level {level}, with ₦{credit} of credit"
+  expect outcome.stdout.lines().filter(line => line.starts_with("Owes")).join("")
+    == if owes == "nothing" { "" } else { "Owes ₦{owes}, which counts toward the ceiling" }
+}
+
+// Returns the report on a log that has no mistakes.
+fn report_at(when: Str) -> Text {
+  outcome = run_at(when, "report")
+  expect outcome.exit_code == 0
+  outcome.stdout
+}
+
+// Returns the riders' rows of a report, with one space between their cells.
+fn rider_rows(stdout: Str) -> List<Text> {
+  stdout.split_text("\n\n").list()[1].lines()[1..].map(row => row.words().list().join(" "))
+}
+
+fn refused_lines(stdout: Str) -> List<Text> {
+  stdout.lines().filter(line => line.starts_with("Refused")).map(line => "{line}")
+}
+
+// What can-take answers when a starter's ceiling has too little room.
+fn no_room(in_use: Str) -> CommandResult {
+  stdout = "no: the price doesn't fit: ₦{in_use} of a ₦30,000.00 ceiling is in use\n"
+  CommandResult { exit_code: 1, stdout }
 }
 
 test "the report has every rider, the books and the refused pickups" with scenarios {
@@ -36,8 +154,8 @@ test "the report has every rider, the books and the refused pickups" with scenar
 
 test "--at goes back to either side of a deadline" with scenarios {
   with_demo(() => {
-    expect run("--at 2027-01-05T03:00:00+01:00 report").stdout.contains("bayo   steady   active")
-    expect run("--at 2027-01-05T03:00:01+01:00 report").stdout.contains("bayo   starter  paused")
+    expect run_at("2027-01-05 03:00", "report").stdout.contains("bayo   steady   active")
+    expect run_at("2027-01-05 03:00:01", "report").stdout.contains("bayo   starter  paused")
   })
 }
 
@@ -65,20 +183,6 @@ test "a line that's left out doesn't move the time of the answer" with scenarios
       + "the rider has no such deposit awaiting a count\n"
     expect run("report") == CommandResult { exit_code: 3, stdout, stderr }
   })
-}
-
-// Starts with a good pickup. The rest are in no order, and many contradict the others.
-fn random_lines(seed: u64) -> List<Text> {
-  var rng = random.new(seed)
-  var lines: List<Text> = ["at,rider,event,id,amount", "2027-01-04T00:00:00Z,r0,pickup,0,10000"]
-  for _ in 0..rng.below(30) {
-    at = "2027-01-04T{rng.below(24).zero_pad(2)}:00:00Z"
-    kind = ["pickup", "delivery", "refusal", "deposit", "count"][rng.below(5)]
-    amount = if kind is "delivery" | "refusal" { "" } else { "{rng.below(4) * 10_000}" }
-    lines.push("{at},r{rng.below(2)},{kind},{rng.below(4)},{amount}")
-  }
-
-  lines
 }
 
 test "deleting the lines that were left out changes no answer" (seed: u64) with scenarios {
@@ -199,28 +303,22 @@ test "a name in the log can't control the terminal" with scenarios {
   })
 }
 
-// Each row starts with a time of day in Lagos.
-fn write_day(rows: [Text], date: Str = "2027-01-04") {
-  lines = rows.map(row => "{date}T{row[..5]}:00+01:00{row[5..]}")
-  write_file("events", "at,rider,event,id,amount\n" + lines.join("\n"))
-}
-
 test "a short count that's entered late doesn't pause a rider who paid on time" with scenarios {
-  with_demo(() => {
-    write_day([
-      "08:00,ada,pickup,P1,30000",
-      "08:30,ada,delivery,P1,",
-      "09:00,ada,deposit,S1,30000",
-      "09:10,ada,pickup,P2,20000",
-      "09:30,ada,delivery,P2,",
-      "10:00,ada,deposit,S2,20000",
-      "11:00,ada,pickup,P3,10000",
-      "11:00,ada,pickup,P4,60000",
-      "12:00,ada,delivery,P3,",
-      "12:00,ada,delivery,P4,",
-      "13:00,ada,deposit,S3,70000",
-      "10:30,ada,count,S2,19999",
-    ])
+  rows: List<Text> = [
+    "08:00,ada,pickup,P1,30000",
+    "08:30,ada,delivery,P1,",
+    "09:00,ada,deposit,S1,30000",
+    "09:10,ada,pickup,P2,20000",
+    "09:30,ada,delivery,P2,",
+    "10:00,ada,deposit,S2,20000",
+    "11:00,ada,pickup,P3,10000",
+    "11:00,ada,pickup,P4,60000",
+    "12:00,ada,delivery,P3,",
+    "12:00,ada,delivery,P4,",
+    "13:00,ada,deposit,S3,70000",
+    "10:30,ada,count,S2,19999",
+  ]
+  with_log(rows, () => {
     stdout = """
       As of 2027-01-05T08:00:00+01:00
 
@@ -232,14 +330,13 @@ test "a short count that's entered late doesn't pause a rider who paid on time" 
       Debt ₦1.00 on S2 from ada since 2027-01-04T10:30:00+01:00
 
       """
-    expect run("--at 2027-01-05T08:00:00+01:00 report") == CommandResult { stdout }
-    expect run("--at 2027-01-05T08:00:00+01:00 rider ada").stdout.contains("₦70,000.00 of credit")
+    expect run_at("2027-01-05 08:00", "report") == CommandResult { stdout }
+    expect run_at("2027-01-05 08:00", "rider ada").stdout.contains("₦70,000.00 of credit")
   })
 }
 
 test "a parcel that goes out despite a refusal is booked, and its cash falls due" with scenarios {
-  with_demo(() => {
-    write_day(["08:00,ada,pickup,P1,40000", "09:00,ada,delivery,P1,"])
+  with_log(["08:00,ada,pickup,P1,40000", "09:00,ada,delivery,P1,"], () => {
     stdout = """
       As of 2027-01-04T08:30:00+01:00
 
@@ -249,28 +346,24 @@ test "a parcel that goes out despite a refusal is booked, and its cash falls due
       Refused P1 (₦40,000.00) to ada at 2027-01-04T08:00:00+01:00: the price doesn't fit: ₦0.00 of a ₦30,000.00 ceiling is in use
 
       """
-    expect run("--at 2027-01-04T08:30:00+01:00 report") == CommandResult { stdout }
+    expect run_at("08:30", "report") == CommandResult { stdout }
     expect run("report").stdout.contains("ada    starter  active  ₦30,000.00  ₦40,000.00")
     expect run("rider ada").stdout.contains("due 2027-01-04T15:00:00+01:00")
-    expect run("--at 2027-01-04T09:00:00+01:00 can-take ada 0") == CommandResult {
-      exit_code: 1,
-      stdout: "no: the price doesn't fit: ₦40,000.00 of a ₦30,000.00 ceiling is in use\n",
-    }
-
-    expect run("--at 2027-01-04T15:01:00+01:00 report").stdout.contains("ada    starter  paused")
+    expect run_at("09:00", "can-take ada 0") == no_room("40,000.00")
+    expect run_at("15:01", "report").stdout.contains("ada    starter  paused")
   })
 }
 
 test "a refused parcel that another rider then takes is booked to whoever reports first"
     with scenarios {
-  with_demo(() => {
-    write_day([
-      "08:00,ada,pickup,P1,25000",
-      "08:05,ada,pickup,P2,10000",
-      "08:10,bayo,pickup,P2,10000",
-      "09:00,ada,delivery,P2,",
-      "09:30,bayo,delivery,P2,",
-    ])
+  rows: List<Text> = [
+    "08:00,ada,pickup,P1,25000",
+    "08:05,ada,pickup,P2,10000",
+    "08:10,bayo,pickup,P2,10000",
+    "09:00,ada,delivery,P2,",
+    "09:30,bayo,delivery,P2,",
+  ]
+  with_log(rows, () => {
     stdout = """
       As of 2027-01-04T09:00:00+01:00
 
@@ -288,31 +381,29 @@ test "a refused parcel that another rider then takes is booked to whoever report
 }
 
 test "the report says just which refused pickups went out" with scenarios {
-  with_demo(() => {
-    write_day([
-      "09:00,ada,refusal,P1,",
-      "08:00,ada,pickup,P1,40000",
-      "08:00,ada,pickup,P1,40000",  // This one went out,
-      "10:00,ada,pickup,P1,40000",
-      "10:05,ada,pickup,P1,20000",
-      "11:00,ada,refusal,P1,",
-      "12:00,bayo,pickup,P1,40000",
-      "12:05,ada,pickup,P1,40000",  // and this one,
-      "13:00,ada,delivery,P1,",
-      "20:00,ada,pickup,P2,100",  // and this one, while she was paused.
-      "20:00,ada,pickup,P3,100",
-      "21:00,ada,delivery,P2,",
-      "21:00,bayo,delivery,P3,",
-    ])
-    stdout = run("report").stdout
-    refused = stdout.lines().filter(line => line.starts_with("Refused"))
+  rows: List<Text> = [
+    "09:00,ada,refusal,P1,",
+    "08:00,ada,pickup,P1,40000",
+    "08:00,ada,pickup,P1,40000",  // This one went out,
+    "10:00,ada,pickup,P1,40000",
+    "10:05,ada,pickup,P1,20000",
+    "11:00,ada,refusal,P1,",
+    "12:00,bayo,pickup,P1,40000",
+    "12:05,ada,pickup,P1,40000",  // and this one,
+    "13:00,ada,delivery,P1,",
+    "20:00,ada,pickup,P2,100",  // and this one, while she was paused.
+    "20:00,ada,pickup,P3,100",
+    "21:00,ada,delivery,P2,",
+    "21:00,bayo,delivery,P3,",
+  ]
+  with_log(rows, () => {
+    refused = refused_lines(run("report").stdout)
     expect refused.map(line => line.ends_with(", but it went out"))
       == [false, true, false, false, true, true, false]
     expect refused[5].ends_with("paused until ₦40,000.00 is handed in, but it went out")
   })
 }
 
-const holds_9950: List<Text> = ["08:00,ada,pickup,P1,9950", "09:00,ada,delivery,P1,"]
 const rounds_up: List<Text> = holds_9950 + ["10:00,ada,deposit,S1,10000"]
 
 test "a rider who rounds a deposit up isn't paused" with scenarios {
@@ -326,10 +417,9 @@ test "a rider who rounds a deposit up isn't paused" with scenarios {
     Surplus ₦50.00 on S1 from ada at 2027-01-04T10:00:00+01:00
 
     """
-  with_demo(() => {
-    write_day(rounds_up)
-    expect run("--at 2027-01-04T16:00:00+01:00 report") == CommandResult { stdout }
-    expect run("--at 2027-01-04T16:00:00+01:00 rider ada").stdout.contains("₦9,950.00 of credit")
+  with_log(rounds_up, () => {
+    expect run_at("16:00", "report") == CommandResult { stdout }
+    expect run_at("16:00", "rider ada").stdout.contains("₦9,950.00 of credit")
   })
 }
 
@@ -340,8 +430,7 @@ test "a count confirms at most what the deposit paid, and is short only below th
     (9_900, "confirmed ₦9,900.00 + awaiting ₦0.00 + written off ₦50.00", "₦0.00", 0),
     (10_001, "confirmed ₦0.00 + awaiting ₦9,950.00 + written off ₦0.00", "₦9,950.00", 3),
   )
-  with_demo(() => {
-    write_day(rounds_up + ["11:00,ada,count,S1,{counted}"])
+  with_log(rounds_up + ["11:00,ada,count,S1,{counted}"], () => {
     ending = if counted < 10_000 { ", but the hub found ₦0.00 of it" } else { "" }
     debt = "Debt ₦50.00 on S1 from ada since 2027-01-04T11:00:00+01:00\n"
     outcome = run("report")
@@ -356,15 +445,13 @@ test "a count confirms at most what the deposit paid, and is short only below th
 }
 
 test "surplus earns no credit and pays no later cash, and a stranger has none" with scenarios {
-  with_demo(() => {
-    write_day(
-      rounds_up + [
-        "10:30,ada,deposit,S2,500",
-        "10:40,bayo,deposit,S3,500",
-        "11:00,ada,pickup,P2,5000",
-        "12:00,ada,delivery,P2,",
-      ]
-    )
+  rows = rounds_up + [
+    "10:30,ada,deposit,S2,500",
+    "10:40,bayo,deposit,S3,500",
+    "11:00,ada,pickup,P2,5000",
+    "12:00,ada,delivery,P2,",
+  ]
+  with_log(rows, () => {
     outcome = run("report")
     expect outcome.exit_code == 3
     expect outcome.stderr
@@ -381,21 +468,17 @@ test "surplus earns no credit and pays no later cash, and a stranger has none" w
 // The simulated clock starts on 2027-03-01.
 test "can-take says no once a deadline has passed, though the log ends before it" with scenarios {
   paused = "no: the rider is paused until ₦9,950.00 is handed in\n"
-  with_demo(() => {
-    write_day(holds_9950)
+  with_log(holds_9950, () => {
     expect run("can-take ada 1000") == CommandResult { exit_code: 1, stdout: paused }
-    expect run("--at 2027-01-04T09:00:00+01:00 can-take ada 1000")
-      == CommandResult { stdout: "yes\n" }
+    expect run_at("09:00", "can-take ada 1000") == CommandResult { stdout: "yes\n" }
     expect run("rider ada").stdout.starts_with("ada, as of 2027-01-04T09:00:00+01:00\n")
   })
 }
 
 test "can-take counts the lines that are dated after the present" with scenarios {
-  too_much = "no: the price doesn't fit: ₦9,950.00 of a ₦30,000.00 ceiling is in use\n"
-  with_demo(() => {
-    write_day(holds_9950, "2099-01-04")
+  with_log(on_date("2099-01-04", holds_9950), () => {
     expect run("can-take ada 20050") == CommandResult { stdout: "yes\n" }
-    expect run("can-take ada 20051") == CommandResult { exit_code: 1, stdout: too_much }
+    expect run("can-take ada 20051") == no_room("9,950.00")
   })
 }
 
@@ -423,60 +506,16 @@ test "can-take is as of now, or of a later line that isn't a mistake" (seed: u64
   })
 }
 
-// This leaves ada steady, with ₦60,000 of credit.
-const two_deposits: List<Text> = [
-  "08:00,ada,pickup,P1,30000",
-  "08:30,ada,delivery,P1,",
-  "09:00,ada,deposit,S1,30000",
-  "09:10,ada,pickup,P2,30000",
-  "09:30,ada,delivery,P2,",
-  "10:00,ada,deposit,S2,30000",
-]
-
-// Writes the demo's levels, with a column of tolerances.
-fn write_tolerances(steady: Str = "500") {
-  write_file(
-    "levels",
-    """
-      level,ceiling,deadline,credit_needed,tolerance
-      starter,30000,6h,0,100
-      steady,80000,12h,50000,{steady}
-      trusted,200000,24h,250000,1000
-      """,
-  )
-}
-
-fn with_tolerances(rows: [Text], scene: fn()) {
-  with_demo(() => {
-    write_tolerances()
-    write_day(rows)
-    scene()
-  })
-}
-
-fn run_at(time_of_day: Str, arguments: Str) -> CommandResult {
-  run("--at 2027-01-04T{time_of_day}:00+01:00 {arguments}")
-}
-
-fn expect_ada(time_of_day: Str, level: Str, credit: Str, owes: Str) {
-  outcome = run_at(time_of_day, "rider ada")
-  expect outcome.exit_code == 0
-  expect outcome.stdout.lines()[1] == "Level {level}, with ₦{credit} of credit"
-  expect outcome.stdout.lines().filter(line => line.starts_with("Owes")).join("")
-    == if owes == "nothing" { "" } else { "Owes ₦{owes}, which counts toward the ceiling" }
-}
-
 test "a count that's short by the tolerance costs no credit, but a kobo more does" with scenarios {
   with_tolerances(two_deposits + ["11:00,ada,count,S2,29500"], () => {
     expect_ada("11:00", "steady", "60,000.00", "500.00")
-    write_day(two_deposits + ["11:00,ada,count,S2,29499.99"])
+    write_log(two_deposits + ["11:00,ada,count,S2,29499.99"])
     expect_ada("11:00", "starter", "0.00", "500.01")
   })
 }
 
 test "levels with no tolerance column tolerate nothing" with scenarios {
-  with_demo(() => {
-    write_day(two_deposits + ["11:00,ada,count,S2,29500"])
+  with_log(two_deposits + ["11:00,ada,count,S2,29500"], () => {
     expect_ada("11:00", "starter", "0.00", "500.00")
   })
 }
@@ -517,11 +556,9 @@ const empty_envelope: List<Text> = [
 ]
 
 test "an empty envelope fills a starter's ceiling, but never pauses them" with scenarios {
-  full = "no: the price doesn't fit: ₦30,000.00 of a ₦30,000.00 ceiling is in use\n"
   with_tolerances(empty_envelope, () => {
-    expect run("--at 2027-01-11T10:00:00+01:00 report").stdout.contains("ada    starter  active")
-    expect run("--at 2027-01-11T10:00:00+01:00 can-take ada 1")
-      == CommandResult { exit_code: 1, stdout: full }
+    expect run_at("2027-01-11 10:00", "report").stdout.contains("ada    starter  active")
+    expect run_at("2027-01-11 10:00", "can-take ada 1") == no_room("30,000.00")
   })
 }
 
@@ -609,7 +646,7 @@ test "a mistaken repayment, recount or waiver is left out, and changes nothing" 
   with_tolerances(owes_400, () => {
     expect_ada("12:00", "steady", "60,000.00", "400.00")
     stdout = run("report").stdout
-    write_day(owes_400 + ["12:00,{cells}"])
+    write_log(owes_400 + ["12:00,{cells}"])
     stderr = "courier-trust: events: line 10 was left out: {reason}\n"
     expect run("report") == CommandResult { exit_code: 3, stdout, stderr }
   })
@@ -665,19 +702,14 @@ test "a pickup that was refused before a recount stays refused" with scenarios {
   })
 }
 
-const log_a: List<Text> = ["08:00,ada,pickup,P1,20000", "08:30,ada,delivery,P1,"]
-const keeps_100: List<Text> = log_a + ["09:00,ada,deposit,S1,19900"]
-
 // Returns the lines in which `rider ada` lists her cash.
-fn cash_at(time_of_day: Str, date: Str = "2027-01-04") -> List<Text> {
-  outcome = run("--at {date}T{time_of_day}:00+01:00 rider ada")
+fn cash_at(when: Str) -> List<Text> {
+  outcome = run_at(when, "rider ada")
   expect outcome.exit_code == 0
   outcome.stdout.lines().filter(line => line.starts_with("  P")).map(line => "{line.trim()}")
 }
 
-fn is_paused_at(time_of_day: Str) -> Bool {
-  run_at(time_of_day, "rider ada").stdout.contains("\nPaused.")
-}
+fn is_paused_at(when: Str) -> Bool { run_at(when, "rider ada").stdout.contains("\nPaused.") }
 
 test "small change waits a week, counts toward the ceiling, and then pauses her" with scenarios {
   stdout = """
@@ -694,48 +726,45 @@ test "small change waits a week, counts toward the ceiling, and then pauses her"
     expect run_at("15:00", "can-take ada 29900") == CommandResult { stdout: "yes\n" }
     expect run_at("15:00", "can-take ada 29901").exit_code == 1
     expect run_at("15:00", "rider ada") == CommandResult { stdout }
-    expect run("--at 2027-01-11T09:00:00+01:00 report").stdout.contains("ada    starter  active")
-    late = run("--at 2027-01-11T09:00:01+01:00 rider ada").stdout
+    expect run_at("2027-01-11 09:00", "report").stdout.contains("ada    starter  active")
+    late = run_at("2027-01-11 09:00:01", "rider ada").stdout
     expect late.contains("with ₦0.00 of credit")
     expect late.contains("Paused. To resume, hand in the overdue ₦100.00.")
   })
 }
 
 test "a kobo more than the tolerance keeps its deadline" with scenarios {
-  with_tolerances(log_a + ["09:00,ada,deposit,S1,19899.99"], () => {
+  with_tolerances(holds_20000 + ["09:00,ada,deposit,S1,19899.99"], () => {
     expect cash_at("09:00") == ["P1: ₦100.01, held for 30m0s, due 2027-01-04T14:30:00+01:00"]
     expect is_paused_at("15:00")
   })
 }
 
 test "levels with no tolerance let no change wait" with scenarios {
-  with_demo(() => {
-    write_day(keeps_100)
-    expect is_paused_at("15:00")
-  })
+  with_log(keeps_100, () => { expect is_paused_at("15:00") })
 }
 
-fn write_next_day(deposited: Int) {
-  lines = keeps_100.map(row => "2027-01-04T{row[..5]}:00+01:00{row[5..]}") + [
-    "2027-01-05T08:00:00+01:00,ada,pickup,P2,10000",
-    "2027-01-05T08:30:00+01:00,ada,delivery,P2,",
-    "2027-01-05T09:00:00+01:00,ada,deposit,S2,{deposited}",
+// Ada keeps ₦100 overnight, collects ₦10,000 more, and deposits this much.
+fn next_day(deposited: Int) -> List<Text> {
+  rows: List<Text> = [
+    "08:00,ada,pickup,P2,10000",
+    "08:30,ada,delivery,P2,",
+    "09:00,ada,deposit,S2,{deposited}",
   ]
-  write_file("events", "at,rider,event,id,amount\n" + lines.join("\n"))
+  keeps_100 + on_date("2027-01-05", rows)
 }
 
 test "the next day's deposit pays new cash first, and may give another week" with scenarios {
-  with_tolerances([], () => {
-    write_next_day(10_100)
-    expect cash_at("09:00", "2027-01-05").is_empty()
+  with_tolerances(next_day(10_100), () => {
+    expect cash_at("2027-01-05 09:00").is_empty()
     expect run("rider ada").stdout.contains("with ₦30,000.00 of credit")
 
-    write_next_day(10_000)
-    expect cash_at("09:00", "2027-01-05")
+    write_log(next_day(10_000))
+    expect cash_at("2027-01-05 09:00")
       == ["P1: ₦100.00, held for 24h30m0s, due 2027-01-12T09:00:00+01:00"]
 
-    write_next_day(9_950)
-    expect cash_at("09:00", "2027-01-05") == [
+    write_log(next_day(9_950))
+    expect cash_at("2027-01-05 09:00") == [
       "P2: ₦50.00, held for 30m0s, due 2027-01-05T14:30:00+01:00",
       "P1: ₦100.00, held for 24h30m0s, due 2027-01-11T09:00:00+01:00",
     ]
@@ -752,12 +781,12 @@ test "a deposit has the tolerance that she came with, and may be of nothing" wit
 }
 
 test "overdue change doesn't wait, but change at its very deadline does" with scenarios {
-  with_tolerances(log_a + ["15:00,ada,deposit,S1,19950"], () => {
+  with_tolerances(holds_20000 + ["15:00,ada,deposit,S1,19950"], () => {
     expect is_paused_at("15:00")
     expect cash_at("15:00")
       == ["P1: ₦50.00, held for 6h30m0s, overdue since 2027-01-04T14:30:00+01:00"]
 
-    write_day(log_a + ["14:30,ada,deposit,S1,19950"])
+    write_log(holds_20000 + ["14:30,ada,deposit,S1,19950"])
     expect not is_paused_at("14:30") and not is_paused_at("23:59")
     expect_ada("23:59", "starter", "19,950.00", "nothing")
     expect cash_at("14:30") == ["P1: ₦50.00, held for 6h0m0s, due 2027-01-11T14:30:00+01:00"]
@@ -765,7 +794,7 @@ test "overdue change doesn't wait, but change at its very deadline does" with sc
 }
 
 test "change that's due at one moment is listed and paid in the order collected" with scenarios {
-  rows = log_a + [
+  rows = holds_20000 + [
     "09:00,ada,deposit,S1,19950",
     "10:00,ada,pickup,P2,40",
     "10:30,ada,delivery,P2,",
@@ -792,7 +821,7 @@ test "change that's due in more than a week keeps its deadline" with scenarios {
         trusted,200000,240h,250000,1000
         """,
     )
-    write_day(keeps_100)
+    write_log(keeps_100)
     expect cash_at("15:00") == ["P1: ₦100.00, held for 6h30m0s, due 2027-01-14T08:30:00+01:00"]
   })
 }
@@ -829,7 +858,7 @@ test "a deposit that ends a pause has the tolerance of the lower level" with sce
 
 test "a second hub's log doesn't get a paused rider a yes" with scenarios {
   stderr = "courier-trust: --events was given twice (see --help)\n"
-  with_tolerances(log_a, () => {
+  with_tolerances(holds_20000, () => {
     write_file("other", "at,rider,event,id,amount\n2027-01-04T08:00:00+01:00,bayo,pickup,P9,100")
     arguments = each("--events other can-take ada 1", "can-take ada 1 --events=other")
     expect run_at("15:00", arguments) == CommandResult { exit_code: 2, stderr }
@@ -842,7 +871,7 @@ test "no option can be repeated, even with the same value" with scenarios {
   again = option + each(" ", "=") + value
   command = each("report", "rider ada", "can-take ada 1")
   stderr = "courier-trust: {option} was given twice (see --help)\n"
-  with_tolerances(log_a, () => {
+  with_tolerances(holds_20000, () => {
     expect run_at("15:00", each("{again} {command}", "{command} {again}"))
       == CommandResult { exit_code: 2, stderr }
   })
@@ -870,9 +899,8 @@ test "a misspelled heading is named, and pauses nobody" with scenarios {
 
 test "tolerance may be padded or absent, and events may have extra columns" with scenarios {
   paused = "no: the rider is paused until ₦100.00 is handed in\n"
-  lines = keeps_100.map(row => "2027-01-04T{row[..5]}:00+01:00{row[5..]},yaba")
   with_demo(() => {
-    write_file("events", "at,rider,event,id,amount,hub\n" + lines.join("\n"))
+    write_log(keeps_100.map(row => "{row},yaba"), headings: "at,rider,event,id,amount,hub")
     expect run_at("15:00", "can-take ada 1") == CommandResult { exit_code: 1, stdout: paused }
     write_starter(each("tolerance", " tolerance\t"), "100")
     expect run_at("15:00", "can-take ada 1") == CommandResult { stdout: "yes\n" }
@@ -880,15 +908,14 @@ test "tolerance may be padded or absent, and events may have extra columns" with
 }
 
 test "a time past the year 9999 is in Lagos time too" with scenarios {
-  with_tolerances([], () => {
-    rows: List<Text> = [
-      "08:00,ada,pickup,P1,2000", "08:30,ada,delivery,P1,", "09:00,ada,deposit,S1,1950",
-    ]
-    write_day(rows, "9999-12-31")
+  rows: List<Text> = [
+    "08:00,ada,pickup,P1,2000", "08:30,ada,delivery,P1,", "09:00,ada,deposit,S1,1950",
+  ]
+  with_tolerances(on_date("9999-12-31", rows), () => {
     expect run("rider ada").stdout.lines()[4]
       == "  P1: ₦50.00, held for 30m0s, due +010000-01-07T09:00:00+01:00"
 
-    write_day(["18:00,ada,pickup,P1,2000", "18:30,ada,delivery,P1,"], "9999-12-31")
+    write_log(on_date("9999-12-31", ["18:00,ada,pickup,P1,2000", "18:30,ada,delivery,P1,"]))
     expect run("rider ada").stdout.lines()[4]
       == "  P1: ₦2,000.00, held for 0s, due +010000-01-01T00:30:00+01:00"
     expect run("--at 9999-12-31T23:00:00Z report").stdout.lines()[0]
@@ -939,17 +966,8 @@ test "a recount changes its deposit's line, and no other with the same id" with 
   })
 }
 
-// Returns the riders' rows of a report, with one space between their cells.
-fn rider_rows(stdout: Str) -> List<Text> {
-  stdout.split_text("\n\n").list()[1].lines()[1..].map(row => row.words().list().join(" "))
-}
-
-fn refused_lines(stdout: Str) -> List<Text> {
-  stdout.lines().filter(line => line.starts_with("Refused")).map(line => "{line}")
-}
-
 test "a late upload loses no other rider's cash, and doesn't pause him" with scenarios {
-  rows = log_a + [
+  rows = holds_20000 + [
     "09:10,ada,pickup,P2,25000",
     "08:00,bayo,pickup,P3,25000",
     "08:10,bayo,delivery,P3,",
@@ -976,29 +994,24 @@ test "a late upload loses no other rider's cash, and doesn't pause him" with sce
     """
   with_tolerances(rows, () => {
     expect run_at("18:00", "report") == CommandResult { stdout }
-    earlier = run_at("09:30", "report")
-    expect earlier.exit_code == 0 and refused_lines(earlier.stdout) == [refused]
-    expect rider_rows(earlier.stdout) == [
+    earlier = report_at("09:30")
+    expect refused_lines(earlier) == [refused]
+    expect rider_rows(earlier) == [
       "ada starter active ₦30,000.00 ₦0.00 ₦25,000.00 ₦0.00",
       "bayo starter active ₦30,000.00 ₦0.00 ₦0.00 ₦0.00",
     ]
   })
 }
 
-// Returns the next day's report, when P3 has a second pickup and S2 is counted short.
-fn report_with_second_pickup(cells: Str, counted_at: Str) -> Text {
-  write_day(
-    two_deposits + [
-      "{counted_at},ada,count,S2,29000",
-      "11:00,ada,pickup,P3,40000",
-      "11:05,{cells}",
-      "12:00,ada,delivery,P3,",
-      "13:00,ada,deposit,S3,40000",
-    ]
-  )
-  outcome = run("--at 2027-01-05T12:00:00+01:00 report")
-  expect outcome.exit_code == 0
-  outcome.stdout
+// P3 has a second pickup, and S2 is counted short.
+fn second_pickup(cells: Str, counted_at: Str) -> List<Text> {
+  two_deposits + [
+    "{counted_at},ada,count,S2,29000",
+    "11:00,ada,pickup,P3,40000",
+    "11:05,{cells}",
+    "12:00,ada,delivery,P3,",
+    "13:00,ada,deposit,S3,40000",
+  ]
 }
 
 test "a short count's date loses no cash, though two riders picked a parcel up" with scenarios {
@@ -1014,8 +1027,8 @@ test "a short count's date loses no cash, though two riders picked a parcel up" 
     ["{his}: the parcel is already with a rider"]
   }
 
-  with_tolerances([], () => {
-    stdout = report_with_second_pickup("bayo,pickup,P3,40000", counted_at)
+  with_tolerances(second_pickup("bayo,pickup,P3,40000", counted_at), () => {
+    stdout = report_at("2027-01-05 12:00")
     expect stdout.contains("Collected ₦100,000.00 ") and not stdout.contains("Surplus")
     expect rider_rows(stdout) == ["ada starter active ₦30,000.00 ₦0.00 ₦0.00 ₦0.00"]
     expect refused_lines(stdout) == refused
@@ -1023,8 +1036,8 @@ test "a short count's date loses no cash, though two riders picked a parcel up" 
 }
 
 test "a rider's repeated pickup sets the price, whichever date a short count has" with scenarios {
-  with_tolerances([], () => {
-    stdout = report_with_second_pickup("ada,pickup,P3,45000", each("10:30", "14:00"))
+  with_tolerances(second_pickup("ada,pickup,P3,45000", each("10:30", "14:00")), () => {
+    stdout = report_at("2027-01-05 12:00")
     expect stdout.contains("Collected ₦105,000.00 ")
     expect rider_rows(stdout) == ["ada starter paused ₦30,000.00 ₦5,000.00 ₦0.00 ₦5,000.00"]
     went_out = refused_lines(stdout).filter(line => line.ends_with(", but it went out"))
@@ -1076,11 +1089,6 @@ test "a customer's refusal ends every rider's pickup, and frees the parcel" with
   })
 }
 
-fn no_room(in_use: Str) -> CommandResult {
-  stdout = "no: the price doesn't fit: ₦{in_use} of a ₦30,000.00 ceiling is in use\n"
-  CommandResult { exit_code: 1, stdout }
-}
-
 test "a repeated pickup's price counts toward the ceiling only from its delivery" with scenarios {
   rows: List<Text> = [
     "08:00,ada,pickup,P1,10000", "08:05,ada,pickup,P1,25000", "09:00,ada,delivery,P1,",
@@ -1094,12 +1102,10 @@ test "a repeated pickup's price counts toward the ceiling only from its delivery
 }
 
 test "a repayment that comes before its short count is surplus, and pays nothing" with scenarios {
-  rows = log_a
+  rows = holds_20000
     + ["09:00,ada,deposit,S1,20000", "10:00,ada,repayment,R1,5000", "11:00,ada,count,S1,15000"]
   with_tolerances(rows, () => {
-    outcome = run_at("11:00", "report")
-    expect outcome.exit_code == 0
-    expect outcome.stdout.ends_with("""
+    expect report_at("11:00").ends_with("""
       Collected ₦20,000.00 = confirmed ₦15,000.00 + awaiting ₦0.00 + written off ₦5,000.00 + held ₦0.00
       Surplus ₦5,000.00 on R1 from ada at 2027-01-04T10:00:00+01:00
       Debt ₦5,000.00 on S1 from ada since 2027-01-04T11:00:00+01:00
@@ -1117,24 +1123,20 @@ test "a deposit that's listed before its delivery is surplus, until that's corre
   with_tolerances([pickup, deposit, delivery], () => {
     expect run_at("15:00", "can-take ada 1") == CommandResult { stdout: "yes\n" }
     expect run_at("15:01", "can-take ada 1") == CommandResult { exit_code: 1, stdout: paused }
-    mistaken = run_at("15:01", "report")
-    expect mistaken.exit_code == 0
-    expect mistaken.stdout.ends_with(
-      "\nSurplus ₦20,000.00 on S1 from ada at 2027-01-04T09:00:00+01:00\n"
-    )
+    expect report_at("15:01")
+      .ends_with("\nSurplus ₦20,000.00 on S1 from ada at 2027-01-04T09:00:00+01:00\n")
 
-    write_day([pickup, delivery, deposit])
-    corrected = run_at("15:01", "report")
-    expect corrected.exit_code == 0
-    expect rider_rows(corrected.stdout) == ["ada starter active ₦30,000.00 ₦0.00 ₦0.00 ₦0.00"]
-    expect corrected.stdout.ends_with("awaiting ₦20,000.00 + written off ₦0.00 + held ₦0.00\n")
+    write_log([pickup, delivery, deposit])
+    corrected = report_at("15:01")
+    expect rider_rows(corrected) == ["ada starter active ₦30,000.00 ₦0.00 ₦0.00 ₦0.00"]
+    expect corrected.ends_with("awaiting ₦20,000.00 + written off ₦0.00 + held ₦0.00\n")
   })
 }
 
 test "a count above its slip is left out, and then a yes and a no both exit with 3" with scenarios {
   stderr = "courier-trust: events: line 5 was left out: the deposit was only ₦20,000.00\n"
   (price, answer) = each((30_000, CommandResult { stdout: "yes\n" }), (30_001, no_room("0.00")))
-  with_tolerances(log_a + ["09:00,ada,deposit,S1,20000", "10:00,ada,count,S1,20050"], () => {
+  with_tolerances(holds_20000 + ["09:00,ada,deposit,S1,20000", "10:00,ada,count,S1,20050"], () => {
     expect run_at("09:59", "can-take ada {price}") == answer
     expect run_at("10:00", "can-take ada {price}")
       == CommandResult { ..answer, exit_code: 3, stderr }
@@ -1155,13 +1157,12 @@ test "a slip that isn't short can't be recounted, so its found part is final" wi
 }
 
 test "a parcel that's never reported is never late, and stays cash to come" with scenarios {
-  a_year_on = "--at 2028-01-04T08:00:00+01:00"
+  a_year_on = "2028-01-04 08:00"
   with_tolerances(["08:00,ada,pickup,P1,30000"], () => {
-    outcome = run("{a_year_on} report")
-    expect outcome.exit_code == 0
-    expect rider_rows(outcome.stdout) == ["ada starter active ₦30,000.00 ₦0.00 ₦30,000.00 ₦0.00"]
-    expect run("{a_year_on} can-take ada 0") == CommandResult { stdout: "yes\n" }
-    expect run("{a_year_on} can-take ada 1") == no_room("30,000.00")
+    expect rider_rows(report_at(a_year_on))
+      == ["ada starter active ₦30,000.00 ₦0.00 ₦30,000.00 ₦0.00"]
+    expect run_at(a_year_on, "can-take ada 0") == CommandResult { stdout: "yes\n" }
+    expect run_at(a_year_on, "can-take ada 1") == no_room("30,000.00")
   })
 }
 
@@ -1174,9 +1175,8 @@ test "a rider who resumes and then misses the next deadline loses a second level
     "09:10,ada,pickup,P3,2000",
     "10:00,ada,delivery,P2,",
     "12:00,ada,delivery,P3,",
+    "2027-01-05 11:00,ada,deposit,S2,1000",
   ]
-  lines = rows.map(row => "2027-01-04T{row[..5]}:00+01:00{row[5..]}")
-    + ["2027-01-05T11:00:00+01:00,ada,deposit,S2,1000"]
   paused = "Paused. To resume, hand in the overdue"
   (time_of_day, standing, advice) = each(
     (
@@ -1196,9 +1196,8 @@ test "a rider who resumes and then misses the next deadline loses a second level
         + "To restore trusted, hand in another ₦250,000.00 on time.\n",
     ),
   )
-  with_tolerances([], () => {
-    write_file("events", "at,rider,event,id,amount\n" + lines.join("\n"))
-    outcome = run("--at 2027-01-05T{time_of_day}:00+01:00 rider ada")
+  with_tolerances(rows, () => {
+    outcome = run_at("2027-01-05 {time_of_day}", "rider ada")
     expect outcome.exit_code == 0 and outcome.stdout.lines()[1] == "Level {standing} of credit"
     expect outcome.stdout.ends_with("undelivered parcels: ₦0.00\n{advice}")
   })
