@@ -331,8 +331,8 @@ fn Ledger.latest_price(self, event: Event, parcel: Str) -> Amount? {
   (try @riders.get(event.rider)).account.parcels.get(parcel)
 }
 
-// Returns why the rider can't take a parcel at this price, or none if they can. Someone who has no
-// events yet is at the first level.
+// Returns why the rider can't take a parcel at this price, or none if they can. Someone who hasn't
+// joined is at the first level.
 pub fn Ledger.denial(self, name: Str, price: Amount, now: Moment) -> Denial? fails Rejection {
   claim fails == (@riders.get(name) is some(rider) and now < rider.last_event)
   claim if succeeds { (result is none) == @may_take(name, price, now) }
@@ -343,7 +343,7 @@ pub fn Ledger.denial(self, name: Str, price: Amount, now: Moment) -> Denial? fai
   rider.denial(@policy, price, now)
 }
 
-// Returns none for someone who has no events.
+// Returns none for someone who hasn't joined, even if they've been denied a pickup.
 pub fn Ledger.status(self, name: Str, now: Moment) -> Status? fails Rejection {
   claim fails == (@riders.get(name) is some(rider) and now < rider.last_event)
   claim if succeeds { (result is none) == not @riders.has(name) }

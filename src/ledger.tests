@@ -36,7 +36,7 @@ test "a slip can't be used again, even after its count" {
   expect ledger.books() == Books { collected: 100, confirmed: 15, written_off: 5, held: 80 }
 }
 
-test "nor after a count that found nothing" {
+test "a slip can't be used or counted again, even after a count that found nothing" {
   var ledger = Ledger.new(ladder())
   ledger.on(0, "ada", :pickup("a", 50))
   ledger.on(0, "ada", :delivery("a"))
@@ -59,7 +59,7 @@ test "a deposit's surplus is found by its count, and a repayment's at once" {
   expect ledger.surpluses.map(surplus => surplus.found) == [some(7), some(10)]
 }
 
-test "someone with no events is at the first level" {
+test "someone who hasn't joined is at the first level" {
   expect Ledger.new(ladder()).denial("ada", 100, hour(0)) is none
   expect Ledger.new(ladder()).denial("ada", 100.01, hour(0)) == :over_ceiling(0, 100)
 }
@@ -111,7 +111,7 @@ test "doing what the status says restores a lost level, and a kobo less doesn't"
   expect ledger.status("ada", hour(6)) fails :out_of_order
   expect ledger.status("bayo", hour(9)) is none
 
-  paused = ledger.status("ada", hour(9)) else panic("ada has events")
+  paused = ledger.status("ada", hour(9)) else panic("ada has joined")
   expect paused.is_paused and paused.level == "new"
   [lost] = paused.lost_levels else panic("one level was lost")
   ledger.on(9, "ada", :deposit("t", paused.overdue + lost.cash_needed - 0.01))

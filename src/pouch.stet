@@ -40,6 +40,8 @@ pub spec fn is_rest_of(rest: [Collection], all: [Collection]) -> Bool {
 
 // Returns what's left once this much is paid, from the first collection on.
 pub spec fn left_after(collections: [Collection], amount: Naira) -> [Collection] {
+  // The body implies this, but only by induction. `what_a_deposit_leaves` in src/small_change.stet
+  // needs it, to trace each collection that's left back to the one that it came from.
   claim is_rest_of(result, collections)
 
   first = collections.first() else return []

@@ -7,7 +7,7 @@ import ./replay { tried }
 import ./status { Status }
 
 fn status_of(ledger: Ledger, name: Str, now: Moment) -> Status {
-  ledger.status(name, now) else panic("the rider has events")
+  ledger.status(name, now) else panic("the rider has joined")
 }
 
 // Handing in the overdue cash and what the status names restores a lost level, and no less does.

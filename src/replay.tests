@@ -82,7 +82,7 @@ test "a short count can cost a parcel, and so a longer deadline, unless the parc
   }
 
   replay = Replay.of(ladder(), log, hour(13))
-  status = replay.status("ada") else panic("ada has events")
+  status = replay.status("ada") else panic("ada has joined")
   if counted_at == 0 {
     expect replay.rejected.is_empty()
   } else {
@@ -112,7 +112,7 @@ test "a short count that's entered late undoes no later work, whichever date it'
   dated = each(1, 12)
   log.push(ada(dated, :count("s", 99)))
   replay = Replay.of(ladder(), log, hour(12))
-  status = replay.status("ada") else panic("ada has events")
+  status = replay.status("ada") else panic("ada has joined")
   if dated == 12 {
     expect replay.rejected.is_empty()
   } else {

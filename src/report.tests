@@ -17,7 +17,7 @@ test "a time in any year is printed as a clock in Lagos shows it" (seed: u64) {
   expect_lagos_time(Moment.from_ms(time.min_millis) + rng.below(span / unit) * unit)
 }
 
-test "so is each hour around the end of the year 9999" {
+test "each hour around the end of the year 9999 is printed as a clock in Lagos shows it" {
   expect_lagos_time(Moment.from_ms(time.max_millis + 1) + each(-2..3) * 1h - each(0us, 1us))
 }
 

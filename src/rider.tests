@@ -91,7 +91,7 @@ test "a promotion doesn't move the deadline of cash that's already held" {
   expect rider.account.pouch.collections().map(cash => cash.due) == [hour(4), hour(9)]
 }
 
-test "nor does a demotion, or a deposit that pays part of the cash" {
+test "neither a demotion nor a part payment moves the deadline of cash that's held" {
   var rider = trusted_rider()
   rider.collect(0, "a", 50)
   rider.collect(10, "b", 50)

@@ -69,7 +69,7 @@ fn main() {
     Event { at: start, rider: "ada", action: :waiver("S1") },
   ] {
     ledger.apply(event)
-    status = ledger.status("ada", start) else panic("ada has events")
+    status = ledger.status("ada", start) else panic("ada has joined")
     debts = status.debts.map(debt => debt_line(debt)).join(" ")
     Console.print("{status.level} {status.owed} [{debts}]")
   }
