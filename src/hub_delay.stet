@@ -114,6 +114,8 @@ pub proof fn delay_is_harmless_with_single_pickups(logs: TwoLogs, name: Text) {
   }
 
   replays_lead_to_their_ledgers(logs)
+
+  // Putting either log in order of time repeats no pickup.
   pickups_stay_single(logs.first, one.order, logs.until)
   pickups_stay_single(logs.second, other.order, logs.until)
   agree_with_single_pickups(

@@ -1,7 +1,7 @@
 // Rules that span several calls, in terms of what a user of the ledger sees. Nothing calls these.
 import ./events { Event }
 import ./history { deposits }
-import ./ledger { Ledger, parcel_is_in_one_place }
+import ./ledger { Ledger, new_slips_await_nothing, parcel_is_in_one_place }
 import ./money { Amount, Naira }
 import ./replay { tried }
 import ./status { Status }
@@ -140,4 +140,10 @@ pub proof fn a_full_count_changes_only_the_books(
 
   prove after.price_at_door(next) == before.price_at_door(next)
   prove after.collected == before.collected
+
+  // A deposit needs a new slip, and the one that was counted is used in both ledgers.
+  if next.action is :deposit(id, _) {
+    new_slips_await_nothing(before, next.rider, id, next.at)
+    new_slips_await_nothing(after, next.rider, id, next.at)
+  }
 }

@@ -215,16 +215,10 @@ proof fn moves_no_credit(before: Ledger, after: Ledger, event: Event, name: Text
   claim after.riders.has(name)
     and is_unmoved(before.policy, before.riders[name], after.riders[name], event.at)
 
-  was = before.riders[name]
-  if not before.allows(event) {
-    prove identical(after.riders, before.riders)
-  } else if event.rider == name {
+  if event.rider == name and before.allows(event) {
+    was = before.riders[name]
     price = before.price_at_door(event)
     step_moves_no_credit(before.policy, was, after.riders[name], event.action, event.at, price)
-  } else if event.action is :delivery(parcel) | :refusal(parcel) and before.carries(name, parcel) {
-    prove after.riders[name].is_released(was, parcel)
-  } else {
-    prove identical(after.riders.get(name), before.riders.get(name))
   }
 }
 

@@ -125,6 +125,7 @@ proof fn same_work_uses_the_same_slips(one: Ledger, other: Ledger) {
   require same_work(one, other)
 
   claim every slip: Text { deposits(one.history, slip) == deposits(other.history, slip) } by {
+    // Each ledger's deposits are among the work that they share.
     bookkeeping_uses_no_slip(one.history, slip)
     bookkeeping_uses_no_slip(other.history, slip)
   }
@@ -139,7 +140,6 @@ internal proof fn same_answer(one: Ledger, other: Ledger, event: Event) {
   claim one.allows(event) == other.allows(event)
   claim one.price_at_door(event) == other.price_at_door(event)
 
-  riders_agree(one, other, event.rider, event.at)
   if event.action is :deposit(id, _) {
     // The slip is new in both ledgers, or in neither.
     same_work_uses_the_same_slips(one, other)
