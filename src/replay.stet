@@ -59,7 +59,7 @@ pub spec fn disallowed(policy: Policy, log: [Event], order: [Int]) -> [Int] {
 }
 
 // Whether its ledger is what comes of trying the log's events up to `until`, in order of time.
-pub spec fn Replay.is_of(self, policy: Policy, log: [Event], until: Moment) -> Bool {
+internal spec fn Replay.is_of(self, policy: Policy, log: [Event], until: Moment) -> Bool {
   @until == until
     and is_time_order(@order, log, until)
     and identical(replayed(policy, events_at(log, @order)), some(@ledger))
